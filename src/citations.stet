@@ -1,0 +1,125 @@
+// Reads the text of a request: one citation on each line, such as "Hansard 412, pp. 45-48".
+import unicode
+
+// Offices aren't trusted, so one request can't ask for an endless amount of work.
+pub const max_request_pages = 10_000
+
+pub type Numbering = roman | arabic
+pub type PageNumber = Int where 1 <= it <= 999_999
+
+// Pages as they're printed in a volume, such as "xii" or "45-48". Both ends are included.
+pub data Span { numbering: Numbering, first: PageNumber, last: PageNumber } where first <= last
+
+pub data Citation { title: Text, pages: Span }
+pub data Form { is_urgent: Bool, citations: List<Citation> }
+
+// Why a request can't be accepted.
+pub type Refusal = bad_line(number: Int) | no_citations | too_many_pages
+
+pub fn Refusal.explanation(self) -> Text {
+  match self {
+    :bad_line(number) => "line {number} isn't a citation such as 'Hansard 412, pp. 45-48'"
+    :no_citations => "the request cites no pages"
+    :too_many_pages => "the request cites more than {max_request_pages.with_commas()} pages"
+  }
+}
+
+pub fn Span.size(self) -> Int { @last - @first + 1 }
+
+pub fn Span.has(self, numbering: Numbering, number: Int) -> Bool {
+  @numbering == numbering and @first <= number <= @last
+}
+
+// Returns a page's number as it's printed.
+pub fn label(numbering: Numbering, number: PageNumber) -> Text {
+  match numbering {
+    :roman => to_roman(number)
+    :arabic => "{number}"
+  }
+}
+
+const roman_symbols: List<(Text, Int)> = [
+  ("m", 1000),
+  ("cm", 900),
+  ("d", 500),
+  ("cd", 400),
+  ("c", 100),
+  ("xc", 90),
+  ("l", 50),
+  ("xl", 40),
+  ("x", 10),
+  ("ix", 9),
+  ("v", 5),
+  ("iv", 4),
+  ("i", 1),
+]
+
+fn to_roman(number: PageNumber) -> Text {
+  var numeral = "", left: Int = number
+  for (symbol, value) in roman_symbols {
+    while left >= value {
+      numeral.add(symbol)
+      left -= value
+    }
+  }
+
+  numeral
+}
+
+fn from_roman(numeral: Str) -> PageNumber? {
+  var at = 0, total = 0
+  for (symbol, value) in roman_symbols {
+    while numeral.bytes[at..].starts_with(symbol) {
+      at += symbol.size
+      total += value
+    }
+  }
+
+  // Only the standard spelling counts, so that a slip such as "iix" isn't taken for another page.
+  number = try PageNumber.of(total)
+  if number < 4000 and to_roman(number) == numeral { number } else { none }
+}
+
+fn parse_label(text: Str) -> (Numbering, PageNumber)? {
+  if text.parse_digits(10) is some(number) { return (:arabic, try PageNumber.of(number)) }
+  (:roman, try from_roman(text.lower_ascii()))
+}
+
+// A range that runs backward is refused, and that includes an abbreviated one such as "145-48".
+pub fn parse_span(text: Str) -> Span? {
+  plain = text.replace("–", "-")
+  (from, to) = plain.cut('-')
+  (numbering, first) = try parse_label(unicode.trim(from))
+  (last_numbering, last) = try parse_label(unicode.trim(to else from))
+  if numbering == last_numbering and first <= last { Span { numbering, first, last } } else { none }
+}
+
+// The title ends at the last comma, since it may have commas of its own.
+fn parse_citation(line: Str) -> Citation? {
+  (before, some(after)) = line.cut_last(',') else return none
+  title = unicode.trim(before)
+  if title.is_empty() { return none }
+  pages = unicode.trim(after).lower_ascii()
+  span = try (pages.strip_prefix("pp.") else pages.strip_prefix("p."))
+  Citation { title, pages: try parse_span(span) }
+}
+
+pub fn parse_form(text: Str) -> Form {
+  var form = Form { is_urgent: false, citations: [] }, page_count = 0
+  for index, written in text.trim_prefix("\u{feff}").lines() {
+    line = unicode.trim(written)
+    if line.is_empty() or line.starts_with("#") { continue }
+    if line.equals_no_case_ascii("urgent") {
+      form.is_urgent = true
+      continue
+    }
+
+    citation = parse_citation(line) else fail Refusal.bad_line(index + 1)
+    page_count += citation.pages.size()
+    if page_count > max_request_pages { fail Refusal.too_many_pages }
+    form.citations.push(citation)
+  }
+
+  if form.citations.is_empty() { fail Refusal.no_citations }
+  form
+}

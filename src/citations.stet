@@ -30,6 +30,18 @@ pub fn Span.has(self, numbering: Numbering, number: Int) -> Bool {
   @numbering == numbering and @first <= number <= @last
 }
 
+pub Span is Shown {
+  fn text(self) -> Text {
+    from = label(@numbering, @first)
+    if @first == @last { from } else { "{from}-{label(@numbering, @last)}" }
+  }
+}
+
+pub Span is FromText {
+  misfit = "must be pages such as 45-48 or i-xii"
+  fn read(text: Str) -> Span? { parse_span(text) }
+}
+
 // Returns a page's number as it's printed.
 pub fn label(numbering: Numbering, number: PageNumber) -> Text {
   match numbering {

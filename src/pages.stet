@@ -1,0 +1,29 @@
+// Physical pages, and the reasons why a cited page may not be delivered.
+
+// A volume's id names a folder and is passed to other programs, so it's kept plain.
+pub type VolumeId = Text where is_volume_id(it), "must be a-z, 0-9 and -, and can't begin with -"
+
+const id_characters = ascii_set("abcdefghijklmnopqrstuvwxyz0123456789-")
+
+fn is_volume_id(text: Str) -> Bool {
+  not text.is_empty() and not text.starts_with("-") and text.skip(0, id_characters) == text.size
+}
+
+// `position` counts every page in the binding from 1, whatever number is printed on it.
+pub data Page { volume: Text, position: Int }
+
+pub type Gap = unknown_volume | no_such_page | missing(note: Text)
+
+// Offices read this, so it's only ever about the volume or the page.
+pub fn Gap.explanation(self) -> Text {
+  match self {
+    :unknown_volume => "the catalog has no volume with this title"
+    :no_such_page => "the volume has no page with this number"
+    :missing(note) => "the library's copy lacks this page: {note}"
+  }
+}
+
+pub type Source = page(Page) | gap(Gap)
+
+// One cited page. `citation` is in the office's own words, as in "Hansard 412, p. 45".
+pub data Item { citation: Text, source: Source }

@@ -1,0 +1,25 @@
+// Short ways to write requests in tests.
+import ./demand { Request, RequestId }
+import ./pages { Item, Page }
+
+pub fn id_of(office: Str) -> RequestId { RequestId { office, name: "debate" } }
+
+// "a7" is the page at position 7 of the volume a.
+pub fn page(name: Str) -> Page {
+  Page { volume: name[..1], position: name[1..].to_int() else panic("a page's name is like a7") }
+}
+
+pub fn name_of(page: Page) -> Text { "{page.volume}{page.position}" }
+
+// `names` is like "a7 a8 b1". A request with a lower `turn` was received earlier.
+pub fn request_for(names: Str, turn: Int = 0, is_urgent: Bool = false) -> Request {
+  items = names.words().map(name => Item { citation: name, source: :page(page(name)) })
+  Request { is_urgent, received: Moment.epoch() + 1s * turn, items }
+}
+
+// Lists items as in "a7 (a8) a9", where a gap is in parentheses.
+pub fn summary(items: [Item]) -> Text {
+  items
+    .map(item => if item.source is :page(found) { name_of(found) } else { "({item.citation})" })
+    .join(" ")
+}

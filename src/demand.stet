@@ -12,6 +12,11 @@ pub data Request { is_urgent: Bool, received: Moment, items: List<Item> }
 // A page that a request is waiting for. It doesn't say who asked, since no plan depends on that.
 pub data Want { page: Page, is_urgent: Bool, received: Moment }
 
+// Urgent requests come first, and then older ones.
+pub fn most_pressing(wants: [Want]) -> Want? {
+  wants.min_by(want => (not want.is_urgent, want.received))
+}
+
 pub type Demand { pub readonly requests: Map<RequestId, Request>, pub readonly scanned: Set<Page> }
 
 pub fn Demand.new(take scanned: Set<Page>) -> Demand { Demand { requests: Map(), scanned } }

@@ -12,7 +12,7 @@ fn is_volume_id(text: Str) -> Bool {
 // `position` counts every page in the binding from 1, whatever number is printed on it.
 pub data Page { volume: Text, position: Int }
 
-pub type Gap = unknown_volume | no_such_page | missing(note: Text)
+pub type Gap = unknown_volume | no_such_page | missing(note: Text) | unavailable
 
 // Offices read this, so it's only ever about the volume or the page.
 pub fn Gap.explanation(self) -> Text {
@@ -20,6 +20,7 @@ pub fn Gap.explanation(self) -> Text {
     :unknown_volume => "the catalog has no volume with this title"
     :no_such_page => "the volume has no page with this number"
     :missing(note) => "the library's copy lacks this page: {note}"
+    :unavailable => "the stacks couldn't supply the volume"
   }
 }
 

@@ -1,0 +1,101 @@
+// The scanning room: which volumes are in it, and what each scanner does next. It makes every
+// decision and does no I/O. Its callers do the work, and report how that ended.
+import ./demand { Demand, Request, RequestId, Want }
+import ./pages { Item, Page }
+
+// The trips beyond the first limit are kept for urgent requests.
+const max_routine_trips = 8
+pub const max_trips = 16
+
+// How long to wait before work that failed is tried again.
+const retry_delay = 1m
+
+// Where a volume is. One that has no Place is in the stacks.
+pub type Place =
+  | on_order
+  | here(last_used: MonotonicTime)
+  | going_back
+  // A trip failed or the worker restarted, so it may be anywhere.
+  | unsure(retry_at: MonotonicTime)
+
+pub type Errand = fetch | send_back
+pub data Trip { errand: Errand, volume: Text }
+pub type TripEnd = done | unavailable | failed
+
+pub type Room {
+  pub readonly demand: Demand,
+  pub readonly places: Map<Text, Place>,
+  idle_limit: Duration,
+}
+
+// `left_out` has the volumes that an earlier run ordered and didn't send back.
+pub fn Room.new(
+  idle_limit: Duration,
+  take scanned: Set<Page>,
+  left_out: [Text],
+  now: MonotonicTime,
+) -> Room {
+  places = Map.of(left_out, volume => (volume, Place.unsure(now)))
+  Room { demand: Demand.new(scanned), places, idle_limit }
+}
+
+pub fn Room.open(edit self, id: RequestId, take request: Request) { @demand.open(id, request) }
+pub fn Room.close(edit self, id: RequestId) { @demand.close(id) }
+pub fn Room.ready(self, id: RequestId) -> List<Item> { @demand.ready(id) }
+
+pub fn Room.record_delivery(edit self, id: RequestId, count: Size) {
+  @demand.record_delivery(id, count)
+}
+
+pub fn Room.is_idle(self) -> Bool { @demand.requests.is_empty() and @places.is_empty() }
+
+// Chooses a trip to the stacks. The caller makes it, and then calls `end_trip`.
+pub fn Room.start_trip(edit self, now: MonotonicTime) -> Trip? {
+  under_way = @places.count((_, place) => place is :on_order | :going_back)
+  if under_way >= max_trips { return none }
+
+  wants = @demand.wants()
+  if demand.most_pressing(wants.filter(want => @can_order(want.page.volume, now))) is some(want) {
+    if under_way >= max_routine_trips and not want.is_urgent { return none }
+    @places[want.page.volume] = :on_order
+    return Trip { errand: :fetch, volume: want.page.volume }
+  }
+
+  if under_way >= max_routine_trips { return none }
+  volume = try @idle_volume(wants, now)
+  @places[volume] = :going_back
+  Trip { errand: :send_back, volume }
+}
+
+fn Room.can_order(self, volume: Str, now: MonotonicTime) -> Bool {
+  place = @places.get(volume) else return true
+  place is :unsure(retry_at) and now >= retry_at
+}
+
+fn Room.idle_volume(self, wants: [Want], now: MonotonicTime) -> Text? {
+  needed = Set.of(wants.map(want => want.page.volume))
+  for volume, place in @places {
+    is_due = match place {
+      :here(last_used) => now - last_used >= @idle_limit
+      :unsure(retry_at) => now >= retry_at
+      :on_order | :going_back => false
+    }
+
+    if is_due and not needed.has(volume) { return volume }
+  }
+
+  none
+}
+
+pub fn Room.end_trip(edit self, volume: Str, end: TripEnd, now: MonotonicTime) {
+  match (@places.get(volume), end) {
+    (some(:on_order), :done) => @places[volume] = :here(now)
+    (some(:on_order), :unavailable) => {
+      _ = @places.swap_remove(volume)
+      @demand.give_up(:unavailable, page => page.volume == volume)
+    }
+    (some(:going_back), :done) => _ = @places.swap_remove(volume)
+    (some(:on_order | :going_back), _) => @places[volume] = :unsure(now + retry_delay)
+    else => panic("only a trip that's under way can end")
+  }
+}

@@ -1,0 +1,84 @@
+import ./helpers { id_of, page, request_for, summary }
+
+// A room with a clock that the test moves.
+type Bench { room: Room, now: MonotonicTime, turn: Int = 0 }
+
+fn Bench.new(left_out: [Text] = []) -> Bench {
+  now = Clock.monotonic()
+  Bench { room: Room.new(10m, Set(), left_out, now), now }
+}
+
+fn Bench.ask(edit self, office: Str, names: Str, is_urgent: Bool = false) {
+  @turn += 1
+  @room.open(id_of(office), request_for(names, @turn, is_urgent))
+}
+
+fn Bench.ready_for(self, office: Str) -> Text { summary(@room.ready(id_of(office))) }
+
+// Starts every trip that's due, and lists them as in "fetch a, send_back b".
+fn Bench.start_trips(edit self) -> Text {
+  var started = List<Text>()
+  while @room.start_trip(@now) is some(trip) { started.push("{trip.errand.name} {trip.volume}") }
+  started.join(", ")
+}
+
+fn Bench.end_trip(edit self, volume: Str, end: TripEnd = :done) {
+  @room.end_trip(volume, end, @now)
+}
+
+test "each volume is ordered once, with urgent ones first" {
+  var bench = Bench.new()
+  bench.ask("ann", "b1 a1")
+  bench.ask("bo", "a2 b1")
+  bench.ask("cy", "c1", is_urgent: true)
+  expect bench.start_trips() == "fetch c, fetch b, fetch a"
+}
+
+test "an urgent order doesn't wait behind routine trips" {
+  var bench = Bench.new()
+  bench.ask("ann", "a1 b1 c1 d1 e1 f1 g1 h1 i1")
+  expect bench.start_trips().count("fetch") == 8
+  bench.ask("bo", "j1 k1 l1 m1 n1 o1 p1 q1 r1", is_urgent: true)
+  expect bench.start_trips() == "jklmnopq".char_list().map(volume => "fetch {volume}").join(", ")
+}
+
+test "a volume goes back once it's idle and nobody needs it" {
+  var bench = Bench.new()
+  bench.ask("ann", "a1 b1")
+  bench.ask("bo", "b1")
+  _ = bench.start_trips()
+  for volume in ["a", "b"] { bench.end_trip(volume) }
+  bench.room.close(id_of("ann"))
+  bench.now += 10m - 1s
+  expect bench.start_trips() == ""
+  bench.now += 1s
+  expect bench.start_trips() == "send_back a"
+}
+
+test "a volume that's on its way back is ordered again after it gets there" {
+  var bench = Bench.new(["a"])
+  expect bench.start_trips() == "send_back a"
+  bench.ask("ann", "a1")
+  expect bench.start_trips() == ""
+  bench.end_trip("a")
+  expect bench.start_trips() == "fetch a"
+}
+
+test "a volume that can't be supplied leaves gaps" {
+  var bench = Bench.new()
+  bench.ask("ann", "a1 a2 b1")
+  _ = bench.start_trips()
+  bench.end_trip("a", :unavailable)
+  expect bench.ready_for("ann") == "(a1) (a2)" and bench.start_trips() == ""
+}
+
+test "a trip that fails is made again a minute later" {
+  var bench = Bench.new(["a", "b"])
+  bench.ask("ann", "a1")
+  expect bench.start_trips() == "fetch a, send_back b"
+  for volume in ["a", "b"] { bench.end_trip(volume, :failed) }
+  bench.now += 59s
+  expect bench.start_trips() == ""
+  bench.now += 1s
+  expect bench.start_trips() == "fetch a, send_back b"
+}

@@ -2,6 +2,7 @@
 // decision and does no I/O. Its callers do the work, and report how that ended.
 import ./demand { Demand, Request, RequestId, Want }
 import ./pages { Item, Page }
+import ./sessions { Session }
 
 // The trips beyond the first limit are kept for urgent requests.
 const max_routine_trips = 8
@@ -22,21 +23,26 @@ pub type Errand = fetch | send_back
 pub data Trip { errand: Errand, volume: Text }
 pub type TripEnd = done | unavailable | failed
 
+pub data Scanner { session: Session? = none }
+
 pub type Room {
   pub readonly demand: Demand,
   pub readonly places: Map<Text, Place>,
+  pub readonly scanners: List<Scanner>,
   idle_limit: Duration,
 }
 
 // `left_out` has the volumes that an earlier run ordered and didn't send back.
 pub fn Room.new(
+  scanner_count: Size,
   idle_limit: Duration,
   take scanned: Set<Page>,
   left_out: [Text],
   now: MonotonicTime,
 ) -> Room {
   places = Map.of(left_out, volume => (volume, Place.unsure(now)))
-  Room { demand: Demand.new(scanned), places, idle_limit }
+  scanners = List.filled(scanner_count, Scanner {})
+  Room { demand: Demand.new(scanned), places, scanners, idle_limit }
 }
 
 pub fn Room.open(edit self, id: RequestId, take request: Request) { @demand.open(id, request) }
@@ -76,7 +82,7 @@ fn Room.idle_volume(self, wants: [Want], now: MonotonicTime) -> Text? {
   needed = Set.of(wants.map(want => want.page.volume))
   for volume, place in @places {
     is_due = match place {
-      :here(last_used) => now - last_used >= @idle_limit
+      :here(last_used) => now - last_used >= @idle_limit and not @is_on_scanner(volume)
       :unsure(retry_at) => now >= retry_at
       :on_order | :going_back => false
     }
@@ -98,4 +104,33 @@ pub fn Room.end_trip(edit self, volume: Str, end: TripEnd, now: MonotonicTime) {
     (some(:on_order | :going_back), _) => @places[volume] = :unsure(now + retry_delay)
     else => panic("only a trip that's under way can end")
   }
+}
+
+fn Scanner.holds(self, volume: Str) -> Bool {
+  @session is some(session) and session.page.volume == volume
+}
+
+fn Room.is_on_scanner(self, volume: Str) -> Bool { @scanners.any(each => each.holds(volume)) }
+
+fn Room.can_use(self, scanner: Scanner, volume: Str) -> Bool {
+  @places.get(volume) is some(:here(_)) and (scanner.holds(volume) or not @is_on_scanner(volume))
+}
+
+// Chooses a scanner's next page. The caller scans it, and then calls `end_page`.
+pub fn Room.start_page(edit self, index: Size) -> Page? {
+  session = @next_session(@scanners[index])
+  @scanners[index].session = session
+  session?.page
+}
+
+fn Room.next_session(self, scanner: Scanner) -> Session? {
+  wants = @demand.wants().filter(want => @can_use(scanner, want.page.volume))
+  if scanner.session is some(session) and session.advanced(wants) is some(next) { return next }
+  sessions.begin(wants)
+}
+
+pub fn Room.end_page(edit self, index: Size, now: MonotonicTime) {
+  session = @scanners[index].session else panic("only a page that was started can end")
+  @places[session.page.volume] = :here(now)
+  @demand.record_scan(session.page)
 }

@@ -1,11 +1,11 @@
-import ./helpers { id_of, page, request_for, summary }
+import ./helpers { id_of, name_of, request_for, summary }
 
 // A room with a clock that the test moves.
 type Bench { room: Room, now: MonotonicTime, turn: Int = 0 }
 
-fn Bench.new(left_out: [Text] = []) -> Bench {
+fn Bench.new(scanners: Size = 1, left_out: [Text] = []) -> Bench {
   now = Clock.monotonic()
-  Bench { room: Room.new(10m, Set(), left_out, now), now }
+  Bench { room: Room.new(scanners, 10m, Set(), left_out, now), now }
 }
 
 fn Bench.ask(edit self, office: Str, names: Str, is_urgent: Bool = false) {
@@ -24,6 +24,27 @@ fn Bench.start_trips(edit self) -> Text {
 
 fn Bench.end_trip(edit self, volume: Str, end: TripEnd = :done) {
   @room.end_trip(volume, end, @now)
+}
+
+fn Bench.fetch_all(edit self) {
+  while @room.start_trip(@now) is some(trip) { @end_trip(trip.volume) }
+}
+
+fn Bench.start_page(edit self, scanner: Size = 0) -> Text {
+  @room.start_page(scanner).map(page => name_of(page)) else "nothing"
+}
+
+fn Bench.end_page(edit self, scanner: Size = 0) { @room.end_page(scanner, @now) }
+
+// Runs the first scanner until it has nothing to do, and lists the pages that it scanned.
+fn Bench.scan_all(edit self) -> Text {
+  var scanned = List<Text>()
+  loop {
+    name = @start_page()
+    if name == "nothing" { return scanned.join(" ") }
+    scanned.push(name)
+    @end_page()
+  }
 }
 
 test "each volume is ordered once, with urgent ones first" {
@@ -56,7 +77,7 @@ test "a volume goes back once it's idle and nobody needs it" {
 }
 
 test "a volume that's on its way back is ordered again after it gets there" {
-  var bench = Bench.new(["a"])
+  var bench = Bench.new(left_out: ["a"])
   expect bench.start_trips() == "send_back a"
   bench.ask("ann", "a1")
   expect bench.start_trips() == ""
@@ -73,7 +94,7 @@ test "a volume that can't be supplied leaves gaps" {
 }
 
 test "a trip that fails is made again a minute later" {
-  var bench = Bench.new(["a", "b"])
+  var bench = Bench.new(left_out: ["a", "b"])
   bench.ask("ann", "a1")
   expect bench.start_trips() == "fetch a, send_back b"
   for volume in ["a", "b"] { bench.end_trip(volume, :failed) }
@@ -81,4 +102,57 @@ test "a trip that fails is made again a minute later" {
   expect bench.start_trips() == ""
   bench.now += 1s
   expect bench.start_trips() == "fetch a, send_back b"
+}
+
+test "overlapping requests share one pass through each volume, oldest request first" {
+  var bench = Bench.new()
+  bench.ask("ann", "b3 b4")
+  bench.ask("bo", "a1 b4 b5 b1")
+  expect bench.start_page() == "nothing"
+  bench.fetch_all()
+  expect bench.scan_all() == "b1 b3 b4 b5 a1"
+  expect bench.ready_for("ann") == "b3 b4" and bench.ready_for("bo") == "a1 b4 b5 b1"
+}
+
+test "a request extends a session with the pages that it hasn't passed" {
+  var bench = Bench.new()
+  bench.ask("ann", "a5 a6")
+  bench.ask("bo", "b1")
+  bench.fetch_all()
+  expect bench.start_page() == "a5"
+  bench.ask("cy", "a4 a5 a6 a7")
+  bench.end_page()
+  expect bench.scan_all() == "a6 a7 b1 a4"
+}
+
+test "scanners work at once, but never on the same volume" {
+  var bench = Bench.new(scanners: 3)
+  bench.ask("ann", "a1 a2 b1")
+  bench.fetch_all()
+  expect [0, 1, 2].map(scanner => bench.start_page(scanner)) == ["a1", "b1", "nothing"]
+}
+
+test "a cancellation shortens a session by the pages that nobody else needs" {
+  var bench = Bench.new()
+  bench.ask("ann", "a1 a2 a3 a4")
+  bench.ask("bo", "a1 a3")
+  bench.fetch_all()
+  expect bench.start_page() == "a1"
+  bench.room.close(id_of("ann"))
+  bench.end_page()
+  expect bench.scan_all() == "a3" and bench.ready_for("bo") == "a1 a3"
+}
+
+test "a volume isn't idle until its last page has ended" {
+  var bench = Bench.new()
+  bench.ask("ann", "a1")
+  bench.fetch_all()
+  expect bench.start_page() == "a1"
+  bench.room.close(id_of("ann"))
+  bench.now += 1h
+  expect bench.start_trips() == ""
+  bench.end_page()
+  expect bench.scan_all() == "" and bench.start_trips() == ""
+  bench.now += 10m
+  expect bench.start_trips() == "send_back a"
 }

@@ -1,0 +1,26 @@
+// Plans a scanner's sessions.
+//
+// A session is one forward pass through one volume. It takes in every wanted page that it hasn't
+// passed yet, whenever that was asked for. It never turns back, so new requests can't keep it going
+// forever while other volumes wait.
+import ./demand { Want }
+import ./pages { Page }
+
+// `page` is the one that the session has reached.
+pub data Session { page: Page }
+
+// Returns a session on the volume that's most pressing, from the first page that's wanted in it.
+pub fn begin(wants: [Want]) -> Session? {
+  lead = try demand.most_pressing(wants)
+  Session { page: Page { volume: lead.page.volume, position: 0 } }.advanced(wants)
+}
+
+// Returns the session at its next wanted page, or none if it's over.
+pub fn Session.advanced(self, wants: [Want]) -> Session? {
+  next = try wants.filter(want => @covers(want)).min_by(want => want.page.position)
+  Session { page: next.page }
+}
+
+fn Session.covers(self, want: Want) -> Bool {
+  want.page.volume == @page.volume and want.page.position >= @page.position
+}

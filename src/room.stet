@@ -125,8 +125,16 @@ pub fn Room.start_page(edit self, index: Size) -> Page? {
 
 fn Room.next_session(self, scanner: Scanner) -> Session? {
   wants = @demand.wants().filter(want => @can_use(scanner, want.page.volume))
-  if scanner.session is some(session) and session.advanced(wants) is some(next) { return next }
-  sessions.begin(wants)
+  session = scanner.session else return sessions.begin(wants)
+  if not session.is_urgent and wants.any(want => @interrupts(want)) { return sessions.begin(wants) }
+  session.advanced(wants) else sessions.begin(wants)
+}
+
+// Changing volumes takes time, so urgent work is left to a free scanner if there's one that can
+// take it.
+fn Room.interrupts(self, want: Want) -> Bool {
+  want.is_urgent
+    and not @scanners.any(each => each.session is none and @can_use(each, want.page.volume))
 }
 
 pub fn Room.end_page(edit self, index: Size, now: MonotonicTime) {

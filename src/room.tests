@@ -156,3 +156,47 @@ test "a volume isn't idle until its last page has ended" {
   bench.now += 10m
   expect bench.start_trips() == "send_back a"
 }
+
+test "an urgent request interrupts after the current page, and then the rest resumes" {
+  var bench = Bench.new()
+  bench.ask("ann", "a1 a2 a3")
+  bench.ask("bo", "b1 b2 b3 b4")
+  bench.fetch_all()
+  expect bench.start_page() == "a1"
+  bench.ask("cy", "b2 b4", is_urgent: true)
+  bench.end_page()
+  expect bench.scan_all() == "b2 b4 a2 a3 b1 b3"
+}
+
+test "urgent pages go first in the volume that's already on the scanner" {
+  var bench = Bench.new(scanners: 2)
+  bench.ask("ann", "a3 a4 a5 a6")
+  bench.fetch_all()
+  expect bench.start_page() == "a3"
+  bench.ask("bo", "a1 a6", is_urgent: true)
+  bench.end_page()
+  expect bench.scan_all() == "a1 a6 a4 a5"
+}
+
+test "a session isn't interrupted for work that a free scanner can take" {
+  var bench = Bench.new(scanners: 2)
+  bench.ask("ann", "a1 a2")
+  bench.fetch_all()
+  expect bench.start_page() == "a1"
+  bench.ask("bo", "b1", is_urgent: true)
+  bench.fetch_all()
+  bench.end_page()
+  expect bench.start_page(0) == "a2" and bench.start_page(1) == "b1"
+}
+
+test "one urgent request doesn't interrupt another" {
+  var bench = Bench.new()
+  bench.ask("ann", "a1 a2", is_urgent: true)
+  bench.ask("bo", "b1 b2", is_urgent: true)
+  _ = bench.start_trips()
+  bench.end_trip("b")
+  expect bench.start_page() == "b1"
+  bench.end_trip("a")
+  bench.end_page()
+  expect bench.scan_all() == "b2 a1 a2"
+}

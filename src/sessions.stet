@@ -6,21 +6,23 @@
 import ./demand { Want }
 import ./pages { Page }
 
-// `page` is the one that the session has reached.
-pub data Session { page: Page }
+// `page` is the one that the session has reached. An urgent session skips routine pages.
+pub data Session { page: Page, is_urgent: Bool }
 
 // Returns a session on the volume that's most pressing, from the first page that's wanted in it.
 pub fn begin(wants: [Want]) -> Session? {
   lead = try demand.most_pressing(wants)
-  Session { page: Page { volume: lead.page.volume, position: 0 } }.advanced(wants)
+  cover = Page { volume: lead.page.volume, position: 0 }
+  Session { page: cover, is_urgent: lead.is_urgent }.advanced(wants)
 }
 
 // Returns the session at its next wanted page, or none if it's over.
 pub fn Session.advanced(self, wants: [Want]) -> Session? {
   next = try wants.filter(want => @covers(want)).min_by(want => want.page.position)
-  Session { page: next.page }
+  Session { ..self, page: next.page }
 }
 
 fn Session.covers(self, want: Want) -> Bool {
+  if @is_urgent and not want.is_urgent { return false }
   want.page.volume == @page.volume and want.page.position >= @page.position
 }

@@ -12,7 +12,13 @@ fn is_volume_id(text: Str) -> Bool {
 // `position` counts every page in the binding from 1, whatever number is printed on it.
 pub data Page { volume: Text, position: Int }
 
-pub type Gap = unknown_volume | no_such_page | missing(note: Text) | unavailable
+pub type Gap =
+  | unknown_volume
+  | no_such_page
+  | missing(note: Text)
+  | unavailable
+  | blurred
+  | unscannable
 
 // Offices read this, so it's only ever about the volume or the page.
 pub fn Gap.explanation(self) -> Text {
@@ -21,6 +27,8 @@ pub fn Gap.explanation(self) -> Text {
     :no_such_page => "the volume has no page with this number"
     :missing(note) => "the library's copy lacks this page: {note}"
     :unavailable => "the stacks couldn't supply the volume"
+    :blurred => "the page came out blurred every time that it was tried"
+    :unscannable => "the page can't be scanned in its present condition"
   }
 }
 

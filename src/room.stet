@@ -11,6 +11,9 @@ pub const max_trips = 16
 // How long to wait before work that failed is tried again.
 const retry_delay = 1m
 
+// A page that comes out blurred this many times in a row is given up.
+const max_blurs = 3
+
 // Where a volume is. One that has no Place is in the stacks.
 pub type Place =
   | on_order
@@ -23,7 +26,12 @@ pub type Errand = fetch | send_back
 pub data Trip { errand: Errand, volume: Text }
 pub type TripEnd = done | unavailable | failed
 
-pub data Scanner { session: Session? = none }
+// `failed` is the scanner's fault, such as a jam, and says nothing about the page.
+pub type PageEnd = sharp | blurred | unscannable | failed
+
+// A scanner leaves alone a volume that it failed on, until the time in `retry_at`. So a broken
+// scanner can't keep a volume from the others, and one awkward volume can't stop the rest.
+pub data Scanner { session: Session? = none, retry_at: Map<Text, MonotonicTime> = Map() }
 
 pub type Room {
   pub readonly demand: Demand,
@@ -112,33 +120,50 @@ fn Scanner.holds(self, volume: Str) -> Bool {
 
 fn Room.is_on_scanner(self, volume: Str) -> Bool { @scanners.any(each => each.holds(volume)) }
 
-fn Room.can_use(self, scanner: Scanner, volume: Str) -> Bool {
+fn Room.can_use(self, scanner: Scanner, volume: Str, now: MonotonicTime) -> Bool {
+  if scanner.retry_at.get(volume) is some(time) and now < time { return false }
   @places.get(volume) is some(:here(_)) and (scanner.holds(volume) or not @is_on_scanner(volume))
 }
 
 // Chooses a scanner's next page. The caller scans it, and then calls `end_page`.
-pub fn Room.start_page(edit self, index: Size) -> Page? {
-  session = @next_session(@scanners[index])
+pub fn Room.start_page(edit self, index: Size, now: MonotonicTime) -> Page? {
+  session = @next_session(@scanners[index], now)
   @scanners[index].session = session
   session?.page
 }
 
-fn Room.next_session(self, scanner: Scanner) -> Session? {
-  wants = @demand.wants().filter(want => @can_use(scanner, want.page.volume))
+fn Room.next_session(self, scanner: Scanner, now: MonotonicTime) -> Session? {
+  wants = @demand.wants().filter(want => @can_use(scanner, want.page.volume, now))
   session = scanner.session else return sessions.begin(wants)
-  if not session.is_urgent and wants.any(want => @interrupts(want)) { return sessions.begin(wants) }
+  if not session.is_urgent and wants.any(want => @interrupts(want, now)) {
+    return sessions.begin(wants)
+  }
+
   session.advanced(wants) else sessions.begin(wants)
 }
 
 // Changing volumes takes time, so urgent work is left to a free scanner if there's one that can
 // take it.
-fn Room.interrupts(self, want: Want) -> Bool {
+fn Room.interrupts(self, want: Want, now: MonotonicTime) -> Bool {
   want.is_urgent
-    and not @scanners.any(each => each.session is none and @can_use(each, want.page.volume))
+    and not @scanners.any(each => each.session is none and @can_use(each, want.page.volume, now))
 }
 
-pub fn Room.end_page(edit self, index: Size, now: MonotonicTime) {
+pub fn Room.end_page(edit self, index: Size, end: PageEnd, now: MonotonicTime) {
   session = @scanners[index].session else panic("only a page that was started can end")
-  @places[session.page.volume] = :here(now)
-  @demand.record_scan(session.page)
+  page = session.page
+  @places[page.volume] = :here(now)
+  @scanners[index].session = Session { ..session, blurs: 0 }
+  match end {
+    :sharp => @demand.record_scan(page)
+    :blurred if session.blurs + 1 < max_blurs => {
+      @scanners[index].session = Session { ..session, blurs: session.blurs + 1 }
+    }
+    :blurred => @demand.give_up(:blurred, each => each == page)
+    :unscannable => @demand.give_up(:unscannable, each => each == page)
+    :failed => {
+      @scanners[index].session = none
+      @scanners[index].retry_at[page.volume] = now + retry_delay
+    }
+  }
 }

@@ -31,10 +31,12 @@ fn Bench.fetch_all(edit self) {
 }
 
 fn Bench.start_page(edit self, scanner: Size = 0) -> Text {
-  @room.start_page(scanner).map(page => name_of(page)) else "nothing"
+  @room.start_page(scanner, @now).map(page => name_of(page)) else "nothing"
 }
 
-fn Bench.end_page(edit self, scanner: Size = 0) { @room.end_page(scanner, @now) }
+fn Bench.end_page(edit self, scanner: Size = 0, end: PageEnd = :sharp) {
+  @room.end_page(scanner, end, @now)
+}
 
 // Runs the first scanner until it has nothing to do, and lists the pages that it scanned.
 fn Bench.scan_all(edit self) -> Text {
@@ -199,4 +201,61 @@ test "one urgent request doesn't interrupt another" {
   bench.end_trip("a")
   bench.end_page()
   expect bench.scan_all() == "b2 a1 a2"
+}
+
+test "a blurred page is redone at once, and is given up after three tries" {
+  var bench = Bench.new()
+  bench.ask("ann", "a1 a2 a3 a4")
+  bench.fetch_all()
+  tries: List<(Text, PageEnd)> = [
+    ("a1", :blurred),
+    ("a1", :blurred),
+    ("a1", :sharp),
+    ("a2", :blurred),
+    ("a2", :blurred),
+    ("a2", :blurred),
+    ("a3", :unscannable),
+  ]
+  for (name, end) in tries {
+    expect bench.start_page() == name
+    bench.end_page(end: end)
+  }
+
+  expect bench.scan_all() == "a4" and bench.ready_for("ann") == "a1 (a2) (a3) a4"
+}
+
+test "a failed scanner's volume goes to another scanner" {
+  var bench = Bench.new(scanners: 2)
+  bench.ask("ann", "a1 b1")
+  bench.fetch_all()
+  expect bench.start_page(0) == "a1"
+  bench.end_page(0, :failed)
+  expect bench.start_page(0) == "b1" and bench.start_page(1) == "a1"
+}
+
+test "a scanner that fails tries again each minute, and loses no page" {
+  var bench = Bench.new()
+  bench.ask("ann", "a1")
+  bench.fetch_all()
+  for _ in 0..20 {
+    expect bench.start_page() == "a1"
+    bench.end_page(end: :failed)
+    expect bench.start_page() == "nothing"
+    bench.now += 1m
+  }
+
+  expect bench.scan_all() == "a1"
+}
+
+test "urgent work isn't left to a free scanner that has just failed on it" {
+  var bench = Bench.new(scanners: 2)
+  bench.ask("ann", "a1 a2")
+  bench.fetch_all()
+  expect bench.start_page(0) == "a1"
+  bench.ask("bo", "b1", is_urgent: true)
+  bench.fetch_all()
+  expect bench.start_page(1) == "b1"
+  bench.end_page(1, :failed)
+  bench.end_page(0)
+  expect bench.start_page(0) == "b1"
 }

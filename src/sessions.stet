@@ -6,8 +6,11 @@
 import ./demand { Want }
 import ./pages { Page }
 
-// `page` is the one that the session has reached. An urgent session skips routine pages.
-pub data Session { page: Page, is_urgent: Bool }
+pub data Session {
+  page: Page,       // The page that the session has reached.
+  is_urgent: Bool,  // An urgent session skips routine pages.
+  blurs: Int = 0,   // How many times in a row that page has come out blurred.
+}
 
 // Returns a session on the volume that's most pressing, from the first page that's wanted in it.
 pub fn begin(wants: [Want]) -> Session? {
@@ -16,10 +19,11 @@ pub fn begin(wants: [Want]) -> Session? {
   Session { page: cover, is_urgent: lead.is_urgent }.advanced(wants)
 }
 
-// Returns the session at its next wanted page, or none if it's over.
+// Returns the session at its next wanted page, or none if it's over. That's the same page again if
+// it came out blurred.
 pub fn Session.advanced(self, wants: [Want]) -> Session? {
   next = try wants.filter(want => @covers(want)).min_by(want => want.page.position)
-  Session { ..self, page: next.page }
+  if next.page == @page { self } else { Session { page: next.page, is_urgent: @is_urgent } }
 }
 
 fn Session.covers(self, want: Want) -> Bool {

@@ -5,7 +5,7 @@ pub type VolumeId = Text where is_volume_id(it), "must be a-z, 0-9 and -, and ca
 
 const id_characters = ascii_set("abcdefghijklmnopqrstuvwxyz0123456789-")
 
-fn is_volume_id(text: Str) -> Bool {
+pub fn is_volume_id(text: Str) -> Bool {
   not text.is_empty() and not text.starts_with("-") and text.skip(0, id_characters) == text.size
 }
 

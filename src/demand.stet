@@ -6,6 +6,10 @@ import ./pages { Gap, Item, Page }
 
 pub data RequestId { office: Text, name: Text }
 
+pub RequestId is Shown {
+  fn text(self) -> LogLine { "{@office}/{@name}" }
+}
+
 // `items` are those that the office hasn't been given yet, in order.
 pub data Request { is_urgent: Bool, received: Moment, items: List<Item> }
 

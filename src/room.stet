@@ -40,6 +40,19 @@ pub type Room {
   idle_limit: Duration,
 }
 
+// How the worker's tasks share one Room.
+pub shared port Planner = Room {
+  open,
+  close,
+  ready,
+  record_delivery,
+  is_idle,
+  start_trip,
+  end_trip,
+  start_page,
+  end_page,
+}
+
 // `left_out` has the volumes that an earlier run ordered and didn't send back.
 pub fn Room.new(
   scanner_count: Size,

@@ -1,0 +1,79 @@
+import system { Disks, FakeDisk, FakeLog }
+import ./helpers { page }
+import ./room { Room }
+
+// The first three pages have been scanned already, and nothing here scans any more.
+with Fs, Disk, Disks, FileInfo, FileControl = FakeDisk.new(),
+  Log = FakeLog.new(),
+  Planner = Room.new(1, 10m, Set.of([page("a1"), page("a2"), page("a3")]), [], Clock.monotonic())
+
+fn new_desk() -> Desk {
+  work = Store.open("work")
+  for name in ["a1", "a2", "a3"] { work.save_scan(page(name), name) }
+  volumes = `{"volumes": [{"id": "a", "title": "Acts", "runs": [{"pages": "1-9", "at": 1}]}]}`
+  Desk.new("offices", Catalog.parse(volumes), work, "png")
+}
+
+fn ask(office: Str, request: Str) {
+  io.make_folders("offices/{office}/requests")
+  io.save("offices/{office}/requests/debate.txt", request)
+}
+
+fn Desk.round(edit self, time: Duration = 1s) {
+  @check_offices()
+  @deliver(Clock.monotonic() + time)
+}
+
+fn extract_of(office: Str) -> Extract {
+  Office.open("offices/{office}").read_extract("debate") else panic("there's no extract")
+}
+
+// Lists an extract's status, and the contents of its files.
+fn received(office: Str) -> Text {
+  extract = extract_of(office)
+  var parts: List<Text> = [extract.status.name]
+  for entry in extract.pages {
+    parts.push(match entry.file {
+      some(file) => io.read_text("offices/{office}/extracts/debate/{file}")
+      none => "gap"
+    })
+  }
+
+  parts.join(" ")
+}
+
+test "an extract follows the order of the citations, and explains its gaps" {
+  var desk = new_desk()
+  ask("ann", "Acts, p. 3\nActs, p. 10\nActs, pp. 1-3")
+  desk.round()
+  expect received("ann") == "complete a3 gap a1 a2 a3" and Planner.is_idle()
+  expect extract_of("ann").pages[..3] == [
+    Entry { citation: "Acts, p. 3", file: "00001.png" },
+    Entry { citation: "Acts, p. 10", gap: "the volume has no page with this number" },
+    Entry { citation: "Acts, p. 1", file: "00003.png" },
+  ]
+}
+
+test "delivery waits at a page that isn't scanned" {
+  var desk = new_desk()
+  ask("ann", "Acts, pp. 3-4\nActs, p. 1")
+  for _ in 0..2 { desk.round() }
+  expect received("ann") == "in_progress a3"
+  expect io.list_names("offices/ann/extracts/debate") == ["00001.png", "extract.json"]
+}
+
+test "when time is short, an urgent extract goes first" {
+  var desk = new_desk()
+  ask("ann", "Acts, pp. 1-2")
+  ask("bo", "urgent\nActs, pp. 1-2")
+  for _ in 0..3 { desk.round(0s) }
+  expect received("ann") == "in_progress a1" and received("bo") == "complete a1 a2"
+}
+
+test "a refusal says why" {
+  var desk = new_desk()
+  ask("ann", "Acts, p. 1\nthe rest")
+  desk.round()
+  expect received("ann") == "refused" and Planner.is_idle()
+  expect extract_of("ann").problem == "line 2 isn't a citation such as 'Hansard 412, pp. 45-48'"
+}

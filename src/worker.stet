@@ -1,0 +1,112 @@
+// The tasks that run at once: the front desk, one for each scanner, and the trips to the stacks.
+// They share nothing but the Planner and the store.
+import queue
+import tasks
+import ./desk { Desk }
+import ./drivers { Driver }
+import ./pages { Page }
+import ./room { PageEnd, Planner, Room, Trip, TripEnd }
+import ./store { Store }
+
+// How often a task with nothing to do looks for work.
+const poll_interval = 1s
+
+pub data Setup {
+  scanner: Driver,
+  stacks: Driver,
+  scanner_count: Size,
+  idle_limit: Duration,
+  until_idle: Bool,
+}
+
+// Works until the task is canceled or, with `until_idle`, until there's nothing left to do.
+pub fn run(edit front_desk: Desk, work: Store, setup: Setup) {
+  with Planner = Room.new(
+    setup.scanner_count,
+    setup.idle_limit,
+    work.scanned(),
+    work.left_out(),
+    Clock.monotonic(),
+  ) {
+    // This comes first, or a volume that an earlier run left out could go back while it's needed.
+    front_desk.check_offices()
+    _ = tasks.all(
+      () => {
+        run_desk(edit front_desk, setup.until_idle)
+        tasks.cancel_siblings()
+      },
+      () => tasks.each_index(setup.scanner_count, index => run_scanner(index, setup.scanner, work)),
+      () => run_trips(setup.stacks, work),
+    )
+  }
+}
+
+fn run_desk(edit front_desk: Desk, until_idle: Bool) {
+  loop {
+    next_round = Clock.monotonic() + poll_interval
+    front_desk.deliver(next_round)
+    if tasks.sleep(next_round - Clock.monotonic()) is not :woke { return }
+    front_desk.check_offices()
+    if until_idle and Planner.is_idle() { return }
+  }
+}
+
+fn run_scanner(index: Int, driver: Driver, work: Store) {
+  while not tasks.is_canceled() {
+    if Planner.start_page(index, Clock.monotonic()) is some(page) {
+      // Even a shutdown waits for the end of the page, so that a good scan isn't thrown away.
+      end = tasks.uncanceled(forever, () => scan_page(index + 1, page, driver, work))
+      Planner.end_page(index, end, Clock.monotonic())
+    } else {
+      _ = tasks.sleep(poll_interval)
+    }
+  }
+}
+
+fn scan_page(scanner: Int, page: Page, driver: Driver, work: Store) -> PageEnd {
+  end: PageEnd = match drivers.scan(driver, scanner, page) {
+    :sharp(image) => {
+      work.save_scan(page, image)
+      :sharp
+    }
+    :blurred => :blurred
+    :unscannable => :unscannable
+    :failed => :failed
+  }
+
+  Log.line("scanner {scanner}: {page.volume} at {page.position}: {end}")
+  end
+}
+
+fn run_trips(driver: Driver, work: Store) {
+  _ = queue.Queue<Trip>.new(room.max_trips).with_handle(
+    trips => tasks.all(
+      () => loop {
+        if Planner.start_trip(Clock.monotonic()) is some(trip) {
+          if not queue.put(trips, trip) { break }
+        } else if tasks.sleep(poll_interval) is not :woke {
+          break
+        }
+      },
+      () => tasks.each_index(room.max_trips, _ => {
+        while queue.pop(trips) is :ok(trip) {
+          end = make_trip(trip, driver, work)
+          Log.line("{trip.volume}: {trip.errand}: {end}")
+          Planner.end_trip(trip.volume, end, Clock.monotonic())
+        }
+      }),
+    )
+  )
+}
+
+// A volume is marked before it's ordered, and until it's known to be back, so that the next run
+// knows of it however this one ends.
+fn make_trip(trip: Trip, driver: Driver, work: Store) -> TripEnd {
+  if trip.errand is :fetch { work.mark_out(trip.volume) }
+  end = drivers.make_trip(driver, trip)
+  if (trip.errand, end) is (:fetch, :unavailable) | (:send_back, :done) {
+    work.mark_back(trip.volume)
+  }
+
+  end
+}

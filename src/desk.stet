@@ -29,23 +29,50 @@ pub fn Desk.new(offices_folder: Path, take catalog: Catalog, store: Store, exten
 fn Desk.office(self, name: Str) -> Office { Office.open("{@offices_folder}/{name}") }
 
 pub fn Desk.check_offices(edit self) {
-  for entry in io.list(@offices_folder) {
-    if entry.stat.kind is not :file { @check_office(entry.name) }
+  present = io.list(@offices_folder).filter(entry => entry.stat.kind is not :file)
+  names = Set.of(present.map(entry => entry.name))
+  for id in @open.keys() {
+    if not names.has(id.office) { @close(id) }
   }
+
+  @seen.retain((name, _) => names.has(name))
+  for name in names { @check_office(name) }
 }
 
 fn Desk.check_office(edit self, office_name: Str) {
   office = @office(office_name)
+  files = office.requests()
   if not @seen.has(office_name) { @seen[office_name] = Map() }
-  for file in office.requests() {
+
+  names = Set.of(files.map(file => file.name))
+  for name in @seen[office_name].keys() {
+    if not names.has(name) { @cancel(office, RequestId { office: office_name, name }) }
+  }
+
+  for file in files {
     if @seen[office_name].get(file.name) == file.version { continue }
     @take_in(office, RequestId { office: office_name, name: file.name })
     @seen[office_name][file.name] = file.version
   }
 }
 
+// The request's file has been removed. The office keeps what it has been given.
+fn Desk.cancel(edit self, office: Office, id: RequestId) {
+  @close(id)
+  if office.read_extract(id.name) is some(extract) and extract.status is :in_progress {
+    office.save_extract(id.name, Extract { ..extract, status: :canceled })
+    Log.line("{id}: canceled")
+  }
+
+  _ = @seen[id.office].swap_remove(id.name)
+}
+
+// The request's file is new or has changed. New text replaces the request and its extract.
 fn Desk.take_in(edit self, office: Office, id: RequestId) {
-  text = office.read_request(id.name) else return refuse(
+  written = office.read_request(id.name)
+  if @open.get(id) is some(open) and written == open.extract.request { return }
+  @close(id)
+  text = written else return refuse(
     office,
     id,
     "",

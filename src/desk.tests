@@ -77,3 +77,50 @@ test "a refusal says why" {
   expect received("ann") == "refused" and Planner.is_idle()
   expect extract_of("ann").problem == "line 2 isn't a citation such as 'Hansard 412, pp. 45-48'"
 }
+
+test "removing a request cancels it, and leaves what was delivered" {
+  var desk = new_desk()
+  ask("ann", "Acts, pp. 3-4")
+  ask("bo", "Acts, p. 3")
+  desk.round()
+  for office in ["ann", "bo"] { io.remove("offices/{office}/requests/debate.txt") }
+  desk.round()
+  expect received("ann") == "canceled a3" and received("bo") == "complete a3" and Planner.is_idle()
+
+  ask("ann", "Acts, pp. 3-4")
+  desk.round()
+  expect received("ann") == "in_progress a3"
+}
+
+test "removing an office ends its requests" {
+  var desk = new_desk()
+  ask("ann", "Acts, p. 4")
+  desk.round()
+  io.remove_tree("offices/ann")
+  desk.round()
+  expect Planner.is_idle() and io.list_names("offices").is_empty()
+}
+
+test "an edit replaces the request, and none of the old extract is left" {
+  var desk = new_desk()
+  ask("ann", "Acts, pp. 1-4")
+  desk.round()
+  ask("ann", "Acts, pp. 3-")
+  desk.round()
+  expect received("ann") == "refused" and Planner.is_idle()
+  ask("ann", "Acts, p. 3")
+  desk.round()
+  expect received("ann") == "complete a3"
+  expect io.list_names("offices/ann/extracts/debate") == ["00001.png", "extract.json"]
+}
+
+test "saving the same text again doesn't lose the request's turn" {
+  var desk = new_desk()
+  ask("ann", "Acts, pp. 3-4")
+  desk.round()
+  before = extract_of("ann")
+  _ = tasks.sleep(1m)
+  ask("ann", "Acts, pp. 3-4")
+  desk.round()
+  expect extract_of("ann") == before
+}

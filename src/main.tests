@@ -1,7 +1,8 @@
 // These tests run the real main on a simulated machine. The scripts in test/ use a real one.
 import json
 import server/scenarios {
-  CommandResult, HostProcess, read_file, run_command, start_command, wait, wait_for, write_file,
+  CommandResult, HostProcess, read_file, remove_file, run_command, start_command, wait, wait_for,
+  write_file,
 }
 import ./fake_library { Equipment, Library }
 import ./offices { Extract }
@@ -27,6 +28,8 @@ fn with_library(scene: fn()) {
 fn ask(office: Str, request: Str) {
   write_file("lib/offices/{office}/requests/debate.txt", request)
 }
+
+fn cancel(office: Str) { remove_file("lib/offices/{office}/requests/debate.txt") }
 
 fn start_worker(scanners: Int = 1) -> HostProcess {
   start_command("{command} --scanners {scanners} --keep 1m --until-idle")
@@ -95,6 +98,19 @@ test "a late request extends a session, and an urgent one interrupts it" with sc
     finish(process)
     expect scans() == "a3 a4 a5 a6 a7 b1 b2 a1 a8 a9"
     expect received("bo") == "complete a1 a3 a5"
+  })
+}
+
+test "a cancellation leaves the pages that another office needs" with scenarios {
+  with_library(() => {
+    ask("ann", "Acts, pp. 1-9\nBills, p. 1")
+    ask("bo", "Acts, p. 3\nActs, p. 7")
+    process = start_worker()
+    wait_for_scans(2)
+    cancel("ann")
+    finish(process)
+    expect scans() == "a1 a2 a3 a7"
+    expect received("ann") == "canceled a1 a2" and received("bo") == "complete a3 a7"
   })
 }
 

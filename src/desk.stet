@@ -15,8 +15,8 @@ pub type Desk {
   catalog: Catalog,
   store: Store,
   extension: Text,
-  // For each office, the version of each request file that has been dealt with.
-  seen: Map<Text, Map<Text, io.Stat>> = Map(),
+  // For each office, the version of each request file that has been dealt with, if any has.
+  seen: Map<Text, Map<Text, io.Stat?>> = Map(),
   open: Map<RequestId, OpenRequest> = Map(),
 }
 
@@ -42,7 +42,10 @@ pub fn Desk.check_offices(edit self) {
 fn Desk.check_office(edit self, office_name: Str) {
   office = @office(office_name)
   files = office.requests()
-  if not @seen.has(office_name) { @seen[office_name] = Map() }
+  if not @seen.has(office_name) {
+    // An extract with no request may have been canceled while the worker wasn't running.
+    @seen[office_name] = Map.of(office.extract_names(), name => (name, none))
+  }
 
   names = Set.of(files.map(file => file.name))
   for name in @seen[office_name].keys() {
@@ -50,7 +53,7 @@ fn Desk.check_office(edit self, office_name: Str) {
   }
 
   for file in files {
-    if @seen[office_name].get(file.name) == file.version { continue }
+    if @seen[office_name].get(file.name) is some(known) and known == file.version { continue }
     @take_in(office, RequestId { office: office_name, name: file.name })
     @seen[office_name][file.name] = file.version
   }
@@ -67,7 +70,8 @@ fn Desk.cancel(edit self, office: Office, id: RequestId) {
   _ = @seen[id.office].swap_remove(id.name)
 }
 
-// The request's file is new or has changed. New text replaces the request and its extract.
+// The request's file is new to this run, or has changed. New text replaces the request and its
+// extract, and the same text carries on from where its extract has got to.
 fn Desk.take_in(edit self, office: Office, id: RequestId) {
   written = office.read_request(id.name)
   if @open.get(id) is some(open) and written == open.extract.request { return }
@@ -80,30 +84,43 @@ fn Desk.take_in(edit self, office: Office, id: RequestId) {
   )
 
   form = citations.parse_form(text) catch e { return refuse(office, id, text, e.explanation()) }
-  items = @catalog.translate(form.citations)
-  extract = Extract {
-    status: :in_progress,
-    request: text,
-    received: Clock.now(),
-    cited: items.size,
+  earlier = office.read_extract(id.name)
+  if earlier is some(done) and done.request == text and done.status is :complete { return }
+
+  var items = @catalog.translate(form.citations)
+  extract = match earlier {
+    some(begun) if can_resume(begun, text, items.size) => begun
+    else => replace_extract(office, id, Extract {
+      status: :in_progress,
+      request: text,
+      received: Clock.now(),
+      cited: items.size,
+    })
   }
 
-  office.clear_extract(id.name)
-  office.save_extract(id.name, extract)
+  items.remove_range(0, extract.pages.size)
   Planner.open(id, Request { is_urgent: form.is_urgent, received: extract.received, items })
   @open[id] = OpenRequest { is_urgent: form.is_urgent, extract }
   Log.line("{id}: accepted")
 }
 
-fn refuse(office: Office, id: RequestId, request: Str, problem: Str) {
-  office.clear_extract(id.name)
-  office.save_extract(id.name, Extract {
-    status: :refused,
-    problem,
-    request,
-    received: Clock.now(),
-  })
+// The office may have edited the extract, so its counts are checked too.
+fn can_resume(extract: Extract, request: Str, cited: Int) -> Bool {
+  extract.status is :in_progress
+    and extract.request == request
+    and extract.cited == cited
+    and extract.pages.size < cited
+}
 
+fn replace_extract(office: Office, id: RequestId, take extract: Extract) -> Extract {
+  office.clear_extract(id.name)
+  office.save_extract(id.name, extract)
+  extract
+}
+
+fn refuse(office: Office, id: RequestId, request: Str, problem: Str) {
+  refusal = Extract { status: :refused, problem, request, received: Clock.now() }
+  _ = replace_extract(office, id, refusal)
   Log.line("{id}: refused")
 }
 

@@ -124,3 +124,15 @@ test "saving the same text again doesn't lose the request's turn" {
   desk.round()
   expect extract_of("ann") == before
 }
+
+test "an extract with impossible counts is made again" {
+  var desk = new_desk()
+  request = "Acts, pp. 1-2"
+  ask("ann", request)
+  (cited, entries) = each((9, 1), (2, 2), (2, 5))
+  forged = List.filled(entries, Entry { citation: "?" })
+  extract = Extract { status: :in_progress, request, received: Clock.now(), cited, pages: forged }
+  Office.open("offices/ann").save_extract("debate", extract)
+  desk.round()
+  expect received("ann") == "complete a1 a2"
+}

@@ -143,6 +143,53 @@ test "a page from an earlier run needs neither a scan nor its volume" with scena
   })
 }
 
+fn stop(process: HostProcess) {
+  process.signal(:term)
+  expect process.wait_for_exit(1m) == 143
+}
+
+test "a stop waits for the page, and the next run carries on in the same order" with scenarios {
+  with_library(() => {
+    Library.answer("b1", [4])
+    ask("bo", "Bills, pp. 1-4")
+    process = start_worker()
+    wait_for_scans(1)
+    ask("ann", "Bills, p. 9\nActs, p. 1")
+    wait_for_scans(2)
+    stop(process)
+    expect scans() == "b1 b2 b3" and received("bo") == "in_progress gap b2"
+    before = extract_of("bo")
+
+    finish(start_worker())
+    expect scans() == "b1 b2 b3 b4 b9 a1"
+    expect received("bo") == "complete gap b2 b3 b4"
+      and extract_of("bo").received == before.received
+  })
+}
+
+test "a cancellation while the worker is stopped counts, and its volume goes back" with scenarios {
+  with_library(() => {
+    ask("ann", "Acts, pp. 1-9")
+    process = start_worker()
+    wait_for_scans(1)
+    stop(process)
+    cancel("ann")
+    finish(start_worker())
+    expect scans() == "a1 a2" and received("ann") == "canceled a1"
+  })
+}
+
+test "a complete extract is left as it is" with scenarios {
+  with_library(() => {
+    Library.answer("a1", [4])
+    ask("ann", "Acts, pp. 1-2")
+    finish(start_worker())
+    before = extract_of("ann")
+    finish(start_worker())
+    expect extract_of("ann") == before and scans() == "a1 a2"
+  })
+}
+
 test "the worker says why it can't start" with scenarios {
   with_library(() => {
     process = start_command(command)

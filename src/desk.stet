@@ -10,6 +10,11 @@ import ./pages { Item }
 import ./room { Planner }
 import ./store { Store }
 
+// How long a chore is put off after it fails.
+const retry_delay = 1m
+
+const not_text = "a request has to be a plain file of UTF-8 text, up to 1 MiB"
+
 pub type Desk {
   offices_folder: Path,
   catalog: Catalog,
@@ -18,7 +23,10 @@ pub type Desk {
   // For each office, the version of each request file that has been dealt with, if any has.
   seen: Map<Text, Map<Text, io.Stat?>> = Map(),
   open: Map<RequestId, OpenRequest> = Map(),
+  put_off_until: Map<Chore, MonotonicTime> = Map(),
 }
+
+type Chore = check(office: Text) | take_in(RequestId) | cancel(RequestId) | deliver(RequestId)
 
 data OpenRequest { is_urgent: Bool, extract: Extract }
 
@@ -28,19 +36,42 @@ pub fn Desk.new(offices_folder: Path, take catalog: Catalog, store: Store, exten
 
 fn Desk.office(self, name: Str) -> Office { Office.open("{@offices_folder}/{name}") }
 
+// Trouble with one folder or file mustn't hold up the others, so a failure only puts off its chore.
+fn Desk.attempt(edit self, chore: Chore, work: fn(edit Desk) fails io.Error) {
+  if @put_off_until.has(chore) or tasks.is_canceled() { return }
+  work(edit self) catch e {
+    if tasks.is_canceled() { return }
+    Log.line("{e} (trying again in {retry_delay})")
+    @put_off_until[chore] = Clock.monotonic() + retry_delay
+  }
+}
+
+pub fn Desk.has_chores_left(self) -> Bool { not @put_off_until.is_empty() }
+
 pub fn Desk.check_offices(edit self) {
-  present = io.list(@offices_folder).filter(entry => entry.stat.kind is not :file)
-  names = Set.of(present.map(entry => entry.name))
-  for id in @open.keys() {
-    if not names.has(id.office) { @close(id) }
+  now = Clock.monotonic()
+  @put_off_until.retain((_, time) => now < time)
+
+  names = Set.of(io.list_names(@offices_folder))
+  for name in @seen.keys() {
+    if not names.has(name) { @forget_office(name) }
   }
 
-  @seen.retain((name, _) => names.has(name))
-  for name in names { @check_office(name) }
+  for name in names {
+    @attempt(:check(name), (edit desk) => desk.check_office(name))
+  }
+}
+
+fn Desk.forget_office(edit self, name: Str) {
+  files = @seen.swap_remove(name) else return
+  for file_name, _ in files { @close(RequestId { office: name, name: file_name }) }
 }
 
 fn Desk.check_office(edit self, office_name: Str) {
-  office = @office(office_name)
+  office = @office(office_name) catch io.Error { reason: :not_folder, .. } {
+    return @forget_office(office_name)
+  }
+
   files = office.requests()
   if not @seen.has(office_name) {
     // An extract with no request may have been canceled while the worker wasn't running.
@@ -49,25 +80,33 @@ fn Desk.check_office(edit self, office_name: Str) {
 
   names = Set.of(files.map(file => file.name))
   for name in @seen[office_name].keys() {
-    if not names.has(name) { @cancel(office, RequestId { office: office_name, name }) }
+    if names.has(name) { continue }
+    id = RequestId { office: office_name, name }
+    @close(id)
+    @seen[office_name][name] = none
+    @attempt(:cancel(id), (edit desk) => {
+      mark_canceled(office, id)
+      _ = desk.seen[office_name].swap_remove(name)
+    })
   }
 
   for file in files {
     if @seen[office_name].get(file.name) is some(known) and known == file.version { continue }
-    @take_in(office, RequestId { office: office_name, name: file.name })
-    @seen[office_name][file.name] = file.version
+    id = RequestId { office: office_name, name: file.name }
+    @seen[office_name][file.name] = none
+    @attempt(:take_in(id), (edit desk) => {
+      desk.take_in(office, id)
+      desk.seen[office_name][file.name] = file.version
+    })
   }
 }
 
-// The request's file has been removed. The office keeps what it has been given.
-fn Desk.cancel(edit self, office: Office, id: RequestId) {
-  @close(id)
+// The office keeps what it has been given.
+fn mark_canceled(office: Office, id: RequestId) {
   if office.read_extract(id.name) is some(extract) and extract.status is :in_progress {
     office.save_extract(id.name, Extract { ..extract, status: :canceled })
     Log.line("{id}: canceled")
   }
-
-  _ = @seen[id.office].swap_remove(id.name)
 }
 
 // The request's file is new to this run, or has changed. New text replaces the request and its
@@ -76,13 +115,7 @@ fn Desk.take_in(edit self, office: Office, id: RequestId) {
   written = office.read_request(id.name)
   if @open.get(id) is some(open) and written == open.extract.request { return }
   @close(id)
-  text = written else return refuse(
-    office,
-    id,
-    "",
-    "a request has to be a plain file of UTF-8 text, up to 1 MiB",
-  )
-
+  text = written else return refuse(office, id, "", not_text)
   form = citations.parse_form(text) catch e { return refuse(office, id, text, e.explanation()) }
   earlier = office.read_extract(id.name)
   if earlier is some(done) and done.request == text and done.status is :complete { return }
@@ -131,7 +164,7 @@ pub fn Desk.deliver(edit self, deadline: MonotonicTime) {
   for id in ids {
     ready = Planner.ready(id)
     if ready.is_empty() { continue }
-    @deliver_items(id, ready, deadline)
+    @attempt(:deliver(id), (edit desk) => desk.deliver_items(id, ready, deadline))
     if Clock.monotonic() >= deadline { return }
   }
 }
@@ -172,4 +205,5 @@ fn Desk.deliver_item(self, office: Office, id: RequestId, number: Int, item: Ite
 fn Desk.close(edit self, id: RequestId) {
   Planner.close(id)
   _ = @open.swap_remove(id)
+  _ = @put_off_until.swap_remove(:deliver(id))
 }

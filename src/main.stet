@@ -56,6 +56,10 @@ fn serve(options: Options) -> u8 {
   }
 
   worker.run(edit front_desk, work, setup)
+  if front_desk.has_chores_left() and not tasks.is_canceled() {
+    return report(1, "some offices' files couldn't be read or written")
+  }
+
   0
 }
 

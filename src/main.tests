@@ -1,8 +1,8 @@
 // These tests run the real main on a simulated machine. The scripts in test/ use a real one.
 import json
 import server/scenarios {
-  CommandResult, HostProcess, read_file, remove_file, run_command, start_command, wait, wait_for,
-  write_file,
+  CommandResult, HostProcess, main_host, read_file, remove_file, run_command, set_disk_fault,
+  start_command, wait, wait_for, write_file,
 }
 import ./fake_library { Equipment, Library }
 import ./offices { Extract }
@@ -187,6 +187,42 @@ test "a complete extract is left as it is" with scenarios {
     before = extract_of("ann")
     finish(start_worker())
     expect extract_of("ann") == before and scans() == "a1 a2"
+  })
+}
+
+test "a full disk costs time, but no scan" with scenarios {
+  with_library(() => {
+    ask("ann", "Acts, pp. 1-3")
+    process = start_worker()
+    wait_for_scans(1)
+    set_disk_fault(:full)
+    wait(5m)
+    set_disk_fault(:ok)
+    finish(process)
+    expect scans() == "a1 a2 a3" and received("ann") == "complete a1 a2 a3"
+  })
+}
+
+test "one office's broken folder doesn't hold up another" with scenarios {
+  with_library(() => {
+    for office in ["ann", "bo"] { ask(office, "Acts, p. 1") }
+    write_file("lib/offices/ann/extracts", "not a folder")
+    expect run_command("{command} --until-idle").exit_code == 1
+    expect received("bo") == "complete a1"
+  })
+}
+
+test "a folder that can't be read for a while cancels nothing" with scenarios {
+  with_library(() => {
+    ask("ann", "Acts, pp. 1-3")
+    process = start_worker()
+    wait_for_scans(1)
+    main_host().edit_disk(disk => { disk.denied = ["lib/offices/ann"] })
+    wait(5m)
+    main_host().edit_disk(disk => { disk.denied = [] })
+    expect scans() == "a1 a2 a3" and received("ann") == "in_progress a1"
+    finish(process)
+    expect received("ann") == "complete a1 a2 a3"
   })
 }
 

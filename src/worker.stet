@@ -1,5 +1,6 @@
 // The tasks that run at once: the front desk, one for each scanner, and the trips to the stacks.
 // They share nothing but the Planner and the store.
+import io
 import queue
 import tasks
 import ./desk { Desk }
@@ -10,6 +11,8 @@ import ./store { Store }
 
 // How often a task with nothing to do looks for work.
 const poll_interval = 1s
+
+const save_retry_delay = 10s
 
 pub data Setup {
   scanner: Driver,
@@ -66,7 +69,7 @@ fn run_scanner(index: Int, driver: Driver, work: Store) {
 fn scan_page(scanner: Int, page: Page, driver: Driver, work: Store) -> PageEnd {
   end: PageEnd = match drivers.scan(driver, scanner, page) {
     :sharp(image) => {
-      work.save_scan(page, image)
+      keep_scan(page, image, work)
       :sharp
     }
     :blurred => :blurred
@@ -76,6 +79,19 @@ fn scan_page(scanner: Int, page: Page, driver: Driver, work: Store) -> PageEnd {
 
   Log.line("scanner {scanner}: {page.volume} at {page.position}: {end}")
   end
+}
+
+// If the disk is full, the scanner waits with the image, since otherwise it would scan it again.
+fn keep_scan(page: Page, image: [u8], work: Store) {
+  loop {
+    work.save_scan(page, image) catch e {
+      Log.line("{e} (trying again in {save_retry_delay})")
+      _ = tasks.sleep(save_retry_delay)
+      continue
+    }
+
+    return
+  }
 }
 
 fn run_trips(driver: Driver, work: Store) {
@@ -90,7 +106,11 @@ fn run_trips(driver: Driver, work: Store) {
       },
       () => tasks.each_index(room.max_trips, _ => {
         while queue.pop(trips) is :ok(trip) {
-          end = make_trip(trip, driver, work)
+          end = make_trip(trip, driver, work) catch io.Error(e) {
+            Log.line("{e}")
+            :failed
+          }
+
           Log.line("{trip.volume}: {trip.errand}: {end}")
           Planner.end_trip(trip.volume, end, Clock.monotonic())
         }

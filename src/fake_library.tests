@@ -1,5 +1,7 @@
 // The scanners and the stacks, for tests that run the real main. They check the rules as they go.
 import tasks
+import unix
+import server/scenarios { process_with_pid }
 
 pub const catalog_text = """
   \{"volumes": [
@@ -17,17 +19,22 @@ pub data Equipment {
   // The exit codes to give in turn for a scan, for "fetch a" or for "return a". After them, it's 0.
   codes: Map<Text, List<u8>> = Map(),
   history: List<Text> = [],
+  sharp: List<Text> = [],
   volumes_out: Set<Text> = Set(),
-  scanning: Map<Int, Text> = Map(),
+  scanning: List<UnderWay> = [],
 }
+
+pub data UnderWay { scanner: Int, volume: Text, pid: Int }
 
 pub shared port Library = Equipment {
   answer,
   begin_scan,
   end_scan,
   end_trip,
-  forget_scans_under_way,
+  under_way,
+  forget,
   scans,
+  good_scans,
   trips,
   out,
 }
@@ -40,19 +47,21 @@ fn Equipment.next_code(edit self, call: Str) -> u8 {
   if codes.is_empty() { 0 } else { codes.remove(0) }
 }
 
-fn Equipment.begin_scan(edit self, scanner: Int, volume: Str) {
-  expect @volumes_out.has(volume)
-  expect not @scanning.has(scanner) and not @scanning.values().has(volume)
-  @scanning[scanner] = volume
+fn Equipment.begin_scan(edit self, scan: UnderWay) {
+  expect @volumes_out.has(scan.volume)
+  expect @scanning.all(other => other.scanner != scan.scanner and other.volume != scan.volume)
+  @scanning.push(scan)
 }
 
-fn Equipment.end_scan(edit self, scanner: Int, name: Str) -> u8 {
-  _ = @scanning.swap_remove(scanner)
-  @next_code(name)
+fn Equipment.end_scan(edit self, scan: UnderWay, name: Str) -> u8 {
+  @forget(scan)
+  code = @next_code(name)
+  if code == 0 { @sharp.push(name) }
+  code
 }
 
 fn Equipment.end_trip(edit self, errand: Str, volume: Str) -> u8 {
-  expect not @scanning.values().has(volume)
+  expect @scanning.all(scan => scan.volume != volume)
   code = @next_code("{errand} {volume}")
   if code == 0 {
     _ = if errand == "fetch" { @volumes_out.add(volume) } else { @volumes_out.swap_remove(volume) }
@@ -61,22 +70,28 @@ fn Equipment.end_trip(edit self, errand: Str, volume: Str) -> u8 {
   code
 }
 
-// A program that's killed never reports the end of its scan.
-fn Equipment.forget_scans_under_way(edit self) { @scanning.clear() }
-
+fn Equipment.forget(edit self, scan: UnderWay) { @scanning.retain(other => other != scan) }
+fn Equipment.under_way(self) -> List<UnderWay> { @scanning }
 fn Equipment.scans(self) -> List<Text> { @history.filter(call => not call.contains(" ")) }
+fn Equipment.good_scans(self) -> List<Text> { @sharp }
 fn Equipment.trips(self) -> List<Text> { @history.filter(call => call.contains(" ")) }
 fn Equipment.out(self) -> List<Text> { @volumes_out.keys().sorted() }
 
 pub fn play(program: Str) -> u8 {
+  // A program that's killed never reports the end of its scan.
+  for scan in Library.under_way() {
+    if process_with_pid(scan.pid).exit_code() is not none { Library.forget(scan) }
+  }
+
   arguments = Env.args().map(argument => argument.bytes.utf8_lossy())
   match (program, arguments[..]) {
     ("scanner", [number, volume, position]) => {
       scanner = number.to_int() else panic("a scanner has a number")
       name = "{volume}{(position.to_int() else panic("a position is a number")) - 10}"
-      Library.begin_scan(scanner, volume)
+      scan = UnderWay { scanner, volume, pid: Process.pid() }
+      Library.begin_scan(scan)
       _ = tasks.sleep(scan_time)
-      code = Library.end_scan(scanner, name)
+      code = Library.end_scan(scan, name)
       Console.print(if code == 0 { name } else { "a smear" })
       code
     }

@@ -1,4 +1,5 @@
 // These tests run the real main on a simulated machine. The scripts in test/ use a real one.
+import io
 import json
 import server/scenarios {
   CommandResult, HostProcess, main_host, read_file, remove_file, run_command, set_disk_fault,
@@ -239,5 +240,129 @@ test "the worker says why it can't start" with scenarios {
     write_file("lib/catalog.json", "[]")
     refused = run_command(command)
     expect refused.exit_code == 2 and refused.stderr.starts_with("scanroom: catalog.json: ")
+  })
+}
+
+// Every file in an office's folder, with its contents. The time of receipt is the office's own
+// doing.
+fn everything_of(office: Str) -> List<(Text, Text)> {
+  names = main_host().run_function(() => io.list_names("lib/offices/{office}/extracts/debate"))
+  time = json.encode(extract_of(office).received)
+  names.map(name => (name, (delivered(office, name) else panic("it's listed")).replace(time, "")))
+}
+
+type OtherOffice = before | alongside | urgently | cancels
+
+test "an extract is the same whoever else asks" with scenarios {
+  with_library(() => {
+    ask("ann", "Acts, pp. 2-4\nActs, p. 99")
+    finish(start_worker())
+    alone = everything_of("ann")
+    main_host().run_function(() => {
+      io.remove_tree("lib/work")
+      io.remove_tree("lib/offices/ann")
+    })
+
+    other = each(OtherOffice.all)
+    ask("bo", if other is :urgently { "urgent\nActs, pp. 3-6" } else { "ACTS, pp. 3-6" })
+    if other is :before { finish(start_worker()) }
+    ask("ann", "Acts, pp. 2-4\nActs, p. 99")
+    process = start_worker()
+    if other is :cancels {
+      wait_for_scans(4)
+      cancel("bo")
+    }
+
+    finish(process)
+    expect everything_of("ann") == alone and alone.size == 4
+  })
+}
+
+test "whatever fails, the next run completes every extract and returns every volume"
+    with scenarios {
+  with_library(() => {
+    ask("ann", "Acts, pp. 1-2\nBills, p. 1")
+    ask("bo", "Acts, pp. 2-3")
+    process = simulate(() => {
+      started = start_worker(scanners: 2)
+      _ = started.wait_for_exit(5m)
+      started
+    })
+
+    if process.exit_code() is none { process.signal(:kill) }
+    wait(1m)
+    stored = ["a1", "a2", "a3", "b1"].filter(name => {
+      position = (name[1..].to_int() else panic("it ends in a number")) + 10
+      read_file("lib/work/scans/{name[..1]}/{position}") is not none
+    })
+
+    earlier = Library.scans().size
+
+    finish(start_worker(scanners: 2))
+    expect received("ann") == "complete a1 a2 b1" and received("bo") == "complete a2 a3"
+    expect Library.scans()[earlier..].all(name => not stored.has(name))
+  })
+}
+
+type Member = ann | bo | cy
+type Title = acts | bills | codes
+type Small = Int where 1 <= it <= 4
+data Cited { title: Title, first: Small, count: Small }
+
+type Action =
+  | ask(Member, is_urgent: Bool, Cited, Cited)
+  | cancel(Member)
+  | wait(Small)
+  | blur(Title, Small)
+  | restart
+
+type Actions = List<Action> where it.size <= 12
+
+fn Cited.line(self) -> Text { "{@title}, pp. {@first}-{@first + @count - 1}" }
+
+fn Cited.images(self) -> List<Text> {
+  List.filled_by(@count, i => "{@title.name[..1]}{@first + i}")
+}
+
+test "however requests come and go, each gets its pages and none is scanned twice" (
+  actions: Actions,
+  scanners: Small,
+) with scenarios {
+  with_library(() => {
+    var expected = Map<Member, List<Text>>(), blurry = Set<Text>()
+    always_on = "{command} --scanners {scanners} --keep 20s"
+    var process = start_command(always_on)
+    wait(1s)
+    for action in actions {
+      match action {
+        :ask(member, is_urgent, first, second) => {
+          ask(
+            member.name,
+            "{if is_urgent { "urgent" } else { "" }}\n{first.line()}\n{second.line()}",
+          )
+          expected[member] = first.images() + second.images()
+        }
+        :cancel(member) => if expected.swap_remove(member) is not none { cancel(member.name) }
+        :wait(turns) => wait(13s * turns)
+        :blur(title, number) => {
+          name = "{title.name[..1]}{number}"
+          if blurry.add(name) { Library.answer(name, [3, 3]) }
+        }
+        :restart => {
+          stop(process)
+          process = start_command(always_on)
+          wait(1s)
+        }
+      }
+    }
+
+    stop(process)
+    finish(start_worker(scanners))
+    for member, images in expected {
+      expect received(member.name) == "complete {images.join(" ")}"
+    }
+
+    good = Library.good_scans()
+    expect Set.of(good).size == good.size
   })
 }

@@ -4,6 +4,9 @@ import unicode
 // Offices aren't trusted, so one request can't ask for an endless amount of work.
 pub const max_request_pages = 10_000
 
+// An extract repeats a title for each of its pages.
+const max_title_bytes = 500
+
 pub type Numbering = roman | arabic
 pub type PageNumber = Int where 1 <= it <= 999_999
 
@@ -14,11 +17,12 @@ pub data Citation { title: Text, pages: Span }
 pub data Form { is_urgent: Bool, citations: List<Citation> }
 
 // Why a request can't be accepted.
-pub type Refusal = bad_line(number: Int) | no_citations | too_many_pages
+pub type Refusal = bad_line(number: Int) | long_title(line: Int) | no_citations | too_many_pages
 
 pub fn Refusal.explanation(self) -> Text {
   match self {
     :bad_line(number) => "line {number} isn't a citation such as 'Hansard 412, pp. 45-48'"
+    :long_title(line) => "the title on line {line} has more than {max_title_bytes} bytes"
     :no_citations => "the request cites no pages"
     :too_many_pages => "the request cites more than {max_request_pages.with_commas()} pages"
   }
@@ -127,6 +131,7 @@ pub fn parse_form(text: Str) -> Form {
     }
 
     citation = parse_citation(line) else fail Refusal.bad_line(index + 1)
+    if citation.title.size > max_title_bytes { fail Refusal.long_title(index + 1) }
     page_count += citation.pages.size()
     if page_count > max_request_pages { fail Refusal.too_many_pages }
     form.citations.push(citation)

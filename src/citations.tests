@@ -44,6 +44,11 @@ test "a request cites from 1 to 10,000 pages" {
   expect parse_form("Acts, pp. 1-9999\nActs, pp. 1-2") fails Refusal.too_many_pages
 }
 
+test "a title has at most 500 bytes" {
+  expect parse_form("{"a".repeat(500)}, p. 1") succeeds
+  expect parse_form("{"a".repeat(501)}, p. 1") fails Refusal.long_title(1)
+}
+
 test "no text makes the reader panic" (text: Text) {
   _ = parse_form(text) catch _ { return }
 }

@@ -18,19 +18,78 @@ pub data Want { page: Page, is_urgent: Bool, received: Moment }
 
 // Urgent requests come first, and then older ones.
 pub fn most_pressing(wants: [Want]) -> Want? {
+  claim (result is none) == wants.is_empty()
+  claim if result is some(lead) {
+    wants.has(lead) and every want in wants { lead.is_urgent or not want.is_urgent }
+  }
+
   wants.min_by(want => (not want.is_urgent, want.received))
 }
 
 pub type Demand { pub readonly requests: Map<RequestId, Request>, pub readonly scanned: Set<Page> }
+  // A good scan is never forgotten.
+  claim every method {
+    every page in (old self).scanned { @scanned.has(page) }
+  }
+
+pub spec fn Request.cites(self, page: Page) -> Bool {
+  any item in @items { item.source is :page(cited) and cited == page }
+}
+
+pub spec fn Demand.waits_for(self, page: Page) -> Bool {
+  not @scanned.has(page) and any _, request in @requests { request.cites(page) }
+}
+
+pub spec fn Demand.waits_urgently_for(self, page: Page) -> Bool {
+  not @scanned.has(page)
+    and any _, request in @requests { request.is_urgent and request.cites(page) }
+}
+
+spec fn Demand.is_settled(self, item: Item) -> Bool {
+  match item.source {
+    :page(page) => @scanned.has(page)
+    :gap(_) => true
+  }
+}
 
 pub fn Demand.new(take scanned: Set<Page>) -> Demand { Demand { requests: Map(), scanned } }
 
 pub fn Demand.open(edit self, id: RequestId, take request: Request) { @requests[id] = request }
 
 // Ends a request, whether it's complete or canceled.
-pub fn Demand.close(edit self, id: RequestId) { _ = @requests.swap_remove(id) }
+pub fn Demand.close(edit self, id: RequestId) {
+  claim not @requests.has(id) and identical(@scanned, old @scanned)
+  claim every other: RequestId {
+    other == id or @requests.get(other) == (old @requests).get(other)
+  }
+
+  // Whatever another request was waiting for is still waited for.
+  claim every other, request in old @requests {
+    every page: Page {
+      if other != id and request.cites(page) and not (old @scanned).has(page) { @waits_for(page) }
+    }
+  }
+
+  _ = @requests.swap_remove(id)
+}
 
 pub fn Demand.wants(self) -> List<Want> {
+  claim every want in result {
+    @waits_for(want.page) and if want.is_urgent { @waits_urgently_for(want.page) }
+  }
+
+  claim every page: Page {
+    if @waits_for(page) {
+      any want in result { want.page == page }
+    }
+  }
+
+  claim every page: Page {
+    if @waits_urgently_for(page) {
+      any want in result { want.page == page and want.is_urgent }
+    }
+  }
+
   var wants = List<Want>()
   for _, request in @requests {
     for item in request.items {
@@ -59,9 +118,28 @@ pub fn Demand.give_up(edit self, gap: Gap, is_lost: fn(Page) -> Bool) {
 
 // Returns the items that can be delivered now, which end at the first page that isn't scanned.
 pub fn Demand.ready(self, id: RequestId) -> List<Item> {
+  claim match @requests.get(id) {
+    some(own) => result.size <= own.items.size
+      and result == own.items[..result.size]
+      and (result.size == own.items.size or not @is_settled(own.items[result.size]))
+    none => result.is_empty()
+  }
+
+  claim every item in result { @is_settled(item) }
+
   request = @requests.get(id) else return []
   waiting = request.items.find_where(item => item.source is :page(page) and not @scanned.has(page))
   copy request.items[..waiting else request.items.size]
+}
+
+// What an office is given doesn't depend on who else has asked for what.
+pub proof fn others_are_invisible(a: Demand, b: Demand, id: RequestId) {
+  require a.requests.get(id) == b.requests.get(id)
+  require if a.requests.get(id) is some(own) {
+    every item in own.items { a.is_settled(item) == b.is_settled(item) }
+  }
+
+  claim a.ready(id) == b.ready(id)
 }
 
 // Records that the office has been given the first `count` of the items that were ready.

@@ -39,6 +39,37 @@ pub type Room {
   pub readonly scanners: List<Scanner>,
   idle_limit: Duration,
 }
+  // A volume that's on a scanner is in the room, and is on no other scanner.
+  claim every scanner in @scanners {
+    if scanner.session is some(session) { @places.get(session.page.volume) is some(:here(_)) }
+  }
+  claim every i, first in @scanners {
+    every j, second in @scanners {
+      if i != j and first.session is some(a) and second.session is some(b) {
+        a.page.volume != b.page.volume
+      }
+    }
+  }
+  // A good scan is never forgotten.
+  claim every method {
+    every page in (old self).demand.scanned { @demand.scanned.has(page) }
+  }
+
+// The volume is in the room, no other scanner has it, and this one hasn't just failed on it.
+spec fn Room.is_within_reach(self, index: Int, volume: Text, now: MonotonicTime) -> Bool {
+  0 <= index < @scanners.size
+    and @places.get(volume) is some(:here(_))
+    and (if @scanners[index].retry_at.get(volume) is some(time) { now >= time })
+    and every other, scanner in @scanners {
+      if other != index and scanner.session is some(session) { session.page.volume != volume }
+    }
+}
+
+spec fn Room.has_free_scanner_for(self, volume: Text, now: MonotonicTime) -> Bool {
+  any index, scanner in @scanners {
+    scanner.session is none and @is_within_reach(index, volume, now)
+  }
+}
 
 // How the worker's tasks share one Room.
 pub shared port Planner = Room {
@@ -67,7 +98,22 @@ pub fn Room.new(
 }
 
 pub fn Room.open(edit self, id: RequestId, take request: Request) { @demand.open(id, request) }
-pub fn Room.close(edit self, id: RequestId) { @demand.close(id) }
+
+pub fn Room.close(edit self, id: RequestId) {
+  // Whatever another request was waiting for is still waited for, and no session or trip stops.
+  claim every other, request in (old self).demand.requests {
+    every page: Page {
+      if other != id and request.cites(page) and not (old self).demand.scanned.has(page) {
+        @demand.waits_for(page)
+      }
+    }
+  }
+
+  claim identical(@scanners, old @scanners) and identical(@places, old @places)
+
+  @demand.close(id)
+}
+
 pub fn Room.ready(self, id: RequestId) -> List<Item> { @demand.ready(id) }
 
 pub fn Room.record_delivery(edit self, id: RequestId, count: Size) {
@@ -78,6 +124,16 @@ pub fn Room.is_idle(self) -> Bool { @demand.requests.is_empty() and @places.is_e
 
 // Chooses a trip to the stacks. The caller makes it, and then calls `end_trip`.
 pub fn Room.start_trip(edit self, now: MonotonicTime) -> Trip? {
+  // A volume goes back only if it's on no scanner, and nobody is waiting for any of its pages.
+  claim if result is some(trip) and trip.errand is :send_back {
+    (every page: Page {
+      if page.volume == trip.volume { not @demand.waits_for(page) }
+    })
+      and every scanner in @scanners {
+        if scanner.session is some(session) { session.page.volume != trip.volume }
+      }
+  }
+
   under_way = @places.count((_, place) => place is :on_order | :going_back)
   if under_way >= max_trips { return none }
 
@@ -140,6 +196,29 @@ fn Room.can_use(self, scanner: Scanner, volume: Str, now: MonotonicTime) -> Bool
 
 // Chooses a scanner's next page. The caller scans it, and then calls `end_page`.
 pub fn Room.start_page(edit self, index: Size, now: MonotonicTime) -> Page? {
+  // The page hasn't been scanned well before, and an open request is waiting for it.
+  claim if result is some(page) { not @demand.scanned.has(page) and @demand.waits_for(page) }
+
+  // It's recorded as this scanner's, so no other scanner has its volume.
+  claim result == @scanners[index].session?.page
+
+  // A scanner is idle only if there's no page that it could scan.
+  claim every page: Page {
+    if @demand.waits_for(page) and (old self).is_within_reach(index, page.volume, now) {
+      result is not none
+    }
+  }
+
+  // A routine page is never started in place of an urgent one that no free scanner can take.
+  claim every page: Page {
+    if @demand.waits_urgently_for(page)
+        and (old self).is_within_reach(index, page.volume, now)
+        and ((old self).scanners[index].session is none
+          or not (old self).has_free_scanner_for(page.volume, now)) {
+      result is some(chosen) and @demand.waits_urgently_for(chosen)
+    }
+  }
+
   session = @next_session(@scanners[index], now)
   @scanners[index].session = session
   session?.page
@@ -163,6 +242,13 @@ fn Room.interrupts(self, want: Want, now: MonotonicTime) -> Bool {
 }
 
 pub fn Room.end_page(edit self, index: Size, end: PageEnd, now: MonotonicTime) {
+  // A page counts as scanned exactly when it has come out sharp.
+  claim every page: Page {
+    @demand.scanned.has(page)
+      == ((old self).demand.scanned.has(page)
+        or (end is :sharp and (old self).scanners[index].session?.page == page))
+  }
+
   session = @scanners[index].session else panic("only a page that was started can end")
   page = session.page
   @places[page.volume] = :here(now)

@@ -12,16 +12,28 @@ pub data Session {
   blurs: Int = 0,   // How many times in a row that page has come out blurred.
 }
 
+pub spec fn Session.is_for_one_of(self, wants: [Want]) -> Bool {
+  any want in wants { want.page == @page and (want.is_urgent or not @is_urgent) }
+}
+
 // Returns a session on the volume that's most pressing, from the first page that's wanted in it.
 pub fn begin(wants: [Want]) -> Session? {
+  claim (result is none) == wants.is_empty()
+  claim if result is some(session) {
+    session.is_for_one_of(wants) and session.is_urgent == any want in wants { want.is_urgent }
+  }
+
   lead = try demand.most_pressing(wants)
-  cover = Page { volume: lead.page.volume, position: 0 }
-  Session { page: cover, is_urgent: lead.is_urgent }.advanced(wants)
+  start = Page { volume: lead.page.volume, position: Int.min_value() }  // Before any page.
+  Session { page: start, is_urgent: lead.is_urgent }.advanced(wants)
 }
 
 // Returns the session at its next wanted page, or none if it's over. That's the same page again if
 // it came out blurred.
 pub fn Session.advanced(self, wants: [Want]) -> Session? {
+  claim (result is none) == not any want in wants { @covers(want) }
+  claim if result is some(next) { next.is_for_one_of(wants) and next.is_urgent == @is_urgent }
+
   next = try wants.filter(want => @covers(want)).min_by(want => want.page.position)
   if next.page == @page { self } else { Session { page: next.page, is_urgent: @is_urgent } }
 }

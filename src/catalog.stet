@@ -48,7 +48,29 @@ fn overlap(a: Run, b: Run) -> Bool {
   a_at < b_at + b.pages.size() and b_at < a_at + a.pages.size()
 }
 
+// The catalog says that this number is printed on this page.
+spec fn Volume.prints(self, numbering: Numbering, number: Int, page: Page) -> Bool {
+  page.volume == @id and any run in @runs {
+    run.pages.numbering == numbering
+      and run.pages.first <= number <= run.pages.last
+      and run.at is some(at)
+      and page.position - at == number - run.pages.first
+  }
+}
+
+pub spec fn Catalog.names(self, citation: Citation, page: Page) -> Bool {
+  @by_title.get(unicode.name_key(citation.title)) is some(volume)
+    and any number in citation.pages.first..=citation.pages.last {
+      volume.prints(citation.pages.numbering, number, page)
+    }
+}
+
 fn Volume.locate(self, numbering: Numbering, number: PageNumber) -> Source {
+  claim if result is :page(page) { @prints(numbering, number, page) }
+  claim (result is :gap(:no_such_page)) == not any run in @runs {
+    run.pages.numbering == numbering and run.pages.first <= number <= run.pages.last
+  }
+
   run = @runs.first_where(each => each.pages.has(numbering, number)) else return :gap(:no_such_page)
   if run.missing is some(note) { return :gap(:missing(note)) }
   at = run.at else panic("a run that isn't missing has a position")
@@ -57,6 +79,15 @@ fn Volume.locate(self, numbering: Numbering, number: PageNumber) -> Source {
 
 // Returns an item for each cited page, in the order of the citations.
 pub fn Catalog.translate(self, cited: [Citation]) -> List<Item> {
+  claim result.size == cited.sum(citation => citation.pages.last - citation.pages.first + 1)
+
+  // No page gets in that wasn't cited.
+  claim every item in result {
+    if item.source is :page(page) {
+      any citation in cited { @names(citation, page) }
+    }
+  }
+
   var items = List<Item>()
   for Citation { title, pages: span } in cited {
     volume = @by_title.get(unicode.name_key(title))

@@ -107,6 +107,17 @@ pub fn Demand.record_scan(edit self, page: Page) { _ = @scanned.add(page) }
 // Turns the unscanned pages that `is_lost` picks into gaps. Only the requests that are open now get
 // the gap, so a later one has a fresh try, and isn't told of a failure that it had no part in.
 pub fn Demand.give_up(edit self, gap: Gap, is_lost: fn(Page) -> Bool) {
+  // No item is dropped, moved or swapped for another page, and a good scan is never withheld.
+  claim every id, before in old @requests {
+    @requests.get(id) is some(after)
+      and after.items.size == before.items.size
+      and every index, item in before.items {
+        after.items[index] == item
+          or (not (old self).is_settled(item)
+            and after.items[index] == Item { ..item, source: :gap(gap) })
+      }
+  }
+
   for _, edit request in @requests {
     for edit item in request.items {
       if item.source is :page(page) and is_lost(page) and not @scanned.has(page) {
@@ -144,6 +155,11 @@ pub proof fn others_are_invisible(a: Demand, b: Demand, id: RequestId) {
 
 // Records that the office has been given the first `count` of the items that were ready.
 pub fn Demand.record_delivery(edit self, id: RequestId, count: Size) {
+  claim @requests[id].items == (old @requests)[id].items[count..]
+  claim every other: RequestId {
+    other == id or @requests.get(other) == (old @requests).get(other)
+  }
+
   edit request = @requests.get(id) else panic("only an open request gets deliveries")
   request.items.remove_range(0, count)
 }

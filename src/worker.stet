@@ -67,6 +67,9 @@ fn run_scanner(index: Int, driver: Driver, work: Store) {
 }
 
 fn scan_page(scanner: Int, page: Page, driver: Driver, work: Store) -> PageEnd {
+  // A page counts as sharp only once it's stored.
+  claim if succeeds and result is :sharp { Store.save_scan(page: page) returned _ }
+
   end: PageEnd = match drivers.scan(driver, scanner, page) {
     :sharp(image) => {
       keep_scan(page, image, work)
@@ -122,6 +125,10 @@ fn run_trips(driver: Driver, work: Store) {
 // A volume is marked before it's ordered, and until it's known to be back, so that the next run
 // knows of it however this one ends.
 fn make_trip(trip: Trip, driver: Driver, work: Store) -> TripEnd {
+  claim before drivers.make_trip(_, _) {
+    trip.errand is :send_back or Store.mark_out(volume: trip.volume) returned _
+  }
+
   if trip.errand is :fetch { work.mark_out(trip.volume) }
   end = drivers.make_trip(driver, trip)
   if (trip.errand, end) is (:fetch, :unavailable) | (:send_back, :done) {

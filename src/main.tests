@@ -123,7 +123,7 @@ test "blurred pages are redone, and gaps are explained" with scenarios {
     Library.answer("fetch b", [1, 3])
     ask("ann", "Acts, pp. 1-4\nBills, p. 1\nDebates, p. 1")
     finish(start_worker())
-    expect scans() == "a1 a1 a1 a1 a2 a2 a2 a3 a4"
+    expect scans() == "a1 a1 a2 a2 a2 a3 a4 a1 a1"
     expect received("ann") == "complete a1 gap gap a4 gap gap"
     expect extract_of("ann").pages.filter_map(entry => entry.gap) == [
       "the page came out blurred every time that it was tried",

@@ -29,9 +29,12 @@ pub type TripEnd = done | unavailable | failed
 // `failed` is the scanner's fault, such as a jam, and says nothing about the page.
 pub type PageEnd = sharp | blurred | unscannable | failed
 
-// A scanner leaves alone a volume that it failed on, until the time in `retry_at`. So a broken
-// scanner can't keep a volume from the others, and one awkward volume can't stop the rest.
-pub data Scanner { session: Session? = none, retry_at: Map<Text, MonotonicTime> = Map() }
+// A scanner leaves alone a volume that it failed on until `retry_at`, and then begins after the
+// page at `position`. So a broken scanner can't keep a volume from the others, and one awkward
+// volume or page can't stop the rest.
+pub data Setback { position: Int, retry_at: MonotonicTime }
+
+pub data Scanner { session: Session? = none, setbacks: Map<Text, Setback> = Map() }
 
 pub type Room {
   pub readonly demand: Demand,
@@ -59,7 +62,7 @@ pub type Room {
 spec fn Room.is_within_reach(self, index: Int, volume: Text, now: MonotonicTime) -> Bool {
   0 <= index < @scanners.size
     and @places.get(volume) is some(:here(_))
-    and (if @scanners[index].retry_at.get(volume) is some(time) { now >= time })
+    and (if @scanners[index].setbacks.get(volume) is some(setback) { now >= setback.retry_at })
     and every other, scanner in @scanners {
       if other != index and scanner.session is some(session) { session.page.volume != volume }
     }
@@ -190,7 +193,7 @@ fn Scanner.holds(self, volume: Str) -> Bool {
 fn Room.is_on_scanner(self, volume: Str) -> Bool { @scanners.any(each => each.holds(volume)) }
 
 fn Room.can_use(self, scanner: Scanner, volume: Str, now: MonotonicTime) -> Bool {
-  if scanner.retry_at.get(volume) is some(time) and now < time { return false }
+  if scanner.setbacks.get(volume) is some(setback) and now < setback.retry_at { return false }
   @places.get(volume) is some(:here(_)) and (scanner.holds(volume) or not @is_on_scanner(volume))
 }
 
@@ -226,12 +229,18 @@ pub fn Room.start_page(edit self, index: Size, now: MonotonicTime) -> Page? {
 
 fn Room.next_session(self, scanner: Scanner, now: MonotonicTime) -> Session? {
   wants = @demand.wants().filter(want => @can_use(scanner, want.page.volume, now))
-  session = scanner.session else return sessions.begin(wants)
+  session = scanner.session else return scanner.new_session(wants)
   if not session.is_urgent and wants.any(want => @interrupts(want, now)) {
-    return sessions.begin(wants)
+    return scanner.new_session(wants)
   }
 
-  session.advanced(wants) else sessions.begin(wants)
+  session.advanced(wants) else scanner.new_session(wants)
+}
+
+fn Scanner.new_session(self, wants: [Want]) -> Session? {
+  session = try sessions.begin(wants)
+  setback = @setbacks.get(session.page.volume) else return session
+  session.beyond(setback.position, wants)
 }
 
 // Changing volumes takes time, so urgent work is left to a free scanner if there's one that can
@@ -253,6 +262,7 @@ pub fn Room.end_page(edit self, index: Size, end: PageEnd, now: MonotonicTime) {
   page = session.page
   @places[page.volume] = :here(now)
   @scanners[index].session = Session { ..session, blurs: 0 }
+  _ = @scanners[index].setbacks.swap_remove(page.volume)
   match end {
     :sharp => @demand.record_scan(page)
     :blurred if session.blurs + 1 < max_blurs => {
@@ -262,7 +272,10 @@ pub fn Room.end_page(edit self, index: Size, end: PageEnd, now: MonotonicTime) {
     :unscannable => @demand.give_up(:unscannable, each => each == page)
     :failed => {
       @scanners[index].session = none
-      @scanners[index].retry_at[page.volume] = now + retry_delay
+      @scanners[index].setbacks[page.volume] = Setback {
+        position: page.position,
+        retry_at: now + retry_delay,
+      }
     }
   }
 }

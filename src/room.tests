@@ -259,3 +259,17 @@ test "urgent work isn't left to a free scanner that has just failed on it" {
   bench.end_page(0)
   expect bench.start_page(0) == "b1"
 }
+
+test "pages that always make the scanner fail don't hold up the rest of their volume" {
+  var bench = Bench.new()
+  bench.ask("ann", "a1 a3")
+  bench.ask("bo", "a2 a4")
+  bench.fetch_all()
+  for name in ["a1", "a2", "a3", "a4", "a1", "a3", "a1"] {
+    expect bench.start_page() == name
+    bench.end_page(end: if name is "a1" | "a3" { :failed } else { :sharp })
+    bench.now += 1m
+  }
+
+  expect bench.ready_for("bo") == "a2 a4" and bench.ready_for("ann") == ""
+}

@@ -38,6 +38,15 @@ pub fn Session.advanced(self, wants: [Want]) -> Session? {
   if next.page == @page { self } else { Session { page: next.page, is_urgent: @is_urgent } }
 }
 
+// Moves a new session past a position, unless that would leave it nothing to do.
+pub fn Session.beyond(self, position: Int, wants: [Want]) -> Session {
+  claim result.is_urgent == @is_urgent
+  claim if @is_for_one_of(wants) { result.is_for_one_of(wants) }
+
+  moved = Session { ..self, page: Page { ..@page, position: position + 1 } }
+  moved.advanced(wants) else self
+}
+
 fn Session.covers(self, want: Want) -> Bool {
   if @is_urgent and not want.is_urgent { return false }
   want.page.volume == @page.volume and want.page.position >= @page.position

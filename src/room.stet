@@ -117,7 +117,12 @@ pub fn Room.close(edit self, id: RequestId) {
   @demand.close(id)
 }
 
-pub fn Room.ready(self, id: RequestId) -> List<Item> { @demand.ready(id) }
+pub fn Room.ready(self, id: RequestId) -> List<Item> {
+  // The Room adds nothing to what's proved of Demand.ready.
+  claim result == @demand.ready(id)
+
+  @demand.ready(id)
+}
 
 pub fn Room.record_delivery(edit self, id: RequestId, count: Size) {
   @demand.record_delivery(id, count)

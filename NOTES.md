@@ -17,3 +17,37 @@
 5. An urgent request waits for routine work only until the end of a page.
 6. A volume is on one scanner at a time, and goes back only when nobody needs it.
 7. Stopping the worker, or a crash, loses no request and leaves no volume forgotten.
+
+## Other rules
+Requests
+- Blank lines and lines that begin with `#` are skipped. So are files whose names begin with a dot or
+  don't end in `.txt`. Titles match in any case.
+- A request is refused whole if a line isn't a citation, as with an abbreviated range such as
+  `145-48`. It's also refused beyond 10,000 pages, 1 MiB, or 500 bytes in a title.
+- A title or a page that the catalog doesn't have is a gap, and not a refusal.
+- A page that's cited twice is delivered twice.
+- Any office may mark a request urgent.
+- An edited request goes to the back of the line. A canceled one keeps what was delivered.
+- A complete extract stays as it is while its request's text does. To retry its gaps, use a new name.
+
+Sessions
+- Urgent requests go first, and then the oldest. One urgent session doesn't interrupt another.
+- A session is one forward pass through a volume. A request is in time for the pages that the
+  session hasn't passed, and the rest wait for a later session.
+- An urgent session scans only urgent pages.
+- A page that's blurred three times in a row in one session is a gap for the requests that are open
+  then. A later request gets a fresh try, as it does for any gap.
+- A scanner's failure never makes a gap. That scanner leaves the volume for a minute, and then
+  begins after the page that it failed on. So a request can wait for as long as the failures last.
+
+Volumes
+- A volume that nobody needs goes back once it has been unused for `--keep`, which is 10 minutes by
+  default. After a restart it goes back at once, and one that's needed is fetched again.
+- Routine trips start only while fewer than 8 trips are under way, and urgent ones while fewer
+  than 16 are.
+- A trip that fails is tried again a minute later, and so is an office's file that can't be read or
+  written.
+
+The library
+- The log names offices and pages, so it's for the library's staff only.
+- Files in `work/scans` may be deleted while the worker is stopped. They're scanned again if needed.

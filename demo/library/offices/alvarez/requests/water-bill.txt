@@ -1,0 +1,2 @@
+Hansard 412, pp. 44-50
+Acts of 1998, p. 12

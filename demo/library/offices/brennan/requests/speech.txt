@@ -1,0 +1,2 @@
+Hansard 412, p. iv
+Hansard 412, pp. 45-46

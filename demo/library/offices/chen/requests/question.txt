@@ -1,0 +1,2 @@
+urgent
+Hansard 412, pp. 49-50

@@ -34,6 +34,15 @@ test "a title matches in any case, and is repeated as the office wrote it" {
     == [Item { citation: "HANSARD 412, p. ii", source: at(4) }]
 }
 
+test "each page of a range is labeled with its own number" {
+  expect translated("Hansard 412, pp. iii-iv\nHansard 412, pp. 20-21") == [
+    Item { citation: "Hansard 412, p. iii", source: at(5) },
+    Item { citation: "Hansard 412, p. iv", source: at(6) },
+    Item { citation: "Hansard 412, p. 20", source: at(26) },
+    Item { citation: "Hansard 412, p. 21", source: at(31) },
+  ]
+}
+
 fn with_runs(runs: Str) -> Text {
   `{"volumes": [{"id": "a", "title": "A", "runs": [` + runs + "]}]}"
 }

@@ -46,6 +46,11 @@ pub Span is FromText {
   fn read(text: Str) -> Span? { parse_span(text) }
 }
 
+// Cites one of its pages, as in "Hansard 412, p. 46".
+pub fn Citation.of_page(self, number: PageNumber) -> Text {
+  "{@title}, p. {label(@pages.numbering, number)}"
+}
+
 // Returns a page's number as it's printed.
 pub fn label(numbering: Numbering, number: PageNumber) -> Text {
   match numbering {

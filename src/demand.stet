@@ -104,9 +104,39 @@ pub fn Demand.wants(self) -> List<Want> {
 
 pub fn Demand.record_scan(edit self, page: Page) { _ = @scanned.add(page) }
 
+// The same requests are open as `before`. Each unscanned page that `is_lost` picks has become this
+// gap, and nothing else about them has changed.
+pub spec fn Demand.has_given_up(self, before: Demand, gap: Gap, is_lost: fn(Page) -> Bool) -> Bool {
+  (every id, _ in @requests { before.requests.has(id) }) and every id, earlier in before.requests {
+    @requests.get(id) is some(request)
+      and request.has_given_up(earlier, before.scanned, gap, is_lost)
+  }
+}
+
+spec fn Request.has_given_up(
+  self,
+  before: Request,
+  scanned: Set<Page>,
+  gap: Gap,
+  is_lost: fn(Page) -> Bool,
+) -> Bool {
+  @is_urgent == before.is_urgent
+    and @received == before.received
+    and @items.size == before.items.size
+    and every index, item in before.items {
+      if item.source is :page(page) and is_lost(page) and not scanned.has(page) {
+        @items[index] == Item { ..item, source: :gap(gap) }
+      } else {
+        @items[index] == item
+      }
+    }
+}
+
 // Turns the unscanned pages that `is_lost` picks into gaps. Only the requests that are open now get
 // the gap, so a later one has a fresh try, and isn't told of a failure that it had no part in.
 pub fn Demand.give_up(edit self, gap: Gap, is_lost: fn(Page) -> Bool) {
+  claim @has_given_up(old self, gap, is_lost)
+
   // No item is dropped, moved or swapped for another page, and a good scan is never withheld.
   claim every id, before in old @requests {
     @requests.get(id) is some(after)
@@ -118,11 +148,15 @@ pub fn Demand.give_up(edit self, gap: Gap, is_lost: fn(Page) -> Bool) {
       }
   }
 
-  for _, edit request in @requests {
-    for edit item in request.items {
-      if item.source is :page(page) and is_lost(page) and not @scanned.has(page) {
-        item.source = :gap(gap)
-      }
+  for _, edit request in @requests { request.give_up(@scanned, gap, is_lost) }
+}
+
+fn Request.give_up(edit self, scanned: Set<Page>, gap: Gap, is_lost: fn(Page) -> Bool) {
+  claim @has_given_up(old self, scanned, gap, is_lost)
+
+  for edit item in @items {
+    if item.source is :page(page) and is_lost(page) and not scanned.has(page) {
+      item.source = :gap(gap)
     }
   }
 }

@@ -179,6 +179,13 @@ fn Room.idle_volume(self, wants: [Want], now: MonotonicTime) -> Text? {
 }
 
 pub fn Room.end_trip(edit self, volume: Str, end: TripEnd, now: MonotonicTime) {
+  // A trip makes gaps only if the stacks can't supply its volume, and only in that volume.
+  claim if (old @places).get(volume) is some(:on_order) and end is :unavailable {
+    @demand.has_given_up(old @demand, :unavailable, page => page.volume == volume)
+  } else {
+    identical(@demand, old @demand)
+  }
+
   match (@places.get(volume), end) {
     (some(:on_order), :done) => @places[volume] = :here(now)
     (some(:on_order), :unavailable) => {
@@ -227,6 +234,11 @@ pub fn Room.start_page(edit self, index: Size, now: MonotonicTime) -> Page? {
     }
   }
 
+  // One page's blurs never count against another.
+  claim if @scanners[index].session is some(session) and session.blurs != 0 {
+    (old self).scanners[index].session == session
+  }
+
   session = @next_session(@scanners[index], now)
   @scanners[index].session = session
   session?.page
@@ -261,6 +273,22 @@ pub fn Room.end_page(edit self, index: Size, end: PageEnd, now: MonotonicTime) {
     @demand.scanned.has(page)
       == ((old self).demand.scanned.has(page)
         or (end is :sharp and (old self).scanners[index].session?.page == page))
+  }
+
+  // Only the page that was on the scanner can become a gap, and only if it can't be scanned or has
+  // come out blurred for the third time.
+  claim (old self).scanners[index].session is some(ended) and match end {
+    :unscannable => @demand.has_given_up(old @demand, :unscannable, page => page == ended.page)
+    :blurred if ended.blurs >= 2 =>
+      @demand.has_given_up(old @demand, :blurred, page => page == ended.page)
+    else => identical(@demand.requests, (old @demand).requests)
+  }
+
+  // The count of blurs goes up by one with each blur, and anything else starts it again.
+  claim if @scanners[index].session is some(session) and session.blurs != 0 {
+    end is :blurred
+      and (old self).scanners[index].session is some(ended)
+      and session == Session { ..ended, blurs: ended.blurs + 1 }
   }
 
   session = @scanners[index].session else panic("only a page that was started can end")

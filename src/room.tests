@@ -224,6 +224,21 @@ test "a blurred page is redone at once, and is given up after three tries" {
   expect bench.scan_all() == "a4" and bench.ready_for("ann") == "a1 (a2) (a3) a4"
 }
 
+test "giving up on a page spares that position in other volumes" {
+  var bench = Bench.new()
+  bench.ask("ann", "a1 b1")
+  bench.ask("bo", "b1 a2")
+  bench.fetch_all()
+  (end, tries) = each((PageEnd.unscannable, 1), (PageEnd.blurred, 3))
+  for _ in 0..tries {
+    expect bench.start_page() == "a1"
+    bench.end_page(end: end)
+  }
+
+  expect bench.scan_all() == "a2 b1"
+  expect bench.ready_for("ann") == "(a1) b1" and bench.ready_for("bo") == "b1 a2"
+}
+
 test "a failed scanner's volume goes to another scanner" {
   var bench = Bench.new(scanners: 2)
   bench.ask("ann", "a1 b1")

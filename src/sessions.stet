@@ -23,6 +23,8 @@ pub fn begin(wants: [Want]) -> Session? {
     session.is_for_one_of(wants) and session.is_urgent == any want in wants { want.is_urgent }
   }
 
+  claim if result is some(session) { session.blurs == 0 }
+
   lead = try demand.most_pressing(wants)
   start = Page { volume: lead.page.volume, position: Int.min_value() }  // Before any page.
   Session { page: start, is_urgent: lead.is_urgent }.advanced(wants)
@@ -33,6 +35,7 @@ pub fn begin(wants: [Want]) -> Session? {
 pub fn Session.advanced(self, wants: [Want]) -> Session? {
   claim (result is none) == not any want in wants { @covers(want) }
   claim if result is some(next) { next.is_for_one_of(wants) and next.is_urgent == @is_urgent }
+  claim if result is some(next) and next.blurs != 0 { next == self }
 
   next = try wants.filter(want => @covers(want)).min_by(want => want.page.position)
   if next.page == @page { self } else { Session { page: next.page, is_urgent: @is_urgent } }
@@ -42,6 +45,7 @@ pub fn Session.advanced(self, wants: [Want]) -> Session? {
 pub fn Session.beyond(self, position: Int, wants: [Want]) -> Session {
   claim result.is_urgent == @is_urgent
   claim if @is_for_one_of(wants) { result.is_for_one_of(wants) }
+  claim if @blurs == 0 { result.blurs == 0 }
 
   moved = Session { ..self, page: Page { ..@page, position: position + 1 } }
   moved.advanced(wants) else self

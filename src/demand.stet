@@ -56,6 +56,13 @@ pub fn Demand.new(take scanned: Set<Page>) -> Demand { Demand { requests: Map(),
 
 pub fn Demand.open(edit self, id: RequestId, take request: Request) { @requests[id] = request }
 
+// No scan has come or gone since `before`, and no request has changed but this one.
+pub spec fn Demand.differs_only_in(self, id: RequestId, before: Demand) -> Bool {
+  identical(@scanned, before.scanned) and every other: RequestId {
+    other == id or @requests.get(other) == before.requests.get(other)
+  }
+}
+
 // Ends a request, whether it's complete or canceled.
 pub fn Demand.close(edit self, id: RequestId) {
   claim not @requests.has(id) and identical(@scanned, old @scanned)

@@ -74,6 +74,12 @@ spec fn Room.has_free_scanner_for(self, volume: Text, now: MonotonicTime) -> Boo
   }
 }
 
+spec fn Room.is_urgent(self, trip: Trip) -> Bool {
+  trip.errand is :fetch and any page: Page {
+    page.volume == trip.volume and @demand.waits_urgently_for(page)
+  }
+}
+
 // How the worker's tasks share one Room.
 pub shared port Planner = Room {
   open,
@@ -95,12 +101,21 @@ pub fn Room.new(
   left_out: [Text],
   now: MonotonicTime,
 ) -> Room {
+  // What an earlier run scanned or left out is known to this one.
+  claim identical(result.demand.scanned, old scanned)
+  claim every volume in left_out { result.places.get(volume) == :unsure(now) }
+
   places = Map.of(left_out, volume => (volume, Place.unsure(now)))
   scanners = List.filled(scanner_count, Scanner {})
   Room { demand: Demand.new(scanned), places, scanners, idle_limit }
 }
 
-pub fn Room.open(edit self, id: RequestId, take request: Request) { @demand.open(id, request) }
+pub fn Room.open(edit self, id: RequestId, take request: Request) {
+  claim @demand.requests.get(id) == old request and @demand.differs_only_in(id, old @demand)
+  claim identical(@scanners, old @scanners) and identical(@places, old @places)
+
+  @demand.open(id, request)
+}
 
 pub fn Room.close(edit self, id: RequestId) {
   // Whatever another request was waiting for is still waited for, and no session or trip stops.
@@ -112,6 +127,7 @@ pub fn Room.close(edit self, id: RequestId) {
     }
   }
 
+  claim not @demand.requests.has(id) and @demand.differs_only_in(id, old @demand)
   claim identical(@scanners, old @scanners) and identical(@places, old @places)
 
   @demand.close(id)
@@ -125,6 +141,12 @@ pub fn Room.ready(self, id: RequestId) -> List<Item> {
 }
 
 pub fn Room.record_delivery(edit self, id: RequestId, count: Size) {
+  // The request keeps its urgency, its turn and the rest of its items.
+  claim (old @demand).requests.get(id) is some(before)
+    and @demand.requests.get(id) == Request { ..before, items: before.items[count..] }
+  claim @demand.differs_only_in(id, old @demand)
+  claim identical(@scanners, old @scanners) and identical(@places, old @places)
+
   @demand.record_delivery(id, count)
 }
 
@@ -141,6 +163,28 @@ pub fn Room.start_trip(edit self, now: MonotonicTime) -> Trip? {
         if scanner.session is some(session) { session.page.volume != trip.volume }
       }
   }
+
+  // The trip's volume is recorded as on its way, and nothing else changes.
+  claim identical(@demand, old @demand)
+  claim every volume: Text {
+    @places.get(volume)
+      == if result is some(trip) and trip.volume == volume {
+        if trip.errand is :fetch { :on_order } else { :going_back }
+      } else {
+        (old @places).get(volume)
+      }
+  }
+
+  // While a volume in the stacks is wanted urgently, one like it is ordered, unless 16 trips are
+  // under way. Other trips stop at 8, so they can't take up all 16.
+  spec trips = (old @places).count((_, place) => place is :on_order | :going_back)
+  claim every page: Page {
+    if @demand.waits_urgently_for(page) and not (old @places).has(page.volume) and trips < 16 {
+      result is some(trip) and @is_urgent(trip)
+    }
+  }
+
+  claim if result is some(trip) { trips < 8 or @is_urgent(trip) }
 
   under_way = @places.count((_, place) => place is :on_order | :going_back)
   if under_way >= max_trips { return none }
@@ -184,6 +228,18 @@ pub fn Room.end_trip(edit self, volume: Str, end: TripEnd, now: MonotonicTime) {
     @demand.has_given_up(old @demand, :unavailable, page => page.volume == volume)
   } else {
     identical(@demand, old @demand)
+  }
+
+  // A volume is forgotten only when it's known to be in the stacks, and is here only once it's
+  // come.
+  claim match ((old @places).get(volume), end) {
+    (some(:on_order), :done) => @places.get(volume) is some(:here(_))
+    (some(:on_order), :unavailable) | (some(:going_back), :done) => not @places.has(volume)
+    else => @places.get(volume) is some(:unsure(_))
+  }
+
+  claim every other: Text {
+    other == volume or @places.get(other) == (old @places).get(other)
   }
 
   match (@places.get(volume), end) {
@@ -233,6 +289,8 @@ pub fn Room.start_page(edit self, index: Size, now: MonotonicTime) -> Page? {
       result is some(chosen) and @demand.waits_urgently_for(chosen)
     }
   }
+
+  claim identical(@demand, old @demand) and identical(@places, old @places)
 
   // One page's blurs never count against another.
   claim if @scanners[index].session is some(session) and session.blurs != 0 {
@@ -290,6 +348,8 @@ pub fn Room.end_page(edit self, index: Size, end: PageEnd, now: MonotonicTime) {
       and (old self).scanners[index].session is some(ended)
       and session == Session { ..ended, blurs: ended.blurs + 1 }
   }
+
+  claim every volume: Text { @places.has(volume) == (old @places).has(volume) }
 
   session = @scanners[index].session else panic("only a page that was started can end")
   page = session.page

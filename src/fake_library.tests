@@ -14,6 +14,9 @@ pub const catalog_text = """
 pub const scan_time = 10s
 pub const trip_time = 30s
 
+// The stacks program fails with this code after it has moved the volume.
+pub const late_failure: u8 = 2
+
 // A scan is named for its volume and its printed number, as in "a7", and that's also its image.
 pub data Equipment {
   // The exit codes to give in turn for a scan, for "fetch a" or for "return a". After them, it's 0.
@@ -63,7 +66,7 @@ fn Equipment.end_scan(edit self, scan: UnderWay, name: Str) -> u8 {
 fn Equipment.end_trip(edit self, errand: Str, volume: Str) -> u8 {
   expect @scanning.all(scan => scan.volume != volume)
   code = @next_code("{errand} {volume}")
-  if code == 0 {
+  if code == 0 or code == late_failure {
     _ = if errand == "fetch" { @volumes_out.add(volume) } else { @volumes_out.swap_remove(volume) }
   }
 

@@ -180,6 +180,22 @@ test "a cancellation while the worker is stopped counts, and its volume goes bac
   })
 }
 
+test "a volume whose trip failed isn't forgotten at a restart" with scenarios {
+  with_library(() => {
+    (trip, code) = each(("fetch a", fake_library.late_failure), ("return a", u8(1)))
+    Library.answer(trip, [code])
+    ask("ann", "Acts, p. 1")
+    process = start_worker()
+    wait_for(10m, () => Library.trips().has(trip))
+    wait(2s)
+    stop(process)
+    expect Library.out() == ["a"]
+
+    cancel("ann")
+    finish(start_worker())
+  })
+}
+
 test "a complete extract is left as it is" with scenarios {
   with_library(() => {
     Library.answer("a1", [4])

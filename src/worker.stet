@@ -24,6 +24,10 @@ pub data Setup {
 
 // Works until the task is canceled or, with `until_idle`, until there's nothing left to do.
 pub fn run(edit front_desk: Desk, work: Store, setup: Setup) {
+  // There's no way around the claims on make_trip.
+  claim never uses drivers.make_trip except [make_trip]
+  claim never uses Store.mark_back except [make_trip]
+
   with Planner = Room.new(
     setup.scanner_count,
     setup.idle_limit,
@@ -128,6 +132,16 @@ fn make_trip(trip: Trip, driver: Driver, work: Store) -> TripEnd {
   claim before drivers.make_trip(_, _) {
     trip.errand is :send_back or Store.mark_out(volume: trip.volume) returned _
   }
+
+  // The mark goes only once the stacks have said that they have the volume, or can't supply it.
+  claim before Store.mark_back(_, volume) {
+    volume == trip.volume and match trip.errand {
+      :fetch => drivers.make_trip(trip: trip) returned :unavailable
+      :send_back => drivers.make_trip(trip: trip) returned :done
+    }
+  }
+
+  claim if succeeds { drivers.make_trip(trip: trip) returned result }
 
   if trip.errand is :fetch { work.mark_out(trip.volume) }
   end = drivers.make_trip(driver, trip)

@@ -18,6 +18,22 @@ const blurred_code = 3
 const unscannable_code = 4
 
 pub fn scan(driver: Driver, scanner: Int, page: Page) -> Scan {
+  // An image is all that the program printed. If it wasn't read whole, it's no image.
+  claim if succeeds and result is :sharp(image) {
+    any Driver.run returned ran {
+      ran.status == :exited(0) and ran.complete and ran.unchecked_output == image
+    }
+  }
+
+  // Only the program's own word can lead to a gap.
+  claim if succeeds and result is :blurred {
+    any Driver.run returned ran { ran.status == :exited(3) }
+  }
+
+  claim if succeeds and result is :unscannable {
+    any Driver.run returned ran { ran.status == :exited(4) }
+  }
+
   ran = driver.run("{driver.program} {scanner} {any_argument(page.volume)} {page.position}")
   match ran.status {
     :exited(0) if ran.complete and not ran.unchecked_output.is_empty() =>
@@ -32,6 +48,15 @@ pub fn scan(driver: Driver, scanner: Int, page: Page) -> Scan {
 }
 
 pub fn make_trip(driver: Driver, trip: Trip) -> TripEnd {
+  // Only the program's own word says where a volume is.
+  claim if succeeds and result is :done {
+    any Driver.run returned ran { ran.status == :exited(0) }
+  }
+
+  claim if succeeds and result is :unavailable {
+    trip.errand is :fetch and any Driver.run returned ran { ran.status == :exited(3) }
+  }
+
   ran = match trip.errand {
     :fetch => driver.run("{driver.program} fetch {any_argument(trip.volume)}")
     :send_back => driver.run("{driver.program} return {any_argument(trip.volume)}")

@@ -24,7 +24,9 @@ pub data Setup {
 
 // Works until the task is canceled or, with `until_idle`, until there's nothing left to do.
 pub fn run(edit front_desk: Desk, work: Store, setup: Setup) {
-  // There's no way around the claims on make_trip.
+  // There's no way around the claims on scan_page and make_trip.
+  claim never uses drivers.scan except [scan_page]
+  claim never uses Store.save_scan except [scan_page]
   claim never uses drivers.make_trip except [make_trip]
   claim never uses Store.mark_back except [make_trip]
 
@@ -59,6 +61,12 @@ fn run_desk(edit front_desk: Desk, until_idle: Bool) {
 }
 
 fn run_scanner(index: Int, driver: Driver, work: Store) {
+  // The Planner hears how the page that it chose really ended.
+  claim before scan_page(_, page, _, _) { last Planner.start_page(index, _) returned some(page) }
+  claim before Planner.end_page(scanner, end, _) {
+    scanner == index and last scan_page returned end
+  }
+
   while not tasks.is_canceled() {
     if Planner.start_page(index, Clock.monotonic()) is some(page) {
       // Even a shutdown waits for the end of the page, so that a good scan isn't thrown away.
@@ -73,6 +81,16 @@ fn run_scanner(index: Int, driver: Driver, work: Store) {
 fn scan_page(scanner: Int, page: Page, driver: Driver, work: Store) -> PageEnd {
   // A page counts as sharp only once it's stored.
   claim if succeeds and result is :sharp { Store.save_scan(page: page) returned _ }
+
+  // What's stored for a page is the sharp image that the scanner gave for it.
+  claim before Store.save_scan(_, saved, image) {
+    saved == page
+      and any drivers.scan(_, _, asked) returned :sharp(given) { asked == page and given == image }
+  }
+
+  // The page is blurred or unscannable only if the scanner said so.
+  claim if succeeds and result is :blurred { drivers.scan(page: page) returned :blurred }
+  claim if succeeds and result is :unscannable { drivers.scan(page: page) returned :unscannable }
 
   end: PageEnd = match drivers.scan(driver, scanner, page) {
     :sharp(image) => {

@@ -35,7 +35,7 @@ The pages arrive in `extracts/NAME/` in the order that you cited them, as `00001
 |-|-|
 | `catalog.json` | The volumes. It's read when the worker starts |
 | `offices/OFFICE/` | Make one for each office, with `requests/` in it. **Let only that office and the worker into it**, since that's what keeps one office from reading another's files |
-| `work/` | The worker's private store of scans |
+| `work/` | The worker's private store of scans. At each start, it's closed to every other user |
 
 In the [catalog](demo/library/catalog.json), each volume has an id, the title that offices cite, and
 runs of printed pages. A run has either `at`, the position of its first page when every page in the

@@ -1,11 +1,18 @@
 // The worker's private folder. scans/VOLUME/POSITION is a page that was scanned well, and
 // out/VOLUME marks a volume that may be out of the stacks.
+import file_details
 import io
 import ./pages { Page }
 
 pub type Store { folder: Path }
 
 pub fn Store.open(folder: Path) -> Store {
+  // The names in here say what has been asked for. A folder that staff made, or restored from a
+  // backup, may be open to the offices.
+  if io.exists(folder) {
+    file_details.set_metadata(io.Folder.open_to_edit(folder), mode: 0o700)
+  }
+
   io.make_private_folders(folder)
   io.make_folders("{folder}/scans")
   io.make_folders("{folder}/out")

@@ -1,3 +1,4 @@
+import file_details
 import system { FakeDisk }
 import ./helpers { page }
 
@@ -23,4 +24,10 @@ test "a save that's cut off never counts as a scan" {
   for found in work.scanned() {
     expect found == page("a7") and work.read_scan(found) == "seven".bytes
   }
+}
+
+test "nobody else may look in the folder, even if it was there already" {
+  if each(false, true) { file_details.make_folder("work", 0o755) }
+  _ = Store.open("work")
+  expect file_details.metadata("work", follow: true)?.mode == 0o700
 }

@@ -26,6 +26,12 @@ same "$(pages_of ann debate)" 'image 11 image 12 image 13'
 same "$(pages_of bo debate)" 'image 14 image 12 image 13'
 same "$(paste -sd ' ' scans)" 'a 11 a 12 a 13 a 14'
 same "$(paste -sd ' ' trips)" 'fetch a return a'
+same "$(ls -ld lib/work | cut -c 1-10)" drwx------
+
+# The store is closed to the offices again if somebody has opened it.
+chmod 755 lib/work
+"$PROGRAM" lib --scanner ./scanner --stacks ./stacks --until-idle
+same "$(ls -ld lib/work | cut -c 1-10)" drwx------
 
 echo 'Acts, p. 9' > lib/offices/ann/requests/later.txt
 status=0

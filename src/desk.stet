@@ -5,7 +5,7 @@ import tasks
 import ./catalog { Catalog }
 import ./citations
 import ./demand { Request, RequestId }
-import ./offices { Entry, Extract, Office }
+import ./offices { Entry, Extract, Office, RequestFile }
 import ./pages { Item }
 import ./room { Planner }
 import ./store { Store }
@@ -49,6 +49,9 @@ fn Desk.attempt(edit self, chore: Chore, work: fn(edit Desk) fails io.Error) {
 pub fn Desk.has_chores_left(self) -> Bool { not @put_off_until.is_empty() }
 
 pub fn Desk.check_offices(edit self) {
+  // A request ends here only because its own office or file has gone, or to be taken in again.
+  claim never uses Planner.close except [Desk.forget_office, Desk.cancel_removed, Desk.take_in]
+
   now = Clock.monotonic()
   @put_off_until.retain((_, time) => now < time)
 
@@ -63,11 +66,20 @@ pub fn Desk.check_offices(edit self) {
 }
 
 fn Desk.forget_office(edit self, name: Str) {
+  claim before Planner.close(id) { id.office == name }
+
   files = @seen.swap_remove(name) else return
   for file_name, _ in files { @close(RequestId { office: name, name: file_name }) }
 }
 
 fn Desk.check_office(edit self, office_name: Str) {
+  claim before Desk.forget_office(_, name) { name == office_name and Office.open failed _ }
+  claim before Desk.cancel_removed(_, _, name, files) {
+    name == office_name and any Office.requests returned listed { listed == files }
+  }
+
+  claim before Desk.take_in(_, _, id) { id.office == office_name }
+
   office = @office(office_name) catch io.Error { reason: :not_folder, .. } {
     return @forget_office(office_name)
   }
@@ -76,6 +88,24 @@ fn Desk.check_office(edit self, office_name: Str) {
   if not @seen.has(office_name) {
     // An extract with no request may have been canceled while the worker wasn't running.
     @seen[office_name] = Map.of(office.extract_names(), name => (name, none))
+  }
+
+  @cancel_removed(office, office_name, files)
+  for file in files {
+    if @seen[office_name].get(file.name) is some(known) and known == file.version { continue }
+    id = RequestId { office: office_name, name: file.name }
+    @seen[office_name][file.name] = none
+    @attempt(:take_in(id), (edit desk) => {
+      desk.take_in(office, id)
+      desk.seen[office_name][file.name] = file.version
+    })
+  }
+}
+
+fn Desk.cancel_removed(edit self, office: Office, office_name: Str, files: [RequestFile]) {
+  // A cancellation ends no other request, whether it's this office's or another's.
+  claim before Planner.close(id) {
+    id.office == office_name and every file in files { file.name != id.name }
   }
 
   names = Set.of(files.map(file => file.name))
@@ -87,16 +117,6 @@ fn Desk.check_office(edit self, office_name: Str) {
     @attempt(:cancel(id), (edit desk) => {
       mark_canceled(office, id)
       _ = desk.seen[office_name].swap_remove(name)
-    })
-  }
-
-  for file in files {
-    if @seen[office_name].get(file.name) is some(known) and known == file.version { continue }
-    id = RequestId { office: office_name, name: file.name }
-    @seen[office_name][file.name] = none
-    @attempt(:take_in(id), (edit desk) => {
-      desk.take_in(office, id)
-      desk.seen[office_name][file.name] = file.version
     })
   }
 }
@@ -112,6 +132,8 @@ fn mark_canceled(office: Office, id: RequestId) {
 // The request's file is new to this run, or has changed. New text replaces the request and its
 // extract, and the same text carries on from where its extract has got to.
 fn Desk.take_in(edit self, office: Office, id: RequestId) {
+  claim before Planner.close(closed) { closed == id }
+
   written = office.read_request(id.name)
   if @open.get(id) is some(open) and written == open.extract.request { return }
   @close(id)

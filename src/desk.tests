@@ -2,7 +2,7 @@ import system { Disks, FakeDisk, FakeLog }
 import ./helpers { page }
 import ./room { Room }
 
-// The first three pages have been scanned already, and nothing here scans any more.
+// The first three pages have been scanned already.
 with Fs, Disk, Disks, FileInfo, FileControl = FakeDisk.new(),
   Log = FakeLog.new(),
   Planner = Room.new(1, 10m, Set.of([page("a1"), page("a2"), page("a3")]), [], Clock.monotonic())
@@ -14,9 +14,9 @@ fn new_desk() -> Desk {
   Desk.new("offices", Catalog.parse(volumes), work, "png")
 }
 
-fn ask(office: Str, request: Str) {
+fn ask(office: Str, request: Str, name: Str = "debate") {
   io.make_folders("offices/{office}/requests")
-  io.save("offices/{office}/requests/debate.txt", request)
+  io.save("offices/{office}/requests/{name}.txt", request)
 }
 
 fn Desk.round(edit self, time: Duration = 1s) {
@@ -24,17 +24,26 @@ fn Desk.round(edit self, time: Duration = 1s) {
   @deliver(Clock.monotonic() + time)
 }
 
-fn extract_of(office: Str) -> Extract {
-  Office.open("offices/{office}").read_extract("debate") else panic("there's no extract")
+// Fetches the volume and scans the page, which has to be the next that the Planner chooses.
+fn Desk.scan(self, name: Str) {
+  now = Clock.monotonic()
+  while Planner.start_trip(now) is some(trip) { Planner.end_trip(trip.volume, :done, now) }
+  expect Planner.start_page(0, now) == page(name)
+  @store.save_scan(page(name), name)
+  Planner.end_page(0, :sharp, now)
+}
+
+fn extract_of(office: Str, name: Str = "debate") -> Extract {
+  Office.open("offices/{office}").read_extract(name) else panic("there's no extract")
 }
 
 // Lists an extract's status, and the contents of its files.
-fn received(office: Str) -> Text {
-  extract = extract_of(office)
+fn received(office: Str, name: Str = "debate") -> Text {
+  extract = extract_of(office, name)
   var parts: List<Text> = [extract.status.name]
   for entry in extract.pages {
     parts.push(match entry.file {
-      some(file) => io.read_text("offices/{office}/extracts/debate/{file}")
+      some(file) => io.read_text("offices/{office}/extracts/{name}/{file}")
       none => "gap"
     })
   }
@@ -92,6 +101,29 @@ test "removing a request cancels it, and leaves what was delivered" {
   expect received("ann") == "in_progress a3"
 }
 
+type Ending = removed | edited | refused
+
+test "the end of one request leaves the same office's others, and those of the same name" {
+  var desk = new_desk()
+  for office in ["ann", "bo"] {
+    for name in ["debate", "speech"] { ask(office, "Acts, pp. 3-4", name) }
+  }
+
+  desk.round()
+  match each(Ending.all) {
+    :removed => io.remove("offices/ann/requests/debate.txt")
+    :edited => ask("ann", "Acts, p. 1")
+    :refused => ask("ann", "Acts")
+  }
+
+  desk.round()
+  desk.scan("a4")
+  desk.round()
+  for (office, name) in [("ann", "speech"), ("bo", "debate"), ("bo", "speech")] {
+    expect received(office, name) == "complete a3 a4"
+  }
+}
+
 test "removing an office ends its requests" {
   var desk = new_desk()
   ask("ann", "Acts, p. 4")
@@ -99,6 +131,19 @@ test "removing an office ends its requests" {
   io.remove_tree("offices/ann")
   desk.round()
   expect Planner.is_idle() and io.list_names("offices").is_empty()
+}
+
+test "removing an office leaves another's requests" {
+  var desk = new_desk()
+  ask("ann", "Acts, pp. 4-5")
+  ask("bo", "Acts, p. 5")
+  desk.round()
+  io.remove_tree("offices/ann")
+  if each(false, true) { io.save("offices/ann", "not a folder") }
+  desk.round()
+  desk.scan("a5")
+  desk.round()
+  expect received("bo") == "complete a5"
 }
 
 test "an edit replaces the request, and none of the old extract is left" {

@@ -134,6 +134,44 @@ fn mark_canceled(office: Office, id: RequestId) {
 fn Desk.take_in(edit self, office: Office, id: RequestId) {
   claim before Planner.close(closed) { closed == id }
 
+  // Whether it's new or resumed, the request has the urgency and the pages that its text asks for.
+  claim before Planner.open(opened, request) {
+    opened == id and any citations.parse_form(text) returned form {
+      Office.read_request(office, id.name) returned some(text)
+        and request.is_urgent == form.is_urgent
+        and any Catalog.translate(_, cited) returned items {
+          cited == form.citations and items.ends_with(request.items)
+        }
+    }
+  }
+
+  // The Planner gets just the items that the extract still lacks, and its turn is the extract's.
+  claim if succeeds {
+    every Planner.open(_, request) returned _ {
+      @open.get(id) is some(open)
+        and open.extract.pages.size + request.items.size == open.extract.cited
+        and open.extract.received == request.received
+        and open.is_urgent == request.is_urgent
+    }
+  }
+
+  claim if succeeds {
+    every Catalog.translate returned items { @open.get(id)?.extract.cited == items.size }
+  }
+
+  // No request is passed over. It's refused, or it has an extract for this very text, which is
+  // either complete or being worked on.
+  claim if succeeds {
+    refuse returned _
+      or any Office.read_request returned some(text) {
+        (@open.get(id)?.extract.request == text
+            and (Planner.open called or Planner.close never called))
+          or any Office.read_extract returned some(done) {
+            done.request == text and done.status is :complete
+          }
+      }
+  }
+
   written = office.read_request(id.name)
   if @open.get(id) is some(open) and written == open.extract.request { return }
   @close(id)

@@ -168,6 +168,21 @@ test "a stop waits for the page, and the next run carries on in the same order" 
   })
 }
 
+test "an urgent request that's partly delivered is still urgent after a restart" with scenarios {
+  with_library(() => {
+    ask("ann", "Acts, pp. 1-3")
+    process = start_worker()
+    wait_for_scans(1)
+    ask("bo", "urgent\nActs, pp. 11-14")
+    wait_for_scans(3)
+    stop(process)
+    expect scans() == "a1 a2 a11 a12" and received("bo") == "in_progress a11"
+
+    finish(start_worker())
+    expect scans() == "a1 a2 a11 a12 a13 a14 a3"
+  })
+}
+
 test "a cancellation while the worker is stopped counts, and its volume goes back" with scenarios {
   with_library(() => {
     ask("ann", "Acts, pp. 1-9")

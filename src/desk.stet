@@ -28,7 +28,8 @@ pub type Desk {
 
 type Chore = check(office: Text) | take_in(RequestId) | cancel(RequestId) | deliver(RequestId)
 
-data OpenRequest { is_urgent: Bool, extract: Extract }
+type OpenRequest { is_urgent: Bool, extract: Extract }
+  claim @extract.status is :in_progress
 
 pub fn Desk.new(offices_folder: Path, take catalog: Catalog, store: Store, extension: Str) -> Desk {
   Desk { offices_folder, catalog, store, extension }
@@ -220,6 +221,10 @@ fn refuse(office: Office, id: RequestId, request: Str, problem: Str) {
 // Delivers what's ready, urgent requests first. It stops at the deadline, so that a long extract
 // doesn't keep new requests from being seen.
 pub fn Desk.deliver(edit self, deadline: MonotonicTime) {
+  claim before Desk.deliver_items(_, id, ready, _) {
+    last Planner.ready(id) returned items and items == ready
+  }
+
   ids = @open.keys().sorted_by(id => (not @open[id].is_urgent, @open[id].extract.received))
   for id in ids {
     ready = Planner.ready(id)
@@ -232,6 +237,26 @@ pub fn Desk.deliver(edit self, deadline: MonotonicTime) {
 // Nothing counts as delivered until the list is saved, so after a failure the same files are
 // written again.
 fn Desk.deliver_items(edit self, id: RequestId, ready: [Item], deadline: MonotonicTime) {
+  // The items go to the request's own office, in their order, and are numbered on from the last.
+  claim before Desk.office(_, name) { name == id.office }
+  claim before Desk.deliver_item(_, _, to, number, item) {
+    done = Desk.deliver_item.calls.size
+    to == id and ready.get(done) == item and number == (old @open)[id].extract.pages.size + done + 1
+  }
+
+  // The Planner lets go of just those items, and only once their list is saved.
+  claim before Planner.record_delivery(of, count) {
+    of == id
+      and count == Desk.deliver_item.calls.size
+      and Office.save_extract(name: id.name) returned _
+  }
+
+  // A request ends here only when its extract has every entry.
+  claim before Planner.close(closed) {
+    before = (old @open)[id].extract
+    closed == id and before.pages.size + Desk.deliver_item.calls.size == before.cited
+  }
+
   office = @office(id.office)
   var extract = copy @open[id].extract, count: Size = 0
   for item in ready {
@@ -252,6 +277,21 @@ fn Desk.deliver_items(edit self, id: RequestId, ready: [Item], deadline: Monoton
 }
 
 fn Desk.deliver_item(self, office: Office, id: RequestId, number: Int, item: Item) -> Entry {
+  // A page's entry names a file that was just given that page's scan, and a gap's says why.
+  claim before Office.save_file(_, name, _, contents) {
+    name == id.name
+      and item.source is :page(page)
+      and any Store.read_scan(page: read) returned image { read == page and image == contents }
+  }
+
+  claim if succeeds {
+    result.citation == item.citation and match item.source {
+      :gap(gap) => result.file is none and result.gap == gap.explanation()
+      :page(_) =>
+        result.gap is none and result.file is some(file) and Office.save_file(file: file) returned _
+    }
+  }
+
   match item.source {
     :gap(gap) => Entry { citation: item.citation, gap: gap.explanation() }
     :page(page) => {
@@ -263,6 +303,8 @@ fn Desk.deliver_item(self, office: Office, id: RequestId, number: Int, item: Ite
 }
 
 fn Desk.close(edit self, id: RequestId) {
+  claim before Planner.close(closed) { closed == id }
+
   Planner.close(id)
   _ = @open.swap_remove(id)
   _ = @put_off_until.swap_remove(:deliver(id))

@@ -1,6 +1,13 @@
 # Notes
 
 ## Open questions
+- **Should an office get a stored page that couldn't be scanned for it now?** Say that one office
+  has had pp. 3-4 of a volume, and another cites pp. 1-6 when the stacks can't supply it. The second
+  gets pp. 3-4 and four gaps, where alone it would get six gaps. So it can tell for certain that
+  somebody has asked for pp. 3-4, though not who. The same goes for a stored page that would now be
+  blurred or unscannable. This falls short of rule 3. To hide it, the worker would have to fetch the
+  volume for every request and withhold good scans, and it could only notice a damaged page by
+  scanning it again, against rule 1. So it delivers what it has.
 - **Does the time that an extract takes count as learning about other requesters?** A page that's
   already scanned arrives at once, and busy scanners make others late. So an office can guess that
   somebody has asked for a page before, though not who. Hiding that would mean holding pages back,

@@ -75,4 +75,8 @@ returned, and the tasks that carry out the plan. That includes writing the right
 office with nothing about others in the extract, and carrying on after a stop, a crash, a power cut
 or a full disk.
 
+An office can tell that a page has been scanned before, though not for whom. The page arrives at
+once, and it arrives even if its volume can't be supplied now, when the pages around it are gaps.
+[NOTES.md](NOTES.md) has both as open questions.
+
 A page whose scan is under way when the worker is killed, or the power fails, is scanned again.

@@ -369,6 +369,20 @@ test "a stored page that can't be had now shows that it was scanned, but not for
   })
 }
 
+// Runs the worker again after a fault. It mustn't scan any of these pages that had been stored.
+fn recover_from(process: HostProcess, names: [Text]) {
+  if process.exit_code() is none { process.signal(:kill) }
+  wait(1m)
+  stored = names.filter(name => {
+    position = (name[1..].to_int() else panic("it ends in a number")) + 10
+    read_file("lib/work/scans/{name[..1]}/{position}") is not none
+  })
+
+  earlier = Library.scans().size
+  finish(start_worker(scanners: 2))
+  expect Library.scans()[earlier..].all(name => not stored.has(name))
+}
+
 test "whatever fails, the next run completes every extract and returns every volume"
     with scenarios {
   with_library(() => {
@@ -380,19 +394,40 @@ test "whatever fails, the next run completes every extract and returns every vol
       started
     })
 
-    if process.exit_code() is none { process.signal(:kill) }
-    wait(1m)
-    stored = ["a1", "a2", "a3", "b1"].filter(name => {
-      position = (name[1..].to_int() else panic("it ends in a number")) + 10
-      read_file("lib/work/scans/{name[..1]}/{position}") is not none
-    })
-
-    earlier = Library.scans().size
-
-    finish(start_worker(scanners: 2))
+    recover_from(process, ["a1", "a2", "a3", "b1"])
     expect received("ann") == "complete a1 a2 b1" and received("bo") == "complete a2 a3"
-    expect Library.scans()[earlier..].all(name => not stored.has(name))
   })
+}
+
+test "whatever fails, an edit leaves nothing of the old request, and a cancellation holds"
+    with scenarios {
+  with_library(() => {
+    ask("ann", "Acts, pp. 1-3")
+
+    // Bo can't get past Bills, so its extract is the same however late its cancellation is seen.
+    Library.answer("fetch b", List.filled(99, fake_library.late_failure))
+    ask("bo", "Acts, p. 1\nBills, p. 1\nActs, p. 3")
+    process = start_worker()
+    wait_for_scans(1)
+    ask("ann", "Acts, p. 3")
+    cancel("bo")
+    _ = simulate(() => process.wait_for_exit(5m))
+
+    // Even before the next run, a list has the right files for the text that it answers.
+    if delivered("ann", "extract.json") is not none {
+      images = if extract_of("ann").request == "Acts, p. 3" { "a3" } else { "a1 a2 a3" }
+      expect images.starts_with(received("ann").cut(' ').1 else "")
+    }
+
+    recover_from(process, ["a1", "a2", "a3"])
+    expect received("ann") == "complete a3" and received("bo") == "canceled a1"
+    expect pages_in_folder("ann") == ["00001.png"]
+  })
+}
+
+fn pages_in_folder(office: Str) -> List<Text> {
+  names = main_host().run_function(() => io.list_names("lib/offices/{office}/extracts/debate"))
+  names.filter(name => name != "extract.json")
 }
 
 type Member = ann | bo | cy

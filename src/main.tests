@@ -2,9 +2,10 @@
 import io
 import json
 import server/scenarios {
-  CommandResult, HostProcess, main_host, read_file, remove_file, run_command, set_disk_fault,
-  start_command, wait, wait_for, write_file,
+  CommandResult, HostProcess, main_host, power_loss, read_file, remove_file, run_command,
+  set_disk_fault, start_command, wait, wait_for, write_file,
 }
+import ./days { Actions, Damage, Halt, Slot, Small, Wish }
 import ./fake_library { Equipment, Library }
 import ./offices { Extract }
 
@@ -26,11 +27,13 @@ fn with_library(scene: fn()) {
   )
 }
 
-fn ask(office: Str, request: Str) {
-  write_file("lib/offices/{office}/requests/debate.txt", request)
+fn ask(office: Str, request: Str, name: Str = "debate") {
+  write_file("lib/offices/{office}/requests/{name}.txt", request)
 }
 
-fn cancel(office: Str) { remove_file("lib/offices/{office}/requests/debate.txt") }
+fn cancel(office: Str, name: Str = "debate") {
+  remove_file("lib/offices/{office}/requests/{name}.txt")
+}
 
 fn start_worker(scanners: Int = 1) -> HostProcess {
   start_command("{command} --scanners {scanners} --keep 1m --until-idle")
@@ -49,12 +52,12 @@ fn wait_for_scans(count: Int) {
   wait(2s)
 }
 
-fn delivered(office: Str, file: Str) -> Text? {
-  read_file("lib/offices/{office}/extracts/debate/{file}")
+fn delivered(office: Str, file: Str, name: Str = "debate") -> Text? {
+  read_file("lib/offices/{office}/extracts/{name}/{file}")
 }
 
-fn extract_of(office: Str) -> Extract {
-  json.decode<Extract>(delivered(office, "extract.json") else panic("there's no extract"))
+fn extract_of(office: Str, name: Str = "debate") -> Extract {
+  json.decode<Extract>(delivered(office, "extract.json", name) else panic("there's no extract"))
 }
 
 // Lists an extract's status, and the contents of its files.
@@ -430,52 +433,63 @@ fn pages_in_folder(office: Str) -> List<Text> {
   names.filter(name => name != "extract.json")
 }
 
-type Member = ann | bo | cy
-type Title = acts | bills | codes
-type Small = Int where 1 <= it <= 4
-data Cited { title: Title, first: Small, count: Small }
+// Returns each entry of an extract, as its citation and then its image or its gap.
+fn entries_of(slot: Slot) -> List<(Text, Text)> {
+  extract_of(slot.member.name, slot.topic.name).pages.map(entry => {
+    expect (entry.file is none) != (entry.gap is none)
+    image = entry.file.map(file => {
+      copy (delivered(slot.member.name, file, slot.topic.name)
+        else panic("a listed file is missing")).trim()
+    })
 
-type Action =
-  | ask(Member, is_urgent: Bool, Cited, Cited)
-  | cancel(Member)
-  | wait(Small)
-  | blur(Title, Small)
-  | restart
+    (entry.citation, image else entry.gap else "")
+  })
+}
 
-type Actions = List<Action> where it.size <= 12
+fn halt(process: HostProcess, how: Halt) {
+  // Scans end on whole seconds, so none ends just as the worker does. The tests above try that.
+  wait(500ms)
+  match how {
+    :stop => stop(process)
+    :kill => process.signal(:kill)
+    :power_cut => power_loss()
+  }
 
-fn Cited.line(self) -> Text { "{@title}, pp. {@first}-{@first + @count - 1}" }
-
-fn Cited.images(self) -> List<Text> {
-  List.filled_by(@count, i => "{@title.name[..1]}{@first + i}")
+  expect process.wait_for_exit(1s) is not none
 }
 
 test "however requests come and go, each gets its pages and none is scanned twice" (
   actions: Actions,
   scanners: Small,
+  damage: Damage,
 ) with scenarios {
   with_library(() => {
-    var expected = Map<Member, List<Text>>(), blurry = Set<Text>()
+    var open = Map<Slot, Wish>(), asked = List<(Slot, Wish)>(), troubled = Set<Text>()
+    for (call, code) in damage.answers() {
+      _ = troubled.add(call)
+      Library.answer(call, List.filled(999, code))
+    }
+
     always_on = "{command} --scanners {scanners} --keep 20s"
     var process = start_command(always_on)
     wait(1s)
     for action in actions {
       match action {
-        :ask(member, is_urgent, first, second) => {
-          ask(
-            member.name,
-            "{if is_urgent { "urgent" } else { "" }}\n{first.line()}\n{second.line()}",
-          )
-          expected[member] = first.images() + second.images()
+        :ask(slot, wish) => {
+          ask(slot.member.name, wish.text(), slot.topic.name)
+          open[slot] = wish
+          asked.push((slot, wish))
         }
-        :cancel(member) => if expected.swap_remove(member) is not none { cancel(member.name) }
+        :cancel(slot) => if open.swap_remove(slot) is not none {
+          cancel(slot.member.name, slot.topic.name)
+        }
         :wait(turns) => wait(13s * turns)
-        :blur(title, number) => {
-          name = "{title.name[..1]}{number}"
-          if blurry.add(name) { Library.answer(name, [3, 3]) }
+        :hiccup(hiccup) => {
+          (call, codes) = hiccup.answer()
+          if troubled.add(call) { Library.answer(call, codes) }
         }
-        :restart => {
-          stop(process)
+        :restart(how) => {
+          halt(process, how)
           process = start_command(always_on)
           wait(1s)
         }
@@ -484,10 +498,28 @@ test "however requests come and go, each gets its pages and none is scanned twic
 
     stop(process)
     finish(start_worker(scanners))
-    for member, images in expected {
-      expect received(member.name) == "complete {images.join(" ")}"
+    for slot, wish in open {
+      expect extract_of(slot.member.name, slot.topic.name).status is :complete
+      expect entries_of(slot) == wish.entries(damage)
     }
 
+    // A canceled request keeps the start of what it asked for, if the worker ever saw it.
+    for (slot, _) in asked {
+      if open.has(slot) or delivered(slot.member.name, "extract.json", slot.topic.name) is none {
+        continue
+      }
+
+      extract = extract_of(slot.member.name, slot.topic.name)
+      expect extract.status
+        == if extract.pages.size == extract.cited { :complete } else { :canceled }
+      expect asked.any(((asker, wish)) => {
+        asker == slot
+          and wish.text() == extract.request
+          and wish.entries(damage).starts_with(entries_of(slot))
+      })
+    }
+
+    expect Set.of(asked.flat_map(((_, wish)) => wish.pages())).has_all(Set.of(Library.scans()))
     good = Library.good_scans()
     expect Set.of(good).size == good.size
   })

@@ -1,6 +1,6 @@
-// Generated days at the library, and what each request should get. Nothing here calls the worker's
+// Generated days at the library, and what should come of them. Nothing here calls the worker's
 // own code.
-import ./fake_library
+import ./fake_library { Event }
 
 pub type Member = ann | bo | cy
 pub type Topic = debate | speech
@@ -23,7 +23,12 @@ pub type Hiccup =
 
 pub type Halt = stop | kill | power_cut
 
-pub type Action = ask(Slot, Wish) | cancel(Slot) | wait(Small) | hiccup(Hiccup) | restart(Halt)
+pub type Action =
+  | ask(Slot, Wish)
+  | cancel(which: Small)
+  | wait(Small)
+  | hiccup(Hiccup)
+  | restart(Halt)
 
 pub type Actions = List<Action> where it.size <= 20
 
@@ -90,4 +95,86 @@ pub fn Wish.entries(self, damage: Damage) -> List<(Text, Text)> {
   @numbers().map(((title, number)) => {
     ("{title}, p. {number}", damage.gap(title, number) else title.page(number))
   })
+}
+
+// A request's file said this from one time until another.
+pub data Spell { slot: Slot, wish: Wish, from: Moment, until: Moment? = none }
+
+// What the offices did, and when the worker was started.
+pub data Diary { damage: Damage, spells: List<Spell> = [], starts: List<Moment> = [] }
+
+pub fn Diary.current(self) -> List<Spell> { @spells.filter(spell => spell.until is none) }
+
+pub fn Diary.begin_spell(edit self, slot: Slot, wish: Wish) {
+  @end_spell(slot)
+  @spells.push(Spell { slot, wish, from: Clock.now() })
+}
+
+pub fn Diary.end_spell(edit self, slot: Slot) {
+  for edit spell in @spells {
+    if spell.slot == slot and spell.until is none { spell.until = Clock.now() }
+  }
+}
+
+// The worker looks for changes every second, so it has acted on any that's this old.
+const notice = 3s
+
+fn Spell.has_lasted(self, now: Moment) -> Bool {
+  @from <= now - notice and (@until else now) >= now
+}
+
+fn Spell.is_recent(self, now: Moment) -> Bool { @from <= now and (@until else now) >= now - notice }
+
+// The pages that could be scanned for this request, and haven't been.
+fn Diary.lacking(self, spell: Spell, past: [Event]) -> List<Text> {
+  spell.wish.numbers().filter_map(((title, number)) => {
+    page = title.page(number)
+    if @damage.gap(title, number) is not none { return none }
+    if past.any(event => event.call == page and event.code == 0) { none } else { page }
+  })
+}
+
+// This run has fetched the volume, no other scanner has it, and this one hasn't just jammed on it.
+fn Diary.is_at_hand(self, volume: Str, scan: Event, past: [Event]) -> Bool {
+  start = @starts.last_where(time => time <= scan.at) else panic("a scan follows a start")
+  events = past.filter(event => event.volume == volume and event.at >= start)
+  trip = events.last_where(event => event.scanner is none) else return false
+  if trip.call != "fetch {volume}" or trip.code != 0 or trip.at > scan.at - notice { return false }
+
+  not events.any(event => {
+    if event.scanner is none { return false }
+    if event.scanner != scan.scanner {
+      return event.at >= scan.at - fake_library.scan_time - notice
+    }
+
+    event.code == 1 and event.at >= scan.at - 1m - notice
+  })
+}
+
+// Lists each routine page that was begun while an urgent one could have been, and each volume that
+// was sent back while a request needed it.
+pub fn Diary.complaints(self, events: [Event]) -> List<Text> {
+  var complaints = List<Text>()
+  for index, event in events {
+    if event.code is not none { continue }
+    past = events[..index]
+    is_routine_scan = event.scanner is not none and not @spells.any(spell => {
+      spell.wish.is_urgent and spell.is_recent(event.at) and spell.wish.pages().has(event.call)
+    })
+
+    for spell in @spells.filter(each => each.has_lasted(event.at)) {
+      for page in @lacking(spell, past) {
+        volume = page[..1]
+        if event.call == "return {volume}" {
+          complaints.push("{volume} went back while {page} was needed")
+        }
+
+        if is_routine_scan and spell.wish.is_urgent and @is_at_hand(volume, event, past) {
+          complaints.push("{event.call} went ahead of {page}, which was urgent")
+        }
+      }
+    }
+  }
+
+  complaints
 }

@@ -28,7 +28,11 @@ pub data Equipment {
   sharp: List<Text> = [],
   volumes_out: Set<Text> = Set(),
   scanning: List<UnderWay> = [],
+  timeline: List<Event> = [],
 }
+
+// A call begins, or ends with `code`. A trip has no scanner.
+pub data Event { at: Moment, call: Text, volume: Text, scanner: Int?, code: u8? = none }
 
 pub data UnderWay { scanner: Int, volume: Text, pid: Int }
 
@@ -43,6 +47,8 @@ pub shared port Library = Equipment {
   good_scans,
   trips,
   out,
+  note,
+  events,
 }
 
 fn Equipment.answer(edit self, call: Str, take codes: List<u8>) { @codes[call] = codes }
@@ -76,6 +82,8 @@ fn Equipment.end_trip(edit self, errand: Str, volume: Str) -> u8 {
   code
 }
 
+fn Equipment.note(edit self, take event: Event) { @timeline.push(event) }
+fn Equipment.events(self) -> List<Event> { @timeline }
 fn Equipment.forget(edit self, scan: UnderWay) { @scanning.retain(other => other != scan) }
 fn Equipment.under_way(self) -> List<UnderWay> { @scanning }
 fn Equipment.scans(self) -> List<Text> { @history.filter(call => not call.contains(" ")) }
@@ -96,15 +104,26 @@ pub fn play(program: Str) -> u8 {
       name = "{volume}{(position.to_int() else panic("a position is a number")) - 10}"
       scan = UnderWay { scanner, volume, pid: Process.pid() }
       Library.begin_scan(scan)
-      _ = tasks.sleep(scan_time)
-      code = Library.end_scan(scan, name)
+      code = take_time(scan_time, name, volume, scanner, () => Library.end_scan(scan, name))
       Console.print(if code == 0 { name } else { "a smear" })
       code
     }
-    ("stacks", [errand, volume]) => {
-      _ = tasks.sleep(trip_time)
-      Library.end_trip(errand, volume)
-    }
+    ("stacks", [errand, volume]) => take_time(
+      trip_time,
+      "{errand} {volume}",
+      volume,
+      none,
+      () => Library.end_trip(errand, volume),
+    )
     else => panic("the worker ran something unexpected")
   }
+}
+
+fn take_time(time: Duration, call: Str, volume: Str, scanner: Int?, end: fn() -> u8) -> u8 {
+  begun = Event { at: Clock.now(), call, volume, scanner }
+  Library.note(begun)
+  _ = tasks.sleep(time)
+  code = end()
+  Library.note(Event { ..begun, at: Clock.now(), code })
+  code
 }

@@ -5,7 +5,7 @@ import server/scenarios {
   CommandResult, HostProcess, main_host, power_loss, read_file, remove_file, run_command,
   set_disk_fault, start_command, wait, wait_for, write_file,
 }
-import ./days { Actions, Damage, Halt, Slot, Small, Wish }
+import ./days { Actions, Damage, Diary, Halt, Slot, Small }
 import ./fake_library { Equipment, Library }
 import ./offices { Extract }
 
@@ -458,69 +458,90 @@ fn halt(process: HostProcess, how: Halt) {
   expect process.wait_for_exit(1s) is not none
 }
 
-test "however requests come and go, each gets its pages and none is scanned twice" (
+// Plays the actions, and then lets a last run finish the work.
+fn play_day(actions: Actions, scanners: Small, damage: Damage, ends_early: Bool) -> Diary {
+  var diary = Diary { damage }, troubled = Set<Text>()
+  for (call, code) in damage.answers() {
+    _ = troubled.add(call)
+    Library.answer(call, List.filled(999, code))
+  }
+
+  always_on = "{command} --scanners {scanners} --keep 20s"
+  diary.starts.push(Clock.now())
+  var process = start_command(always_on)
+  wait(1s)
+  for action in actions {
+    match action {
+      :ask(slot, wish) => {
+        ask(slot.member.name, wish.text(), slot.topic.name)
+        diary.begin_spell(slot, wish)
+      }
+      :cancel(which) => {
+        current = diary.current()
+        if current.is_empty() { continue }
+        slot = current[which % current.size].slot
+        cancel(slot.member.name, slot.topic.name)
+        diary.end_spell(slot)
+      }
+      :wait(turns) => wait(13s * turns)
+      :hiccup(hiccup) => {
+        (call, codes) = hiccup.answer()
+        if troubled.add(call) { Library.answer(call, codes) }
+      }
+      :restart(how) => {
+        halt(process, how)
+        diary.starts.push(Clock.now())
+        process = start_command(always_on)
+        wait(1s)
+      }
+    }
+  }
+
+  // A restart takes in every request again, which would hide one that this run had dropped.
+  if not ends_early {
+    wait(2s)
+    wait_for(1h, () => diary.current().all(spell => {
+      extract_of(spell.slot.member.name, spell.slot.topic.name).status is :complete
+    }))
+  }
+
+  stop(process)
+  diary.starts.push(Clock.now())
+  finish(start_worker(scanners))
+  diary
+}
+
+// A request that's still there is complete. A canceled one keeps the start of what it asked for, if
+// the worker ever saw it.
+fn check_extract(slot: Slot, diary: Diary) {
+  (office, name) = (slot.member.name, slot.topic.name)
+  spells = diary.spells.filter(spell => spell.slot == slot)
+  if spells.last() is some(last) and last.until is none {
+    expect extract_of(office, name).status is :complete
+    expect entries_of(slot) == last.wish.entries(diary.damage)
+  } else if delivered(office, "extract.json", name) is not none {
+    extract = extract_of(office, name)
+    expect extract.status == if extract.pages.size == extract.cited { :complete } else { :canceled }
+    expect spells.any(spell => {
+      spell.wish.text() == extract.request
+        and spell.wish.entries(diary.damage).starts_with(entries_of(slot))
+    })
+  }
+}
+
+test "however requests come and go, each gets its pages in its turn, and none is scanned twice" (
   actions: Actions,
   scanners: Small,
   damage: Damage,
+  ends_early: Bool,
 ) with scenarios {
   with_library(() => {
-    var open = Map<Slot, Wish>(), asked = List<(Slot, Wish)>(), troubled = Set<Text>()
-    for (call, code) in damage.answers() {
-      _ = troubled.add(call)
-      Library.answer(call, List.filled(999, code))
-    }
+    diary = play_day(actions, scanners, damage, ends_early)
+    for spell in diary.spells { check_extract(spell.slot, diary) }
+    expect diary.complaints(Library.events()) == []
 
-    always_on = "{command} --scanners {scanners} --keep 20s"
-    var process = start_command(always_on)
-    wait(1s)
-    for action in actions {
-      match action {
-        :ask(slot, wish) => {
-          ask(slot.member.name, wish.text(), slot.topic.name)
-          open[slot] = wish
-          asked.push((slot, wish))
-        }
-        :cancel(slot) => if open.swap_remove(slot) is not none {
-          cancel(slot.member.name, slot.topic.name)
-        }
-        :wait(turns) => wait(13s * turns)
-        :hiccup(hiccup) => {
-          (call, codes) = hiccup.answer()
-          if troubled.add(call) { Library.answer(call, codes) }
-        }
-        :restart(how) => {
-          halt(process, how)
-          process = start_command(always_on)
-          wait(1s)
-        }
-      }
-    }
-
-    stop(process)
-    finish(start_worker(scanners))
-    for slot, wish in open {
-      expect extract_of(slot.member.name, slot.topic.name).status is :complete
-      expect entries_of(slot) == wish.entries(damage)
-    }
-
-    // A canceled request keeps the start of what it asked for, if the worker ever saw it.
-    for (slot, _) in asked {
-      if open.has(slot) or delivered(slot.member.name, "extract.json", slot.topic.name) is none {
-        continue
-      }
-
-      extract = extract_of(slot.member.name, slot.topic.name)
-      expect extract.status
-        == if extract.pages.size == extract.cited { :complete } else { :canceled }
-      expect asked.any(((asker, wish)) => {
-        asker == slot
-          and wish.text() == extract.request
-          and wish.entries(damage).starts_with(entries_of(slot))
-      })
-    }
-
-    expect Set.of(asked.flat_map(((_, wish)) => wish.pages())).has_all(Set.of(Library.scans()))
+    cited = Set.of(diary.spells.flat_map(spell => spell.wish.pages()))
     good = Library.good_scans()
-    expect Set.of(good).size == good.size
+    expect cited.has_all(Set.of(Library.scans())) and Set.of(good).size == good.size
   })
 }

@@ -238,6 +238,21 @@ test "a full disk costs time, but no scan" with scenarios {
   })
 }
 
+test "a volume that can't be marked is ordered later, and makes no gap" with scenarios {
+  with_library(() => {
+    process = start_command("{command} --keep 1m")
+    wait(1s)
+    main_host().edit_disk(disk => { disk.denied = ["lib/work/out"] })
+    ask("ann", "Acts, p. 1")
+    wait(5m)
+    expect Library.trips().is_empty() and received("ann") == "in_progress"
+    main_host().edit_disk(disk => { disk.denied = [] })
+    wait(5m)
+    expect received("ann") == "complete a1" and Library.trips() == ["fetch a", "return a"]
+    stop(process)
+  })
+}
+
 test "one office's broken folder doesn't hold up another" with scenarios {
   with_library(() => {
     for office in ["ann", "bo"] { ask(office, "Acts, p. 1") }

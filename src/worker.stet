@@ -130,18 +130,25 @@ fn run_trips(driver: Driver, work: Store) {
         }
       },
       () => tasks.each_index(room.max_trips, _ => {
-        while queue.pop(trips) is :ok(trip) {
-          end = make_trip(trip, driver, work) catch io.Error(e) {
-            Log.line("{e}")
-            :failed
-          }
-
-          Log.line("{trip.volume}: {trip.errand}: {end}")
-          Planner.end_trip(trip.volume, end, Clock.monotonic())
-        }
+        while queue.pop(trips) is :ok(trip) { run_trip(trip, driver, work) }
       }),
     )
   )
+}
+
+fn run_trip(trip: Trip, driver: Driver, work: Store) {
+  // Trouble with the disk is never taken for the stacks' answer.
+  claim before Planner.end_trip(volume, end, _) {
+    volume == trip.volume and (end is :failed or make_trip(trip: trip) returned end)
+  }
+
+  end = make_trip(trip, driver, work) catch io.Error(e) {
+    Log.line("{e}")
+    :failed
+  }
+
+  Log.line("{trip.volume}: {trip.errand}: {end}")
+  Planner.end_trip(trip.volume, end, Clock.monotonic())
 }
 
 // A volume is marked before it's ordered, and until it's known to be back, so that the next run

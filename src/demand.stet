@@ -23,6 +23,12 @@ pub fn most_pressing(wants: [Want]) -> Want? {
     wants.has(lead) and every want in wants { lead.is_urgent or not want.is_urgent }
   }
 
+  claim if result is some(lead) {
+    every want in wants {
+      want.is_urgent != lead.is_urgent or lead.received <= want.received
+    }
+  }
+
   wants.min_by(want => (not want.is_urgent, want.received))
 }
 

@@ -87,6 +87,16 @@ test "a refusal says why" {
   expect extract_of("ann").problem == "line 2 isn't a citation such as 'Hansard 412, pp. 45-48'"
 }
 
+test "a file that isn't text is refused, and ends the request that it replaces" {
+  var desk = new_desk()
+  ask("ann", "Acts, p. 4")
+  desk.round()
+  io.save("offices/ann/requests/debate.txt", [0xff])
+  desk.round()
+  expect received("ann") == "refused" and Planner.is_idle()
+  expect extract_of("ann").problem == "a request has to be a plain file of UTF-8 text, up to 1 MiB"
+}
+
 test "removing a request cancels it, and leaves what was delivered" {
   var desk = new_desk()
   ask("ann", "Acts, pp. 3-4")

@@ -57,6 +57,17 @@ test "each volume is ordered once, with urgent ones first" {
   expect bench.start_trips() == "fetch c, fetch b, fetch a"
 }
 
+test "a request's turn comes from when it was received, and not from when it was resumed" {
+  var bench = Bench.new()
+  for (office, names, turn) in [("ann", "a1", 3), ("bo", "b1", 1), ("cy", "c1", 2)] {
+    bench.room.open(id_of(office), request_for(names, turn))
+  }
+
+  expect bench.start_trips() == "fetch b, fetch c, fetch a"
+  for volume in ["a", "b", "c"] { bench.end_trip(volume) }
+  expect bench.scan_all() == "b1 c1 a1"
+}
+
 test "an urgent order doesn't wait behind routine trips" {
   var bench = Bench.new()
   bench.ask("ann", "a1 b1 c1 d1 e1 f1 g1 h1 i1")

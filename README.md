@@ -54,29 +54,58 @@ Any other ending, or running out of time, is a failure, and the work is tried ag
 byte for byte, so the scanner program shouldn't put the time of the scan in them.
 
 ## How sure it is
-**Proved,** of the code that translates citations and plans the work:
-- A scanner is only given a page that an open request is waiting for, and never one that's recorded
-  as scanned well. A scan counts as good only once its image is stored, and a run never forgets it.
-- A request becomes as many items as it cites pages. Each is a gap, or a page where the catalog puts
-  one of its citations.
+The proofs are about single steps: a decision of the planner, a scan, a trip, and taking in or
+delivering a request. That those steps add up to a finished extract is only tested.
+
+**Proved,** of citations and extracts:
+- A request becomes one item for each cited page, in the order of the citations. Each is the page
+  that the catalog gives for that number, or the catalog's own reason for a gap. A catalog is
+  accepted only if its runs don't overlap. Reading the text, and spelling a page's label, are only
+  tested.
 - What's ready for an office is the start of its own list, up to the first page that isn't scanned.
   That depends only on its own list and on which of those pages are scanned.
-- After a cancellation, every page that another request was waiting for is still waited for.
+- Those items are delivered in that order, to the office that asked. A page's file is given what the
+  store has for that page, and a gap gets its reason. The files' names and paths, and what goes into
+  `extract.json`, are only tested.
+- A request that's taken in, or resumed after a restart, has the urgency that its text asks for, and
+  the items that its extract still lacks. Noticing that a file is new or has changed is only tested.
+- Removing or editing a request ends no other, even of the same office. Every page that another
+  request was waiting for is still waited for.
+
+**Proved,** of scans:
+- A scanner is only given a page that an open request is waiting for, and never one that's recorded
+  as scanned well. A scan counts as good only if the program exited with 0, and its image was read
+  whole and stored. A run never forgets it.
+- A page that the library has becomes a gap only if the scanner says that this very page can't be
+  scanned, or blurs it three times in a row, or the stacks say that they can't supply its volume.
 - A scanner that asks for work gets some if a wanted page is within its reach. It gets an urgent
   page if one is, unless it's in a session and a free scanner can take that page. A volume is out of
   reach while it's outside the room or on another scanner, or just after this scanner failed on it.
+
+**Proved,** of volumes:
+- While a volume in the stacks is wanted urgently and fewer than 16 trips are under way, the next
+  trip fetches an urgent volume. No other trip starts once 8 are under way.
 - A volume is planned on one scanner at a time, and only while it's in the room. It's never sent
   back while it's on a scanner or a request is waiting for a page of it.
-- A volume is marked on disk before it's ordered.
+- A volume is marked before it's ordered. The mark is removed, and the planner forgets the volume,
+  only when the stacks say that it's back or that they can't supply it.
 
-**Only tested:** reading citations and the catalog, which pages become gaps, that items keep the
-order of the citations, the order of sessions, redoing blurred pages, when volumes are ordered and
-returned, and the tasks that carry out the plan. That includes writing the right image to the right
-office with nothing about others in the extract, and carrying on after a stop, a crash, a power cut
-or a full disk.
+**Only tested,** besides:
+- That scans and marks outlast a power cut and are read at the next start, and that `work/` is
+  closed to the offices.
+- Running the two programs, the order of sessions, and when idle volumes go back.
+- That an extract says nothing about other offices. It's compared with the one that the office gets
+  alone, including when the same scan or trip goes wrong in both runs.
+- Whole days, which are generated. They have edits, cancellations, gaps, failing scanners and trips,
+  kills and power cuts, and are checked for exact extracts, urgency, returns and repeated scans.
+- Crashes and disk faults at single file operations, both during new requests and during an edit and
+  a cancellation. Each run of the tests tries a sample of those.
 
-An office can tell that a page has been scanned before, though not for whom. The page arrives at
-once, and it arrives even if its volume can't be supplied now, when the pages around it are gaps.
-[NOTES.md](NOTES.md) has both as open questions.
+**Checked as it runs:** only a page or a trip that's under way can end, and only an open request
+gets deliveries. The worker stops if one of those fails.
+
+**What doesn't hold.** An office can tell that a page has been scanned before, though not for whom.
+The page arrives at once. It also arrives if its volume can't be supplied now, when the pages around
+it are gaps. [NOTES.md](NOTES.md) has both as open questions.
 
 A page whose scan is under way when the worker is killed, or the power fails, is scanned again.

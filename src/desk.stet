@@ -239,6 +239,7 @@ pub fn Desk.deliver(edit self, deadline: MonotonicTime) {
 fn Desk.deliver_items(edit self, id: RequestId, ready: [Item], deadline: MonotonicTime) {
   // The items go to the request's own office, in their order, and are numbered on from the last.
   claim before Desk.office(_, name) { name == id.office }
+  claim never uses Office.open except [Desk.office]
   claim before Desk.deliver_item(_, _, to, number, item) {
     done = Desk.deliver_item.calls.size
     to == id and ready.get(done) == item and number == (old @open)[id].extract.pages.size + done + 1

@@ -9,7 +9,9 @@ pub const catalog_text = """
     \{"id": "b", "title": "Bills", "runs": [\{"pages": "1-50", "at": 11}]},
     \{"id": "c", "title": "Codes", "runs": [\{"pages": "1-50", "at": 11}]},
     \{"id": "d", "title": "Digests", "runs": [
-      \{"pages": "1-2", "at": 11}, \{"pages": "3-4", "missing": "torn out"}, \{"pages": "5", "at": 15}
+      \{"pages": "1-2", "at": 11},
+      \{"pages": "3-4", "missing": "torn out"},
+      \{"pages": "5", "at": 15}
     ]}
   ]}
   """

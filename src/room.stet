@@ -74,6 +74,12 @@ spec fn Room.has_free_scanner_for(self, volume: Text, now: MonotonicTime) -> Boo
   }
 }
 
+spec fn Room.keeps_other_scanners(self, index: Int, before: Room) -> Bool {
+  @scanners.size == before.scanners.size and every other, scanner in @scanners {
+    other == index or identical(scanner, before.scanners[other])
+  }
+}
+
 spec fn Room.is_urgent(self, trip: Trip) -> Bool {
   trip.errand is :fetch and any page: Page {
     page.volume == trip.volume and @demand.waits_urgently_for(page)
@@ -104,6 +110,7 @@ pub fn Room.new(
   // What an earlier run scanned or left out is known to this one.
   claim identical(result.demand.scanned, old scanned)
   claim every volume in left_out { result.places.get(volume) == :unsure(now) }
+  claim every scanner in result.scanners { scanner.session is none }
 
   places = Map.of(left_out, volume => (volume, Place.unsure(now)))
   scanners = List.filled(scanner_count, Scanner {})
@@ -165,7 +172,7 @@ pub fn Room.start_trip(edit self, now: MonotonicTime) -> Trip? {
   }
 
   // The trip's volume is recorded as on its way, and nothing else changes.
-  claim identical(@demand, old @demand)
+  claim identical(@demand, old @demand) and identical(@scanners, old @scanners)
   claim every volume: Text {
     @places.get(volume)
       == if result is some(trip) and trip.volume == volume {
@@ -291,6 +298,7 @@ pub fn Room.start_page(edit self, index: Size, now: MonotonicTime) -> Page? {
   }
 
   claim identical(@demand, old @demand) and identical(@places, old @places)
+  claim @keeps_other_scanners(index, old self)
 
   // One page's blurs never count against another.
   claim if @scanners[index].session is some(session) and session.blurs != 0 {
@@ -350,6 +358,7 @@ pub fn Room.end_page(edit self, index: Size, end: PageEnd, now: MonotonicTime) {
   }
 
   claim every volume: Text { @places.has(volume) == (old @places).has(volume) }
+  claim @keeps_other_scanners(index, old self)
 
   session = @scanners[index].session else panic("only a page that was started can end")
   page = session.page

@@ -24,7 +24,9 @@ pub data Setup {
 
 // Works until the task is canceled or, with `until_idle`, until there's nothing left to do.
 pub fn run(edit front_desk: Desk, work: Store, setup: Setup) {
-  // There's no way around the claims on scan_page and make_trip.
+  // There's no way around the claims on scans and trips below.
+  claim never uses Room.end_page except [run_scanner]
+  claim never uses Room.end_trip except [run_trip]
   claim never uses drivers.scan except [scan_page]
   claim never uses Store.save_scan except [scan_page]
   claim never uses drivers.make_trip except [make_trip]
@@ -88,7 +90,9 @@ fn scan_page(scanner: Int, page: Page, driver: Driver, work: Store) -> PageEnd {
       and any drivers.scan(_, _, asked) returned :sharp(given) { asked == page and given == image }
   }
 
-  // The page is blurred or unscannable only if the scanner said so.
+  // Just this page is scanned, once, and it ends as the scanner said.
+  claim before drivers.scan(_, _, asked) { asked == page and drivers.scan never called }
+  claim if succeeds and result is not :sharp { drivers.scan never returned :sharp(_) }
   claim if succeeds and result is :blurred { drivers.scan(page: page) returned :blurred }
   claim if succeeds and result is :unscannable { drivers.scan(page: page) returned :unscannable }
 

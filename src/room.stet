@@ -311,6 +311,17 @@ pub fn Room.start_page(edit self, index: Size, now: MonotonicTime) -> Page? {
 }
 
 fn Room.next_session(self, scanner: Scanner, now: MonotonicTime) -> Session? {
+  claim if result is some(next) and next.is_urgent { @demand.waits_urgently_for(next.page) }
+  claim every page: Page {
+    if @demand.waits_urgently_for(page)
+        and @can_use(scanner, page.volume, now)
+        and (scanner.session is none or not any each in @scanners {
+          each.session is none and @can_use(each, page.volume, now)
+        }) {
+      result is some(next) and next.is_urgent
+    }
+  }
+
   wants = @demand.wants().filter(want => @can_use(scanner, want.page.volume, now))
   session = scanner.session else return scanner.new_session(wants)
   if not session.is_urgent and wants.any(want => @interrupts(want, now)) {

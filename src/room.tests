@@ -299,3 +299,36 @@ test "pages that always make the scanner fail don't hold up the rest of their vo
 
   expect bench.ready_for("bo") == "a2 a4" and bench.ready_for("ann") == ""
 }
+
+// The scanner hangs on each page that it's given, unless that's `good`. Returns whether it was.
+fn Bench.hang_unless(edit self, good: Str, scanner: Size = 0) -> Bool {
+  name = @start_page(scanner)
+  if name == good { return true }
+  @now += 5m
+  if name != "nothing" { @end_page(scanner, :failed) }
+  false
+}
+
+test "two volumes that make a scanner hang don't keep it from a third" {
+  var bench = Bench.new()
+  bench.ask("ann", "a1 b1")
+  bench.ask("bo", "c1")
+  bench.fetch_all()
+  for _ in 0..8 {
+    if bench.hang_unless("c1") { return }
+  }
+
+  panic("c1 was never started")
+}
+
+test "two scanners that hang don't keep an urgent volume from a third" {
+  var bench = Bench.new(scanners: 3)
+  bench.ask("ann", "a1 a2")
+  bench.fetch_all()
+  expect bench.start_page(0) == "a1"
+  bench.ask("bo", "b1", is_urgent: true)
+  bench.fetch_all()
+  for scanner in [1, 2, 1, 2, 1, 2] { _ = bench.hang_unless("", scanner) }
+  bench.end_page(0)
+  expect bench.start_page(0) == "b1"
+}

@@ -1,0 +1,94 @@
+// Generated rooms in which some things never stop failing. Whatever can be done still has to be.
+import ./helpers { id_of, request_for }
+import ./pages { Page }
+import ./room { PageEnd, Room }
+
+type Shelf = Int where 0 <= it <= 7
+type Position = Int where 1 <= it <= 4
+data Cited { shelf: Shelf, position: Position, is_urgent: Bool }
+type Citations = List<Cited> where it.size <= 10
+type Shelves = List<Shelf> where it.size <= 8
+
+// A failure comes as quickly as a page does, or when the time limit runs out.
+table Condition | is_broken: Bool | failure_time: Duration {
+  sound         | false           | 10s
+  slow          | false           | 5m
+  jammed        | true            | 10s
+  unreachable   | true            | 5m
+}
+
+type Conditions = List<Condition> where 1 <= it.size <= 4
+
+// Every scanner fails on the awkward volumes, and a broken one fails on everything.
+data Breakdown { scanners: Conditions, awkward: Shelves }
+
+data UnderWay { until: MonotonicTime, end: PageEnd }
+
+const page_time = 10s
+
+fn Cited.page(self) -> Page {
+  Page { volume: "abcdefgh"[@shelf..@shelf + 1], position: @position }
+}
+
+fn Breakdown.can_scan(self, cited: Cited) -> Bool {
+  @scanners.any(scanner => not scanner.is_broken) and not @awkward.has(cited.shelf)
+}
+
+fn Breakdown.begin(self, index: Int, page: Page, now: MonotonicTime) -> UnderWay {
+  scanner = @scanners[index]
+  if scanner.is_broken or @awkward.any(shelf => page.volume[0] == "abcdefgh"[shelf]) {
+    return UnderWay { until: now + scanner.failure_time, end: :failed }
+  }
+
+  UnderWay { until: now + page_time, end: :sharp }
+}
+
+// Runs the scanners for up to two days, and returns the pages of `owed` that weren't scanned. If
+// the room is busy, the volume z always has another routine page to scan.
+fn Breakdown.unscanned(self, cited: [Cited], owed: [Page], is_busy: Bool) -> List<Page> {
+  var now = Clock.monotonic()
+  var room = Room.new(@scanners.size, 10m, Set(), [], now), backlog = 0
+  var scans = List<UnderWay?>.filled(@scanners.size, none)
+  for turn, each in cited {
+    name = helpers.name_of(each.page())
+    room.open(id_of("{turn}"), request_for(name, turn, each.is_urgent))
+  }
+
+  for _ in 0..48 * 360 {
+    if owed.all(page => room.demand.scanned.has(page)) { break }
+    if is_busy and (backlog == 0 or room.demand.scanned.has(helpers.page("z{backlog}"))) {
+      backlog += 1
+      room.open(id_of("busy"), request_for("z{backlog} z{backlog + 1}", cited.size))
+    }
+
+    while room.start_trip(now) is some(trip) { room.end_trip(trip.volume, :done, now) }
+    for index, edit scan in scans {
+      if scan is some(under_way) {
+        if now < under_way.until { continue }
+        room.end_page(index, under_way.end, now)
+      }
+
+      scan = room.start_page(index, now).map(page => @begin(index, page, now))
+    }
+
+    now += page_time
+  }
+
+  owed.filter(page => not room.demand.scanned.has(page))
+}
+
+test "every page that can be scanned is, whatever keeps failing" (
+  breakdown: Breakdown,
+  cited: Citations,
+) {
+  owed = cited.filter(each => breakdown.can_scan(each)).map(each => each.page())
+  expect breakdown.unscanned(cited, owed, is_busy: false) == []
+}
+
+test "an urgent page that can be scanned doesn't wait for the routine work to run out" (
+  breakdown: Breakdown,
+  cited: Citations,
+) {
+  owed = cited.filter(each => each.is_urgent and breakdown.can_scan(each)).map(each => each.page())
+  expect breakdown.unscanned(cited, owed, is_busy: true) == []
+}

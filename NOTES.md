@@ -46,6 +46,8 @@ Sessions
   then. A later request gets a fresh try, as it does for any gap.
 - A scanner's failure never makes a gap. That scanner leaves the volume for a minute, and then
   begins after the page that it failed on. So a request can wait for as long as the failures last.
+- If it goes on failing there, it stays away for as long as its earlier failures in a row took, when
+  that's over a minute. A new request for the volume cuts that back to a minute, and a restart ends it.
 
 Volumes
 - A volume that nobody needs goes back once it has been unused for `--keep`, which is 10 minutes by

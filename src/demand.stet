@@ -13,6 +13,10 @@ pub RequestId is Shown {
 // `items` are those that the office hasn't been given yet, in order.
 pub data Request { is_urgent: Bool, received: Moment, items: List<Item> }
 
+pub fn Request.volumes(self) -> Set<Text> {
+  Set.of(@items.filter_map(item => if item.source is :page(page) { page.volume } else { none }))
+}
+
 // A page that a request is waiting for. It doesn't say who asked, since no plan depends on that.
 pub data Want { page: Page, is_urgent: Bool, received: Moment }
 

@@ -3,12 +3,13 @@
 import ./demand { Demand, Request, RequestId, Want }
 import ./pages { Item, Page }
 import ./sessions { Session }
+import ./setbacks { Setback }
 
 // The trips beyond the first limit are kept for urgent requests.
 const max_routine_trips = 8
 pub const max_trips = 16
 
-// How long to wait before work that failed is tried again.
+// How long to wait before a trip that failed is tried again.
 const retry_delay = 1m
 
 // A page that comes out blurred this many times in a row is given up.
@@ -29,12 +30,11 @@ pub type TripEnd = done | unavailable | failed
 // `failed` is the scanner's fault, such as a jam, and says nothing about the page.
 pub type PageEnd = sharp | blurred | unscannable | failed
 
-// A scanner leaves alone a volume that it failed on until `retry_at`, and then begins after the
-// page at `position`. So a broken scanner can't keep a volume from the others, and one awkward
-// volume or page can't stop the rest.
-pub data Setback { position: Int, retry_at: MonotonicTime }
-
-pub data Scanner { session: Session? = none, setbacks: Map<Text, Setback> = Map() }
+pub data Scanner {
+  session: Session? = none,
+  began: MonotonicTime,  // When it began the page that it's on.
+  setbacks: Map<Text, Setback> = Map(),
+}
 
 pub type Room {
   pub readonly demand: Demand,
@@ -62,7 +62,7 @@ pub type Room {
 spec fn Room.is_within_reach(self, index: Int, volume: Text, now: MonotonicTime) -> Bool {
   0 <= index < @scanners.size
     and @places.get(volume) is some(:here(_))
-    and (if @scanners[index].setbacks.get(volume) is some(setback) { now >= setback.retry_at })
+    and (if @scanners[index].setbacks.get(volume) is some(setback) { now >= setback.retry_at() })
     and every other, scanner in @scanners {
       if other != index and scanner.session is some(session) { session.page.volume != volume }
     }
@@ -113,14 +113,18 @@ pub fn Room.new(
   claim every scanner in result.scanners { scanner.session is none }
 
   places = Map.of(left_out, volume => (volume, Place.unsure(now)))
-  scanners = List.filled(scanner_count, Scanner {})
+  scanners = List.filled(scanner_count, Scanner { began: now })
   Room { demand: Demand.new(scanned), places, scanners, idle_limit }
 }
 
 pub fn Room.open(edit self, id: RequestId, take request: Request) {
   claim @demand.requests.get(id) == old request and @demand.differs_only_in(id, old @demand)
-  claim identical(@scanners, old @scanners) and identical(@places, old @places)
+  claim identical(@places, old @places)
+  claim @scanners.size == (old @scanners).size
+    and every index, scanner in @scanners { scanner.session == (old @scanners)[index].session }
 
+  volumes = request.volumes()
+  for edit scanner in @scanners { scanner.shorten_setbacks(volumes) }
   @demand.open(id, request)
 }
 
@@ -265,10 +269,16 @@ fn Scanner.holds(self, volume: Str) -> Bool {
   @session is some(session) and session.page.volume == volume
 }
 
+fn Scanner.shorten_setbacks(edit self, volumes: Set<Text>) {
+  for volume, edit setback in @setbacks {
+    if volumes.has(volume) { setback.shorten() }
+  }
+}
+
 fn Room.is_on_scanner(self, volume: Str) -> Bool { @scanners.any(each => each.holds(volume)) }
 
 fn Room.can_use(self, scanner: Scanner, volume: Str, now: MonotonicTime) -> Bool {
-  if scanner.setbacks.get(volume) is some(setback) and now < setback.retry_at { return false }
+  if scanner.setbacks.get(volume) is some(setback) and now < setback.retry_at() { return false }
   @places.get(volume) is some(:here(_)) and (scanner.holds(volume) or not @is_on_scanner(volume))
 }
 
@@ -307,6 +317,7 @@ pub fn Room.start_page(edit self, index: Size, now: MonotonicTime) -> Page? {
 
   session = @next_session(@scanners[index], now)
   @scanners[index].session = session
+  @scanners[index].began = now
   session?.page
 }
 
@@ -375,7 +386,7 @@ pub fn Room.end_page(edit self, index: Size, end: PageEnd, now: MonotonicTime) {
   page = session.page
   @places[page.volume] = :here(now)
   @scanners[index].session = Session { ..session, blurs: 0 }
-  _ = @scanners[index].setbacks.swap_remove(page.volume)
+  earlier = @scanners[index].setbacks.swap_remove(page.volume)
   match end {
     :sharp => @demand.record_scan(page)
     :blurred if session.blurs + 1 < max_blurs => {
@@ -385,10 +396,8 @@ pub fn Room.end_page(edit self, index: Size, end: PageEnd, now: MonotonicTime) {
     :unscannable => @demand.give_up(:unscannable, each => each == page)
     :failed => {
       @scanners[index].session = none
-      @scanners[index].setbacks[page.volume] = Setback {
-        position: page.position,
-        retry_at: now + retry_delay,
-      }
+      @scanners[index].setbacks[page.volume] =
+        Setback.new(earlier, page.position, @scanners[index].began, now)
     }
   }
 }

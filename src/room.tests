@@ -314,11 +314,11 @@ test "two volumes that make a scanner hang don't keep it from a third" {
   bench.ask("ann", "a1 b1")
   bench.ask("bo", "c1")
   bench.fetch_all()
-  for _ in 0..8 {
-    if bench.hang_unless("c1") { return }
+  var turns = 0
+  while not bench.hang_unless("c1") {
+    turns += 1
+    expect turns < 8
   }
-
-  panic("c1 was never started")
 }
 
 test "two scanners that hang don't keep an urgent volume from a third" {
@@ -331,4 +331,23 @@ test "two scanners that hang don't keep an urgent volume from a third" {
   for scanner in [1, 2, 1, 2, 1, 2] { _ = bench.hang_unless("", scanner) }
   bench.end_page(0)
   expect bench.start_page(0) == "b1"
+}
+
+test "a pause grows with the time that was lost, until a new request needs the volume" {
+  var bench = Bench.new()
+  bench.ask("ann", "a1")
+  bench.fetch_all()
+  for pause in [1m, 5m, 10m] {
+    _ = bench.hang_unless("")
+    bench.now += pause - 1s
+    expect bench.start_page() == "nothing"
+    bench.now += 1s
+  }
+
+  _ = bench.hang_unless("")
+  bench.now += 1m
+  bench.ask("bo", "b1")
+  expect bench.start_page() == "nothing"
+  bench.ask("cy", "a2")
+  expect bench.scan_all() == "a2 a1"
 }

@@ -351,3 +351,21 @@ test "a pause grows with the time that was lost, until a new request needs the v
   bench.ask("cy", "a2")
   expect bench.scan_all() == "a2 a1"
 }
+
+test "an urgent page that always fails leaves its volume's routine pages a minute" {
+  var bench = Bench.new()
+  bench.ask("ann", "a1", is_urgent: true)
+  bench.ask("bo", "a5 a6 a7")
+  bench.fetch_all()
+  for _ in 0..2 {
+    expect bench.start_page() == "a1"
+    bench.end_page(end: :failed)
+    bench.now += 1m
+  }
+
+  for name in ["a5", "a6", "a1"] {
+    expect bench.start_page() == name
+    bench.now += 30s
+    bench.end_page()
+  }
+}

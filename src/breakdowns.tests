@@ -5,7 +5,7 @@ import ./room { PageEnd, Room }
 
 type Shelf = Int where 0 <= it <= 7
 type Position = Int where 1 <= it <= 4
-data Cited { shelf: Shelf, position: Position, is_urgent: Bool }
+data Cited { shelf: Shelf, position: Position, is_urgent: Bool, is_awkward: Bool }
 type Citations = List<Cited> where it.size <= 10
 type Shelves = List<Shelf> where it.size <= 8
 
@@ -19,8 +19,11 @@ table Condition | is_broken: Bool | failure_time: Duration {
 
 type Conditions = List<Condition> where 1 <= it.size <= 4
 
-// Every scanner fails on the awkward volumes, and a broken one fails on everything.
-data Breakdown { scanners: Conditions, awkward: Shelves }
+type Outage = Int where 0 <= it <= 12
+
+// Every scanner fails on the awkward volumes and pages, and a broken one fails on everything. The
+// first `outage` scans fail too, whatever they're of.
+data Breakdown { scanners: Conditions, awkward: Shelves, outage: Outage, cited: Citations }
 
 data UnderWay { until: MonotonicTime, end: PageEnd }
 
@@ -30,13 +33,18 @@ fn Cited.page(self) -> Page {
   Page { volume: "abcdefgh"[@shelf..@shelf + 1], position: @position }
 }
 
-fn Breakdown.can_scan(self, cited: Cited) -> Bool {
-  @scanners.any(scanner => not scanner.is_broken) and not @awkward.has(cited.shelf)
+fn Breakdown.is_awkward(self, page: Page) -> Bool {
+  @cited.any(each => each.page() == page and (each.is_awkward or @awkward.has(each.shelf)))
 }
 
-fn Breakdown.begin(self, index: Int, page: Page, now: MonotonicTime) -> UnderWay {
+fn Breakdown.scannable(self) -> List<Cited> {
+  if @scanners.all(scanner => scanner.is_broken) { return [] }
+  @cited.filter(each => not @is_awkward(each.page()))
+}
+
+fn Breakdown.begin(self, index: Int, page: Page, number: Int, now: MonotonicTime) -> UnderWay {
   scanner = @scanners[index]
-  if scanner.is_broken or @awkward.any(shelf => page.volume[0] == "abcdefgh"[shelf]) {
+  if scanner.is_broken or @is_awkward(page) or number <= @outage {
     return UnderWay { until: now + scanner.failure_time, end: :failed }
   }
 
@@ -45,11 +53,11 @@ fn Breakdown.begin(self, index: Int, page: Page, now: MonotonicTime) -> UnderWay
 
 // Runs the scanners for up to two days, and returns the pages of `owed` that weren't scanned. If
 // the room is busy, the volume z always has another routine page to scan.
-fn Breakdown.unscanned(self, cited: [Cited], owed: [Page], is_busy: Bool) -> List<Page> {
+fn Breakdown.unscanned(self, owed: [Page], is_busy: Bool) -> List<Page> {
   var now = Clock.monotonic()
-  var room = Room.new(@scanners.size, 10m, Set(), [], now), backlog = 0
+  var room = Room.new(@scanners.size, 10m, Set(), [], now), backlog = 0, begun = 0
   var scans = List<UnderWay?>.filled(@scanners.size, none)
-  for turn, each in cited {
+  for turn, each in @cited {
     name = helpers.name_of(each.page())
     room.open(id_of("{turn}"), request_for(name, turn, each.is_urgent))
   }
@@ -58,7 +66,7 @@ fn Breakdown.unscanned(self, cited: [Cited], owed: [Page], is_busy: Bool) -> Lis
     if owed.all(page => room.demand.scanned.has(page)) { break }
     if is_busy and (backlog == 0 or room.demand.scanned.has(helpers.page("z{backlog}"))) {
       backlog += 1
-      room.open(id_of("busy"), request_for("z{backlog} z{backlog + 1}", cited.size))
+      room.open(id_of("busy"), request_for("z{backlog} z{backlog + 1}", @cited.size))
     }
 
     while room.start_trip(now) is some(trip) { room.end_trip(trip.volume, :done, now) }
@@ -68,7 +76,10 @@ fn Breakdown.unscanned(self, cited: [Cited], owed: [Page], is_busy: Bool) -> Lis
         room.end_page(index, under_way.end, now)
       }
 
-      scan = room.start_page(index, now).map(page => @begin(index, page, now))
+      scan = room.start_page(index, now).map(page => {
+        begun += 1
+        @begin(index, page, begun, now)
+      })
     }
 
     now += page_time
@@ -77,18 +88,14 @@ fn Breakdown.unscanned(self, cited: [Cited], owed: [Page], is_busy: Bool) -> Lis
   owed.filter(page => not room.demand.scanned.has(page))
 }
 
-test "every page that can be scanned is, whatever keeps failing" (
-  breakdown: Breakdown,
-  cited: Citations,
-) {
-  owed = cited.filter(each => breakdown.can_scan(each)).map(each => each.page())
-  expect breakdown.unscanned(cited, owed, is_busy: false) == []
+test "every page that can be scanned is, whatever keeps failing" (breakdown: Breakdown) {
+  owed = breakdown.scannable().map(each => each.page())
+  expect breakdown.unscanned(owed, is_busy: false) == []
 }
 
 test "an urgent page that can be scanned doesn't wait for the routine work to run out" (
   breakdown: Breakdown,
-  cited: Citations,
 ) {
-  owed = cited.filter(each => each.is_urgent and breakdown.can_scan(each)).map(each => each.page())
-  expect breakdown.unscanned(cited, owed, is_busy: true) == []
+  owed = breakdown.scannable().filter(each => each.is_urgent).map(each => each.page())
+  expect breakdown.unscanned(owed, is_busy: true) == []
 }

@@ -21,7 +21,8 @@
    it doesn't get is explained.
 3. Nothing that an office receives says anything about another office.
 4. One office's cancellation never takes away a page that another office needs.
-5. An urgent request waits for routine work only until the end of a page.
+5. An urgent request waits for routine work only until the end of a page, unless a scanner has
+   failed on its volume.
 6. A volume is on one scanner at a time, and goes back only when nobody needs it.
 7. Stopping the worker, or a crash, loses no request and leaves no volume forgotten.
 
@@ -46,8 +47,10 @@ Sessions
   then. A later request gets a fresh try, as it does for any gap.
 - A scanner's failure never makes a gap. That scanner leaves the volume for a minute, and then
   begins after the page that it failed on. So a request can wait for as long as the failures last.
-- If it goes on failing there, it stays away for as long as its earlier failures in a row took, when
-  that's over a minute. A new request for the volume cuts that back to a minute, and a restart ends it.
+- If it goes on failing there, it stays away for as long as the earlier failures took, when that's
+  over a minute. A new request for the volume cuts that back to a minute, and a restart ends it.
+- If it fails on a page again while others in the volume haven't been tried, those others go first
+  when it comes back, even if that page is urgent. They do so for as long again as it stayed away.
 
 Volumes
 - A volume that nobody needs goes back once it has been unused for `--keep`, which is 10 minutes by

@@ -99,3 +99,15 @@ test "an urgent page that can be scanned doesn't wait for the routine work to ru
   owed = breakdown.scannable().filter(each => each.is_urgent).map(each => each.page())
   expect breakdown.unscanned(owed, is_busy: true) == []
 }
+
+test "a head start isn't always lost to another volume that hangs" {
+  cited = [
+    Cited { shelf: 1, position: 1, is_urgent: false, is_awkward: false },
+    Cited { shelf: 0, position: 1, is_urgent: true, is_awkward: true },
+    Cited { shelf: 0, position: 2, is_urgent: true, is_awkward: false },
+    Cited { shelf: 2, position: 1, is_urgent: false, is_awkward: true },
+    Cited { shelf: 0, position: 3, is_urgent: false, is_awkward: false },
+  ]
+  breakdown = Breakdown { scanners: [:slow], awkward: [], outage: each(0..8), cited }
+  expect breakdown.unscanned([helpers.page("a3")], is_busy: false) == []
+}

@@ -58,19 +58,22 @@ pub type Room {
     every page in (old self).demand.scanned { @demand.scanned.has(page) }
   }
 
-// The volume is in the room, no other scanner has it, and this one hasn't just failed on it.
-spec fn Room.is_within_reach(self, index: Int, volume: Text, now: MonotonicTime) -> Bool {
+// The page's volume is in the room, no other scanner has it, and no failure of this one's still
+// keeps it from the page.
+spec fn Room.is_within_reach(self, index: Int, page: Page, now: MonotonicTime) -> Bool {
   0 <= index < @scanners.size
-    and @places.get(volume) is some(:here(_))
-    and (if @scanners[index].setbacks.get(volume) is some(setback) { now >= setback.retry_at() })
+    and @places.get(page.volume) is some(:here(_))
+    and (if @scanners[index].setbacks.get(page.volume) is some(setback) {
+      not setback.keeps_from(page.position, now)
+    })
     and every other, scanner in @scanners {
-      if other != index and scanner.session is some(session) { session.page.volume != volume }
+      if other != index and scanner.session is some(session) { session.page.volume != page.volume }
     }
 }
 
-spec fn Room.has_free_scanner_for(self, volume: Text, now: MonotonicTime) -> Bool {
+spec fn Room.has_free_scanner_for(self, page: Page, now: MonotonicTime) -> Bool {
   any index, scanner in @scanners {
-    scanner.session is none and @is_within_reach(index, volume, now)
+    scanner.session is none and @is_within_reach(index, page, now)
   }
 }
 
@@ -277,8 +280,12 @@ fn Scanner.shorten_setbacks(edit self, volumes: Set<Text>) {
 
 fn Room.is_on_scanner(self, volume: Str) -> Bool { @scanners.any(each => each.holds(volume)) }
 
-fn Room.can_use(self, scanner: Scanner, volume: Str, now: MonotonicTime) -> Bool {
-  if scanner.setbacks.get(volume) is some(setback) and now < setback.retry_at() { return false }
+fn Room.can_use(self, scanner: Scanner, page: Page, now: MonotonicTime) -> Bool {
+  volume = page.volume
+  if scanner.setbacks.get(volume) is some(setback) and setback.keeps_from(page.position, now) {
+    return false
+  }
+
   @places.get(volume) is some(:here(_)) and (scanner.holds(volume) or not @is_on_scanner(volume))
 }
 
@@ -292,7 +299,7 @@ pub fn Room.start_page(edit self, index: Size, now: MonotonicTime) -> Page? {
 
   // A scanner is idle only if there's no page that it could scan.
   claim every page: Page {
-    if @demand.waits_for(page) and (old self).is_within_reach(index, page.volume, now) {
+    if @demand.waits_for(page) and (old self).is_within_reach(index, page, now) {
       result is not none
     }
   }
@@ -300,9 +307,9 @@ pub fn Room.start_page(edit self, index: Size, now: MonotonicTime) -> Page? {
   // A routine page is never started in place of an urgent one that no free scanner can take.
   claim every page: Page {
     if @demand.waits_urgently_for(page)
-        and (old self).is_within_reach(index, page.volume, now)
+        and (old self).is_within_reach(index, page, now)
         and ((old self).scanners[index].session is none
-          or not (old self).has_free_scanner_for(page.volume, now)) {
+          or not (old self).has_free_scanner_for(page, now)) {
       result is some(chosen) and @demand.waits_urgently_for(chosen)
     }
   }
@@ -325,15 +332,14 @@ fn Room.next_session(self, scanner: Scanner, now: MonotonicTime) -> Session? {
   claim if result is some(next) and next.is_urgent { @demand.waits_urgently_for(next.page) }
   claim every page: Page {
     if @demand.waits_urgently_for(page)
-        and @can_use(scanner, page.volume, now)
-        and (scanner.session is none or not any each in @scanners {
-          each.session is none and @can_use(each, page.volume, now)
-        }) {
+        and @can_use(scanner, page, now)
+        and (scanner.session is none
+          or not any each in @scanners { each.session is none and @can_use(each, page, now) }) {
       result is some(next) and next.is_urgent
     }
   }
 
-  wants = @demand.wants().filter(want => @can_use(scanner, want.page.volume, now))
+  wants = @demand.wants().filter(want => @can_use(scanner, want.page, now))
   session = scanner.session else return scanner.new_session(wants)
   if not session.is_urgent and wants.any(want => @interrupts(want, now)) {
     return scanner.new_session(wants)
@@ -352,7 +358,7 @@ fn Scanner.new_session(self, wants: [Want]) -> Session? {
 // take it.
 fn Room.interrupts(self, want: Want, now: MonotonicTime) -> Bool {
   want.is_urgent
-    and not @scanners.any(each => each.session is none and @can_use(each, want.page.volume, now))
+    and not @scanners.any(each => each.session is none and @can_use(each, want.page, now))
 }
 
 pub fn Room.end_page(edit self, index: Size, end: PageEnd, now: MonotonicTime) {
@@ -386,7 +392,7 @@ pub fn Room.end_page(edit self, index: Size, end: PageEnd, now: MonotonicTime) {
   page = session.page
   @places[page.volume] = :here(now)
   @scanners[index].session = Session { ..session, blurs: 0 }
-  earlier = @scanners[index].setbacks.swap_remove(page.volume)
+  if end is not :failed { @scanners[index].recover(page.volume, now) }
   match end {
     :sharp => @demand.record_scan(page)
     :blurred if session.blurs + 1 < max_blurs => {
@@ -394,10 +400,19 @@ pub fn Room.end_page(edit self, index: Size, end: PageEnd, now: MonotonicTime) {
     }
     :blurred => @demand.give_up(:blurred, each => each == page)
     :unscannable => @demand.give_up(:unscannable, each => each == page)
-    :failed => {
-      @scanners[index].session = none
-      @scanners[index].setbacks[page.volume] =
-        Setback.new(earlier, page.position, @scanners[index].began, now)
-    }
+    :failed => @scanners[index].set_back(page, @demand.wants(), now)
+  }
+}
+
+fn Scanner.set_back(edit self, page: Page, wants: [Want], now: MonotonicTime) {
+  wanted = wants.filter(want => want.page.volume == page.volume).map(want => want.page.position)
+  earlier = @setbacks.swap_remove(page.volume)
+  @setbacks[page.volume] = Setback.new(earlier, page.position, wanted, @began, now)
+  @session = none
+}
+
+fn Scanner.recover(edit self, volume: Str, now: MonotonicTime) {
+  if @setbacks.get(volume) is some(setback) and not setback.is_giving_head_start(now) {
+    _ = @setbacks.swap_remove(volume)
   }
 }

@@ -1,5 +1,5 @@
-// What a scanner does about a volume that it has failed on. Nobody knows whether the scanner or the
-// volume is at fault, so each gets time without the other.
+// What a scanner does about a volume that it has failed on. Nobody knows whether the scanner, the
+// volume or the page is at fault, so each gets time without the others.
 
 const shortest_pause = 1m
 
@@ -10,27 +10,45 @@ pub type Setback {
   pub readonly position: Int,
   failed_at: MonotonicTime,
   pause: Duration,
-  time_lost: Duration,  // How long this scanner's failures in a row on the volume have taken.
+  time_lost: Duration,  // How long this scanner's failures on the volume have taken.
+  tried: Set<Int>,      // The pages that have failed. It starts again once every wanted page has.
+  is_repeat: Bool,      // A page has failed twice while others haven't been tried.
 }
 
-// The pause grows with the time that earlier failures took. A fixed one could run out during
-// another failure, and then the two would take turns forever.
+// `wanted` has the positions that requests are waiting for in the volume.
 pub fn Setback.new(
   earlier: Setback?,
   position: Int,
+  wanted: [Int],
   began: MonotonicTime,
   now: MonotonicTime,
 ) -> Setback {
+  var tried = earlier?.tried else Set<Int>()
+  is_new = tried.add(position)
+  has_untried = wanted.any(each => not tried.has(each))
+
+  // The pause grows with the time that earlier failures took. A fixed one could run out during
+  // another failure, and then the two would take turns forever.
   lost_before = earlier?.time_lost else 0s
   Setback {
     position,
     failed_at: now,
     pause: max(lost_before, shortest_pause),
     time_lost: lost_before + (now - began),
+    tried: if has_untried { tried } else { Set() },
+    is_repeat: has_untried and not is_new,
   }
 }
 
-pub fn Setback.retry_at(self) -> MonotonicTime { @failed_at + @pause }
+pub fn Setback.keeps_from(self, position: Int, now: MonotonicTime) -> Bool {
+  now < @failed_at + @pause or (@is_giving_head_start(now) and @tried.has(position))
+}
+
+// After a repeat, the untried pages go ahead of those that failed, even if those are urgent. That
+// lasts as long as the pause did, so that it too can't always be lost to another failure.
+pub fn Setback.is_giving_head_start(self, now: MonotonicTime) -> Bool {
+  @is_repeat and now < @failed_at + @pause * 2
+}
 
 // A new request doesn't wait for a pause that grew before it came, since the fault may be mended.
 pub fn Setback.shorten(edit self) { @pause = shortest_pause }

@@ -369,3 +369,26 @@ test "an urgent page that always fails leaves its volume's routine pages a minut
     bench.end_page()
   }
 }
+
+test "sixteen volumes whose trips hang don't keep the others from coming or going" {
+  var bench = Bench.new()
+  bench.ask("ann", "x1")
+  bench.fetch_all()
+  bench.room.close(id_of("ann"))
+  bench.ask("bo", "a1 b1 c1 d1 e1 f1 g1 h1 i1 j1 k1 l1 m1 n1 o1 p1")
+  bench.ask("cy", "y1")
+  var trips = List<Trip>()
+  for _ in 0..8 {
+    var under_way = List<Trip>()
+    while bench.room.start_trip(bench.now) is some(trip) { under_way.push(trip) }
+    bench.now += 2h
+    for trip in under_way {
+      bench.end_trip(trip.volume, if trip.volume is "x" | "y" { :done } else { :failed })
+    }
+
+    trips += under_way
+  }
+
+  expect trips.has(Trip { errand: :fetch, volume: "y" })
+  expect trips.has(Trip { errand: :send_back, volume: "x" })
+}

@@ -1,6 +1,7 @@
 // Generated rooms in which some things never stop failing. Whatever can be done still has to be.
+import ./demand { Request }
 import ./helpers { id_of, request_for }
-import ./pages { Page }
+import ./pages { Item, Page }
 import ./room { PageEnd, Room }
 
 type Shelf = Int where 0 <= it <= 7
@@ -110,4 +111,60 @@ test "a head start isn't always lost to another volume that hangs" {
   ]
   breakdown = Breakdown { scanners: [:slow], awkward: [], outage: each(0..8), cited }
   expect breakdown.unscanned([helpers.page("a3")], is_busy: false) == []
+}
+
+// How the stacks deal with a volume, every time or only at first.
+table Service | time: Duration | failures: Int {
+  prompt      | 10m            | 0
+  late        | 2h             | 3
+  refuses     | 10m            | 1_000_000
+  hangs       | 2h             | 1_000_000
+}
+
+// Several volumes that are treated alike. Either they're wanted, or they're left out and idle.
+data Batch { size: BatchSize, service: Service, need: Need }
+type BatchSize = Int where 1 <= it <= 12
+type Need = urgent | routine | idle
+type Batches = List<Batch> where it.size <= 4
+
+test "every trip that can succeed is made, whichever others keep failing" (batches: Batches) {
+  var services = Map<Text, Service>(), left_out = List<Text>(), requests = List<(Text, Bool)>()
+  for batch in batches {
+    for _ in 0..batch.size {
+      volume = "{services.size}"
+      services[volume] = batch.service
+      if batch.need is :idle {
+        left_out.push(volume)
+      } else {
+        requests.push((volume, batch.need is :urgent))
+      }
+    }
+  }
+
+  var now = Clock.monotonic()
+  var room = Room.new(1, 10m, Set(), left_out, now)
+  for turn, (volume, is_urgent) in requests {
+    items = [Item { citation: volume, source: :page(Page { volume, position: 1 }) }]
+    room.open(id_of(volume), Request { ..request_for("", turn, is_urgent), items })
+  }
+
+  var owed = Set.of(services.keys().filter(volume => services[volume] is :prompt | :late))
+  var ends_at = Map<Text, MonotonicTime>(), tries = Map<Text, Int>()
+  deadline = now + 24h * 60
+  while not owed.is_empty() and now < deadline {
+    while room.start_trip(now) is some(trip) {
+      ends_at[trip.volume] = now + services[trip.volume].time
+      tries.increment(trip.volume)
+    }
+
+    now += 10m
+    for volume in ends_at.keys().filter(each => ends_at[each] <= now) {
+      is_done = tries[volume] > services[volume].failures
+      room.end_trip(volume, if is_done { :done } else { :failed }, now)
+      _ = ends_at.swap_remove(volume)
+      if is_done { _ = owed.swap_remove(volume) }
+    }
+  }
+
+  expect owed.keys() == []
 }

@@ -59,6 +59,8 @@ Volumes
   than 16 are.
 - A trip that fails is tried again a minute later, and so is an office's file that can't be read or
   written.
+- A trip that goes on failing gives way to all others, even if it's urgent, for as long as its
+  earlier failures took. A new request for the volume cuts that back to a minute.
 
 The library
 - The log names offices and pages, so it's for the library's staff only.

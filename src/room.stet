@@ -2,6 +2,7 @@
 // decision and does no I/O. Its callers do the work, and report how that ended.
 import ./demand { Demand, Request, RequestId, Want }
 import ./pages { Item, Page }
+import ./pauses { Pause }
 import ./sessions { Session }
 import ./setbacks { Setback }
 
@@ -17,9 +18,9 @@ const max_blurs = 3
 
 // Where a volume is. One that has no Place is in the stacks.
 pub type Place =
-  | on_order
+  | on_order(since: MonotonicTime)
   | here(last_used: MonotonicTime)
-  | going_back
+  | going_back(since: MonotonicTime)
   // A trip failed or the worker restarted, so it may be anywhere.
   | unsure(retry_at: MonotonicTime)
 
@@ -41,6 +42,7 @@ pub type Room {
   pub readonly places: Map<Text, Place>,
   pub readonly scanners: List<Scanner>,
   idle_limit: Duration,
+  trip_pauses: Map<Text, Pause> = Map(),  // For each volume whose latest trip failed.
 }
   // A volume that's on a scanner is in the room, and is on no other scanner.
   claim every scanner in @scanners {
@@ -128,6 +130,10 @@ pub fn Room.open(edit self, id: RequestId, take request: Request) {
 
   volumes = request.volumes()
   for edit scanner in @scanners { scanner.shorten_setbacks(volumes) }
+  for volume, edit pause in @trip_pauses {
+    if volumes.has(volume) { pause.shorten() }
+  }
+
   @demand.open(id, request)
 }
 
@@ -183,7 +189,7 @@ pub fn Room.start_trip(edit self, now: MonotonicTime) -> Trip? {
   claim every volume: Text {
     @places.get(volume)
       == if result is some(trip) and trip.volume == volume {
-        if trip.errand is :fetch { :on_order } else { :going_back }
+        if trip.errand is :fetch { :on_order(now) } else { :going_back(now) }
       } else {
         (old @places).get(volume)
       }
@@ -191,7 +197,7 @@ pub fn Room.start_trip(edit self, now: MonotonicTime) -> Trip? {
 
   // While a volume in the stacks is wanted urgently, one like it is ordered, unless 16 trips are
   // under way. Other trips stop at 8, so they can't take up all 16.
-  spec trips = (old @places).count((_, place) => place is :on_order | :going_back)
+  spec trips = (old @places).count((_, place) => place is :on_order(_) | :going_back(_))
   claim every page: Page {
     if @demand.waits_urgently_for(page) and not (old @places).has(page.volume) and trips < 16 {
       result is some(trip) and @is_urgent(trip)
@@ -200,45 +206,61 @@ pub fn Room.start_trip(edit self, now: MonotonicTime) -> Trip? {
 
   claim if result is some(trip) { trips < 8 or @is_urgent(trip) }
 
-  under_way = @places.count((_, place) => place is :on_order | :going_back)
+  under_way = @places.count((_, place) => place is :on_order(_) | :going_back(_))
   if under_way >= max_trips { return none }
 
+  // A trip that's pausing is made only when no other is waiting for its place.
   wants = @demand.wants()
-  if demand.most_pressing(wants.filter(want => @can_order(want.page.volume, now))) is some(want) {
-    if under_way >= max_routine_trips and not want.is_urgent { return none }
-    @places[want.page.volume] = :on_order
-    return Trip { errand: :fetch, volume: want.page.volume }
+  (trip, is_urgent) = try (@next_trip(wants, now, waits_out_pauses: true)
+    else @next_trip(wants, now, waits_out_pauses: false))
+  if under_way >= max_routine_trips and not is_urgent { return none }
+  @places[trip.volume] = if trip.errand is :fetch { :on_order(now) } else { :going_back(now) }
+  trip
+}
+
+// Returns the most pressing trip that's due, and whether it's urgent.
+fn Room.next_trip(
+  self,
+  wants: [Want],
+  now: MonotonicTime,
+  waits_out_pauses: Bool,
+) -> (Trip, Bool)? {
+  to_order = wants.filter(want => {
+    not @places.has(want.page.volume) or @can_retry(want.page.volume, now, waits_out_pauses)
+  })
+
+  if demand.most_pressing(to_order) is some(want) {
+    return (Trip { errand: :fetch, volume: want.page.volume }, want.is_urgent)
   }
 
-  if under_way >= max_routine_trips { return none }
-  volume = try @idle_volume(wants, now)
-  @places[volume] = :going_back
-  Trip { errand: :send_back, volume }
-}
-
-fn Room.can_order(self, volume: Str, now: MonotonicTime) -> Bool {
-  place = @places.get(volume) else return true
-  place is :unsure(retry_at) and now >= retry_at
-}
-
-fn Room.idle_volume(self, wants: [Want], now: MonotonicTime) -> Text? {
   needed = Set.of(wants.map(want => want.page.volume))
-  for volume, place in @places {
-    is_due = match place {
-      :here(last_used) => now - last_used >= @idle_limit and not @is_on_scanner(volume)
-      :unsure(retry_at) => now >= retry_at
-      :on_order | :going_back => false
+  for volume, _ in @places {
+    if needed.has(volume) { continue }
+    if @has_been_idle(volume, now) or @can_retry(volume, now, waits_out_pauses) {
+      return (Trip { errand: :send_back, volume }, false)
     }
-
-    if is_due and not needed.has(volume) { return volume }
   }
 
   none
 }
 
+fn Room.can_retry(self, volume: Str, now: MonotonicTime, waits_out_pauses: Bool) -> Bool {
+  if waits_out_pauses and @trip_pauses.get(volume) is some(pause) and pause.is_on(now) {
+    return false
+  }
+
+  @places.get(volume) is some(:unsure(retry_at)) and now >= retry_at
+}
+
+fn Room.has_been_idle(self, volume: Str, now: MonotonicTime) -> Bool {
+  @places.get(volume) is some(:here(last_used))
+    and now - last_used >= @idle_limit
+    and not @is_on_scanner(volume)
+}
+
 pub fn Room.end_trip(edit self, volume: Str, end: TripEnd, now: MonotonicTime) {
   // A trip makes gaps only if the stacks can't supply its volume, and only in that volume.
-  claim if (old @places).get(volume) is some(:on_order) and end is :unavailable {
+  claim if (old @places).get(volume) is some(:on_order(_)) and end is :unavailable {
     @demand.has_given_up(old @demand, :unavailable, page => page.volume == volume)
   } else {
     identical(@demand, old @demand)
@@ -247,8 +269,8 @@ pub fn Room.end_trip(edit self, volume: Str, end: TripEnd, now: MonotonicTime) {
   // A volume is forgotten only when it's known to be in the stacks, and is here only once it's
   // come.
   claim match ((old @places).get(volume), end) {
-    (some(:on_order), :done) => @places.get(volume) is some(:here(_))
-    (some(:on_order), :unavailable) | (some(:going_back), :done) => not @places.has(volume)
+    (some(:on_order(_)), :done) => @places.get(volume) is some(:here(_))
+    (some(:on_order(_)), :unavailable) | (some(:going_back(_)), :done) => not @places.has(volume)
     else => @places.get(volume) is some(:unsure(_))
   }
 
@@ -256,14 +278,18 @@ pub fn Room.end_trip(edit self, volume: Str, end: TripEnd, now: MonotonicTime) {
     other == volume or @places.get(other) == (old @places).get(other)
   }
 
+  earlier = @trip_pauses.swap_remove(volume)
   match (@places.get(volume), end) {
-    (some(:on_order), :done) => @places[volume] = :here(now)
-    (some(:on_order), :unavailable) => {
+    (some(:on_order(_)), :done) => @places[volume] = :here(now)
+    (some(:on_order(_)), :unavailable) => {
       _ = @places.swap_remove(volume)
       @demand.give_up(:unavailable, page => page.volume == volume)
     }
-    (some(:going_back), :done) => _ = @places.swap_remove(volume)
-    (some(:on_order | :going_back), _) => @places[volume] = :unsure(now + retry_delay)
+    (some(:going_back(_)), :done) => _ = @places.swap_remove(volume)
+    (some(:on_order(since) | :going_back(since)), _) => {
+      @trip_pauses[volume] = Pause.after(earlier, since, now)
+      @places[volume] = :unsure(now + retry_delay)
+    }
     else => panic("only a trip that's under way can end")
   }
 }
@@ -274,7 +300,7 @@ fn Scanner.holds(self, volume: Str) -> Bool {
 
 fn Scanner.shorten_setbacks(edit self, volumes: Set<Text>) {
   for volume, edit setback in @setbacks {
-    if volumes.has(volume) { setback.shorten() }
+    if volumes.has(volume) { setback.pause.shorten() }
   }
 }
 

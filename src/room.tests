@@ -392,3 +392,25 @@ test "sixteen volumes whose trips hang don't keep the others from coming or goin
   expect trips.has(Trip { errand: :fetch, volume: "y" })
   expect trips.has(Trip { errand: :send_back, volume: "x" })
 }
+
+type Rival = nobody | routine | routine_and_a_new_request
+
+test "a trip that keeps hanging gives way only to one that's waiting, and not after a new request" {
+  var bench = Bench.new()
+  bench.ask("ann", "a1", is_urgent: true)
+  for _ in 0..3 {
+    expect bench.start_trips() == "fetch a"
+    bench.now += 2h
+    bench.end_trip("a", :failed)
+    bench.now += 1m
+  }
+
+  rival = each(Rival.all)
+  if rival is not :nobody { bench.ask("bo", "b1") }
+  if rival is :routine_and_a_new_request { bench.ask("cy", "a2") }
+  expect bench.start_trips() == match rival {
+    :nobody => "fetch a"
+    :routine => "fetch b, fetch a"
+    :routine_and_a_new_request => "fetch a, fetch b"
+  }
+}

@@ -1,18 +1,15 @@
 // What a scanner does about a volume that it has failed on. Nobody knows whether the scanner, the
 // volume or the page is at fault, so each gets time without the others.
-
-const shortest_pause = 1m
+import ./pauses { Pause }
 
 // The scanner leaves the volume alone for a pause, and then begins after the page at `position`. So
 // a broken scanner can't keep a volume from the others, and one awkward volume or page can't stop
 // the rest.
 pub type Setback {
   pub readonly position: Int,
-  failed_at: MonotonicTime,
-  pause: Duration,
-  time_lost: Duration,  // How long this scanner's failures on the volume have taken.
-  tried: Set<Int>,      // The pages that have failed. It starts again once every wanted page has.
-  is_repeat: Bool,      // A page has failed twice while others haven't been tried.
+  pub pause: Pause,
+  tried: Set<Int>,  // The pages that have failed. It starts again once every wanted page has.
+  is_repeat: Bool,  // A page has failed twice while others haven't been tried.
 }
 
 // `wanted` has the positions that requests are waiting for in the volume.
@@ -26,29 +23,20 @@ pub fn Setback.new(
   var tried = earlier?.tried else Set<Int>()
   is_new = tried.add(position)
   has_untried = wanted.any(each => not tried.has(each))
-
-  // The pause grows with the time that earlier failures took. A fixed one could run out during
-  // another failure, and then the two would take turns forever.
-  lost_before = earlier?.time_lost else 0s
   Setback {
     position,
-    failed_at: now,
-    pause: max(lost_before, shortest_pause),
-    time_lost: lost_before + (now - began),
+    pause: Pause.after(earlier?.pause, began, now),
     tried: if has_untried { tried } else { Set() },
     is_repeat: has_untried and not is_new,
   }
 }
 
 pub fn Setback.keeps_from(self, position: Int, now: MonotonicTime) -> Bool {
-  now < @failed_at + @pause or (@is_giving_head_start(now) and @tried.has(position))
+  @pause.is_on(now) or (@is_giving_head_start(now) and @tried.has(position))
 }
 
 // After a repeat, the untried pages go ahead of those that failed, even if those are urgent. That
 // lasts as long as the pause did, so that it too can't always be lost to another failure.
 pub fn Setback.is_giving_head_start(self, now: MonotonicTime) -> Bool {
-  @is_repeat and now < @failed_at + @pause * 2
+  @is_repeat and @pause.is_recent(now)
 }
-
-// A new request doesn't wait for a pause that grew before it came, since the fault may be mended.
-pub fn Setback.shorten(edit self) { @pause = shortest_pause }

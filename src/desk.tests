@@ -1,3 +1,4 @@
+import file_details
 import system { Disks, FakeDisk, FakeLog }
 import ./helpers { page }
 import ./room { Room }
@@ -167,6 +168,22 @@ test "an edit replaces the request, and none of the old extract is left" {
   desk.round()
   expect received("ann") == "complete a3"
   expect io.list_names("offices/ann/extracts/debate") == ["00001.png", "extract.json"]
+}
+
+// This is what `cp -p` does, with two drafts that came out of the same archive.
+test "an edit is noticed even if it keeps the file's size and its time" {
+  var desk = new_desk()
+  ask("ann", "Acts, p. 1")
+  desk.round()
+  _ = tasks.sleep(1m)
+
+  file = io.open_to_write("offices/ann/requests/debate.txt")
+  before = file.stat()
+  file.write_at(0, "Acts, p. 2")
+  file_details.set_metadata(file, modified: before.modified)
+  expect file.stat() == before
+  desk.round()
+  expect received("ann") == "complete a2"
 }
 
 test "saving the same text again doesn't lose the request's turn" {

@@ -5,7 +5,7 @@ import tasks
 import ./catalog { Catalog }
 import ./citations
 import ./demand { Request, RequestId }
-import ./offices { Entry, Extract, Office, RequestFile }
+import ./offices { Entry, Extract, Office, RequestFile, Version }
 import ./pages { Item }
 import ./room { Planner }
 import ./store { Store }
@@ -21,7 +21,7 @@ pub type Desk {
   store: Store,
   extension: Text,
   // For each office, the version of each request file that has been dealt with, if any has.
-  seen: Map<Text, Map<Text, io.Stat?>> = Map(),
+  seen: Map<Text, Map<Text, Version?>> = Map(),
   open: Map<RequestId, OpenRequest> = Map(),
   put_off_until: Map<Chore, MonotonicTime> = Map(),
 }

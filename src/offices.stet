@@ -3,8 +3,10 @@
 //
 // The office may have planted links anywhere in there, so every call goes through an io.Folder,
 // which follows none.
+import file_details
 import io
 import json { Json }
+import system { FileTime }
 
 const max_request_bytes = 1 << 20
 const max_extract_bytes = 64 << 20
@@ -28,7 +30,10 @@ pub data Extract {
 
 Extract is Json { is_saved = true }
 
-pub data RequestFile { name: Text, version: io.Stat }
+// A copy can put back the time in a file's Stat, but not the time of its last change.
+pub data Version { stat: io.Stat, changed: FileTime }
+
+pub data RequestFile { name: Text, version: Version }
 
 pub type Office { folder: io.Folder }
 
@@ -39,7 +44,9 @@ pub fn Office.requests(self) -> List<RequestFile> {
   entries = @folder.list("requests") catch io.Error { reason: :missing, .. } { return [] }
   entries.filter_map(entry => {
     if entry.name.starts_with(".") { return none }
-    RequestFile { name: try entry.name.strip_suffix(".txt"), version: entry.stat }
+    name = try entry.name.strip_suffix(".txt")
+    details = try file_details.metadata_in(@folder, "requests/{entry.name}")
+    RequestFile { name, version: Version { stat: entry.stat, changed: details.changed } }
   })
 }
 

@@ -32,6 +32,10 @@ pub fn run(edit front_desk: Desk, work: Store, setup: Setup) {
   claim never uses drivers.make_trip except [make_trip]
   claim never uses Store.mark_back except [make_trip]
 
+  // An office can nest folders without end, so nothing may work through a whole tree.
+  claim never uses io.Folder.remove_tree
+  claim never uses io.Folder.walk
+
   with Planner = Room.new(
     setup.scanner_count,
     setup.idle_limit,

@@ -36,6 +36,7 @@ Requests
 - A page that's cited twice is delivered twice.
 - Any office may mark a request urgent.
 - An edited request goes to the back of the line. A canceled one keeps what was delivered.
+- Replacing an extract removes every file in its folder, but not a folder that the office has filled.
 - A complete extract stays as it is while its request's text does. To retry its gaps, use a new name.
 
 Sessions

@@ -7,6 +7,7 @@ import file_details
 import io
 import json { Json }
 import system { FileTime }
+import tasks
 
 const max_request_bytes = 1 << 20
 const max_extract_bytes = 64 << 20
@@ -77,8 +78,28 @@ pub fn Office.read_extract(self, name: Str) -> Extract? {
 
 // The list goes first, so that a crash can't leave one whose pages are gone.
 pub fn Office.clear_extract(self, name: Str) {
-  if @read_extract(name) is not none { @folder.remove("extracts/{name}/extract.json") }
-  @folder.remove_tree("extracts/{name}")
+  path = "extracts/{name}"
+  if @read_extract(name) is not none { @folder.remove("{path}/extract.json") }
+  stat = @folder.stat(path) else return
+  if stat.kind is :folder {
+    for entry in @folder.list(path) {
+      @remove_shallow("{path}/{entry.name}", entry.stat)
+      _ = tasks.yield_now()
+    }
+
+    @folder.sync(path)
+  }
+
+  @remove_shallow(path, stat)
+}
+
+// A folder that has anything in it is left, since only the office can have filled it.
+fn Office.remove_shallow(self, path: Str, stat: io.Stat) {
+  if stat.kind is :folder {
+    _ = @folder.remove_folder_if_empty(path, durable: false)
+  } else {
+    @folder.remove(path, durable: false)
+  }
 }
 
 pub fn Office.save_extract(self, name: Str, extract: Extract) {

@@ -55,3 +55,13 @@ test "a damaged extract counts as none, and can be cleared" {
   ann.clear_extract("a")
   expect ann.extract_names().is_empty()
 }
+
+test "clearing an extract follows no link, and leaves a folder that the office has filled" {
+  ann = ann_with([("ann/extracts/a/1.png", ""), ("ann/extracts/a/notes/own", ""), ("bo/own", "")])
+  io.make_folders("ann/extracts/a/2.png")
+  file_details.make_symlink("../../../bo", "ann/extracts/a/link")
+  file_details.make_symlink("../../bo", "ann/extracts/b")
+  for name in ["a", "b", "c"] { ann.clear_extract(name) }
+  expect ann.extract_names() == ["a"] and io.list_names("ann/extracts/a") == ["notes"]
+  expect io.exists("ann/extracts/a/notes/own") and io.exists("bo/own")
+}

@@ -17,6 +17,7 @@ END
 printf '#!/bin/sh\n' > stacks
 chmod +x scanner stacks
 
-"$PROGRAM" lib --scanner ./scanner --stacks ./stacks --scanners 2 --keep 0s --until-idle
+"$PROGRAM" lib --scanner ./scanner --stacks ./stacks --scanners 2 --keep 0s --until-idle 2> log
+grep -q 'no image, since its program left another process running' log
 test "$(cat lib/offices/ann/extracts/debate/00001.png)" = 'top, bottom'
 test "$(paste -sd ' ' scans)" = '1 1'

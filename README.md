@@ -53,6 +53,9 @@ Any other ending, or running out of time, is a failure, and the work is tried ag
 `return` have to succeed if the volume is already where they would take it. Images are delivered
 byte for byte, so the scanner program shouldn't put the time of the scan in them.
 
+Both programs have to wait for every process that they start. Any that's left behind is killed, and
+a scan that leaves one is a failure, since its image may be cut short.
+
 ## How sure it is
 The proofs are about single steps: a decision of the planner, a scan, a trip, and taking in or
 delivering a request. That those steps add up to a finished extract is only tested.

@@ -41,7 +41,7 @@ pub fn scan(driver: Driver, scanner: Int, page: Page) -> Scan {
     :exited(code) if code == blurred_code => :blurred
     :exited(code) if code == unscannable_code => :unscannable
     else => {
-      Log.line("scanner {scanner}: no image, since its program {describe(ran.status)}")
+      Log.line("scanner {scanner}: no image, since its program {why_no_image(ran)}")
       :failed
     }
   }
@@ -81,6 +81,14 @@ fn Driver.run(self, command: Command) -> exec.RunResult {
   }
 
   ran
+}
+
+fn why_no_image(ran: exec.RunResult) -> LogLine {
+  match ran.status {
+    :exited(0) if not ran.complete => "left another process running"
+    :exited(0) => "printed nothing"
+    else => describe(ran.status)
+  }
 }
 
 fn describe(status: exec.ExitStatus) -> LogLine {

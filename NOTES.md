@@ -11,9 +11,23 @@
 - **Does the time that an extract takes count as learning about other requesters?** A page that's
   already scanned arrives at once, and busy scanners make others late. So an office can guess that
   somebody has asked for a page before, though not who. Hiding that would mean holding pages back,
-  even urgent ones, so the worker doesn't.
+  even urgent ones, so the worker doesn't. And anyone who can list the machine's processes sees
+  which volume and page are being scanned, so offices shouldn't have logins there.
 - **How long may scans be kept?** The spec says that a good scan isn't repeated "for another open
   request". The worker keeps every good scan for good, so that this holds for later requests too.
+- **Should work that fails every time become a gap in the end?** It doesn't now, since a broken
+  scanner would turn good pages into gaps. So a page that always makes the scanner fail holds back
+  the rest of its extract, with no explanation to the office. It also keeps its volume out, slows
+  the other pages in it and keeps `--until-idle` from ending. Staff can end that by having their
+  program exit with 4 for the page, or with 3 for a volume that can't be fetched.
+- **How far are offices trusted?** Any of them may mark a request urgent, so the worker doesn't
+  defend the order of the line. An office can put an early `received` in its own `extract.json`, and
+  go ahead of every request of the same urgency. To stop that, turns would have to be kept in
+  `work/`. Nor is there a limit on an office's open requests: 300 of 10,000 pages took 460 MB, and
+  slowed the worker to about two pages a second.
+- **May the scanner program leave a process running,** such as a shared ssh connection? For now that
+  fails every scan, so good pages are scanned again. The alternative is to wait until the image's
+  pipe closes, and leave such processes alive, though one might still be working the scanner.
 
 ## Rules that must always hold
 1. A page that was scanned well is never scanned again.
@@ -34,9 +48,14 @@ Requests
   `145-48`. It's also refused beyond 10,000 pages, 1 MiB, or 500 bytes in a title.
 - A title or a page that the catalog doesn't have is a gap, and not a refusal.
 - A page that's cited twice is delivered twice.
+- A request's age counts from when the worker first saw it. Those that it sees together, as after
+  it's been stopped, go by the names of their offices and then their own.
 - Any office may mark a request urgent.
 - An edited request goes to the back of the line. A canceled one keeps what was delivered.
-- Replacing an extract removes every file in its folder, but not a folder that the office has filled.
+- Replacing an extract removes every file in its folder, but not a folder that the office has
+  filled.
+- A page that's listed in an extract isn't delivered again, even if the office removes its file or
+  the catalog is corrected.
 - A complete extract stays as it is while its request's text does. To retry its gaps, use a new name.
 
 Sessions

@@ -82,12 +82,14 @@ delivering a request. That those steps add up to a finished extract is only test
 - A page that the library has becomes a gap only if the scanner says that this very page can't be
   scanned, or blurs it three times in a row, or the stacks say that they can't supply its volume.
 - A scanner that asks for work gets some if a wanted page is within its reach. It gets an urgent
-  page if one is, unless it's in a session and a free scanner can take that page. A volume is out of
-  reach while it's outside the room or on another scanner, or just after this scanner failed on it.
+  page if one is, unless it's in a session and a free scanner can take that page. A page is out of
+  reach while its volume is outside the room or on another scanner, and for a time after this
+  scanner has failed on that volume. How long that lasts is only tested.
 
 **Proved,** of volumes:
 - While a volume in the stacks is wanted urgently and fewer than 16 trips are under way, the next
-  trip fetches an urgent volume. No other trip starts once 8 are under way.
+  trip fetches an urgent volume. No other trip starts once 8 are under way. When a volume is fetched
+  after a failed trip, or after an earlier run left it out, is only tested.
 - A volume is planned on one scanner at a time, and only while it's in the room. It's never sent
   back while it's on a scanner or a request is waiting for a page of it.
 - A volume is marked before it's ordered. The mark is removed, and the planner forgets the volume,
@@ -101,6 +103,8 @@ delivering a request. That those steps add up to a finished extract is only test
   alone, including when the same scan or trip goes wrong in both runs.
 - Whole days, which are generated. They have edits, cancellations, gaps, failing scanners and trips,
   kills and power cuts, and are checked for exact extracts, urgency, returns and repeated scans.
+- That scanners, volumes, pages and trips which never stop failing don't stop the other work. Those
+  are generated too.
 - Crashes and disk faults at single file operations, both during new requests and during an edit and
   a cancellation. Each run of the tests tries a sample of those.
 
@@ -109,6 +113,7 @@ gets deliveries. The worker stops if one of those fails.
 
 **What doesn't hold.** An office can tell that a page has been scanned before, though not for whom.
 The page arrives at once. It also arrives if its volume can't be supplied now, when the pages around
-it are gaps. [NOTES.md](NOTES.md) has both as open questions.
+it are gaps. And an office can move up the line by changing the time in its `extract.json`.
+[NOTES.md](NOTES.md) has these as open questions.
 
 A page whose scan is under way when the worker is killed, or the power fails, is scanned again.

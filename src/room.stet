@@ -278,6 +278,9 @@ pub fn Room.end_trip(edit self, volume: Str, end: TripEnd, now: MonotonicTime) {
     other == volume or @places.get(other) == (old @places).get(other)
   }
 
+  // A trip that doesn't fail puts its volume's earlier failures behind it.
+  claim @trip_pauses.has(volume) == (@places.get(volume) is some(:unsure(_)))
+
   earlier = @trip_pauses.swap_remove(volume)
   match (@places.get(volume), end) {
     (some(:on_order(_)), :done) => @places[volume] = :here(now)
@@ -409,6 +412,13 @@ pub fn Room.end_page(edit self, index: Size, end: PageEnd, now: MonotonicTime) {
     end is :blurred
       and (old self).scanners[index].session is some(ended)
       and session == Session { ..ended, blurs: ended.blurs + 1 }
+  }
+
+  // A scan that doesn't fail ends the setback on its volume, unless a head start is still running.
+  claim if end is not :failed and (old self).scanners[index].session is some(ended) {
+    if @scanners[index].setbacks.get(ended.page.volume) is some(setback) {
+      setback.is_giving_head_start(now)
+    }
   }
 
   claim every volume: Text { @places.has(volume) == (old @places).has(volume) }

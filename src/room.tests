@@ -273,6 +273,17 @@ test "a scanner that fails tries again each minute, and loses no page" {
   expect bench.scan_all() == "a1"
 }
 
+test "a scan that succeeds again puts its failure behind it" {
+  var bench = Bench.new()
+  bench.ask("ann", "a3", is_urgent: true)
+  bench.ask("bo", "a1 a5")
+  bench.fetch_all()
+  expect bench.start_page() == "a3"
+  bench.end_page(end: :failed)
+  bench.now += 1m
+  expect bench.scan_all() == "a3 a1 a5"
+}
+
 test "urgent work isn't left to a free scanner that has just failed on it" {
   var bench = Bench.new(scanners: 2)
   bench.ask("ann", "a1 a2")
@@ -413,4 +424,21 @@ test "a trip that keeps hanging gives way only to one that's waiting, and not af
     :routine => "fetch b, fetch a"
     :routine_and_a_new_request => "fetch a, fetch b"
   }
+}
+
+test "a trip that succeeds again puts its failures behind it" {
+  var bench = Bench.new(left_out: ["a"])
+  for end in [TripEnd.failed, :failed, :done] {
+    expect bench.start_trips() == "send_back a"
+    bench.now += 2h
+    bench.end_trip("a", end)
+    bench.now += 1m
+  }
+
+  bench.ask("ann", "a1", is_urgent: true)
+  expect bench.start_trips() == "fetch a"
+  bench.end_trip("a", :failed)
+  bench.now += 1m
+  bench.ask("bo", "b1")
+  expect bench.start_trips() == "fetch a, fetch b"
 }

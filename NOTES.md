@@ -65,10 +65,10 @@ Sessions
 - An urgent session scans only urgent pages.
 - A page that's blurred three times in a row in one session is a gap for the requests that are open
   then. A later request gets a fresh try, as it does for any gap.
-- A scanner's failure never makes a gap. That scanner leaves the volume for a minute, and then
+- A scanner's failure never makes a gap. That scanner leaves the volume for `--retry`, and then
   begins after the page that it failed on. So a request can wait for as long as the failures last.
 - If it goes on failing there, it stays away for as long as the earlier failures took, when that's
-  over a minute. A new request for the volume cuts that back to a minute, and a restart ends it.
+  over `--retry`. A new request for the volume cuts that back to `--retry`, and a restart ends it.
 - If it fails on a page again while others in the volume haven't been tried, those others go first
   when it comes back, even if that page is urgent. They do so for as long again as it stayed away.
 
@@ -77,11 +77,11 @@ Volumes
   default. After a restart it goes back at once, and one that's needed is fetched again.
 - Routine trips start only while fewer than 8 trips are under way, and urgent ones while fewer
   than 16 are.
-- A trip that fails is tried again a minute later, and so is an office's file that can't be read or
-  written.
+- A trip that fails is tried again after `--retry`.
 - A trip that goes on failing gives way to all others, even if it's urgent, for as long as its
-  earlier failures took. A new request for the volume cuts that back to a minute.
+  earlier failures took. A new request for the volume cuts that back to `--retry`.
 
 The library
+- An office's file that can't be read or written is tried again a minute later, whatever `--retry` is.
 - The log names offices and pages, so it's for the library's staff only.
 - Files in `work/scans` may be deleted while the worker is stopped. They're scanned again if needed.

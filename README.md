@@ -49,9 +49,10 @@ You supply two programs, which have to be outside the library's folder.
 | `STACKS fetch VOLUME` | The volume has arrived | It can't be supplied | |
 | `STACKS return VOLUME` | The volume is back | | |
 
-Any other ending, or running out of time, is a failure, and the work is tried again. `fetch` and
-`return` have to succeed if the volume is already where they would take it. Images are delivered
-byte for byte, so the scanner program shouldn't put the time of the scan in them.
+Any other ending, or running out of time, is a failure, and the work is tried again. `--retry TIME`
+says how soon: it's a minute by default, and at least `1s`. `fetch` and `return` have to succeed if
+the volume is already where they would take it. Images are delivered byte for byte, so the scanner
+program shouldn't put the time of the scan in them.
 
 Both programs have to wait for every process that they start. Any that's left behind is killed, and
 a scan that leaves one is a failure, since its image may be cut short.

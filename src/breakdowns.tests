@@ -56,7 +56,7 @@ fn Breakdown.begin(self, index: Int, page: Page, number: Int, now: MonotonicTime
 // the room is busy, the volume z always has another routine page to scan.
 fn Breakdown.unscanned(self, owed: [Page], is_busy: Bool) -> List<Page> {
   var now = Clock.monotonic()
-  var room = Room.new(@scanners.size, 10m, Set(), [], now), backlog = 0, begun = 0
+  var room = Room.new(@scanners.size, 10m, 1m, Set(), [], now), backlog = 0, begun = 0
   var scans = List<UnderWay?>.filled(@scanners.size, none)
   for turn, each in @cited {
     name = helpers.name_of(each.page())
@@ -142,7 +142,7 @@ test "every trip that can succeed is made, whichever others keep failing" (batch
   }
 
   var now = Clock.monotonic()
-  var room = Room.new(1, 10m, Set(), left_out, now)
+  var room = Room.new(1, 10m, 1m, Set(), left_out, now)
   for turn, (volume, is_urgent) in requests {
     items = [Item { citation: volume, source: :page(Page { volume, position: 1 }) }]
     room.open(id_of(volume), Request { ..request_for("", turn, is_urgent), items })

@@ -6,7 +6,8 @@ import ./room { Room }
 // The first three pages have been scanned already.
 with Fs, Disk, Disks, FileInfo, FileControl = FakeDisk.new(),
   Log = FakeLog.new(),
-  Planner = Room.new(1, 10m, Set.of([page("a1"), page("a2"), page("a3")]), [], Clock.monotonic())
+  Planner =
+    Room.new(1, 10m, 1m, Set.of([page("a1"), page("a2"), page("a3")]), [], Clock.monotonic())
 
 fn new_desk() -> Desk {
   work = Store.open("work")

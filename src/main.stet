@@ -14,25 +14,27 @@ import ./worker
 
 // Scans the pages that offices ask for, sharing the work where their requests overlap.
 data Options {
-  library: cli.File,             // the folder that has catalog.json and offices/
-  scanner: cli.Setting,          // the program that scans a page
-  stacks: cli.Setting,           // the program that fetches and returns a volume
-  scanners: ScannerCount = 2,    // how many scanners there are
-  extension: Extension = "png",  // the ending of the names of delivered pages
-  keep: Duration = 10m,          // how long an idle volume stays before it goes back
-  scan_timeout: Timeout = 5m,    // the time limit for one page
-  stacks_timeout: Timeout = 2h,  // the time limit for one trip to the stacks
-  until_idle: Bool,              // exit once every request is answered and every volume is back
+  library: cli.File,              // the folder that has catalog.json and offices/
+  scanner: cli.Setting,           // the program that scans a page
+  stacks: cli.Setting,            // the program that fetches and returns a volume
+  scanners: ScannerCount = 2,     // how many scanners there are
+  extension: Extension = "png",   // the ending of the names of delivered pages
+  keep: Duration = 10m,           // how long an idle volume stays before it goes back
+  scan_timeout: TimeSpan = 5m,    // the time limit for one page
+  stacks_timeout: TimeSpan = 2h,  // the time limit for one trip to the stacks
+  retry: TimeSpan = 1m,           // how soon a scan or a trip that failed may be tried again
+  until_idle: Bool,               // exit once every request is answered and every volume is back
 }
 
 Options is cli.Cli {
   library as "LIBRARY"
   scanner as "--scanner PROGRAM"
   stacks as "--stacks PROGRAM"
+  retry as "--retry TIME"
 }
 
 type ScannerCount = Int where 1 <= it <= 256
-type Timeout = Duration where it >= 1s
+type TimeSpan = Duration where it >= 1s
 
 type Extension = Text
   where 1 <= it.size <= 16 and it.bytes.all(byte => byte.is_letter() or byte.is_digit()),
@@ -52,6 +54,7 @@ fn serve(options: Options) -> u8 {
     stacks: Driver { program: options.stacks.setting(), time_limit: options.stacks_timeout },
     scanner_count: options.scanners,
     idle_limit: options.keep,
+    retry_delay: options.retry,
     until_idle: options.until_idle,
   }
 

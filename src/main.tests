@@ -137,6 +137,38 @@ test "blurred pages are redone, and gaps are explained" with scenarios {
   })
 }
 
+// How long it was from each failure of a call until that call's next try.
+fn waits_after_failures(call: Str) -> List<Duration> {
+  events = Library.events().filter(event => event.call == call)
+  var waits = List<Duration>()
+  for index in 1..events.size {
+    if events[index].code is none { waits.push(events[index].at - events[index - 1].at) }
+  }
+
+  waits
+}
+
+test "--retry says how soon a failed scan or trip is tried again" with scenarios {
+  with_library(() => {
+    (option, retry) = each(("", 1m), ("--retry 1s", 1s), ("--retry 10m", 10m))
+    calls = ["fetch a", "a4", "return a"]
+    for call in calls { Library.answer(call, [1]) }
+    ask("ann", "Acts, p. 4")
+    finish(start_command("{command} {option} --scanners 1 --keep 0s --until-idle"))
+    expect scans() == "a4 a4" and received("ann") == "complete a4"
+    for call in calls {
+      expect waits_after_failures(call) is [waited] and retry <= waited <= retry + 1s
+    }
+  })
+}
+
+test "--retry is at least a second" with scenarios {
+  with_library(() => {
+    refused = run_command("{command} --retry {each("0s", "999ms")}")
+    expect refused.exit_code == 2 and refused.stderr.contains("--retry")
+  })
+}
+
 test "a page from an earlier run needs neither a scan nor its volume" with scenarios {
   with_library(() => {
     ask("ann", "Acts, p. 1")

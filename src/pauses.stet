@@ -1,7 +1,5 @@
 // How long work that has failed stands back for other work.
 
-const shortest = 1m
-
 pub type Pause {
   start: MonotonicTime,
   length: Duration,
@@ -9,9 +7,14 @@ pub type Pause {
 }
 
 // The pause after a try that ran from `began` until `now`, and failed. It's as long as the earlier
-// failures took. A fixed one could run out during some other work's failure, and then the two would
-// take turns forever.
-pub fn Pause.after(earlier: Pause?, began: MonotonicTime, now: MonotonicTime) -> Pause {
+// failures took, and at least `shortest`. A fixed one could run out during some other work's
+// failure, and then the two would take turns forever.
+pub fn Pause.after(
+  earlier: Pause?,
+  began: MonotonicTime,
+  now: MonotonicTime,
+  shortest: Duration,
+) -> Pause {
   lost_before = earlier?.time_lost else 0s
   Pause { start: now, length: max(lost_before, shortest), time_lost: lost_before + (now - began) }
 }
@@ -22,4 +25,4 @@ pub fn Pause.is_on(self, now: MonotonicTime) -> Bool { now < @start + @length }
 pub fn Pause.is_recent(self, now: MonotonicTime) -> Bool { now < @start + @length * 2 }
 
 // A new request doesn't wait for a pause that grew before it came, since the fault may be mended.
-pub fn Pause.shorten(edit self) { @length = shortest }
+pub fn Pause.shorten(edit self, shortest: Duration) { @length = shortest }

@@ -10,9 +10,6 @@ import ./setbacks { Setback }
 const max_routine_trips = 8
 pub const max_trips = 16
 
-// How long to wait before a trip that failed is tried again.
-const retry_delay = 1m
-
 // A page that comes out blurred this many times in a row is given up.
 const max_blurs = 3
 
@@ -42,6 +39,7 @@ pub type Room {
   pub readonly places: Map<Text, Place>,
   pub readonly scanners: List<Scanner>,
   idle_limit: Duration,
+  retry_delay: Duration,  // The shortest wait before a scan or a trip that failed is tried again.
   trip_pauses: Map<Text, Pause> = Map(),  // For each volume whose latest trip failed.
 }
   // A volume that's on a scanner is in the room, and is on no other scanner.
@@ -108,6 +106,7 @@ pub shared port Planner = Room {
 pub fn Room.new(
   scanner_count: Size,
   idle_limit: Duration,
+  retry_delay: Duration,
   take scanned: Set<Page>,
   left_out: [Text],
   now: MonotonicTime,
@@ -119,7 +118,7 @@ pub fn Room.new(
 
   places = Map.of(left_out, volume => (volume, Place.unsure(now)))
   scanners = List.filled(scanner_count, Scanner { began: now })
-  Room { demand: Demand.new(scanned), places, scanners, idle_limit }
+  Room { demand: Demand.new(scanned), places, scanners, idle_limit, retry_delay }
 }
 
 pub fn Room.open(edit self, id: RequestId, take request: Request) {
@@ -129,9 +128,9 @@ pub fn Room.open(edit self, id: RequestId, take request: Request) {
     and every index, scanner in @scanners { scanner.session == (old @scanners)[index].session }
 
   volumes = request.volumes()
-  for edit scanner in @scanners { scanner.shorten_setbacks(volumes) }
+  for edit scanner in @scanners { scanner.shorten_setbacks(volumes, @retry_delay) }
   for volume, edit pause in @trip_pauses {
-    if volumes.has(volume) { pause.shorten() }
+    if volumes.has(volume) { pause.shorten(@retry_delay) }
   }
 
   @demand.open(id, request)
@@ -290,8 +289,8 @@ pub fn Room.end_trip(edit self, volume: Str, end: TripEnd, now: MonotonicTime) {
     }
     (some(:going_back(_)), :done) => _ = @places.swap_remove(volume)
     (some(:on_order(since) | :going_back(since)), _) => {
-      @trip_pauses[volume] = Pause.after(earlier, since, now)
-      @places[volume] = :unsure(now + retry_delay)
+      @trip_pauses[volume] = Pause.after(earlier, since, now, @retry_delay)
+      @places[volume] = :unsure(now + @retry_delay)
     }
     else => panic("only a trip that's under way can end")
   }
@@ -301,9 +300,9 @@ fn Scanner.holds(self, volume: Str) -> Bool {
   @session is some(session) and session.page.volume == volume
 }
 
-fn Scanner.shorten_setbacks(edit self, volumes: Set<Text>) {
+fn Scanner.shorten_setbacks(edit self, volumes: Set<Text>, retry_delay: Duration) {
   for volume, edit setback in @setbacks {
-    if volumes.has(volume) { setback.pause.shorten() }
+    if volumes.has(volume) { setback.pause.shorten(retry_delay) }
   }
 }
 
@@ -436,14 +435,20 @@ pub fn Room.end_page(edit self, index: Size, end: PageEnd, now: MonotonicTime) {
     }
     :blurred => @demand.give_up(:blurred, each => each == page)
     :unscannable => @demand.give_up(:unscannable, each => each == page)
-    :failed => @scanners[index].set_back(page, @demand.wants(), now)
+    :failed => @scanners[index].set_back(page, @demand.wants(), now, @retry_delay)
   }
 }
 
-fn Scanner.set_back(edit self, page: Page, wants: [Want], now: MonotonicTime) {
+fn Scanner.set_back(
+  edit self,
+  page: Page,
+  wants: [Want],
+  now: MonotonicTime,
+  retry_delay: Duration,
+) {
   wanted = wants.filter(want => want.page.volume == page.volume).map(want => want.page.position)
   earlier = @setbacks.swap_remove(page.volume)
-  @setbacks[page.volume] = Setback.new(earlier, page.position, wanted, @began, now)
+  @setbacks[page.volume] = Setback.new(earlier, page.position, wanted, @began, now, retry_delay)
   @session = none
 }
 

@@ -3,9 +3,9 @@ import ./helpers { id_of, name_of, request_for, summary }
 // A room with a clock that the test moves.
 type Bench { room: Room, now: MonotonicTime, turn: Int = 0 }
 
-fn Bench.new(scanners: Size = 1, left_out: [Text] = []) -> Bench {
+fn Bench.new(scanners: Size = 1, left_out: [Text] = [], retry: Duration = 1m) -> Bench {
   now = Clock.monotonic()
-  Bench { room: Room.new(scanners, 10m, Set(), left_out, now), now }
+  Bench { room: Room.new(scanners, 10m, retry, Set(), left_out, now), now }
 }
 
 fn Bench.ask(edit self, office: Str, names: Str, is_urgent: Bool = false) {
@@ -106,12 +106,13 @@ test "a volume that can't be supplied leaves gaps" {
   expect bench.ready_for("ann") == "(a1) (a2)" and bench.start_trips() == ""
 }
 
-test "a trip that fails is made again a minute later" {
-  var bench = Bench.new(left_out: ["a", "b"])
+test "a trip that fails is made again after the retry delay" {
+  retry = each(1s, 1m, 1h)
+  var bench = Bench.new(left_out: ["a", "b"], retry: retry)
   bench.ask("ann", "a1")
   expect bench.start_trips() == "fetch a, send_back b"
   for volume in ["a", "b"] { bench.end_trip(volume, :failed) }
-  bench.now += 59s
+  bench.now += retry - 1s
   expect bench.start_trips() == ""
   bench.now += 1s
   expect bench.start_trips() == "fetch a, send_back b"
@@ -404,16 +405,30 @@ test "sixteen volumes whose trips hang don't keep the others from coming or goin
   expect trips.has(Trip { errand: :send_back, volume: "x" })
 }
 
+test "a new request cuts a pause back to the retry delay, and no further" {
+  retry = each(1s, 2m)
+  var bench = Bench.new(retry: retry)
+  bench.ask("ann", "a1")
+  bench.fetch_all()
+  for _ in 0..3 { _ = bench.hang_unless("") }
+  bench.ask("bo", "a1")
+  bench.now += retry - 1s
+  expect bench.start_page() == "nothing"
+  bench.now += 1s
+  expect bench.start_page() == "a1"
+}
+
 type Rival = nobody | routine | routine_and_a_new_request
 
 test "a trip that keeps hanging gives way only to one that's waiting, and not after a new request" {
-  var bench = Bench.new()
+  retry = each(1s, 1m)
+  var bench = Bench.new(retry: retry)
   bench.ask("ann", "a1", is_urgent: true)
   for _ in 0..3 {
     expect bench.start_trips() == "fetch a"
     bench.now += 2h
     bench.end_trip("a", :failed)
-    bench.now += 1m
+    bench.now += retry
   }
 
   rival = each(Rival.all)

@@ -19,13 +19,14 @@ pub fn Setback.new(
   wanted: [Int],
   began: MonotonicTime,
   now: MonotonicTime,
+  retry_delay: Duration,
 ) -> Setback {
   var tried = earlier?.tried else Set<Int>()
   is_new = tried.add(position)
   has_untried = wanted.any(each => not tried.has(each))
   Setback {
     position,
-    pause: Pause.after(earlier?.pause, began, now),
+    pause: Pause.after(earlier?.pause, began, now, retry_delay),
     tried: if has_untried { tried } else { Set() },
     is_repeat: has_untried and not is_new,
   }

@@ -19,6 +19,7 @@ pub data Setup {
   stacks: Driver,
   scanner_count: Size,
   idle_limit: Duration,
+  retry_delay: Duration,
   until_idle: Bool,
 }
 
@@ -39,6 +40,7 @@ pub fn run(edit front_desk: Desk, work: Store, setup: Setup) {
   with Planner = Room.new(
     setup.scanner_count,
     setup.idle_limit,
+    setup.retry_delay,
     work.scanned(),
     work.left_out(),
     Clock.monotonic(),

@@ -128,12 +128,29 @@ test "blurred pages are redone, and gaps are explained" with scenarios {
     finish(start_worker())
     expect scans() == "a1 a1 a2 a2 a2 a3 a4 a1 a1"
     expect received("ann") == "complete a1 gap gap a4 gap gap"
-    expect extract_of("ann").pages.filter_map(entry => entry.gap) == [
+    expect gaps_of("ann") == [
       "the page came out blurred every time that it was tried",
       "the page can't be scanned in its present condition",
       "the stacks couldn't supply the volume",
       "the catalog has no volume with this title",
     ]
+  })
+}
+
+const kept_failing = "the scanners kept failing on this page"
+
+fn always_fail(call: Str) { Library.answer(call, List.filled(999, 1)) }
+fn gaps_of(office: Str) -> List<Text> { extract_of(office).pages.filter_map(entry => entry.gap) }
+
+test "a page that jams both scanners becomes a gap, and the rest arrive" with scenarios {
+  with_library(() => {
+    always_fail("a2")
+    ask("ann", "{each("", "urgent")}\nActs, pp. 1-5\nBills, pp. 1-5")
+    process = start_worker(scanners: 2)
+    wait(6m)
+    expect received("ann") == "complete a1 gap a3 a4 a5 b1 b2 b3 b4 b5"
+    expect gaps_of("ann") == [kept_failing]
+    finish(process)
   })
 }
 

@@ -52,9 +52,9 @@ fn Breakdown.begin(self, index: Int, page: Page, number: Int, now: MonotonicTime
   UnderWay { until: now + page_time, end: :sharp }
 }
 
-// Runs the scanners for up to two days, and returns the pages of `owed` that weren't scanned. If
-// the room is busy, the volume z always has another routine page to scan.
-fn Breakdown.unscanned(self, owed: [Page], is_busy: Bool) -> List<Page> {
+// Runs the scanners until `is_over`, or for two days. If the room is busy, the volume z always has
+// another routine page to scan.
+fn Breakdown.run(self, is_busy: Bool, is_over: fn(Room) -> Bool) -> Room {
   var now = Clock.monotonic()
   var room = Room.new(@scanners.size, 10m, 1m, Set(), [], now), backlog = 0, begun = 0
   var scans = List<UnderWay?>.filled(@scanners.size, none)
@@ -64,7 +64,7 @@ fn Breakdown.unscanned(self, owed: [Page], is_busy: Bool) -> List<Page> {
   }
 
   for _ in 0..48 * 360 {
-    if owed.all(page => room.demand.scanned.has(page)) { break }
+    if is_over(room) { break }
     if is_busy and (backlog == 0 or room.demand.scanned.has(helpers.page("z{backlog}"))) {
       backlog += 1
       room.open(id_of("busy"), request_for("z{backlog} z{backlog + 1}", @cited.size))
@@ -86,6 +86,12 @@ fn Breakdown.unscanned(self, owed: [Page], is_busy: Bool) -> List<Page> {
     now += page_time
   }
 
+  room
+}
+
+// Returns the pages of `owed` that are never scanned.
+fn Breakdown.unscanned(self, owed: [Page], is_busy: Bool) -> List<Page> {
+  room = @run(is_busy, so_far => owed.all(page => so_far.demand.scanned.has(page)))
   owed.filter(page => not room.demand.scanned.has(page))
 }
 
@@ -99,6 +105,31 @@ test "an urgent page that can be scanned doesn't wait for the routine work to ru
 ) {
   owed = breakdown.scannable().filter(each => each.is_urgent).map(each => each.page())
   expect breakdown.unscanned(owed, is_busy: true) == []
+}
+
+// What each office can be given by now.
+fn Breakdown.answers(self, room: Room) -> List<Text> {
+  List.filled_by(@cited.size, turn => helpers.summary(room.ready(id_of("{turn}"))))
+}
+
+test "while a scanner has good work, every urgent page is either scanned or explained" (
+  generated: Breakdown,
+) {
+  cited = generated.cited.map(each => Cited { ..each, is_urgent: true })
+  var breakdown = Breakdown { ..generated, cited }
+  if breakdown.scanners.all(scanner => scanner.is_broken) { breakdown.scanners[0] = :sound }
+  room = breakdown.run(is_busy: true, so_far => not breakdown.answers(so_far).has(""))
+  expect breakdown.answers(room) == cited.map(each => {
+    name = helpers.name_of(each.page())
+    if breakdown.is_awkward(each.page()) { "({name})" } else { name }
+  })
+}
+
+test "scanners that produce nothing make no gaps" (generated: Breakdown) {
+  breakdown = Breakdown { ..generated, scanners: generated.scanners.map(_ => Condition.jammed) }
+  end = Clock.monotonic() + 2h
+  room = breakdown.run(is_busy: true, so_far => so_far.scanners[0].began > end)
+  expect breakdown.answers(room).all(answer => answer == "")
 }
 
 test "a head start isn't always lost to another volume that hangs" {

@@ -15,11 +15,6 @@
   which volume and page are being scanned, so offices shouldn't have logins there.
 - **How long may scans be kept?** The spec says that a good scan isn't repeated "for another open
   request". The worker keeps every good scan for good, so that this holds for later requests too.
-- **Should work that fails every time become a gap in the end?** It doesn't now, since a broken
-  scanner would turn good pages into gaps. So a page that always makes the scanner fail holds back
-  the rest of its extract, with no explanation to the office. It also keeps its volume out, slows
-  the other pages in it and keeps `--until-idle` from ending. Staff can end that by having their
-  program exit with 4 for the page, or with 3 for a volume that can't be fetched.
 - **How far are offices trusted?** Any of them may mark a request urgent, so the worker doesn't
   defend the order of the line. An office can put an early `received` in its own `extract.json`, and
   go ahead of every request of the same urgency. To stop that, turns would have to be kept in
@@ -39,6 +34,9 @@
    failed on its volume.
 6. A volume is on one scanner at a time, and goes back only when nobody needs it.
 7. Stopping the worker, or a crash, loses no request and leaves no volume forgotten.
+8. Failures make a gap only under the three conditions in README.md, so scanners that produce
+   nothing make no gaps.
+9. Work that keeps failing never starves work that can be done.
 
 ## Other rules
 Requests
@@ -65,8 +63,10 @@ Sessions
 - An urgent session scans only urgent pages.
 - A page that's blurred three times in a row in one session is a gap for the requests that are open
   then. A later request gets a fresh try, as it does for any gap.
-- A scanner's failure never makes a gap. That scanner leaves the volume for `--retry`, and then
-  begins after the page that it failed on. So a request can wait for as long as the failures last.
+- Editing a request ends it and opens another, so the failures of pages that only it was waiting
+  for are forgotten.
+- A scanner that fails leaves the volume for `--retry`, even if that failure made a gap. Then it
+  begins after the page that it failed on.
 - If it goes on failing there, it stays away for as long as the earlier failures took, when that's
   over `--retry`. A new request for the volume cuts that back to `--retry`, and a restart ends it.
 - If it fails on a page again while others in the volume haven't been tried, those others go first

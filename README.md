@@ -57,6 +57,21 @@ program shouldn't put the time of the scan in them.
 Both programs have to wait for every process that they start. Any that's left behind is killed, and
 a scan that leaves one is a failure, since its image may be cut short.
 
+### A page that keeps failing
+A page becomes a gap when a scanner fails on it and all of these hold:
+- That scanner has failed on it at least three times, counting this one.
+- That scanner has scanned another page well since the first of those failures.
+- If there's more than one scanner, another has failed on it too.
+
+Every open request that's waiting for the page gets the reason "the scanners kept failing on this
+page". Its failures are forgotten once no request waits for it, and at a restart. The rule has limits:
+- **With no other work to scan, the page goes on waiting,** since nothing shows that the scanner
+  works. It holds back the rest of its extract, and keeps `--until-idle` from ending. So does a trip
+  that always fails. To end that, have your program exit with 4 for the page, or 3 for the fetch.
+- **A scanner that breaks at the wrong moment can cost a good page.** Say that the only scanner jams
+  once on a page, scans another and then breaks down. Two more failures make that page a gap. The
+  office can ask for it again under a new name.
+
 ## How sure it is
 The proofs are about single steps: a decision of the planner, a scan, a trip, and taking in or
 delivering a request. That those steps add up to a finished extract is only tested.
@@ -81,7 +96,10 @@ delivering a request. That those steps add up to a finished extract is only test
   as scanned well. A scan counts as good only if the program exited with 0, and its image was read
   whole and stored. A run never forgets it.
 - A page that the library has becomes a gap only if the scanner says that this very page can't be
-  scanned, or blurs it three times in a row, or the stacks say that they can't supply its volume.
+  scanned, or blurs it three times in a row, or the stacks say that they can't supply its volume, or
+  it fails under the three conditions above. Then it's a gap for every request that's waiting for it.
+- Each failure counts once, against its own scanner and page, and only that scanner's sharp scan
+  shows that it works. A request for a page that nobody was waiting for finds no failures.
 - A scanner that asks for work gets some if a wanted page is within its reach. It gets an urgent
   page if one is, unless it's in a session and a free scanner can take that page. A page is out of
   reach while its volume is outside the room or on another scanner, and for a time after this

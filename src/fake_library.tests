@@ -25,6 +25,7 @@ pub const late_failure: u8 = 2
 // A scan is named for its volume and its printed number, as in "a7", and that's also its image.
 pub data Equipment {
   // The exit codes to give in turn for a scan, for "fetch a" or for "return a". After them, it's 0.
+  // Those for "a7 on 2" are for that scanner alone.
   codes: Map<Text, List<u8>> = Map(),
   history: List<Text> = [],
   sharp: List<Text> = [],
@@ -56,7 +57,6 @@ pub shared port Library = Equipment {
 fn Equipment.answer(edit self, call: Str, take codes: List<u8>) { @codes[call] = codes }
 
 fn Equipment.next_code(edit self, call: Str) -> u8 {
-  @history.push(call)
   edit codes = @codes.get(call) else return 0
   if codes.is_empty() { 0 } else { codes.remove(0) }
 }
@@ -69,14 +69,18 @@ fn Equipment.begin_scan(edit self, scan: UnderWay) {
 
 fn Equipment.end_scan(edit self, scan: UnderWay, name: Str) -> u8 {
   @forget(scan)
-  code = @next_code(name)
+  @history.push(name)
+  own = "{name} on {scan.scanner}"
+  code = @next_code(if @codes.has(own) { own } else { name })
   if code == 0 { @sharp.push(name) }
   code
 }
 
 fn Equipment.end_trip(edit self, errand: Str, volume: Str) -> u8 {
   expect @scanning.all(scan => scan.volume != volume)
-  code = @next_code("{errand} {volume}")
+  call = "{errand} {volume}"
+  @history.push(call)
+  code = @next_code(call)
   if code == 0 or code == late_failure {
     _ = if errand == "fetch" { @volumes_out.add(volume) } else { @volumes_out.swap_remove(volume) }
   }

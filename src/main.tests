@@ -154,6 +154,59 @@ test "a page that jams both scanners becomes a gap, and the rest arrive" with sc
   })
 }
 
+test "each request that waits for a jamming page gets the gap, and a later one a try"
+    with scenarios {
+  with_library(() => {
+    always_fail("a2")
+    ask("ann", "Acts, pp. 1-3")
+    ask("bo", "Acts, p. 2\nActs, p. 1")
+    finish(start_worker())
+    expect scans() == "a1 a2 a3 a2 a2"
+    expect received("ann") == "complete a1 gap a3" and received("bo") == "complete gap a1"
+    expect gaps_of("ann") == [kept_failing] and gaps_of("bo") == [kept_failing]
+
+    Library.answer("a2", [])
+    ask("cy", "Acts, pp. 1-2")
+    finish(start_worker())
+    expect scans() == "a1 a2 a3 a2 a2 a2"
+    expect received("cy") == "complete a1 a2" and received("ann") == "complete a1 gap a3"
+  })
+}
+
+test "with no other work to scan, a failing page goes on waiting" with scenarios {
+  with_library(() => {
+    Library.answer("a2", [1, 1, 1])
+    ask("ann", "Acts, pp. 1-2")
+    finish(start_worker())
+    expect scans() == "a1 a2 a2 a2 a2" and received("ann") == "complete a1 a2"
+  })
+}
+
+test "a page that jams one scanner waits for the other, which is busy" with scenarios {
+  with_library(() => {
+    ask("ann", "Acts, pp. 1-3\nBills, pp. 1-30")
+    process = start_worker(scanners: 2)
+    wait_for(1m, () => Library.under_way().size == 2)
+    faulty = Library.under_way().first_where(scan => scan.volume == "a") else panic("a has begun")
+    always_fail("a2 on {faulty.scanner}")
+    finish(process)
+    expect Library.scans().count(name => name == "a2") > 3
+    expect received("ann").starts_with("complete a1 a2 a3 b1") and gaps_of("ann") == []
+  })
+}
+
+test "a restart forgets a page's failures" with scenarios {
+  with_library(() => {
+    Library.answer("a2", [1, 1, 1])
+    ask("ann", "Acts, pp. 2-3")
+    process = start_worker()
+    wait_for_scans(3)
+    stop(process)
+    finish(start_worker())
+    expect scans() == "a2 a3 a2 a2 a2" and received("ann") == "complete a2 a3"
+  })
+}
+
 // How long it was from each failure of a call until that call's next try.
 fn waits_after_failures(call: Str) -> List<Duration> {
   events = Library.events().filter(event => event.call == call)

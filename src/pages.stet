@@ -19,6 +19,7 @@ pub type Gap =
   | unavailable
   | blurred
   | unscannable
+  | kept_failing
 
 // Offices read this, so it's only ever about the volume or the page.
 pub fn Gap.explanation(self) -> Text {
@@ -29,6 +30,7 @@ pub fn Gap.explanation(self) -> Text {
     :unavailable => "the stacks couldn't supply the volume"
     :blurred => "the page came out blurred every time that it was tried"
     :unscannable => "the page can't be scanned in its present condition"
+    :kept_failing => "the scanners kept failing on this page"
   }
 }
 

@@ -13,6 +13,9 @@ pub const max_trips = 16
 // A page that comes out blurred this many times in a row is given up.
 const max_blurs = 3
 
+// A page isn't given up for its failures until one scanner has had this many on it.
+const failures_for_gap = 3
+
 // Where a volume is. One that has no Place is in the stacks.
 pub type Place =
   | on_order(since: MonotonicTime)
@@ -25,13 +28,17 @@ pub type Errand = fetch | send_back
 pub data Trip { errand: Errand, volume: Text }
 pub type TripEnd = done | unavailable | failed
 
-// `failed` is the scanner's fault, such as a jam, and says nothing about the page.
+// `failed` is a jam or the like, and doesn't say whether the scanner or the page is at fault.
 pub type PageEnd = sharp | blurred | unscannable | failed
+
+// One scanner's failures on one page, and whether it has scanned a page well since the first.
+pub data Failures { count: Int = 0, has_scanned_since: Bool = false }
 
 pub data Scanner {
   session: Session? = none,
   began: MonotonicTime,  // When it began the page that it's on.
   setbacks: Map<Text, Setback> = Map(),
+  failures: Map<Page, Failures> = Map(),
 }
 
 pub type Room {
@@ -83,6 +90,17 @@ spec fn Room.keeps_other_scanners(self, index: Int, before: Room) -> Bool {
   }
 }
 
+// One more failure of this scanner's would be at least its third on the page. It has scanned well
+// since the first, and unless it's the only scanner, another has failed on the page too.
+spec fn Room.is_last_chance(self, index: Int, page: Page) -> Bool {
+  0 <= index < @scanners.size
+    and @scanners[index].failures.get(page) is some(earlier)
+    and earlier.count >= 2
+    and earlier.has_scanned_since
+    and (@scanners.size == 1
+      or any other, scanner in @scanners { other != index and scanner.failures.has(page) })
+}
+
 spec fn Room.is_urgent(self, trip: Trip) -> Bool {
   trip.errand is :fetch and any page: Page {
     page.volume == trip.volume and @demand.waits_urgently_for(page)
@@ -114,7 +132,7 @@ pub fn Room.new(
   // What an earlier run scanned or left out is known to this one.
   claim identical(result.demand.scanned, old scanned)
   claim every volume in left_out { result.places.get(volume) == :unsure(now) }
-  claim every scanner in result.scanners { scanner.session is none }
+  claim every scanner in result.scanners { scanner.session is none and scanner.failures.is_empty() }
 
   places = Map.of(left_out, volume => (volume, Place.unsure(now)))
   scanners = List.filled(scanner_count, Scanner { began: now })
@@ -127,6 +145,19 @@ pub fn Room.open(edit self, id: RequestId, take request: Request) {
   claim @scanners.size == (old @scanners).size
     and every index, scanner in @scanners { scanner.session == (old @scanners)[index].session }
 
+  // A page that nobody was waiting for starts with no failures, and the others keep theirs.
+  claim every index, scanner in @scanners {
+    every page: Page {
+      scanner.failures.get(page)
+        == if (old @demand).waits_for(page) {
+          (old @scanners)[index].failures.get(page)
+        } else {
+          none
+        }
+    }
+  }
+
+  @forget_failures()
   volumes = request.volumes()
   for edit scanner in @scanners { scanner.shorten_setbacks(volumes, @retry_delay) }
   for volume, edit pause in @trip_pauses {
@@ -134,6 +165,14 @@ pub fn Room.open(edit self, id: RequestId, take request: Request) {
   }
 
   @demand.open(id, request)
+}
+
+// Forgets the failures of the pages that nobody is waiting for. They can't make a gap until a new
+// request cites them, so it's enough to do this before each one opens.
+fn Room.forget_failures(edit self) {
+  if @scanners.all(scanner => scanner.failures.is_empty()) { return }
+  wanted = Set.of(@demand.wants().map(want => want.page))
+  for edit scanner in @scanners { scanner.failures.retain((page, _) => wanted.has(page)) }
 }
 
 pub fn Room.close(edit self, id: RequestId) {
@@ -344,6 +383,7 @@ pub fn Room.start_page(edit self, index: Size, now: MonotonicTime) -> Page? {
 
   claim identical(@demand, old @demand) and identical(@places, old @places)
   claim @keeps_other_scanners(index, old self)
+  claim identical(@scanners[index].failures, (old @scanners)[index].failures)
 
   // One page's blurs never count against another.
   claim if @scanners[index].session is some(session) and session.blurs != 0 {
@@ -397,13 +437,29 @@ pub fn Room.end_page(edit self, index: Size, end: PageEnd, now: MonotonicTime) {
         or (end is :sharp and (old self).scanners[index].session?.page == page))
   }
 
-  // Only the page that was on the scanner can become a gap, and only if it can't be scanned or has
-  // come out blurred for the third time.
+  // Only the page that was on the scanner can become a gap, and only if it can't be scanned, has
+  // come out blurred for the third time or has failed on its last chance.
   claim (old self).scanners[index].session is some(ended) and match end {
     :unscannable => @demand.has_given_up(old @demand, :unscannable, page => page == ended.page)
     :blurred if ended.blurs >= 2 =>
       @demand.has_given_up(old @demand, :blurred, page => page == ended.page)
+    :failed if (old self).is_last_chance(index, ended.page) =>
+      @demand.has_given_up(old @demand, :kept_failing, page => page == ended.page)
     else => identical(@demand.requests, (old @demand).requests)
+  }
+
+  // A failure counts once, against this scanner and page. Only a sharp scan shows that it works.
+  claim (old self).scanners[index].session is some(ended) and every page: Page {
+    earlier = (old self).scanners[index].failures.get(page)
+    @scanners[index].failures.get(page) == match (end, earlier) {
+      (:failed, none) if page == ended.page => Failures { count: 1, has_scanned_since: false }
+      (:failed, some(so_far)) if page == ended.page => Failures {
+        ..so_far,
+        count: so_far.count + 1,
+      }
+      (:sharp, some(so_far)) => Failures { ..so_far, has_scanned_since: true }
+      else => earlier
+    }
   }
 
   // The count of blurs goes up by one with each blur, and anything else starts it again.
@@ -429,14 +485,29 @@ pub fn Room.end_page(edit self, index: Size, end: PageEnd, now: MonotonicTime) {
   @scanners[index].session = Session { ..session, blurs: 0 }
   if end is not :failed { @scanners[index].recover(page.volume, now) }
   match end {
-    :sharp => @demand.record_scan(page)
+    :sharp => {
+      @demand.record_scan(page)
+      for _, edit failures in @scanners[index].failures { failures.has_scanned_since = true }
+    }
     :blurred if session.blurs + 1 < max_blurs => {
       @scanners[index].session = Session { ..session, blurs: session.blurs + 1 }
     }
     :blurred => @demand.give_up(:blurred, each => each == page)
     :unscannable => @demand.give_up(:unscannable, each => each == page)
-    :failed => @scanners[index].set_back(page, @demand.wants(), now, @retry_delay)
+    :failed => {
+      @scanners[index].failures.get_or_insert(page, Failures {}).count += 1
+      if @is_to_blame(page, index) { @demand.give_up(:kept_failing, each => each == page) }
+      @scanners[index].set_back(page, @demand.wants(), now, @retry_delay)
+    }
   }
+}
+
+// The page keeps failing on a scanner that can scan others, and not only on that one.
+fn Room.is_to_blame(self, page: Page, index: Size) -> Bool {
+  failures = @scanners[index].failures[page]
+  failures.count >= failures_for_gap
+    and failures.has_scanned_since
+    and (@scanners.size == 1 or @scanners.count(each => each.failures.has(page)) > 1)
 }
 
 fn Scanner.set_back(

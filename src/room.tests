@@ -309,7 +309,93 @@ test "pages that always make the scanner fail don't hold up the rest of their vo
     bench.now += 1m
   }
 
-  expect bench.ready_for("bo") == "a2 a4" and bench.ready_for("ann") == ""
+  expect bench.ready_for("bo") == "a2 a4" and bench.ready_for("ann") == "(a1)"
+}
+
+// Waits out the scanner's pause, and then has it fail on this page.
+fn Bench.fail_on(edit self, name: Str, scanner: Size = 0) {
+  @now += 2m
+  expect @start_page(scanner) == name
+  @end_page(scanner, :failed)
+}
+
+// Gives the scanner a page of another volume.
+fn Bench.scan_another(edit self, name: Str, scanner: Size = 0, end: PageEnd = :sharp) {
+  @ask("clerk", name, is_urgent: true)
+  @fetch_all()
+  expect @start_page(scanner) == name
+  @end_page(scanner, end)
+}
+
+type Between = good_scan | unscannable_page | good_scan_elsewhere
+
+test "a page's third failure makes a gap only if that scanner has scanned well since the first" {
+  var bench = Bench.new(scanners: 2)
+  bench.scan_another("b1")
+  bench.ask("ann", "a1")
+  bench.fetch_all()
+  for scanner in [1, 0] { bench.fail_on("a1", scanner) }
+  between = each(Between.all)
+  match between {
+    :good_scan => bench.scan_another("b2")
+    :unscannable_page => bench.scan_another("b2", end: :unscannable)
+    :good_scan_elsewhere => bench.scan_another("b2", scanner: 1)
+  }
+
+  bench.fail_on("a1")
+  expect bench.ready_for("ann") == ""
+  bench.fail_on("a1")
+  expect bench.ready_for("ann") == if between is :good_scan { "(a1)" } else { "" }
+}
+
+test "one scanner of two can't make a gap by itself" {
+  var bench = Bench.new(scanners: 2)
+  bench.ask("ann", "a1")
+  bench.fetch_all()
+  bench.fail_on("a1")
+  bench.scan_another("b1")
+  for _ in 0..5 { bench.fail_on("a1") }
+
+  // The other's first failure isn't the one that counts.
+  bench.fail_on("a1", scanner: 1)
+  expect bench.ready_for("ann") == ""
+  bench.fail_on("a1")
+  expect bench.ready_for("ann") == "(a1)"
+}
+
+type Lapse = never_lapses | canceled | canceled_during_a_scan | given_up
+
+test "a page's failures are forgotten once nobody waits for it, and not before" {
+  var bench = Bench.new()
+  bench.ask("ann", "a1")
+  bench.fetch_all()
+  bench.fail_on("a1")
+  bench.scan_another("b1")
+  bench.fail_on("a1")
+  lapse = each(Lapse.all)
+  match lapse {
+    :never_lapses => bench.ask("cy", "a1")
+    :canceled => {}
+    :canceled_during_a_scan => {
+      bench.now += 2m
+      expect bench.start_page() == "a1"
+      bench.room.close(id_of("ann"))
+      bench.end_page(end: :failed)
+    }
+    :given_up => bench.fail_on("a1")
+  }
+
+  bench.room.close(id_of("ann"))
+  bench.ask("bo", "a1")
+  bench.fail_on("a1")
+  if lapse is not :never_lapses {
+    bench.scan_another("b2")
+    bench.fail_on("a1")
+    expect bench.ready_for("bo") == ""
+    bench.fail_on("a1")
+  }
+
+  expect bench.ready_for("bo") == "(a1)"
 }
 
 // The scanner hangs on each page that it's given, unless that's `good`. Returns whether it was.

@@ -22,6 +22,9 @@ pub const trip_time = 30s
 // The stacks program fails with this code after it has moved the volume.
 pub const late_failure: u8 = 2
 
+// In place of this code, the scanner program hangs until it's killed.
+pub const hang: u8 = 9
+
 // A scan is named for its volume and its printed number, as in "a7", and that's also its image.
 pub data Equipment {
   // The exit codes to give in turn for a scan, for "fetch a" or for "return a". After them, it's 0.
@@ -111,6 +114,7 @@ pub fn play(program: Str) -> u8 {
       scan = UnderWay { scanner, volume, pid: Process.pid() }
       Library.begin_scan(scan)
       code = take_time(scan_time, name, volume, scanner, () => Library.end_scan(scan, name))
+      if code == hang { _ = tasks.sleep(forever) }
       Console.print(if code == 0 { name } else { "a smear" })
       code
     }

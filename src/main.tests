@@ -232,6 +232,21 @@ test "--retry says how soon a failed scan or trip is tried again" with scenarios
   })
 }
 
+test "the only scanner tries again a minute after it has hung twice" with scenarios {
+  with_library(() => {
+    (option, retry) = each(("", 1m), ("--retry 1s", 1s))
+    Library.answer("a1", [fake_library.hang, fake_library.hang])
+    ask("ann", "urgent\nActs, p. 1")
+    finish(start_command("{command} {option} --scanners 1 --scan-timeout 150s --until-idle"))
+    expect scans() == "a1 a1 a1" and received("ann") == "complete a1"
+    begun = Library.events().filter(event => event.call == "a1" and event.code is none)
+    for index in 1..3 {
+      idle = begun[index].at - begun[index - 1].at - 150s
+      expect retry <= idle <= retry + 1s
+    }
+  })
+}
+
 test "--retry is at least a second" with scenarios {
   with_library(() => {
     refused = run_command("{command} --retry {each("0s", "999ms")}")

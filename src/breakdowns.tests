@@ -54,7 +54,7 @@ fn Breakdown.begin(self, index: Int, page: Page, number: Int, now: MonotonicTime
 
 // Runs the scanners until `is_over`, or for two days. If the room is busy, the volume z always has
 // another routine page to scan.
-fn Breakdown.run(self, is_busy: Bool, is_over: fn(Room) -> Bool) -> Room {
+fn Breakdown.run(self, is_busy: Bool, is_over: fn(Room, MonotonicTime) -> Bool) -> Room {
   var now = Clock.monotonic()
   var room = Room.new(@scanners.size, 10m, 1m, Set(), [], now), backlog = 0, begun = 0
   var scans = List<UnderWay?>.filled(@scanners.size, none)
@@ -64,7 +64,7 @@ fn Breakdown.run(self, is_busy: Bool, is_over: fn(Room) -> Bool) -> Room {
   }
 
   for _ in 0..48 * 360 {
-    if is_over(room) { break }
+    if is_over(room, now) { break }
     if is_busy and (backlog == 0 or room.demand.scanned.has(helpers.page("z{backlog}"))) {
       backlog += 1
       room.open(id_of("busy"), request_for("z{backlog} z{backlog + 1}", @cited.size))
@@ -91,7 +91,7 @@ fn Breakdown.run(self, is_busy: Bool, is_over: fn(Room) -> Bool) -> Room {
 
 // Returns the pages of `owed` that are never scanned.
 fn Breakdown.unscanned(self, owed: [Page], is_busy: Bool) -> List<Page> {
-  room = @run(is_busy, so_far => owed.all(page => so_far.demand.scanned.has(page)))
+  room = @run(is_busy, (so_far, _) => owed.all(page => so_far.demand.scanned.has(page)))
   owed.filter(page => not room.demand.scanned.has(page))
 }
 
@@ -118,7 +118,7 @@ test "while a scanner has good work, every urgent page is either scanned or expl
   cited = generated.cited.map(each => Cited { ..each, is_urgent: true })
   var breakdown = Breakdown { ..generated, cited }
   if breakdown.scanners.all(scanner => scanner.is_broken) { breakdown.scanners[0] = :sound }
-  room = breakdown.run(is_busy: true, so_far => not breakdown.answers(so_far).has(""))
+  room = breakdown.run(is_busy: true, (so_far, _) => not breakdown.answers(so_far).has(""))
   expect breakdown.answers(room) == cited.map(each => {
     name = helpers.name_of(each.page())
     if breakdown.is_awkward(each.page()) { "({name})" } else { name }
@@ -128,8 +128,66 @@ test "while a scanner has good work, every urgent page is either scanned or expl
 test "scanners that produce nothing make no gaps" (generated: Breakdown) {
   breakdown = Breakdown { ..generated, scanners: generated.scanners.map(_ => Condition.jammed) }
   end = Clock.monotonic() + 2h
-  room = breakdown.run(is_busy: true, so_far => so_far.scanners[0].began > end)
+  room = breakdown.run(is_busy: true, (_, now) => now > end)
   expect breakdown.answers(room).all(answer => answer == "")
+}
+
+test "the scanners never all stand idle for over a minute while a page is wanted" (
+  breakdown: Breakdown,
+) {
+  end = Clock.monotonic() + 2h
+  var idle = 0s
+  _ = breakdown.run(is_busy: false, (room, now) => {
+    idle = if room.scanners.all(scanner => scanner.session is none) { idle + page_time } else { 0s }
+    expect idle <= 1m
+    now > end or room.demand.wants().is_empty()
+  })
+}
+
+// Every scanner has failed on every page for hours. Then one is mended, and the rest stay broken.
+data Repair {
+  scanners: Conditions,
+  mended: Position,
+  hours: Hours,
+  minutes: Minutes,
+  pages: Position,
+}
+
+type Hours = Int where 2 <= it <= 8
+type Minutes = Int where 0 <= it <= 59
+
+test "after an outage, a mended scanner waits for at most one hang of each of the others" (
+  repair: Repair,
+) {
+  var now = Clock.monotonic()
+  var room = Room.new(repair.scanners.size, 10m, 1m, Set(), [], now)
+  for position in 1..=repair.pages { room.open(id_of("{position}"), request_for("a{position}")) }
+  while room.start_trip(now) is some(trip) { room.end_trip(trip.volume, :done, now) }
+
+  mended = repair.mended % repair.scanners.size
+  mended_at = now + 1h * repair.hours + 1m * repair.minutes
+  var have_hung = Set<Int>(), idle = 0s
+  loop {
+    // They ask in order, and there's one volume, so just one of them can be given a page.
+    var given: Int? = none
+    for index in 0..repair.scanners.size {
+      if room.start_page(index, now) is not none { given = index }
+    }
+
+    index = given else {
+      now += page_time
+      idle += page_time
+      expect idle <= 1m
+      continue
+    }
+
+    idle = 0s
+    time = repair.scanners[index].failure_time
+    if now >= mended_at and index == mended { return }
+    if now >= mended_at and time > 1m { expect have_hung.add(index) }
+    now += time
+    room.end_page(index, :failed, now)
+  }
 }
 
 test "a head start isn't always lost to another volume that hangs" {

@@ -69,8 +69,11 @@ Sessions
   begins after the page that it failed on.
 - If it goes on failing there, it stays away for as long as the earlier failures took, when that's
   over `--retry`. A new request for the volume cuts that back to `--retry`, and a restart ends it.
+- A try that it makes before then, as README.md describes, starts that time again if it fails, but
+  doesn't lengthen it. Of several volumes, it tries the most pressing.
 - If it fails on a page again while others in the volume haven't been tried, those others go first
   when it comes back, even if that page is urgent. They do so for as long again as it stayed away.
+- Otherwise, a scan or a trip that doesn't fail puts the volume's earlier pauses behind it.
 
 Volumes
 - A volume that nobody needs goes back once it has been unused for `--keep`, which is 10 minutes by

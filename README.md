@@ -57,6 +57,15 @@ program shouldn't put the time of the scan in them.
 Both programs have to wait for every process that they start. Any that's left behind is killed, and
 a scan that leaves one is a failure, since its image may be cut short.
 
+### After an outage
+A scanner that keeps failing on a volume stays away from it for longer and longer, which leaves time
+for other work. But when every scanner is staying away from a wanted volume, one with nothing else
+to do tries it early, once it has been away for `--retry`. The free scanner that has been away
+longest goes first, so broken ones can't keep the volume from a mended one by taking turns.
+
+There's no early try by a scanner that has other work, or while another scanner isn't staying away,
+even if that one is busy. Then a new request for the volume, or a restart, cuts the wait short.
+
 ### A page that keeps failing
 A page becomes a gap when a scanner fails on it and all of these hold:
 - That scanner has failed on it at least three times, counting this one.
@@ -104,6 +113,8 @@ delivering a request. That those steps add up to a finished extract is only test
   page if one is, unless it's in a session and a free scanner can take that page. A page is out of
   reach while its volume is outside the room or on another scanner, and for a time after this
   scanner has failed on that volume. How long that lasts is only tested.
+- With nothing within reach, it makes an early try exactly when the rule above says. Which page it
+  tries, and that its time away is counted from its latest failure, are only tested.
 
 **Proved,** of volumes:
 - While a volume in the stacks is wanted urgently and fewer than 16 trips are under way, the next
@@ -123,7 +134,7 @@ delivering a request. That those steps add up to a finished extract is only test
 - Whole days, which are generated. They have edits, cancellations, gaps, failing scanners and trips,
   kills and power cuts, and are checked for exact extracts, urgency, returns and repeated scans.
 - That scanners, volumes, pages and trips which never stop failing don't stop the other work. Those
-  are generated too.
+  are generated too, and so are outages after which just one scanner is mended.
 - Crashes and disk faults at single file operations, both during new requests and during an edit and
   a cancellation. Each run of the tests tries a sample of those.
 

@@ -247,6 +247,33 @@ test "the only scanner tries again a minute after it has hung twice" with scenar
   })
 }
 
+test "two scanners that hang don't keep a volume from one that's mended" with scenarios {
+  with_library(() => {
+    for scanner in 1..=3 {
+      Library.answer("a1 on {scanner}", List.filled(999, fake_library.hang))
+    }
+
+    ask("ann", "Acts, p. 1")
+    process = start_command("{command} --scanners 3 --scan-timeout 150s --keep 0s --until-idle")
+    wait(1h)
+    expect received("ann") == "in_progress"
+
+    Library.answer("a1 on {each(1..4)}", [])
+    wait(150s * 3 + 15s)
+    expect received("ann") == "complete a1"
+    finish(process)
+  })
+}
+
+test "failures that take longer than --retry don't put off the next try" with scenarios {
+  with_library(() => {
+    Library.answer("a1", [1, 1])
+    ask("ann", "urgent\nActs, p. 1")
+    finish(start_command("{command} --scanners 1 --retry 1s --keep 0s --until-idle"))
+    expect scans() == "a1 a1 a1" and waits_after_failures("a1").all(waited => waited <= 2s)
+  })
+}
+
 test "--retry is at least a second" with scenarios {
   with_library(() => {
     refused = run_command("{command} --retry {each("0s", "999ms")}")

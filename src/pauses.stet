@@ -1,7 +1,7 @@
 // How long work that has failed stands back for other work.
 
 pub type Pause {
-  start: MonotonicTime,
+  pub readonly start: MonotonicTime,
   length: Duration,
   time_lost: Duration,  // How long all of the work's failures have taken.
 }
@@ -26,3 +26,7 @@ pub fn Pause.is_recent(self, now: MonotonicTime) -> Bool { now < @start + @lengt
 
 // A new request doesn't wait for a pause that grew before it came, since the fault may be mended.
 pub fn Pause.shorten(edit self, shortest: Duration) { @length = shortest }
+
+pub fn Pause.restarted(self, now: MonotonicTime) -> Pause { Pause { ..self, start: now } }
+
+pub fn Pause.end_by(edit self, time: MonotonicTime) { @length = min(@length, time - @start) }

@@ -65,17 +65,48 @@ pub type Room {
     every page in (old self).demand.scanned { @demand.scanned.has(page) }
   }
 
-// The page's volume is in the room, no other scanner has it, and no failure of this one's still
-// keeps it from the page.
+// The volume is in the room, and no other scanner has it.
+spec fn Room.is_at_hand(self, index: Int, volume: Text) -> Bool {
+  @places.get(volume) is some(:here(_)) and every other, scanner in @scanners {
+    if other != index and scanner.session is some(session) { session.page.volume != volume }
+  }
+}
+
+// The page's volume is at hand, and no failure of this scanner's still keeps it from the page.
 spec fn Room.is_within_reach(self, index: Int, page: Page, now: MonotonicTime) -> Bool {
   0 <= index < @scanners.size
-    and @places.get(page.volume) is some(:here(_))
-    and (if @scanners[index].setbacks.get(page.volume) is some(setback) {
+    and @is_at_hand(index, page.volume)
+    and if @scanners[index].setbacks.get(page.volume) is some(setback) {
       not setback.keeps_from(page.position, now)
-    })
-    and every other, scanner in @scanners {
-      if other != index and scanner.session is some(session) { session.page.volume != page.volume }
     }
+}
+
+// Every scanner is staying away from all that's wanted in the volume.
+spec fn Room.is_unattended(self, volume: Text, now: MonotonicTime) -> Bool {
+  every page: Page {
+    if page.volume == volume and @demand.waits_for(page) {
+      every scanner in @scanners {
+        scanner.setbacks.get(volume) is some(setback) and setback.keeps_from(page.position, now)
+      }
+    }
+  }
+}
+
+// This scanner has been away for the retry delay, and no free scanner has been away for longer.
+spec fn Room.is_next_in_turn(self, index: Int, volume: Text, now: MonotonicTime) -> Bool {
+  0 <= index < @scanners.size
+    and @is_at_hand(index, volume)
+    and @scanners[index].setbacks.get(volume) is some(own)
+    and now >= own.pause.start + @retry_delay
+    and every scanner in @scanners {
+      if scanner.session is none and scanner.setbacks.get(volume) is some(setback) {
+        setback.pause.start >= own.pause.start
+      }
+    }
+}
+
+spec fn Room.may_try_early(self, index: Int, volume: Text, now: MonotonicTime) -> Bool {
+  @is_unattended(volume, now) and @is_next_in_turn(index, volume, now)
 }
 
 spec fn Room.has_free_scanner_for(self, page: Page, now: MonotonicTime) -> Bool {
@@ -353,6 +384,10 @@ fn Room.can_use(self, scanner: Scanner, page: Page, now: MonotonicTime) -> Bool 
     return false
   }
 
+  @can_take(scanner, volume)
+}
+
+fn Room.can_take(self, scanner: Scanner, volume: Str) -> Bool {
   @places.get(volume) is some(:here(_)) and (scanner.holds(volume) or not @is_on_scanner(volume))
 }
 
@@ -367,8 +402,20 @@ pub fn Room.start_page(edit self, index: Size, now: MonotonicTime) -> Page? {
   // A scanner is idle only if there's no page that it could scan.
   claim every page: Page {
     if @demand.waits_for(page) and (old self).is_within_reach(index, page, now) {
+      result is some(chosen) and (old self).is_within_reach(index, chosen, now)
+    }
+  }
+
+  // With nothing within reach, it tries a volume early if it may, and otherwise takes nothing.
+  claim every page: Page {
+    if @demand.waits_for(page) and (old self).may_try_early(index, page.volume, now) {
       result is not none
     }
+  }
+
+  claim if result is some(page) {
+    (old self).is_within_reach(index, page, now)
+      or (old self).may_try_early(index, page.volume, now)
   }
 
   // A routine page is never started in place of an urgent one that no free scanner can take.
@@ -390,7 +437,7 @@ pub fn Room.start_page(edit self, index: Size, now: MonotonicTime) -> Page? {
     (old self).scanners[index].session == session
   }
 
-  session = @next_session(@scanners[index], now)
+  session = @next_session(@scanners[index], now) else @early_session(index, now)
   @scanners[index].session = session
   @scanners[index].began = now
   session?.page
@@ -414,6 +461,63 @@ fn Room.next_session(self, scanner: Scanner, now: MonotonicTime) -> Session? {
   }
 
   session.advanced(wants) else scanner.new_session(wants)
+}
+
+// A pause is there to leave time for other work and other scanners. So a scanner that has nothing
+// else to do may try a volume that all of them are staying away from.
+fn Room.early_session(self, index: Size, now: MonotonicTime) -> Session? {
+  claim if result is some(next) {
+    next.blurs == 0
+      and @demand.waits_for(next.page)
+      and @may_try_early(index, next.page.volume, now)
+  }
+
+  claim every page: Page {
+    if @demand.waits_for(page) and @may_try_early(index, page.volume, now) { result is not none }
+  }
+
+  scanner = @scanners[index]
+  due = scanner.setbacks.keys().filter(volume => @has_turn(index, volume, now))
+  if due.is_empty() { return none }
+
+  all_wants = @demand.wants()
+  volumes = Set.of(due.filter(volume => @all_stay_away(volume, all_wants, now)))
+  wants = all_wants.filter(want => volumes.has(want.page.volume))
+  prove every page: Page {
+    if @demand.waits_for(page) {
+      @all_stay_away(page.volume, all_wants, now) == @is_unattended(page.volume, now)
+    }
+  }
+
+  prove every want in wants { @may_try_early(index, want.page.volume, now) }
+
+  // A head start still puts its pages first, but the others needn't wait once those are done.
+  ahead = wants.filter(want => {
+    not scanner.setbacks[want.page.volume].holds_back(want.page.position, now)
+  })
+
+  scanner.new_session(ahead) else scanner.new_session(wants)
+}
+
+// The free scanner that has been away longest goes first, or two broken ones could take turns.
+fn Room.has_turn(self, index: Size, volume: Str, now: MonotonicTime) -> Bool {
+  claim result == @is_next_in_turn(index, volume, now)
+
+  scanner = @scanners[index]
+  since = scanner.setbacks.get(volume)?.pause.start else return false
+  @can_take(scanner, volume) and now >= since + @retry_delay and not @scanners.any(each => {
+    each.session is none and each.setbacks.get(volume) is some(other) and other.pause.start < since
+  })
+}
+
+fn Room.all_stay_away(self, volume: Str, wants: [Want], now: MonotonicTime) -> Bool {
+  @scanners.all(scanner => {
+    setback = scanner.setbacks.get(volume) else return false
+    setback.pause.is_on(now)
+      or wants.all(
+        want => want.page.volume != volume or setback.holds_back(want.page.position, now)
+      )
+  })
 }
 
 fn Scanner.new_session(self, wants: [Want]) -> Session? {
@@ -469,10 +573,12 @@ pub fn Room.end_page(edit self, index: Size, end: PageEnd, now: MonotonicTime) {
       and session == Session { ..ended, blurs: ended.blurs + 1 }
   }
 
-  // A scan that doesn't fail ends the setback on its volume, unless a head start is still running.
+  // A scan that doesn't fail ends the setback on its volume, apart from a head start on others.
   claim if end is not :failed and (old self).scanners[index].session is some(ended) {
     if @scanners[index].setbacks.get(ended.page.volume) is some(setback) {
       setback.is_giving_head_start(now)
+        and not setback.holds_back(ended.page.position, now)
+        and not setback.pause.is_on(@scanners[index].began)
     }
   }
 
@@ -483,7 +589,7 @@ pub fn Room.end_page(edit self, index: Size, end: PageEnd, now: MonotonicTime) {
   page = session.page
   @places[page.volume] = :here(now)
   @scanners[index].session = Session { ..session, blurs: 0 }
-  if end is not :failed { @scanners[index].recover(page.volume, now) }
+  if end is not :failed { @scanners[index].recover(page, now) }
   match end {
     :sharp => {
       @demand.record_scan(page)
@@ -523,8 +629,11 @@ fn Scanner.set_back(
   @session = none
 }
 
-fn Scanner.recover(edit self, volume: Str, now: MonotonicTime) {
-  if @setbacks.get(volume) is some(setback) and not setback.is_giving_head_start(now) {
-    _ = @setbacks.swap_remove(volume)
+// Only a head start outlasts a scan that doesn't fail, and not if this page was being held back.
+fn Scanner.recover(edit self, page: Page, now: MonotonicTime) {
+  edit setback = @setbacks.get(page.volume) else return
+  setback.pause.end_by(@began)
+  if setback.holds_back(page.position, now) or not setback.is_giving_head_start(now) {
+    _ = @setbacks.swap_remove(page.volume)
   }
 }

@@ -432,7 +432,8 @@ test "two scanners that hang don't keep an urgent volume from a third" {
 }
 
 test "a pause grows with the time that was lost, until a new request needs the volume" {
-  var bench = Bench.new()
+  // The second scanner never fails, so the first can't try early.
+  var bench = Bench.new(scanners: 2)
   bench.ask("ann", "a1")
   bench.fetch_all()
   for pause in [1m, 5m, 10m] {
@@ -448,6 +449,116 @@ test "a pause grows with the time that was lost, until a new request needs the v
   expect bench.start_page() == "nothing"
   bench.ask("cy", "a2")
   expect bench.scan_all() == "a2 a1"
+}
+
+// Each scanner in turn hangs on the page for an hour, twice, and so stays away for an hour.
+fn Bench.hang_twice(edit self, name: Str) {
+  for _ in 0..2 {
+    @now += 1m
+    for scanner in 0..@room.scanners.size {
+      expect @start_page(scanner) == name
+      @now += 1h
+      @end_page(scanner, :failed)
+    }
+  }
+}
+
+test "a scanner tries early only after a minute, and only with nothing else to do" {
+  var bench = Bench.new()
+  bench.ask("ann", "a1", is_urgent: true)
+  bench.fetch_all()
+  bench.hang_twice("a1")
+  bench.now += 59s
+  expect bench.start_page() == "nothing"
+  bench.now += 1s
+  bench.ask("bo", "b1 b2")
+  bench.fetch_all()
+  expect bench.scan_all() == "b1 b2 a1"
+}
+
+test "early tries don't put a volume further behind other work" {
+  var bench = Bench.new()
+  bench.ask("ann", "a1", is_urgent: true)
+  bench.fetch_all()
+  bench.hang_twice("a1")
+  for _ in 0..100 {
+    bench.now += 1m
+    expect bench.start_page() == "a1"
+    bench.now += 5m
+    bench.end_page(end: :failed)
+  }
+
+  bench.ask("bo", "b1 b2")
+  bench.fetch_all()
+  bench.now += 1h - 1s
+  expect bench.start_page() == "b1"
+  bench.now += 1s
+  bench.end_page()
+  expect bench.scan_all() == "a1 b2"
+}
+
+// Returns a room whose two scanners are both staying away from a1, the first for longer.
+fn after_outage() -> Bench {
+  var bench = Bench.new(scanners: 2)
+  bench.ask("ann", "a1")
+  bench.fetch_all()
+  for scanner in [0, 1, 0, 1, 0, 1] { _ = bench.hang_unless("", scanner) }
+  bench.now += 1m
+  bench
+}
+
+test "the early try goes to the free scanner that has been away longest" {
+  var bench = after_outage()
+  for (first, second) in [(0, 1), (1, 0), (0, 1)] {
+    expect bench.start_page(second) == "nothing" and bench.start_page(first) == "a1"
+    expect bench.start_page(second) == "nothing"
+    bench.end_page(first, :failed)
+    bench.now += 1m
+  }
+}
+
+test "an early try isn't kept for a scanner that's busy" {
+  var bench = after_outage()
+  bench.ask("bo", "b1")
+  bench.fetch_all()
+  expect bench.start_page(0) == "b1" and bench.start_page(1) == "a1"
+}
+
+test "there's no early try once another scanner's pause is over" {
+  var bench = after_outage()
+  bench.ask("bo", "b1")
+  bench.fetch_all()
+  expect bench.start_page(0) == "b1"
+  bench.now += 4m
+  expect bench.start_page(1) == "nothing"
+}
+
+test "a scanner that's mended keeps the volume for its untried pages, and then finishes it" {
+  var bench = Bench.new(scanners: 2)
+  bench.ask("ann", "a1", is_urgent: true)
+  bench.ask("bo", "a5 a6")
+  bench.fetch_all()
+  bench.hang_twice("a1")
+
+  // The first comes back and fails, and then the second is mended.
+  expect bench.start_page(0) == "a5"
+  bench.end_page(0, :failed)
+  bench.now += 1m
+  for name in ["a5", "a6", "a1"] {
+    expect bench.start_page(1) == name
+    bench.now += 30s
+    bench.end_page(1)
+  }
+}
+
+test "a head start isn't waited out once its pages are done" {
+  var bench = Bench.new()
+  bench.ask("ann", "a1", is_urgent: true)
+  bench.ask("bo", "a5 a6")
+  bench.fetch_all()
+  bench.hang_twice("a1")
+  bench.now += 1m
+  expect bench.scan_all() == "a5 a6 a1"
 }
 
 test "an urgent page that always fails leaves its volume's routine pages a minute" {
@@ -493,7 +604,7 @@ test "sixteen volumes whose trips hang don't keep the others from coming or goin
 
 test "a new request cuts a pause back to the retry delay, and no further" {
   retry = each(1s, 2m)
-  var bench = Bench.new(retry: retry)
+  var bench = Bench.new(scanners: 2, retry: retry)
   bench.ask("ann", "a1")
   bench.fetch_all()
   for _ in 0..3 { _ = bench.hang_unless("") }

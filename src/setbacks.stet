@@ -24,16 +24,28 @@ pub fn Setback.new(
   var tried = earlier?.tried else Set<Int>()
   is_new = tried.add(position)
   has_untried = wanted.any(each => not tried.has(each))
+
+  // An early try took no time from other work. If it counted, a night of them would put the volume
+  // behind all of the next day's work.
+  pause = match earlier?.pause {
+    some(running) if running.is_on(began) => running.restarted(now)
+    else => Pause.after(earlier?.pause, began, now, retry_delay)
+  }
+
   Setback {
     position,
-    pause: Pause.after(earlier?.pause, began, now, retry_delay),
+    pause,
     tried: if has_untried { tried } else { Set() },
     is_repeat: has_untried and not is_new,
   }
 }
 
 pub fn Setback.keeps_from(self, position: Int, now: MonotonicTime) -> Bool {
-  @pause.is_on(now) or (@is_giving_head_start(now) and @tried.has(position))
+  @pause.is_on(now) or @holds_back(position, now)
+}
+
+pub fn Setback.holds_back(self, position: Int, now: MonotonicTime) -> Bool {
+  @is_giving_head_start(now) and @tried.has(position)
 }
 
 // After a repeat, the untried pages go ahead of those that failed, even if those are urgent. That

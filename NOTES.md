@@ -1,37 +1,19 @@
 # Notes
 
 ## Open questions
-- **Should an office get a stored page that couldn't be scanned for it now?** Say that one office
-  has had pp. 3-4 of a volume, and another cites pp. 1-6 when the stacks can't supply it. The second
-  gets pp. 3-4 and four gaps, where alone it would get six gaps. So it can tell for certain that
-  somebody has asked for pp. 3-4, though not who. The same goes for a stored page that would now be
-  blurred or unscannable. This falls short of rule 3. To hide it, the worker would have to fetch the
-  volume for every request and withhold good scans, and it could only notice a damaged page by
-  scanning it again, against rule 1. So it delivers what it has.
-- **Does the time that an extract takes count as learning about other requesters?** A page that's
-  already scanned arrives at once, and busy scanners make others late. So an office can guess that
-  somebody has asked for a page before, though not who. Hiding that would mean holding pages back,
-  even urgent ones, so the worker doesn't. And anyone who can list the machine's processes sees
-  which volume and page are being scanned, so offices shouldn't have logins there.
-- **How long may scans be kept?** The spec says that a good scan isn't repeated "for another open
-  request". The worker keeps every good scan for good, so that this holds for later requests too.
-- **How far are offices trusted?** Any of them may mark a request urgent, so the worker doesn't
-  defend the order of the line. An office can put an early `received` in its own `extract.json`, and
-  go ahead of every request of the same urgency. To stop that, turns would have to be kept in
-  `work/`. Nor is there a limit on an office's open requests: 300 of 10,000 pages took 460 MB, and
-  slowed the worker to about two pages a second.
-- **May the scanner program leave a process running,** such as a shared ssh connection? For now that
-  fails every scan, so good pages are scanned again. The alternative is to wait until the image's
-  pipe closes, and leave such processes alive, though one might still be working the scanner.
+None.
 
 ## Rules that must always hold
-1. A page that was scanned well is never scanned again.
+1. A page that was scanned well is never scanned again, and never withheld from a request that
+   cites it.
 2. An office gets only the pages that it asked for, in the order that it asked, and each page that
    it doesn't get is explained.
-3. Nothing that an office receives says anything about another office.
+3. An extract never says who else has asked for anything. It holds only the office's own citations,
+   each with its page or a reason that's about the page or the volume. It needn't hide that a page
+   was scanned before.
 4. One office's cancellation never takes away a page that another office needs.
-5. An urgent request waits for routine work only until the end of a page, unless a scanner has
-   failed on its volume.
+5. An urgent request waits for routine work only until the end of a page. Only a scanner that has
+   itself failed on a volume may put routine work before that volume's urgent pages.
 6. A volume is on one scanner at a time, and goes back only when nobody needs it.
 7. Stopping the worker, or a crash, loses no request and leaves no volume forgotten.
 8. Failures make a gap only under the three conditions in README.md, so scanners that produce
@@ -48,7 +30,10 @@ Requests
 - A page that's cited twice is delivered twice.
 - A request's age counts from when the worker first saw it. Those that it sees together, as after
   it's been stopped, go by the names of their offices and then their own.
-- Any office may mark a request urgent.
+- Offices are trusted with their place in the line, and with how many requests they make. Any of
+  them may mark a request urgent.
+- When an entry arrives doesn't count as learning about another office, so nothing is held back. A
+  stored page is delivered even if it couldn't be scanned now.
 - An edited request goes to the back of the line. A canceled one keeps what was delivered.
 - Replacing an extract removes every file in its folder, but not a folder that the office has
   filled.
@@ -73,7 +58,8 @@ Sessions
   doesn't lengthen it. Of several volumes, it tries the most pressing.
 - If it fails on a page again while others in the volume haven't been tried, those others go first
   when it comes back, even if that page is urgent. They do so for as long again as it stayed away.
-- Otherwise, a scan or a trip that doesn't fail puts the volume's earlier pauses behind it.
+- Apart from that head start, a scan that doesn't fail puts the scanner's pauses on that volume
+  behind it. A trip that doesn't fail does the same for the volume's trips.
 
 Volumes
 - A volume that nobody needs goes back once it has been unused for `--keep`, which is 10 minutes by
@@ -85,6 +71,8 @@ Volumes
   earlier failures took. A new request for the volume cuts that back to `--retry`.
 
 The library
-- An office's file that can't be read or written is tried again a minute later, whatever `--retry` is.
+- An office's file that can't be read or written is tried again after a minute, and not `--retry`.
 - The log names offices and pages, so it's for the library's staff only.
-- Files in `work/scans` may be deleted while the worker is stopped. They're scanned again if needed.
+- Scans are kept until staff delete them from `work/scans`, which they may do while the worker is
+  stopped. Those pages are scanned again if needed.
+- The scanner program may not leave a process running.

@@ -73,7 +73,9 @@ A page becomes a gap when a scanner fails on it and all of these hold:
 - If there's more than one scanner, another has failed on it too.
 
 Every open request that's waiting for the page gets the reason "the scanners kept failing on this
-page". Its failures are forgotten once no request waits for it, and at a restart. The rule has limits:
+page". Its failures are forgotten once no request waits for it, and at a restart.
+
+The rule has two limits:
 - **With no other work to scan, the page goes on waiting,** since nothing shows that the scanner
   works. It holds back the rest of its extract, and keeps `--until-idle` from ending. So does a trip
   that always fails. To end that, have your program exit with 4 for the page, or 3 for the fetch.
@@ -106,13 +108,13 @@ delivering a request. That those steps add up to a finished extract is only test
   whole and stored. A run never forgets it.
 - A page that the library has becomes a gap only if the scanner says that this very page can't be
   scanned, or blurs it three times in a row, or the stacks say that they can't supply its volume, or
-  it fails under the three conditions above. Then it's a gap for every request that's waiting for it.
+  it fails under the three conditions above. Every request that's waiting for it then gets the gap.
 - Each failure counts once, against its own scanner and page, and only that scanner's sharp scan
   shows that it works. A request for a page that nobody was waiting for finds no failures.
 - A scanner that asks for work gets some if a wanted page is within its reach. It gets an urgent
   page if one is, unless it's in a session and a free scanner can take that page. A page is out of
   reach while its volume is outside the room or on another scanner, and for a time after this
-  scanner has failed on that volume. How long that lasts is only tested.
+  scanner has itself failed on that volume. How long that lasts is only tested.
 - With nothing within reach, it makes an early try exactly when the rule above says. Which page it
   tries, and that its time away is counted from its latest failure, are only tested.
 
@@ -129,21 +131,33 @@ delivering a request. That those steps add up to a finished extract is only test
 - That scans and marks outlast a power cut and are read at the next start, and that `work/` is
   closed to the offices.
 - Running the two programs, the order of sessions, and when idle volumes go back.
-- That an extract says nothing about other offices. It's compared with the one that the office gets
-  alone, including when the same scan or trip goes wrong in both runs.
+- That an extract doesn't say who else asked. It's compared with the one that the office gets alone,
+  including when the same scan or trip goes wrong in both runs.
 - Whole days, which are generated. They have edits, cancellations, gaps, failing scanners and trips,
   kills and power cuts, and are checked for exact extracts, urgency, returns and repeated scans.
 - That scanners, volumes, pages and trips which never stop failing don't stop the other work. Those
   are generated too, and so are outages after which just one scanner is mended.
+- That the counts of failures add up to the rule for gaps. Generated histories are compared with a
+  plain reading of it.
 - Crashes and disk faults at single file operations, both during new requests and during an edit and
   a cancellation. Each run of the tests tries a sample of those.
 
 **Checked as it runs:** only a page or a trip that's under way can end, and only an open request
 gets deliveries. The worker stops if one of those fails.
 
-**What doesn't hold.** An office can tell that a page has been scanned before, though not for whom.
-The page arrives at once. It also arrives if its volume can't be supplied now, when the pages around
-it are gaps. And an office can move up the line by changing the time in its `extract.json`.
-[NOTES.md](NOTES.md) has these as open questions.
-
-A page whose scan is under way when the worker is killed, or the power fails, is scanned again.
+## Limits
+- **An office can tell that a page has been scanned before,** though not for whom. The page arrives
+  at once. It also arrives if it couldn't be scanned now, as when its volume can't be supplied and
+  the pages around it are gaps.
+- **An office can tell that there's other work.** Busy scanners make it late, and the failures and
+  good scans that turn its page into a gap may have been for others.
+- Anyone who can list the machine's processes sees which volume and page are being scanned, so
+  offices shouldn't have logins there.
+- **Offices are trusted.** One can move up the line by changing the time in its `extract.json`. Nor
+  is there a limit on its open requests: 300 of 10,000 pages took 460 MB, and slowed the worker to
+  about two pages a second.
+- **The store only grows.** Scans are kept until staff delete them from `work/scans`, while the
+  worker is stopped.
+- A scanner program that leaves a process running, such as a shared ssh connection, fails every
+  scan. Start that process outside the worker.
+- A page whose scan is under way when the worker is killed, or the power fails, is scanned again.

@@ -500,7 +500,7 @@ test "an extract is the same whoever else asks, if the same things go wrong" wit
   })
 }
 
-// This is the first open question in NOTES.md.
+// This is the first of the limits in README.md.
 test "a stored page that can't be had now shows that it was scanned, but not for whom"
     with scenarios {
   with_library(() => {

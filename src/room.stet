@@ -593,7 +593,7 @@ pub fn Room.end_page(edit self, index: Size, end: PageEnd, now: MonotonicTime) {
   match end {
     :sharp => {
       @demand.record_scan(page)
-      for _, edit failures in @scanners[index].failures { failures.has_scanned_since = true }
+      @scanners[index].note_good_scan()
     }
     :blurred if session.blurs + 1 < max_blurs => {
       @scanners[index].session = Session { ..session, blurs: session.blurs + 1 }
@@ -614,6 +614,15 @@ fn Room.is_to_blame(self, page: Page, index: Size) -> Bool {
   failures.count >= failures_for_gap
     and failures.has_scanned_since
     and (@scanners.size == 1 or @scanners.count(each => each.failures.has(page)) > 1)
+}
+
+fn Scanner.note_good_scan(edit self) {
+  claim every page: Page {
+    @failures.get(page)
+      == (old @failures).get(page).map(so_far => Failures { ..so_far, has_scanned_since: true })
+  }
+
+  for _, edit failures in @failures { failures.has_scanned_since = true }
 }
 
 fn Scanner.set_back(

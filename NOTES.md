@@ -12,13 +12,17 @@ None.
    each with its page or a reason that's about the page or the volume. It needn't hide that a page
    was scanned before.
 4. One office's cancellation never takes away a page that another office needs.
-5. An urgent request waits for routine work only until the end of a page. Only a scanner that has
-   itself failed on a volume may put routine work before that volume's urgent pages.
+5. An urgent request waits for routine or due work only until the end of a page. Only a scanner that
+   has itself failed on a volume may put other work before that volume's urgent pages.
 6. A volume is on one scanner at a time, and goes back only when nobody needs it.
 7. Stopping the worker, or a crash, loses no request and leaves no volume forgotten.
 8. Failures make a gap only under the three conditions in README.md, so scanners that produce
-   nothing make no gaps.
-9. Work that keeps failing never starves work that can be done.
+   nothing make no gaps until a request's time comes.
+9. Work that keeps failing never starves work that can be done, even if it's due.
+10. No request is cut short before its time. When that comes, it gets each of its pages that has been
+    scanned, in order, and a reason for every other.
+11. One request's time never takes a page from another that's still waiting, or tells an office who
+    else has asked.
 
 ## Other rules
 Requests
@@ -41,11 +45,31 @@ Requests
   the catalog is corrected.
 - A complete extract stays as it is while its request's text does. To retry its gaps, use a new name.
 
+Times
+- A request may have one line such as `needed by 2027-03-02 14:00` or `… 14:00:30`, in the machine's
+  local time. Its parts have just those digits, and one space between them. A line that's a citation
+  stays one.
+- A request is refused whole for a time in another form, one that doesn't exist, a second one, or
+  one that has come when the worker first sees it. A time that the clocks show twice is the first.
+- A request that's put back after it was canceled, or whose `extract.json` is lost while the worker
+  is stopped, is new. So it's refused if its time has come.
+- When its time comes, a request's unscanned pages become gaps, and nothing more is started for it.
+  That includes a page whose scan is under way, which is still finished and stored.
+- A restart forgets the gaps that scanners and stacks gave, unless they're in the extract already. If
+  the request's time has come by then, those pages are said not to have been scanned in time.
+- Times follow the machine's clock, even if it's reset. An accepted request's time is read again at a
+  restart, in the zone that the machine has then.
+- If `TZ` names a zone that the machine lacks, requests with a time wait, and the log says why.
+
 Sessions
-- Urgent requests go first, and then the oldest. One urgent session doesn't interrupt another.
+- Urgent requests go first, oldest first. Due ones follow, by time and then by age, and then routine
+  ones by age. A request that isn't urgent is due once its time is within `--lead`. Trips and
+  deliveries go in that order too.
+- Urgent work interrupts any session but an urgent one. Due work interrupts a routine session, or one
+  for a later time. Neither does if a free scanner can take the page.
 - A session is one forward pass through a volume. A request is in time for the pages that the
   session hasn't passed, and the rest wait for a later session.
-- An urgent session scans only urgent pages.
+- An urgent session scans only urgent pages, and a due one only those that are due at its own time.
 - A page that's blurred three times in a row in one session is a gap for the requests that are open
   then. A later request gets a fresh try, as it does for any gap.
 - Editing a request ends it and opens another, so the failures of pages that only it was waiting
@@ -64,8 +88,8 @@ Sessions
 Volumes
 - A volume that nobody needs goes back once it has been unused for `--keep`, which is 10 minutes by
   default. After a restart it goes back at once, and one that's needed is fetched again.
-- Routine trips start only while fewer than 8 trips are under way, and urgent ones while fewer
-  than 16 are.
+- Routine and due trips start only while fewer than 8 trips are under way, and urgent ones while
+  fewer than 16 are.
 - A trip that fails is tried again after `--retry`.
 - A trip that goes on failing gives way to all others, even if it's urgent, for as long as its
   earlier failures took. A new request for the volume cuts that back to `--retry`.

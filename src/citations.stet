@@ -1,5 +1,7 @@
 // Reads the text of a request: one citation on each line, such as "Hansard 412, pp. 45-48".
+import time { Date, TimeOfDay }
 import unicode
+import zone { LocalTime, Zone }
 
 // Offices aren't trusted, so one request can't ask for an endless amount of work.
 pub const max_request_pages = 10_000
@@ -14,10 +16,22 @@ pub type PageNumber = Int where 1 <= it <= 999_999
 pub data Span { numbering: Numbering, first: PageNumber, last: PageNumber } where first <= last
 
 pub data Citation { title: Text, pages: Span }
-pub data Form { is_urgent: Bool, citations: List<Citation> }
+pub data Form { is_urgent: Bool, needed_by: NeededBy? = none, citations: List<Citation> }
+
+// The time that a request gives, as the clocks show it, and the line that gives it.
+pub data NeededBy { shown: LocalTime, line: Int }
 
 // Why a request can't be accepted.
-pub type Refusal = bad_line(number: Int) | long_title(line: Int) | no_citations | too_many_pages
+pub type Refusal =
+  | bad_line(number: Int)
+  | long_title(line: Int)
+  | no_citations
+  | too_many_pages
+  | bad_time(line: Int)
+  | no_such_time(line: Int)
+  | skipped_time(line: Int)
+  | second_time(line: Int)
+  | past_time(line: Int)
 
 pub fn Refusal.explanation(self) -> Text {
   match self {
@@ -25,6 +39,11 @@ pub fn Refusal.explanation(self) -> Text {
     :long_title(line) => "the title on line {line} has more than {max_title_bytes} bytes"
     :no_citations => "the request cites no pages"
     :too_many_pages => "the request cites more than {max_request_pages.with_commas()} pages"
+    :bad_time(line) => "line {line} isn't in the form 'needed by 2027-03-02 14:00'"
+    :no_such_time(line) => "line {line} gives a date or a time that doesn't exist"
+    :skipped_time(line) => "line {line} gives a time that doesn't exist, since the clocks skip it"
+    :second_time(line) => "line {line} gives a second time, and a request may have only one"
+    :past_time(line) => "line {line} gives a time that has already come"
   }
 }
 
@@ -125,6 +144,23 @@ fn parse_citation(line: Str) -> Citation? {
   Citation { title, pages: try parse_span(span) }
 }
 
+// `rest` is what follows the words "needed by".
+fn parse_needed_by(rest: Str, line: Int) -> NeededBy {
+  shape = rest.bytes.map(byte => if byte.is_digit() { u8('0') } else { byte }).utf8_lossy()
+  if shape is not " 0000-00-00 00:00" | " 0000-00-00 00:00:00" { fail Refusal.bad_time(line) }
+  date = Date.parse(rest.bytes[1..11]) else fail Refusal.no_such_time(line)
+  time_of_day = TimeOfDay.parse(rest.bytes[12..]) else fail Refusal.no_such_time(line)
+  NeededBy { shown: LocalTime { date, time: time_of_day }, line }
+}
+
+// Says why a request that's first seen at `now` can't have this time.
+pub fn NeededBy.refusal(self, local: Zone, now: Moment) -> Refusal? {
+  match local.to_moment(@shown) {
+    :skipped(_, _) => :skipped_time(@line)
+    :unique(first) | :ambiguous(first, _) => if first <= now { :past_time(@line) } else { none }
+  }
+}
+
 pub fn parse_form(text: Str) -> Form {
   var form = Form { is_urgent: false, citations: [] }, page_count = 0
   for index, written in text.trim_prefix("\u{feff}").lines() {
@@ -135,7 +171,16 @@ pub fn parse_form(text: Str) -> Form {
       continue
     }
 
-    citation = parse_citation(line) else fail Refusal.bad_line(index + 1)
+    // A title may begin with "needed by" too, so a line is a time only if it isn't a citation.
+    citation = parse_citation(line) else {
+      lower = line.lower_ascii()
+      rest = lower.strip_prefix("needed by") else fail Refusal.bad_line(index + 1)
+      needed_by = parse_needed_by(rest, index + 1)
+      if form.needed_by is not none { fail Refusal.second_time(index + 1) }
+      form.needed_by = needed_by
+      continue
+    }
+
     if citation.title.size > max_title_bytes { fail Refusal.long_title(index + 1) }
     page_count += citation.pages.size()
     if page_count > max_request_pages { fail Refusal.too_many_pages }

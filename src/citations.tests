@@ -49,6 +49,102 @@ test "a title has at most 500 bytes" {
   expect parse_form("{"a".repeat(501)}, p. 1") fails Refusal.long_title(1)
 }
 
+fn needed_in(text: Str) -> NeededBy {
+  parse_form("Acts, p. 1\n{text}").needed_by else panic("the text gives a time")
+}
+
+test "a request may say when it's needed, anywhere and in any case" {
+  (line, shown) = each(
+    ("needed by 2027-03-02 14:00", "2027-03-02 14:00:00"),
+    ("  NEEDED By 2028-02-29 23:59:30 ", "2028-02-29 23:59:30"),
+  )
+
+  at = each(0..4)
+  var lines: List<Text> = ["urgent", "Acts, p. 1", "Acts, p. 2"]
+  plain = parse_form(lines.join("\n"))
+  lines.insert(at, line)
+  form = parse_form(lines.join("\n"))
+  expect form.needed_by is some(needed)
+    and "{needed.shown.date} {needed.shown.time}" == shown
+    and needed.line == at + 1
+  expect Form { ..form, needed_by: none } == plain
+}
+
+test "a time in another form is refused" {
+  rest = each(
+    "",
+    " tomorrow",
+    " 2027-03-02",
+    " 2027-3-2 14:00",
+    " 2027-03-02 9:00",
+    " 2027-03-02T14:00",
+    " 2027-03-02  14:00",
+    " 2027-03-02 14:00:30.5",
+    " 2027-03-02 14:00Z",
+    " 2027-03-02 02:00 pm",
+    " ２027-03-02 14:00",
+    "2027-03-02 14:00",
+    ": 2027-03-02 14:00",
+  )
+
+  expect parse_form("Acts, p. 1\nNeeded by{rest}") fails Refusal.bad_time(2)
+}
+
+test "a date or a time that doesn't exist is refused" {
+  shown = each(
+    "2027-02-29 14:00",
+    "2027-13-01 14:00",
+    "2027-03-00 14:00",
+    "2027-03-02 24:00",
+    "2027-03-02 14:60",
+    "2027-03-02 23:59:60",
+  )
+
+  expect parse_form("needed by {shown}\nActs, p. 1") fails Refusal.no_such_time(1)
+}
+
+test "a second time is refused, even if it's the same" {
+  line = "needed by 2027-03-02 14:00"
+  expect parse_form("{line}\nActs, p. 1\n{line}") fails Refusal.second_time(3)
+  expect parse_form(line) fails Refusal.no_citations
+}
+
+test "a citation whose title begins with 'needed by' is still a citation" {
+  title = each("Needed by the House", "needed by 2027-03-02 14:00")
+  expect parse_form("{title}, p. 1")
+    == Form { is_urgent: false, citations: [Citation { title, pages: arabic(1, 1) }] }
+}
+
+// In 2027 its clocks skip from 02:00 to 03:00 on 28 March, and go back to 02:00 on 31 October.
+fn berlin() -> Zone {
+  zone.parse_posix("CET-1CEST,M3.5.0,M10.5.0/3") else panic("it's a rule")
+}
+
+fn utc(text: Str) -> Moment { time.parse("{text}Z") else panic("it's a time") }
+
+test "a time is local, and is refused once it has come" {
+  (shown, moment) = each(
+    ("2027-03-02 14:00:30", utc("2027-03-02T13:00:30")),
+    ("2027-03-28 03:00", utc("2027-03-28T01:00:00")),
+    ("2027-10-31 02:30", utc("2027-10-31T00:30:00")),
+    ("9999-12-31 23:59:59", utc("9999-12-31T22:59:59")),
+    ("0000-01-01 00:00", utc("0000-01-01T00:00:00") - 1h),
+  )
+
+  needed = needed_in("needed by {shown}")
+  expect needed.refusal(berlin(), moment - 1ms) is none
+  expect needed.refusal(berlin(), moment) == :past_time(2)
+}
+
+test "a time that the clocks skip is refused" {
+  needed = needed_in("needed by 2027-03-28 {each("02:00", "02:59:59")}")
+  expect needed.refusal(berlin(), utc("2027-01-01T00:00:00")) == :skipped_time(2)
+}
+
 test "no text makes the reader panic" (text: Text) {
   _ = parse_form(text) catch _ { return }
+}
+
+test "nothing after 'needed by' makes the reader panic" (rest: Text) {
+  _ = parse_form("needed by{rest}") catch _ { return }
 }

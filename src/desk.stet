@@ -1,7 +1,9 @@
 // The front desk takes in the offices' requests and delivers their extracts. Only one task does
 // this, so a request can't change or end in the middle of a delivery.
 import io
+import system
 import tasks
+import zone { UnknownZone }
 import ./catalog { Catalog }
 import ./citations
 import ./demand { Request, RequestId }
@@ -38,7 +40,7 @@ pub fn Desk.new(offices_folder: Path, take catalog: Catalog, store: Store, exten
 fn Desk.office(self, name: Str) -> Office { Office.open("{@offices_folder}/{name}") }
 
 // Trouble with one folder or file mustn't hold up the others, so a failure only puts off its chore.
-fn Desk.attempt(edit self, chore: Chore, work: fn(edit Desk) fails io.Error) {
+fn Desk.attempt(edit self, chore: Chore, work: fn(edit Desk) fails io.Error | UnknownZone) {
   if @put_off_until.has(chore) or tasks.is_canceled() { return }
   work(edit self) catch e {
     if tasks.is_canceled() { return }
@@ -157,7 +159,8 @@ fn Desk.take_in(edit self, office: Office, id: RequestId) {
   }
 
   claim if succeeds {
-    every Catalog.translate returned items { @open.get(id)?.extract.cited == items.size }
+    refuse returned _
+      or every Catalog.translate returned items { @open.get(id)?.extract.cited == items.size }
   }
 
   // No request is passed over. It's refused, or it has an extract for this very text, which is
@@ -182,15 +185,27 @@ fn Desk.take_in(edit self, office: Office, id: RequestId) {
   if earlier is some(done) and done.request == text and done.status is :complete { return }
 
   var items = @catalog.translate(form.citations)
-  extract = match earlier {
-    some(begun) if can_resume(begun, text, items.size) => begun
-    else => replace_extract(office, id, Extract {
-      status: :in_progress,
-      request: text,
-      received: Clock.now(),
-      cited: items.size,
-    })
+  resumed = if earlier is some(begun) and can_resume(begun, text, items.size) {
+    begun
+  } else {
+    none
   }
+
+  now = Clock.now()
+  if form.needed_by is some(needed) {
+    // Only such a request needs the zone, so the others are served even if TZ is wrong.
+    local = zone.local(system.time_zone())
+    if resumed is none and needed.refusal(local, now) is some(refusal) {
+      return refuse(office, id, text, refusal.explanation())
+    }
+  }
+
+  extract = resumed else replace_extract(office, id, Extract {
+    status: :in_progress,
+    request: text,
+    received: now,
+    cited: items.size,
+  })
 
   items.remove_range(0, extract.pages.size)
   Planner.open(id, Request { is_urgent: form.is_urgent, received: extract.received, items })

@@ -1,6 +1,7 @@
 // These tests run the real main on a simulated machine. The scripts in test/ use a real one.
 import io
 import json
+import zone
 import server/scenarios {
   CommandResult, HostProcess, main_host, power_loss, read_file, remove_file, run_command,
   set_disk_fault, start_command, wait, wait_for, write_file,
@@ -13,7 +14,9 @@ with Library = Equipment {}
 
 const command = "lib --scanner scanner --stacks stacks"
 
-fn with_library(scene: fn()) {
+fn with_library(scene: fn()) { in_zone("UTC", scene) }
+
+fn in_zone(time_zone: Str, scene: fn()) {
   files: [(Str, [u8])] = [
     ("lib/catalog.json", fake_library.catalog_text),
     ("lib/offices/README", ""),
@@ -21,6 +24,7 @@ fn with_library(scene: fn()) {
   scenarios.run(
     main,
     autostart: false,
+    settings: ["TZ={time_zone}"],
     files: files,
     other_programs: program => fake_library.play(program),
     scene,
@@ -433,6 +437,69 @@ test "the worker says why it can't start" with scenarios {
     write_file("lib/catalog.json", "[]")
     refused = run_command(command)
     expect refused.exit_code == 2 and refused.stderr.starts_with("scanroom: catalog.json: ")
+  })
+}
+
+// The line for a request that's needed this long from now, on a machine that keeps UTC.
+fn needed_in(time: Duration) -> Text {
+  zone.format("needed by %Y-%m-%d %H:%M:%S", Clock.now() + time)
+}
+
+test "a request with a wrong time is refused whole, and is told why" with scenarios {
+  with_library(() => {
+    ask("cy", "needed by 2020-01-01 09:00\nActs, p. 1")
+    ask("di", "needed by 2090-02-30 14:00\nActs, p. 1")
+    ask("ed", "needed by 2090-01-01 14:00\nActs, p. 1\nneeded by 2090-01-01 14:00")
+    ask("flo", "needed by tomorrow\nActs, p. 1")
+    ask("gus", "Needed by the House, p. 1\nActs, p. 5")
+    finish(start_worker())
+    expect scans() == "a5" and received("gus") == "complete gap a5"
+    offices = ["cy", "di", "ed", "flo"]
+    expect offices.all(office => received(office) == "refused")
+    expect offices.filter_map(office => extract_of(office).problem) == [
+      "line 1 gives a time that has already come",
+      "line 1 gives a date or a time that doesn't exist",
+      "line 3 gives a second time, and a request may have only one",
+      "line 1 isn't in the form 'needed by 2027-03-02 14:00'",
+    ]
+  })
+}
+
+test "a request's time is in the machine's zone" with scenarios {
+  in_zone("CET-1CEST,M3.5.0,M10.5.0/3", () => {
+    ask("ann", "{needed_in(59m)}\nActs, p. 1")
+    ask("bo", "{needed_in(3h)}\nActs, p. 2")
+    ask("cy", "Acts, p. 3\nneeded by 2090-03-26 02:30")
+    finish(start_worker())
+    expect received("ann") == "refused" and received("bo") == "complete a2"
+    expect extract_of("cy").problem
+      == "line 2 gives a time that doesn't exist, since the clocks skip it"
+  })
+}
+
+test "an unknown zone holds up only the requests that give a time" with scenarios {
+  in_zone("Nowhere/Land", () => {
+    ask("ann", "{needed_in(48h)}\nActs, p. 1")
+    ask("bo", "Acts, p. 2")
+    ended = run_command("{command} --keep 0s --until-idle")
+    expect ended.exit_code == 1 and ended.stderr.contains("Nowhere/Land")
+    expect delivered("ann", "extract.json") is none and received("bo") == "complete a2"
+  })
+}
+
+test "a complete extract stays after its time, but an edit is then refused" with scenarios {
+  with_library(() => {
+    request = "{needed_in(10m)}\nActs, p. 1"
+    ask("ann", request)
+    finish(start_worker())
+    before = extract_of("ann")
+    wait(10m)
+    finish(start_worker())
+    expect extract_of("ann") == before and received("ann") == "complete a1"
+
+    ask("ann", "{request}\nActs, p. 2")
+    finish(start_worker())
+    expect received("ann") == "refused" and scans() == "a1"
   })
 }
 

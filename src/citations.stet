@@ -155,9 +155,15 @@ fn parse_needed_by(rest: Str, line: Int) -> NeededBy {
 
 // Says why a request that's first seen at `now` can't have this time.
 pub fn NeededBy.refusal(self, local: Zone, now: Moment) -> Refusal? {
+  if local.to_moment(@shown) is :skipped(_, _) { return :skipped_time(@line) }
+  if @moment(local) <= now { :past_time(@line) } else { none }
+}
+
+pub fn NeededBy.moment(self, local: Zone) -> Moment {
   match local.to_moment(@shown) {
-    :skipped(_, _) => :skipped_time(@line)
-    :unique(first) | :ambiguous(first, _) => if first <= now { :past_time(@line) } else { none }
+    :unique(first) | :ambiguous(first, _) => first
+    // A request that was accepted has such a time only if the machine's zone has changed since.
+    :skipped(_, later) => later
   }
 }
 

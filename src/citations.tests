@@ -132,6 +132,7 @@ test "a time is local, and is refused once it has come" {
   )
 
   needed = needed_in("needed by {shown}")
+  expect needed.moment(berlin()) == moment
   expect needed.refusal(berlin(), moment - 1ms) is none
   expect needed.refusal(berlin(), moment) == :past_time(2)
 }

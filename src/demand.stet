@@ -11,7 +11,7 @@ pub RequestId is Shown {
 }
 
 // `items` are those that the office hasn't been given yet, in order.
-pub data Request { is_urgent: Bool, received: Moment, items: List<Item> }
+pub data Request { is_urgent: Bool, needed_by: Moment?, received: Moment, items: List<Item> }
 
 pub fn Request.volumes(self) -> Set<Text> {
   Set.of(@items.filter_map(item => if item.source is :page(page) { page.volume } else { none }))
@@ -138,6 +138,7 @@ spec fn Request.has_given_up(
   is_lost: fn(Page) -> Bool,
 ) -> Bool {
   @is_urgent == before.is_urgent
+    and @needed_by == before.needed_by
     and @received == before.received
     and @items.size == before.items.size
     and every index, item in before.items {
@@ -174,6 +175,15 @@ fn Request.give_up(edit self, scanned: Set<Page>, gap: Gap, is_lost: fn(Page) ->
   for edit item in @items {
     if item.source is :page(page) and is_lost(page) and not scanned.has(page) {
       item.source = :gap(gap)
+    }
+  }
+}
+
+// Stops waiting for the pages of each request whose time has come.
+pub fn Demand.pass_time(edit self, now: Moment) {
+  for _, edit request in @requests {
+    if request.needed_by is some(time) and time <= now {
+      request.give_up(@scanned, :late, _ => true)
     }
   }
 }

@@ -1,4 +1,4 @@
-import ./helpers { id_of, name_of, page, request_for, summary }
+import ./helpers { at_hour, id_of, name_of, page, request_by, request_for, summary }
 
 fn overlapping() -> Demand {
   var open = Demand.new(Set())
@@ -43,4 +43,17 @@ test "giving up spares the pages that were scanned, and later requests" {
   expect open.ready_for("ann") == "(a1) a2 (a3)" and open.wanted() == "a4"
   open.open(id_of("cy"), request_for("a1"))
   expect open.wanted() == "a1 a4"
+}
+
+test "a request's time ends its own wait, and no other's" {
+  var open = overlapping()
+  open.open(id_of("cy"), request_by(14, "a1 a2 a5 a6", is_urgent: each(false, true)))
+  open.open(id_of("di"), request_by(15, "a6"))
+  open.record_scan(page("a2"))
+  open.pass_time(at_hour(14) - 1ms)
+  expect open.ready_for("cy") == "" and open.wanted() == "a1 a3 a4 a5 a6"
+
+  open.pass_time(at_hour(14))
+  expect open.ready_for("cy") == "(a1) a2 (a5) (a6)" and open.wanted() == "a1 a3 a4 a6"
+  expect ["ann", "bo", "di"].all(office => open.ready_for(office) == "")
 }

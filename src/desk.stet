@@ -192,12 +192,15 @@ fn Desk.take_in(edit self, office: Office, id: RequestId) {
   }
 
   now = Clock.now()
+  var needed_by: Moment? = none
   if form.needed_by is some(needed) {
     // Only such a request needs the zone, so the others are served even if TZ is wrong.
     local = zone.local(system.time_zone())
     if resumed is none and needed.refusal(local, now) is some(refusal) {
       return refuse(office, id, text, refusal.explanation())
     }
+
+    needed_by = needed.moment(local)
   }
 
   extract = resumed else replace_extract(office, id, Extract {
@@ -208,7 +211,13 @@ fn Desk.take_in(edit self, office: Office, id: RequestId) {
   })
 
   items.remove_range(0, extract.pages.size)
-  Planner.open(id, Request { is_urgent: form.is_urgent, received: extract.received, items })
+  Planner.open(id, Request {
+    is_urgent: form.is_urgent,
+    needed_by,
+    received: extract.received,
+    items,
+  })
+
   @open[id] = OpenRequest { is_urgent: form.is_urgent, extract }
   Log.line("{id}: accepted")
 }
@@ -240,6 +249,7 @@ pub fn Desk.deliver(edit self, deadline: MonotonicTime) {
     last Planner.ready(id) returned items and items == ready
   }
 
+  Planner.pass_time(Clock.now())
   ids = @open.keys().sorted_by(id => (not @open[id].is_urgent, @open[id].extract.received))
   for id in ids {
     ready = Planner.ready(id)

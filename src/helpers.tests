@@ -14,7 +14,13 @@ pub fn name_of(page: Page) -> Text { "{page.volume}{page.position}" }
 // `names` is like "a7 a8 b1". A request with a lower `turn` was received earlier.
 pub fn request_for(names: Str, turn: Int = 0, is_urgent: Bool = false) -> Request {
   items = names.words().map(name => Item { citation: name, source: :page(page(name)) })
-  Request { is_urgent, received: Moment.epoch() + 1s * turn, items }
+  Request { is_urgent, needed_by: none, received: Moment.epoch() + 1s * turn, items }
+}
+
+pub fn at_hour(hour: Int) -> Moment { Moment.epoch() + 1h * hour }
+
+pub fn request_by(hour: Int, names: Str, turn: Int = 0, is_urgent: Bool = false) -> Request {
+  Request { ..request_for(names, turn, is_urgent), needed_by: at_hour(hour) }
 }
 
 // Lists items as in "a7 (a8) a9", where a gap is in parentheses.

@@ -3,8 +3,8 @@ import io
 import json
 import zone
 import server/scenarios {
-  CommandResult, HostProcess, main_host, power_loss, read_file, remove_file, run_command,
-  set_disk_fault, start_command, wait, wait_for, write_file,
+  CommandResult, HostProcess, main_host, move_clock, power_loss, read_file, remove_file,
+  run_command, set_disk_fault, start_command, wait, wait_for, write_file,
 }
 import ./days { Actions, Damage, Diary, Halt, Slot, Small }
 import ./fake_library { Equipment, Library }
@@ -500,6 +500,88 @@ test "a complete extract stays after its time, but an edit is then refused" with
     ask("ann", "{request}\nActs, p. 2")
     finish(start_worker())
     expect received("ann") == "refused" and scans() == "a1"
+  })
+}
+
+const late = "the page wasn't scanned by the time that it was needed"
+
+test "at its time, a request gets what's scanned and a reason for the rest" with scenarios {
+  with_library(() => {
+    always_fail("a3")
+    Library.answer("a4", [4])
+    ask("ann", "{needed_in(100s)}\n{each("", "urgent")}\nActs, pp. 3-4\nActs, pp. 1-2\nActs, p. 99")
+    process = start_command("{command} --scanners 1 --retry 1s --keep 1m --until-idle")
+    wait(99s)
+    expect received("ann") == "in_progress"
+    wait(2s)
+    expect received("ann") == "complete gap gap a1 a2 gap"
+    expect gaps_of("ann") == [
+      late,
+      "the page can't be scanned in its present condition",
+      "the volume has no page with this number",
+    ]
+    finish(process)
+  })
+}
+
+test "a scan that's under way at a request's time is kept, and others go on waiting"
+    with scenarios {
+  with_library(() => {
+    ask("ann", "{needed_in(45s)}\nActs, pp. 1-3\nActs, p. 5")
+    ask("bo", "Acts, pp. 1-3")
+    process = start_worker()
+    wait(47s)
+    expect scans() == "a1" and received("ann") == "complete a1 gap gap gap"
+    finish(process)
+    expect scans() == "a1 a2 a3" and received("bo") == "complete a1 a2 a3"
+    expect received("ann") == "complete a1 gap gap gap" and gaps_of("ann") == [late, late, late]
+  })
+}
+
+test "a request's time comes even when the scanners or the stacks give nothing" with scenarios {
+  with_library(() => {
+    (call, code) = each(("a1", u8(1)), ("a1", fake_library.hang), ("fetch a", u8(1)))
+    Library.answer(call, List.filled(999, code))
+    ask("ann", "{needed_in(4m)}\nActs, p. 1")
+    process = start_worker()
+    wait(4m + 1s)
+    expect received("ann") == "complete gap" and gaps_of("ann") == [late]
+    finish(process)
+  })
+}
+
+test "no page starts after a request's time, even before the desk has noticed" with scenarios {
+  with_library(() => {
+    // The desk's rounds are on whole seconds. The time comes, and a1 ends, between two of them.
+    Library.answer("a1", [fake_library.hang])
+    ask("ann", "{needed_in(1h)}\nActs, p. 1\nBills, p. 1")
+    process = start_command("{command} --scanners 1 --scan-timeout 20500ms --keep 1m --until-idle")
+    wait_for_scans(1)
+    begun = Library.events().first_where(event => event.call == "a1") else panic("a1 has begun")
+    wait(begun.at + 20250ms - Clock.now())
+    move_clock(1h)
+    finish(process)
+    expect scans() == "a1" and gaps_of("ann") == [late, late]
+  })
+}
+
+test "a time that came while the worker was stopped is met at the next start" with scenarios {
+  with_library(() => {
+    ask("ann", "Acts, p. 2")
+    finish(start_worker())
+    for office in ["hal", "jo"] { ask(office, "{needed_in(1h)}\nBills, p. 1\nActs, p. 2") }
+    process = start_worker()
+    wait(5s)
+    stop(process)
+    wait(1h)
+    cancel("jo")
+    ask("ivy", "Acts, p. 6")
+    earlier = Library.trips().size
+    finish(start_worker())
+    expect received("hal") == "complete gap a2" and gaps_of("hal") == [late]
+    expect received("jo") == "canceled" and received("ivy") == "complete a6"
+    expect scans() == "a2 a6"
+    expect Library.trips()[earlier..].sorted() == ["fetch a", "return a", "return b"]
   })
 }
 

@@ -20,6 +20,7 @@ pub type Gap =
   | blurred
   | unscannable
   | kept_failing
+  | late
 
 // Offices read this, so it's only ever about the volume or the page.
 pub fn Gap.explanation(self) -> Text {
@@ -31,6 +32,7 @@ pub fn Gap.explanation(self) -> Text {
     :blurred => "the page came out blurred every time that it was tried"
     :unscannable => "the page can't be scanned in its present condition"
     :kept_failing => "the scanners kept failing on this page"
+    :late => "the page wasn't scanned by the time that it was needed"
   }
 }
 

@@ -142,6 +142,7 @@ spec fn Room.is_urgent(self, trip: Trip) -> Bool {
 pub shared port Planner = Room {
   open,
   close,
+  pass_time,
   ready,
   record_delivery,
   is_idle,
@@ -221,6 +222,10 @@ pub fn Room.close(edit self, id: RequestId) {
 
   @demand.close(id)
 }
+
+// Requests' times are on the wall clock, which the other steps don't see. So this comes before each
+// of them that a request's time could change.
+pub fn Room.pass_time(edit self, now: Moment) { @demand.pass_time(now) }
 
 pub fn Room.ready(self, id: RequestId) -> List<Item> {
   // The Room adds nothing to what's proved of Demand.ready.

@@ -68,6 +68,13 @@ fn run_desk(edit front_desk: Desk, until_idle: Bool) {
   }
 }
 
+// Tells the Planner the time of day, and returns the time for its next step. If this were left to
+// the desk's next round, work could start for a request whose time had come.
+fn tell_time() -> MonotonicTime {
+  Planner.pass_time(Clock.now())
+  Clock.monotonic()
+}
+
 fn run_scanner(index: Int, driver: Driver, work: Store) {
   // The Planner hears how the page that it chose really ended.
   claim before scan_page(_, page, _, _) { last Planner.start_page(index, _) returned some(page) }
@@ -76,10 +83,10 @@ fn run_scanner(index: Int, driver: Driver, work: Store) {
   }
 
   while not tasks.is_canceled() {
-    if Planner.start_page(index, Clock.monotonic()) is some(page) {
+    if Planner.start_page(index, tell_time()) is some(page) {
       // Even a shutdown waits for the end of the page, so that a good scan isn't thrown away.
       end = tasks.uncanceled(forever, () => scan_page(index + 1, page, driver, work))
-      Planner.end_page(index, end, Clock.monotonic())
+      Planner.end_page(index, end, tell_time())
     } else {
       _ = tasks.sleep(poll_interval)
     }
@@ -133,7 +140,7 @@ fn run_trips(driver: Driver, work: Store) {
   _ = queue.Queue<Trip>.new(room.max_trips).with_handle(
     trips => tasks.all(
       () => loop {
-        if Planner.start_trip(Clock.monotonic()) is some(trip) {
+        if Planner.start_trip(tell_time()) is some(trip) {
           if not queue.put(trips, trip) { break }
         } else if tasks.sleep(poll_interval) is not :woke {
           break
@@ -158,7 +165,7 @@ fn run_trip(trip: Trip, driver: Driver, work: Store) {
   }
 
   Log.line("{trip.volume}: {trip.errand}: {end}")
-  Planner.end_trip(trip.volume, end, Clock.monotonic())
+  Planner.end_trip(trip.volume, end, tell_time())
 }
 
 // A volume is marked before it's ordered, and until it's known to be back, so that the next run

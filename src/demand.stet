@@ -10,30 +10,45 @@ pub RequestId is Shown {
   fn text(self) -> LogLine { "{@office}/{@name}" }
 }
 
+// How pressing a request is.
+pub type Priority = urgent | routine
+
+// A lower rank goes first.
+pub fn Priority.rank(self) -> Int {
+  match self {
+    :urgent => 0
+    :routine => 1
+  }
+}
+
+pub spec fn Priority.outranks(self, other: Priority) -> Bool {
+  self is :urgent and other is :routine
+}
+
 // `items` are those that the office hasn't been given yet, in order.
-pub data Request { is_urgent: Bool, needed_by: Moment?, received: Moment, items: List<Item> }
+pub data Request { priority: Priority, needed_by: Moment?, received: Moment, items: List<Item> }
 
 pub fn Request.volumes(self) -> Set<Text> {
   Set.of(@items.filter_map(item => if item.source is :page(page) { page.volume } else { none }))
 }
 
 // A page that a request is waiting for. It doesn't say who asked, since no plan depends on that.
-pub data Want { page: Page, is_urgent: Bool, received: Moment }
+pub data Want { page: Page, priority: Priority, received: Moment }
 
 // Urgent requests come first, and then older ones.
 pub fn most_pressing(wants: [Want]) -> Want? {
   claim (result is none) == wants.is_empty()
   claim if result is some(lead) {
-    wants.has(lead) and every want in wants { lead.is_urgent or not want.is_urgent }
+    wants.has(lead) and every want in wants { not want.priority.outranks(lead.priority) }
   }
 
   claim if result is some(lead) {
     every want in wants {
-      want.is_urgent != lead.is_urgent or lead.received <= want.received
+      want.priority != lead.priority or lead.received <= want.received
     }
   }
 
-  wants.min_by(want => (not want.is_urgent, want.received))
+  wants.min_by(want => (want.priority.rank(), want.received))
 }
 
 pub type Demand { pub readonly requests: Map<RequestId, Request>, pub readonly scanned: Set<Page> }
@@ -50,10 +65,12 @@ pub spec fn Demand.waits_for(self, page: Page) -> Bool {
   not @scanned.has(page) and any _, request in @requests { request.cites(page) }
 }
 
-pub spec fn Demand.waits_urgently_for(self, page: Page) -> Bool {
+pub spec fn Demand.waits_at(self, priority: Priority, page: Page) -> Bool {
   not @scanned.has(page)
-    and any _, request in @requests { request.is_urgent and request.cites(page) }
+    and any _, request in @requests { request.priority == priority and request.cites(page) }
 }
+
+pub spec fn Demand.waits_urgently_for(self, page: Page) -> Bool { @waits_at(:urgent, page) }
 
 spec fn Demand.is_settled(self, item: Item) -> Bool {
   match item.source {
@@ -92,7 +109,7 @@ pub fn Demand.close(edit self, id: RequestId) {
 
 pub fn Demand.wants(self) -> List<Want> {
   claim every want in result {
-    @waits_for(want.page) and if want.is_urgent { @waits_urgently_for(want.page) }
+    @waits_for(want.page) and @waits_at(want.priority, want.page)
   }
 
   claim every page: Page {
@@ -102,8 +119,10 @@ pub fn Demand.wants(self) -> List<Want> {
   }
 
   claim every page: Page {
-    if @waits_urgently_for(page) {
-      any want in result { want.page == page and want.is_urgent }
+    every priority: Priority {
+      if @waits_at(priority, page) {
+        any want in result { want.page == page and want.priority == priority }
+      }
     }
   }
 
@@ -111,7 +130,7 @@ pub fn Demand.wants(self) -> List<Want> {
   for _, request in @requests {
     for item in request.items {
       if item.source is :page(page) and not @scanned.has(page) {
-        wants.push(Want { page, is_urgent: request.is_urgent, received: request.received })
+        wants.push(Want { page, priority: request.priority, received: request.received })
       }
     }
   }
@@ -137,7 +156,7 @@ spec fn Request.has_given_up(
   gap: Gap,
   is_lost: fn(Page) -> Bool,
 ) -> Bool {
-  @is_urgent == before.is_urgent
+  @priority == before.priority
     and @needed_by == before.needed_by
     and @received == before.received
     and @items.size == before.items.size
@@ -186,6 +205,11 @@ pub fn Demand.pass_time(edit self, now: Moment) {
       request.give_up(@scanned, :late, _ => true)
     }
   }
+}
+
+// Lists the open requests, with the most pressing first.
+pub fn Demand.in_order(self) -> List<RequestId> {
+  @requests.keys().sorted_by(id => (@requests[id].priority.rank(), @requests[id].received))
 }
 
 // Returns the items that can be delivered now, which end at the first page that isn't scanned.

@@ -6,7 +6,7 @@ import tasks
 import zone { UnknownZone }
 import ./catalog { Catalog }
 import ./citations
-import ./demand { Request, RequestId }
+import ./demand { Priority, Request, RequestId }
 import ./offices { Entry, Extract, Office, RequestFile, Version }
 import ./pages { Item }
 import ./room { Planner }
@@ -30,7 +30,7 @@ pub type Desk {
 
 type Chore = check(office: Text) | take_in(RequestId) | cancel(RequestId) | deliver(RequestId)
 
-type OpenRequest { is_urgent: Bool, extract: Extract }
+type OpenRequest { extract: Extract }
   claim @extract.status is :in_progress
 
 pub fn Desk.new(offices_folder: Path, take catalog: Catalog, store: Store, extension: Str) -> Desk {
@@ -141,7 +141,7 @@ fn Desk.take_in(edit self, office: Office, id: RequestId) {
   claim before Planner.open(opened, request) {
     opened == id and any citations.parse_form(text) returned form {
       Office.read_request(office, id.name) returned some(text)
-        and request.is_urgent == form.is_urgent
+        and request.priority == (if form.is_urgent { :urgent } else { :routine })
         and any Catalog.translate(_, cited) returned items {
           cited == form.citations and items.ends_with(request.items)
         }
@@ -154,7 +154,6 @@ fn Desk.take_in(edit self, office: Office, id: RequestId) {
       @open.get(id) is some(open)
         and open.extract.pages.size + request.items.size == open.extract.cited
         and open.extract.received == request.received
-        and open.is_urgent == request.is_urgent
     }
   }
 
@@ -211,14 +210,10 @@ fn Desk.take_in(edit self, office: Office, id: RequestId) {
   })
 
   items.remove_range(0, extract.pages.size)
-  Planner.open(id, Request {
-    is_urgent: form.is_urgent,
-    needed_by,
-    received: extract.received,
-    items,
-  })
+  priority: Priority = if form.is_urgent { :urgent } else { :routine }
+  Planner.open(id, Request { priority, needed_by, received: extract.received, items })
 
-  @open[id] = OpenRequest { is_urgent: form.is_urgent, extract }
+  @open[id] = OpenRequest { extract }
   Log.line("{id}: accepted")
 }
 
@@ -242,7 +237,7 @@ fn refuse(office: Office, id: RequestId, request: Str, problem: Str) {
   Log.line("{id}: refused")
 }
 
-// Delivers what's ready, urgent requests first. It stops at the deadline, so that a long extract
+// Delivers what's ready, most pressing first. It stops at the deadline, so that a long extract
 // doesn't keep new requests from being seen.
 pub fn Desk.deliver(edit self, deadline: MonotonicTime) {
   claim before Desk.deliver_items(_, id, ready, _) {
@@ -250,8 +245,7 @@ pub fn Desk.deliver(edit self, deadline: MonotonicTime) {
   }
 
   Planner.pass_time(Clock.now())
-  ids = @open.keys().sorted_by(id => (not @open[id].is_urgent, @open[id].extract.received))
-  for id in ids {
+  for id in Planner.in_order() {
     ready = Planner.ready(id)
     if ready.is_empty() { continue }
     @attempt(:deliver(id), (edit desk) => desk.deliver_items(id, ready, deadline))

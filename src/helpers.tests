@@ -1,5 +1,5 @@
 // Short ways to write requests in tests.
-import ./demand { Request, RequestId }
+import ./demand { Priority, Request, RequestId }
 import ./pages { Item, Page }
 
 pub fn id_of(office: Str) -> RequestId { RequestId { office, name: "debate" } }
@@ -14,7 +14,8 @@ pub fn name_of(page: Page) -> Text { "{page.volume}{page.position}" }
 // `names` is like "a7 a8 b1". A request with a lower `turn` was received earlier.
 pub fn request_for(names: Str, turn: Int = 0, is_urgent: Bool = false) -> Request {
   items = names.words().map(name => Item { citation: name, source: :page(page(name)) })
-  Request { is_urgent, needed_by: none, received: Moment.epoch() + 1s * turn, items }
+  priority: Priority = if is_urgent { :urgent } else { :routine }
+  Request { priority, needed_by: none, received: Moment.epoch() + 1s * turn, items }
 }
 
 pub fn at_hour(hour: Int) -> Moment { Moment.epoch() + 1h * hour }

@@ -143,6 +143,7 @@ pub shared port Planner = Room {
   open,
   close,
   pass_time,
+  in_order,
   ready,
   record_delivery,
   is_idle,
@@ -227,6 +228,8 @@ pub fn Room.close(edit self, id: RequestId) {
 // of them that a request's time could change.
 pub fn Room.pass_time(edit self, now: Moment) { @demand.pass_time(now) }
 
+pub fn Room.in_order(self) -> List<RequestId> { @demand.in_order() }
+
 pub fn Room.ready(self, id: RequestId) -> List<Item> {
   // The Room adds nothing to what's proved of Demand.ready.
   claim result == @demand.ready(id)
@@ -304,7 +307,7 @@ fn Room.next_trip(
   })
 
   if demand.most_pressing(to_order) is some(want) {
-    return (Trip { errand: :fetch, volume: want.page.volume }, want.is_urgent)
+    return (Trip { errand: :fetch, volume: want.page.volume }, want.priority is :urgent)
   }
 
   needed = Set.of(wants.map(want => want.page.volume))
@@ -449,22 +452,22 @@ pub fn Room.start_page(edit self, index: Size, now: MonotonicTime) -> Page? {
 }
 
 fn Room.next_session(self, scanner: Scanner, now: MonotonicTime) -> Session? {
-  claim if result is some(next) and next.is_urgent { @demand.waits_urgently_for(next.page) }
+  claim if result is some(next) and next.priority is :urgent {
+    @demand.waits_urgently_for(next.page)
+  }
+
   claim every page: Page {
     if @demand.waits_urgently_for(page)
         and @can_use(scanner, page, now)
         and (scanner.session is none
           or not any each in @scanners { each.session is none and @can_use(each, page, now) }) {
-      result is some(next) and next.is_urgent
+      result is some(next) and next.priority is :urgent
     }
   }
 
   wants = @demand.wants().filter(want => @can_use(scanner, want.page, now))
   session = scanner.session else return scanner.new_session(wants)
-  if not session.is_urgent and wants.any(want => @interrupts(want, now)) {
-    return scanner.new_session(wants)
-  }
-
+  if wants.any(want => @interrupts(want, session, now)) { return scanner.new_session(wants) }
   session.advanced(wants) else scanner.new_session(wants)
 }
 
@@ -533,8 +536,8 @@ fn Scanner.new_session(self, wants: [Want]) -> Session? {
 
 // Changing volumes takes time, so urgent work is left to a free scanner if there's one that can
 // take it.
-fn Room.interrupts(self, want: Want, now: MonotonicTime) -> Bool {
-  want.is_urgent
+fn Room.interrupts(self, want: Want, session: Session, now: MonotonicTime) -> Bool {
+  want.priority.rank() < session.priority.rank()
     and not @scanners.any(each => each.session is none and @can_use(each, want.page, now))
 }
 

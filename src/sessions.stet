@@ -3,47 +3,50 @@
 // A session is one forward pass through one volume. It takes in every wanted page that it hasn't
 // passed yet, whenever that was asked for. It never turns back, so new requests can't keep it going
 // forever while other volumes wait.
-import ./demand { Want }
+import ./demand { Priority, Want }
 import ./pages { Page }
 
 pub data Session {
-  page: Page,       // The page that the session has reached.
-  is_urgent: Bool,  // An urgent session skips routine pages.
-  blurs: Int = 0,   // How many times in a row that page has come out blurred.
+  page: Page,          // The page that the session has reached.
+  priority: Priority,  // An urgent session skips routine pages.
+  blurs: Int = 0,      // How many times in a row that page has come out blurred.
 }
 
 pub spec fn Session.is_for_one_of(self, wants: [Want]) -> Bool {
-  any want in wants { want.page == @page and (want.is_urgent or not @is_urgent) }
+  any want in wants {
+    want.page == @page and (want.priority == @priority or @priority is :routine)
+  }
 }
 
 // Returns a session on the volume that's most pressing, from the first page that's wanted in it.
 pub fn begin(wants: [Want]) -> Session? {
   claim (result is none) == wants.is_empty()
   claim if result is some(session) {
-    session.is_for_one_of(wants) and session.is_urgent == any want in wants { want.is_urgent }
+    session.is_for_one_of(wants)
+      and every want in wants { not want.priority.outranks(session.priority) }
   }
 
   claim if result is some(session) { session.blurs == 0 }
 
   lead = try demand.most_pressing(wants)
   start = Page { volume: lead.page.volume, position: Int.min_value() }  // Before any page.
-  Session { page: start, is_urgent: lead.is_urgent }.advanced(wants)
+  Session { page: start, priority: lead.priority }.advanced(wants)
 }
 
 // Returns the session at its next wanted page, or none if it's over. That's the same page again if
 // it came out blurred.
 pub fn Session.advanced(self, wants: [Want]) -> Session? {
   claim (result is none) == not any want in wants { @covers(want) }
-  claim if result is some(next) { next.is_for_one_of(wants) and next.is_urgent == @is_urgent }
+  claim if result is some(next) { next.is_for_one_of(wants) and next.priority == @priority }
   claim if result is some(next) and next.blurs != 0 { next == self }
 
   next = try wants.filter(want => @covers(want)).min_by(want => want.page.position)
-  if next.page == @page { self } else { Session { page: next.page, is_urgent: @is_urgent } }
+  if next.page == @page { self } else { Session { page: next.page, priority: @priority } }
 }
 
 // Moves a new session past a position, unless that would leave it nothing to do.
 pub fn Session.beyond(self, position: Int, wants: [Want]) -> Session {
-  claim result.is_urgent == @is_urgent
+  claim result.priority == @priority
   claim if @is_for_one_of(wants) { result.is_for_one_of(wants) }
   claim if @blurs == 0 { result.blurs == 0 }
 
@@ -52,6 +55,6 @@ pub fn Session.beyond(self, position: Int, wants: [Want]) -> Session {
 }
 
 fn Session.covers(self, want: Want) -> Bool {
-  if @is_urgent and not want.is_urgent { return false }
+  if @priority is not :routine and want.priority != @priority { return false }
   want.page.volume == @page.volume and want.page.position >= @page.position
 }

@@ -56,7 +56,7 @@ fn Breakdown.begin(self, index: Int, page: Page, number: Int, now: MonotonicTime
 // another routine page to scan.
 fn Breakdown.run(self, is_busy: Bool, is_over: fn(Room, MonotonicTime) -> Bool) -> Room {
   var now = Clock.monotonic()
-  var room = Room.new(@scanners.size, 10m, 1m, Set(), [], now), backlog = 0, begun = 0
+  var room = Room.new(@scanners.size, 10m, 1m, 4h, Set(), [], now), backlog = 0, begun = 0
   var scans = List<UnderWay?>.filled(@scanners.size, none)
   for turn, each in @cited {
     name = helpers.name_of(each.page())
@@ -160,7 +160,7 @@ test "after an outage, a mended scanner waits for at most one hang of each of th
   repair: Repair,
 ) {
   var now = Clock.monotonic()
-  var room = Room.new(repair.scanners.size, 10m, 1m, Set(), [], now)
+  var room = Room.new(repair.scanners.size, 10m, 1m, 4h, Set(), [], now)
   for position in 1..=repair.pages { room.open(id_of("{position}"), request_for("a{position}")) }
   while room.start_trip(now) is some(trip) { room.end_trip(trip.volume, :done, now) }
 
@@ -231,7 +231,7 @@ test "every trip that can succeed is made, whichever others keep failing" (batch
   }
 
   var now = Clock.monotonic()
-  var room = Room.new(1, 10m, 1m, Set(), left_out, now)
+  var room = Room.new(1, 10m, 1m, 4h, Set(), left_out, now)
   for turn, (volume, is_urgent) in requests {
     items = [Item { citation: volume, source: :page(Page { volume, position: 1 }) }]
     room.open(id_of(volume), Request { ..request_for("", turn, is_urgent), items })

@@ -10,19 +10,24 @@ pub RequestId is Shown {
   fn text(self) -> LogLine { "{@office}/{@name}" }
 }
 
-// How pressing a request is.
-pub type Priority = urgent | routine
+// How pressing a request is. One that's due has the time that it's needed by.
+pub type Priority = urgent | due(Moment) | routine
 
 // A lower rank goes first.
-pub fn Priority.rank(self) -> Int {
+pub fn Priority.rank(self) -> (Int, Moment) {
   match self {
-    :urgent => 0
-    :routine => 1
+    :urgent => (0, Moment.epoch())
+    :due(time) => (1, time)
+    :routine => (2, Moment.epoch())
   }
 }
 
 pub spec fn Priority.outranks(self, other: Priority) -> Bool {
-  self is :urgent and other is :routine
+  match (self, other) {
+    (:urgent, :due(_) | :routine) | (:due(_), :routine) => true
+    (:due(time), :due(other_time)) => time < other_time
+    else => false
+  }
 }
 
 // `items` are those that the office hasn't been given yet, in order.
@@ -35,7 +40,7 @@ pub fn Request.volumes(self) -> Set<Text> {
 // A page that a request is waiting for. It doesn't say who asked, since no plan depends on that.
 pub data Want { page: Page, priority: Priority, received: Moment }
 
-// Urgent requests come first, and then older ones.
+// Requests go by their priority, and then older ones come first.
 pub fn most_pressing(wants: [Want]) -> Want? {
   claim (result is none) == wants.is_empty()
   claim if result is some(lead) {
@@ -198,13 +203,18 @@ fn Request.give_up(edit self, scanned: Set<Page>, gap: Gap, is_lost: fn(Page) ->
   }
 }
 
-// Stops waiting for the pages of each request whose time has come.
-pub fn Demand.pass_time(edit self, now: Moment) {
-  for _, edit request in @requests {
-    if request.needed_by is some(time) and time <= now {
-      request.give_up(@scanned, :late, _ => true)
-    }
+// A request is due once its time is within `lead`, and stops waiting for its pages when that comes.
+pub fn Demand.pass_time(edit self, now: Moment, lead: Duration) {
+  for _, edit request in @requests { request.pass_time(@scanned, now, lead) }
+}
+
+fn Request.pass_time(edit self, scanned: Set<Page>, now: Moment, lead: Duration) {
+  time = @needed_by else return
+  if @priority is not :urgent {
+    @priority = if time - now <= lead { :due(time) } else { :routine }
   }
+
+  if time <= now { @give_up(scanned, :late, _ => true) }
 }
 
 // Lists the open requests, with the most pressing first.

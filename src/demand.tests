@@ -50,10 +50,10 @@ test "a request's time ends its own wait, and no other's" {
   open.open(id_of("cy"), request_by(14, "a1 a2 a5 a6", is_urgent: each(false, true)))
   open.open(id_of("di"), request_by(15, "a6"))
   open.record_scan(page("a2"))
-  open.pass_time(at_hour(14) - 1ms)
+  open.pass_time(at_hour(14) - 1ms, 4h)
   expect open.ready_for("cy") == "" and open.wanted() == "a1 a3 a4 a5 a6"
 
-  open.pass_time(at_hour(14))
+  open.pass_time(at_hour(14), 4h)
   expect open.ready_for("cy") == "(a1) a2 (a5) (a6)" and open.wanted() == "a1 a3 a4 a6"
   expect ["ann", "bo", "di"].all(office => open.ready_for(office) == "")
 }

@@ -1,5 +1,6 @@
 import file_details
 import system { Disks, FakeDisk, FakeLog }
+import zone
 import ./helpers { page }
 import ./room { Room }
 
@@ -7,7 +8,7 @@ import ./room { Room }
 with Fs, Disk, Disks, FileInfo, FileControl = FakeDisk.new(),
   Log = FakeLog.new(),
   Planner =
-    Room.new(1, 10m, 1m, Set.of([page("a1"), page("a2"), page("a3")]), [], Clock.monotonic())
+    Room.new(1, 10m, 1m, 4h, Set.of([page("a1"), page("a2"), page("a3")]), [], Clock.monotonic())
 
 fn new_desk() -> Desk {
   work = Store.open("work")
@@ -79,6 +80,22 @@ test "when time is short, an urgent extract goes first" {
   ask("bo", "urgent\nActs, pp. 1-2")
   for _ in 0..3 { desk.round(0s) }
   expect received("ann") == "in_progress a1" and received("bo") == "complete a1 a2"
+}
+
+test "when time is short, due extracts go by their times, between urgent and routine ones" {
+  var desk = new_desk()
+  ask("ann", "Acts, p. 1")
+  for (office, time) in [("bo", 48h), ("cy", 2h), ("di", 1h)] {
+    ask(office, "{zone.format("needed by %Y-%m-%d %H:%M", Clock.now() + time)}\nActs, p. 1")
+  }
+
+  ask("ed", "urgent\nActs, p. 1")
+  for office in ["ed", "di", "cy", "ann", "bo"] {
+    desk.check_offices()
+    expect received(office) == "in_progress"
+    desk.round(0s)
+    expect received(office) == "complete a1"
+  }
 }
 
 test "a refusal says why" {

@@ -128,7 +128,7 @@ fn Trial.take_step(edit self, step: Step) {
 
 test "failures make a gap under the three conditions, and only then" (scanners: Few, steps: Steps) {
   now = Clock.monotonic()
-  room = Room.new(scanners, 10m, 1m, Set(), [], now)
+  room = Room.new(scanners, 10m, 1m, 4h, Set(), [], now)
   var trial = Trial { room, model: Model { scanner_count: scanners }, now }
   trial.ask("ann", ["a1"], is_urgent: false)
   for step in steps { trial.take_step(step) }

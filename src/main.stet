@@ -23,6 +23,7 @@ data Options {
   scan_timeout: TimeSpan = 5m,    // the time limit for one page
   stacks_timeout: TimeSpan = 2h,  // the time limit for one trip to the stacks
   retry: TimeSpan = 1m,           // how soon a scan or a trip that failed may be tried again
+  lead: TimeSpan = 4h,            // how long before the time that it's needed a request becomes due
   until_idle: Bool,               // exit once every request is answered and every volume is back
 }
 
@@ -31,6 +32,7 @@ Options is cli.Cli {
   scanner as "--scanner PROGRAM"
   stacks as "--stacks PROGRAM"
   retry as "--retry TIME"
+  lead as "--lead TIME"
 }
 
 type ScannerCount = Int where 1 <= it <= 256
@@ -55,6 +57,7 @@ fn serve(options: Options) -> u8 {
     scanner_count: options.scanners,
     idle_limit: options.keep,
     retry_delay: options.retry,
+    lead: options.lead,
     until_idle: options.until_idle,
   }
 

@@ -47,6 +47,7 @@ pub type Room {
   pub readonly scanners: List<Scanner>,
   idle_limit: Duration,
   retry_delay: Duration,  // The shortest wait before a scan or a trip that failed is tried again.
+  lead: Duration,  // How long before its time a request becomes due.
   trip_pauses: Map<Text, Pause> = Map(),  // For each volume whose latest trip failed.
 }
   // A volume that's on a scanner is in the room, and is on no other scanner.
@@ -158,6 +159,7 @@ pub fn Room.new(
   scanner_count: Size,
   idle_limit: Duration,
   retry_delay: Duration,
+  lead: Duration,
   take scanned: Set<Page>,
   left_out: [Text],
   now: MonotonicTime,
@@ -169,7 +171,7 @@ pub fn Room.new(
 
   places = Map.of(left_out, volume => (volume, Place.unsure(now)))
   scanners = List.filled(scanner_count, Scanner { began: now })
-  Room { demand: Demand.new(scanned), places, scanners, idle_limit, retry_delay }
+  Room { demand: Demand.new(scanned), places, scanners, idle_limit, retry_delay, lead }
 }
 
 pub fn Room.open(edit self, id: RequestId, take request: Request) {
@@ -226,7 +228,7 @@ pub fn Room.close(edit self, id: RequestId) {
 
 // Requests' times are on the wall clock, which the other steps don't see. So this comes before each
 // of them that a request's time could change.
-pub fn Room.pass_time(edit self, now: Moment) { @demand.pass_time(now) }
+pub fn Room.pass_time(edit self, now: Moment) { @demand.pass_time(now, @lead) }
 
 pub fn Room.in_order(self) -> List<RequestId> { @demand.in_order() }
 
@@ -295,7 +297,7 @@ pub fn Room.start_trip(edit self, now: MonotonicTime) -> Trip? {
   trip
 }
 
-// Returns the most pressing trip that's due, and whether it's urgent.
+// Returns the most pressing trip that can be made, and whether it's urgent.
 fn Room.next_trip(
   self,
   wants: [Want],
@@ -485,11 +487,11 @@ fn Room.early_session(self, index: Size, now: MonotonicTime) -> Session? {
   }
 
   scanner = @scanners[index]
-  due = scanner.setbacks.keys().filter(volume => @has_turn(index, volume, now))
-  if due.is_empty() { return none }
+  in_turn = scanner.setbacks.keys().filter(volume => @has_turn(index, volume, now))
+  if in_turn.is_empty() { return none }
 
   all_wants = @demand.wants()
-  volumes = Set.of(due.filter(volume => @all_stay_away(volume, all_wants, now)))
+  volumes = Set.of(in_turn.filter(volume => @all_stay_away(volume, all_wants, now)))
   wants = all_wants.filter(want => volumes.has(want.page.volume))
   prove every page: Page {
     if @demand.waits_for(page) {
@@ -534,8 +536,8 @@ fn Scanner.new_session(self, wants: [Want]) -> Session? {
   session.beyond(setback.position, wants)
 }
 
-// Changing volumes takes time, so urgent work is left to a free scanner if there's one that can
-// take it.
+// Changing volumes takes time, so more pressing work is left to a free scanner if there's one that
+// can take it.
 fn Room.interrupts(self, want: Want, session: Session, now: MonotonicTime) -> Bool {
   want.priority.rank() < session.priority.rank()
     and not @scanners.any(each => each.session is none and @can_use(each, want.page, now))

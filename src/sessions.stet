@@ -8,7 +8,7 @@ import ./pages { Page }
 
 pub data Session {
   page: Page,          // The page that the session has reached.
-  priority: Priority,  // An urgent session skips routine pages.
+  priority: Priority,  // Unless it's routine, it scans only the pages of this priority.
   blurs: Int = 0,      // How many times in a row that page has come out blurred.
 }
 

@@ -20,6 +20,7 @@ pub data Setup {
   scanner_count: Size,
   idle_limit: Duration,
   retry_delay: Duration,
+  lead: Duration,
   until_idle: Bool,
 }
 
@@ -41,6 +42,7 @@ pub fn run(edit front_desk: Desk, work: Store, setup: Setup) {
     setup.scanner_count,
     setup.idle_limit,
     setup.retry_delay,
+    setup.lead,
     work.scanned(),
     work.left_out(),
     Clock.monotonic(),

@@ -1,7 +1,10 @@
 # Notes
 
 ## Open questions
-None.
+- Should an urgent page that keeps failing wait while a blurred page is redone, as a due one does?
+  Today it interrupts, which starts the count of blurs again. If no other page is scanned well, and
+  scans are slow beside `--retry`, a page that always blurs is then never given up, and holds up the
+  rest of its volume, against rule 9. Rule 5 allows the wait, but no ticket has asked for it.
 
 ## Rules that must always hold
 1. A page that was scanned well is never scanned again, and never withheld from a request that
@@ -67,6 +70,8 @@ Sessions
   deliveries go in that order too.
 - Urgent work interrupts any session but an urgent one. Due work interrupts a routine session, or one
   for a later time. Neither does if a free scanner can take the page.
+- A scanner that's redoing a blurred page finishes with it before it goes back to a due page that it
+  has itself failed on.
 - A session is one forward pass through a volume. A request is in time for the pages that the
   session hasn't passed, and the rest wait for a later session.
 - An urgent session scans only urgent pages, and a due one only those that are due at its own time.

@@ -469,7 +469,10 @@ fn Room.next_session(self, scanner: Scanner, now: MonotonicTime) -> Session? {
 
   wants = @demand.wants().filter(want => @can_use(scanner, want.page, now))
   session = scanner.session else return scanner.new_session(wants)
-  if wants.any(want => @interrupts(want, session, now)) { return scanner.new_session(wants) }
+  if wants.any(want => @interrupts(want, session, now) and not scanner.redoes_first(want)) {
+    return scanner.new_session(wants)
+  }
+
   session.advanced(wants) else scanner.new_session(wants)
 }
 
@@ -541,6 +544,15 @@ fn Scanner.new_session(self, wants: [Want]) -> Session? {
 fn Room.interrupts(self, want: Want, session: Session, now: MonotonicTime) -> Bool {
   want.priority.rank() < session.priority.rank()
     and not @scanners.any(each => each.session is none and @can_use(each, want.page, now))
+}
+
+// An interruption starts the count of blurs again. If a due page that keeps failing could do that,
+// a page that always blurs would never be given up, and would hold up the rest of its volume.
+fn Scanner.redoes_first(self, want: Want) -> Bool {
+  want.priority is :due(_)
+    and @failures.has(want.page)
+    and @session is some(session)
+    and session.blurs != 0
 }
 
 pub fn Room.end_page(edit self, index: Size, end: PageEnd, now: MonotonicTime) {

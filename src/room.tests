@@ -761,3 +761,32 @@ test "after its time, nothing is fetched or scanned for a request, and its volum
   bench.now += 10m
   expect bench.start_trips() == "send_back a"
 }
+
+// Each of the due page's tries could end the session in which the blurs are counted.
+test "a due page that always fails doesn't keep a scanner on a page that always blurs" {
+  var bench = Bench.new(retry: each(1s, 1m))
+  failing = each("a1", "b1")
+  bench.ask("ann", "a5 a6")
+  bench.ask_by(14, "bo", failing)
+  bench.fetch_all()
+  deadline = bench.now + 10m
+  while bench.ready_for("ann") != "(a5) a6" {
+    expect bench.now < deadline
+    name = bench.start_page()
+    bench.now += if name is "a5" | "a6" { 40s } else { 1s }
+    if name == "nothing" { continue }
+    bench.end_page(
+      end: if name == failing { :failed } else if name == "a5" { :blurred } else { :sharp }
+    )
+  }
+}
+
+test "due work that hasn't failed doesn't wait for a blurred page to be redone" {
+  var bench = Bench.new()
+  bench.ask("ann", "a1")
+  bench.fetch_all()
+  expect bench.start_page() == "a1"
+  bench.ask_by(14, "bo", "a5")
+  bench.end_page(end: :blurred)
+  expect bench.scan_all() == "a5 a1"
+}

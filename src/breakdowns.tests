@@ -1,12 +1,23 @@
 // Generated rooms in which some things never stop failing. Whatever can be done still has to be.
 import ./demand { Request }
-import ./helpers { id_of, request_for }
+import ./helpers { at_hour, id_of, request_for }
 import ./pages { Item, Page }
 import ./room { PageEnd, Room }
 
 type Shelf = Int where 0 <= it <= 7
 type Position = Int where 1 <= it <= 4
-data Cited { shelf: Shelf, position: Position, is_urgent: Bool, is_awkward: Bool }
+
+// The time of day stays at hour 0, so a request that has an hour is due, and its time never comes.
+type Hour = Int where 1 <= it <= 3
+
+data Cited {
+  shelf: Shelf,
+  position: Position,
+  is_urgent: Bool,
+  is_awkward: Bool,
+  hour: Hour? = none,
+}
+
 type Citations = List<Cited> where it.size <= 10
 type Shelves = List<Shelf> where it.size <= 8
 
@@ -53,16 +64,23 @@ fn Breakdown.begin(self, index: Int, page: Page, number: Int, now: MonotonicTime
 }
 
 // Runs the scanners until `is_over`, or for two days. If the room is busy, the volume z always has
-// another routine page to scan.
-fn Breakdown.run(self, is_busy: Bool, is_over: fn(Room, MonotonicTime) -> Bool) -> Room {
+// another routine page to scan. Any scan at the `blurry` position that doesn't fail is blurred.
+fn Breakdown.run(
+  self,
+  is_busy: Bool,
+  blurry: Position? = none,
+  is_over: fn(Room, MonotonicTime) -> Bool,
+) -> Room {
   var now = Clock.monotonic()
   var room = Room.new(@scanners.size, 10m, 1m, 4h, Set(), [], now), backlog = 0, begun = 0
   var scans = List<UnderWay?>.filled(@scanners.size, none)
   for turn, each in @cited {
     name = helpers.name_of(each.page())
-    room.open(id_of("{turn}"), request_for(name, turn, each.is_urgent))
+    needed_by = each.hour.map(hour => at_hour(hour))
+    room.open(id_of("{turn}"), Request { ..request_for(name, turn, each.is_urgent), needed_by })
   }
 
+  room.pass_time(at_hour(0))
   for _ in 0..48 * 360 {
     if is_over(room, now) { break }
     if is_busy and (backlog == 0 or room.demand.scanned.has(helpers.page("z{backlog}"))) {
@@ -79,7 +97,12 @@ fn Breakdown.run(self, is_busy: Bool, is_over: fn(Room, MonotonicTime) -> Bool) 
 
       scan = room.start_page(index, now).map(page => {
         begun += 1
-        @begin(index, page, begun, now)
+        next = @begin(index, page, begun, now)
+        if next.end is :sharp and blurry == page.position {
+          UnderWay { until: now + 1m, end: :blurred }
+        } else {
+          next
+        }
       })
     }
 
@@ -90,8 +113,8 @@ fn Breakdown.run(self, is_busy: Bool, is_over: fn(Room, MonotonicTime) -> Bool) 
 }
 
 // Returns the pages of `owed` that are never scanned.
-fn Breakdown.unscanned(self, owed: [Page], is_busy: Bool) -> List<Page> {
-  room = @run(is_busy, (so_far, _) => owed.all(page => so_far.demand.scanned.has(page)))
+fn Breakdown.unscanned(self, owed: [Page], is_busy: Bool, blurry: Position? = none) -> List<Page> {
+  room = @run(is_busy, blurry, (so_far, _) => owed.all(page => so_far.demand.scanned.has(page)))
   owed.filter(page => not room.demand.scanned.has(page))
 }
 
@@ -105,6 +128,24 @@ test "an urgent page that can be scanned doesn't wait for the routine work to ru
 ) {
   owed = breakdown.scannable().filter(each => each.is_urgent).map(each => each.page())
   expect breakdown.unscanned(owed, is_busy: true) == []
+}
+
+test "a due page that can be scanned doesn't wait for the routine work to run out" (
+  breakdown: Breakdown,
+) {
+  owed = breakdown.scannable().filter(each => each.hour is not none).map(each => each.page())
+  expect breakdown.unscanned(owed, is_busy: true) == []
+}
+
+// Urgent work can, as the open question in NOTES.md says.
+test "due work that keeps failing can't keep a scanner on pages that always blur" (
+  generated: Breakdown,
+  blurry: Position,
+) {
+  cited = generated.cited.map(each => Cited { ..each, is_urgent: false })
+  breakdown = Breakdown { ..generated, cited }
+  owed = breakdown.scannable().filter(each => each.position != blurry).map(each => each.page())
+  expect breakdown.unscanned(owed, is_busy: false, blurry) == []
 }
 
 // What each office can be given by now.
@@ -213,30 +254,28 @@ table Service | time: Duration | failures: Int {
 // Several volumes that are treated alike. Either they're wanted, or they're left out and idle.
 data Batch { size: BatchSize, service: Service, need: Need }
 type BatchSize = Int where 1 <= it <= 12
-type Need = urgent | routine | idle
+type Need = urgent | due | routine | idle
 type Batches = List<Batch> where it.size <= 4
 
 test "every trip that can succeed is made, whichever others keep failing" (batches: Batches) {
-  var services = Map<Text, Service>(), left_out = List<Text>(), requests = List<(Text, Bool)>()
+  var services = Map<Text, Service>(), left_out = List<Text>(), requests = List<(Text, Need)>()
   for batch in batches {
     for _ in 0..batch.size {
       volume = "{services.size}"
       services[volume] = batch.service
-      if batch.need is :idle {
-        left_out.push(volume)
-      } else {
-        requests.push((volume, batch.need is :urgent))
-      }
+      if batch.need is :idle { left_out.push(volume) } else { requests.push((volume, batch.need)) }
     }
   }
 
   var now = Clock.monotonic()
   var room = Room.new(1, 10m, 1m, 4h, Set(), left_out, now)
-  for turn, (volume, is_urgent) in requests {
+  for turn, (volume, need) in requests {
     items = [Item { citation: volume, source: :page(Page { volume, position: 1 }) }]
-    room.open(id_of(volume), Request { ..request_for("", turn, is_urgent), items })
+    needed_by = if need is :due { at_hour(1 + turn % 3) } else { none }
+    room.open(id_of(volume), Request { ..request_for("", turn, need is :urgent), needed_by, items })
   }
 
+  room.pass_time(at_hour(0))
   var owed = Set.of(services.keys().filter(volume => services[volume] is :prompt | :late))
   var ends_at = Map<Text, MonotonicTime>(), tries = Map<Text, Int>()
   deadline = now + 24h * 60

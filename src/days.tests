@@ -1,5 +1,6 @@
 // Generated days at the library, and what should come of them. Nothing here calls the worker's
 // own code.
+import zone
 import ./fake_library { Event }
 
 pub type Member = ann | bo | cy
@@ -12,7 +13,13 @@ pub data Cited { title: Title, first: Small, count: Small }
 
 // Which request, and what its file says.
 pub data Slot { member: Member, topic: Topic }
-pub data Wish { is_urgent: Bool, first: Cited, second: Cited }
+pub data Wish { is_urgent: Bool, needed_in: Small?, first: Cited, second: Cited }
+
+// `needed_in` counts in these. So some requests are due at once, and others become due later.
+const needed_in_step = 25s
+pub const lead = 1m
+
+pub const late = "the page wasn't scanned by the time that it was needed"
 
 // Trouble that passes, and so never makes a gap.
 pub type Hiccup =
@@ -74,12 +81,13 @@ fn Damage.gap(self, title: Title, number: Int) -> Text? {
   }
 }
 
-pub fn Wish.text(self) -> Text {
-  lines = [@first, @second].map(cited => {
+pub fn Spell.text(self) -> Text {
+  lines = [@wish.first, @wish.second].map(cited => {
     "{cited.title}, pp. {cited.first}-{cited.first + cited.count - 1}"
   })
 
-  "{if @is_urgent { "urgent" } else { "" }}\n{lines.join("\n")}"
+  time = @needed_by.map(moment => zone.format("needed by %Y-%m-%d %H:%M:%S", moment)) else ""
+  "{if @wish.is_urgent { "urgent" } else { "" }}\n{lines.join("\n")}\n{time}"
 }
 
 fn Wish.numbers(self) -> List<(Title, Int)> {
@@ -90,24 +98,23 @@ fn Wish.numbers(self) -> List<(Title, Int)> {
 
 pub fn Wish.pages(self) -> List<Text> { @numbers().map(((title, number)) => title.page(number)) }
 
-// Returns each entry of the complete extract, as its citation and then its image or its gap.
-pub fn Wish.entries(self, damage: Damage) -> List<(Text, Text)> {
-  @numbers().map(((title, number)) => {
-    ("{title}, p. {number}", damage.gap(title, number) else title.page(number))
-  })
-}
-
 // A request's file said this from one time until another.
-pub data Spell { slot: Slot, wish: Wish, from: Moment, until: Moment? = none }
+pub data Spell { slot: Slot, wish: Wish, needed_by: Moment?, from: Moment, until: Moment? = none }
 
 // What the offices did, and when the worker was started.
 pub data Diary { damage: Damage, spells: List<Spell> = [], starts: List<Moment> = [] }
 
 pub fn Diary.current(self) -> List<Spell> { @spells.filter(spell => spell.until is none) }
 
-pub fn Diary.begin_spell(edit self, slot: Slot, wish: Wish) {
+// Returns the request's text.
+pub fn Diary.begin_spell(edit self, slot: Slot, wish: Wish) -> Text {
   @end_spell(slot)
-  @spells.push(Spell { slot, wish, from: Clock.now() })
+  from = Clock.now()
+  needed_by =
+    wish.needed_in.map(steps => Moment.from_seconds(from.seconds()) + needed_in_step * steps)
+  spell = Spell { slot, wish, needed_by, from }
+  @spells.push(spell)
+  spell.text()
 }
 
 pub fn Diary.end_spell(edit self, slot: Slot) {
@@ -119,11 +126,71 @@ pub fn Diary.end_spell(edit self, slot: Slot) {
 // The worker looks for changes every second, so it has acted on any that's this old.
 const notice = 3s
 
+// It takes a few milliseconds to start a program, or to store its answer and tell the Planner.
+const handover = 100ms
+
 fn Spell.has_lasted(self, now: Moment) -> Bool {
-  @from <= now - notice and (@until else now) >= now
+  @from <= now - notice and (@until else now) >= now and not @has_run_out(now)
 }
 
-fn Spell.is_recent(self, now: Moment) -> Bool { @from <= now and (@until else now) >= now - notice }
+fn Spell.is_recent(self, now: Moment) -> Bool {
+  @from <= now and (@until else now) >= now - notice and not @has_run_out(now - handover)
+}
+
+fn Spell.has_run_out(self, now: Moment) -> Bool { @needed_by is some(time) and time <= now }
+
+// Its place in the order of work, apart from its age. Urgent is 0, and a due one has its time.
+fn Spell.rank(self, now: Moment) -> Int {
+  if @wish.is_urgent { return 0 }
+  if @needed_by is some(time) and time <= now + lead { time.seconds() } else { Int.max_value() }
+}
+
+// Whether an extract may begin with these entries, each a citation and then its image or its gap.
+pub fn Diary.allows(self, spell: Spell, entries: [(Text, Text)], events: [Event]) -> Bool {
+  numbers = spell.wish.numbers()
+  for index, (citation, answer) in entries {
+    (title, number) = numbers.get(index) else return false
+    if citation != "{title}, p. {number}" { return false }
+    if not @answers(spell, title, number, events).has(answer) { return false }
+  }
+
+  true
+}
+
+// There's one answer for a page, unless its request's time cut across the work on it.
+fn Diary.answers(self, spell: Spell, title: Title, number: Int, events: [Event]) -> List<Text> {
+  page = title.page(number)
+  gap = @damage.gap(title, number)
+  in_time = gap else page
+  time = spell.needed_by else return [in_time]
+  is_in_catalog = Damage { lost: none, blurry: none, fragile: none }.gap(title, number) is none
+  if not is_in_catalog { return [in_time] }
+
+  call = if @damage.lost == title { "fetch {title.volume()}" } else { page }
+  ends = events.filter(event => event.call == call and event.code is not none and event.at < time)
+  heard = ends.filter(event => event.at + handover < time)
+  if gap is none and heard.any(event => event.code == 0) { return [page] }
+
+  // After a restart, a gap may be forgotten, or the time may have been met only at that start.
+  if @starts.any(start => spell.from <= start <= time + fake_library.scan_time + notice) {
+    return [in_time, late]
+  }
+
+  if gap is none {
+    return if ends.any(event => event.code == 0) { [page, late] } else { [late] }
+  }
+
+  if not ends.any(event => event.code is some(3 | 4) and event.at + handover >= spell.from) {
+    return [late]
+  }
+
+  // Blurs make a gap only within one session, which the events don't show.
+  is_blurry = title is :acts and call == page
+  is_known = not is_blurry
+    and heard.any(event => { event.code is some(3 | 4) and event.at > spell.from + notice })
+
+  if is_known { [in_time] } else { [in_time, late] }
+}
 
 // The pages that could be scanned for this request, and haven't been.
 fn Diary.lacking(self, spell: Spell, past: [Event]) -> List<Text> {
@@ -151,16 +218,31 @@ fn Diary.is_at_hand(self, volume: Str, scan: Event, past: [Event]) -> Bool {
   })
 }
 
-// Lists each routine page that was begun while an urgent one could have been, and each volume that
-// was sent back while a request needed it.
+// The scanner's last scan was a blur of this same page, and it has itself jammed on the other.
+fn is_redone_before(page: Str, scan: Event, past: [Event]) -> Bool {
+  own = past.filter(event => event.scanner == scan.scanner)
+  own.last() is some(last)
+    and last.call == scan.call
+    and last.code == 3
+    and own.any(event => event.call == page and event.code == 1)
+}
+
+// Lists each page that was begun while a more pressing one could have been, each scan or fetch that
+// nobody was waiting for, and each volume that was sent back while a request needed it.
 pub fn Diary.complaints(self, events: [Event]) -> List<Text> {
   var complaints = List<Text>()
   for index, event in events {
     if event.code is not none { continue }
     past = events[..index]
-    is_routine_scan = event.scanner is not none and not @spells.any(spell => {
-      spell.wish.is_urgent and spell.is_recent(event.at) and spell.wish.pages().has(event.call)
+    served = @spells.filter(spell => {
+      spell.is_recent(event.at)
+        and spell.wish.pages().any(page => event.call == page or event.call == "fetch {page[..1]}")
     })
+
+    rank = served.map(spell => spell.rank(event.at)).min()
+    if rank is none and not event.call.starts_with("return") {
+      complaints.push("{event.call} began, though nobody was waiting for it")
+    }
 
     for spell in @spells.filter(each => each.has_lasted(event.at)) {
       for page in @lacking(spell, past) {
@@ -169,8 +251,12 @@ pub fn Diary.complaints(self, events: [Event]) -> List<Text> {
           complaints.push("{volume} went back while {page} was needed")
         }
 
-        if is_routine_scan and spell.wish.is_urgent and @is_at_hand(volume, event, past) {
-          complaints.push("{event.call} went ahead of {page}, which was urgent")
+        if event.scanner is not none
+            and rank is some(own)
+            and spell.rank(event.at - notice) < own
+            and @is_at_hand(volume, event, past)
+            and (spell.wish.is_urgent or not is_redone_before(page, event, past)) {
+          complaints.push("{event.call} went ahead of {page}, which was more pressing")
         }
       }
     }

@@ -6,7 +6,7 @@ import server/scenarios {
   CommandResult, HostProcess, main_host, move_clock, power_loss, read_file, remove_file,
   run_command, set_disk_fault, start_command, wait, wait_for, write_file,
 }
-import ./days { Actions, Damage, Diary, Halt, Slot, Small }
+import ./days { Actions, Damage, Diary, Halt, Slot, Small, late }
 import ./fake_library { Equipment, Library }
 import ./offices { Extract }
 
@@ -504,8 +504,6 @@ test "a complete extract stays after its time, but an edit is then refused" with
   })
 }
 
-const late = "the page wasn't scanned by the time that it was needed"
-
 test "at its time, a request gets what's scanned and a reason for the rest" with scenarios {
   with_library(() => {
     always_fail("a3")
@@ -844,16 +842,13 @@ fn play_day(actions: Actions, scanners: Small, damage: Damage, ends_early: Bool)
     Library.answer(call, List.filled(999, code))
   }
 
-  always_on = "{command} --scanners {scanners} --keep 20s"
+  always_on = "{command} --scanners {scanners} --keep 20s --lead {days.lead}"
   diary.starts.push(Clock.now())
   var process = start_command(always_on)
   wait(1s)
   for action in actions {
     match action {
-      :ask(slot, wish) => {
-        ask(slot.member.name, wish.text(), slot.topic.name)
-        diary.begin_spell(slot, wish)
-      }
+      :ask(slot, wish) => ask(slot.member.name, diary.begin_spell(slot, wish), slot.topic.name)
       :cancel(which) => {
         current = diary.current()
         if current.is_empty() { continue }
@@ -885,7 +880,7 @@ fn play_day(actions: Actions, scanners: Small, damage: Damage, ends_early: Bool)
 
   stop(process)
   diary.starts.push(Clock.now())
-  finish(start_worker(scanners))
+  finish(start_command("{command} --scanners {scanners} --keep 1m --lead {days.lead} --until-idle"))
   diary
 }
 
@@ -896,13 +891,13 @@ fn check_extract(slot: Slot, diary: Diary) {
   spells = diary.spells.filter(spell => spell.slot == slot)
   if spells.last() is some(last) and last.until is none {
     expect extract_of(office, name).status is :complete
-    expect entries_of(slot) == last.wish.entries(diary.damage)
+    expect entries_of(slot).size == last.wish.pages().size
+    expect diary.allows(last, entries_of(slot), Library.events())
   } else if delivered(office, "extract.json", name) is not none {
     extract = extract_of(office, name)
     expect extract.status == if extract.pages.size == extract.cited { :complete } else { :canceled }
     expect spells.any(spell => {
-      spell.wish.text() == extract.request
-        and spell.wish.entries(diary.damage).starts_with(entries_of(slot))
+      spell.text() == extract.request and diary.allows(spell, entries_of(slot), Library.events())
     })
   }
 }

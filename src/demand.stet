@@ -66,6 +66,8 @@ pub spec fn Request.cites(self, page: Page) -> Bool {
   any item in @items { item.source is :page(cited) and cited == page }
 }
 
+spec fn Request.has_run_out(self, now: Moment) -> Bool { @needed_by is some(time) and time <= now }
+
 pub spec fn Demand.waits_for(self, page: Page) -> Bool {
   not @scanned.has(page) and any _, request in @requests { request.cites(page) }
 }
@@ -112,6 +114,10 @@ pub fn Demand.close(edit self, id: RequestId) {
   _ = @requests.swap_remove(id)
 }
 
+spec fn has_want(wants: [Want], priority: Priority, page: Page) -> Bool {
+  any want in wants { want.page == page and want.priority == priority }
+}
+
 pub fn Demand.wants(self) -> List<Want> {
   claim every want in result {
     @waits_for(want.page) and @waits_at(want.priority, want.page)
@@ -125,15 +131,29 @@ pub fn Demand.wants(self) -> List<Want> {
 
   claim every page: Page {
     every priority: Priority {
-      if @waits_at(priority, page) {
-        any want in result { want.page == page and want.priority == priority }
-      }
+      if @waits_at(priority, page) { has_want(result, priority, page) }
     }
   }
 
   var wants = List<Want>()
   for _, request in @requests {
-    for item in request.items {
+    invariant every id, done in @requests {
+      _rest.has(id) or every item in done.items {
+        if item.source is :page(page) and not @scanned.has(page) {
+          has_want(wants, done.priority, page)
+        }
+      }
+    }
+
+    spec earlier = wants
+    for at, item in request.items {
+      invariant wants.starts_with(earlier)
+      invariant every done in request.items[..at] {
+        if done.source is :page(page) and not @scanned.has(page) {
+          has_want(wants, request.priority, page)
+        }
+      }
+
       if item.source is :page(page) and not @scanned.has(page) {
         wants.push(Want { page, priority: request.priority, received: request.received })
       }
@@ -203,12 +223,57 @@ fn Request.give_up(edit self, scanned: Set<Page>, gap: Gap, is_lost: fn(Page) ->
   }
 }
 
+// The same requests are open as `before`, and each has been changed only by its own time.
+pub spec fn Demand.has_reached(self, before: Demand, now: Moment, lead: Duration) -> Bool {
+  identical(@scanned, before.scanned)
+    and (every id, _ in @requests { before.requests.has(id) })
+    and every id, earlier in before.requests {
+      @requests.get(id) is some(request) and request.has_reached(earlier, before.scanned, now, lead)
+    }
+}
+
+spec fn Request.has_reached(
+  self,
+  before: Request,
+  scanned: Set<Page>,
+  now: Moment,
+  lead: Duration,
+) -> Bool {
+  time = before.needed_by else return self == before
+  ranked = Request { ..before, priority: @priority }
+  @priority == match before.priority {
+    :urgent => :urgent
+    _ if time - now > lead => :routine
+    else => :due(time)
+  } and if now < time { self == ranked } else { @has_given_up(ranked, scanned, :late, _ => true) }
+}
+
 // A request is due once its time is within `lead`, and stops waiting for its pages when that comes.
 pub fn Demand.pass_time(edit self, now: Moment, lead: Duration) {
+  claim @has_reached(old self, now, lead)
+
+  // No request is cut short before its time, or loses a page to another's.
+  claim every _, request in old @requests {
+    every page: Page {
+      if request.cites(page) and not @scanned.has(page) and not request.has_run_out(now) {
+        @waits_for(page)
+      }
+    }
+  }
+
+  // Nothing holds up a request whose time has come, and nothing is wanted for it.
+  claim every _, request in @requests {
+    if request.has_run_out(now) {
+      every item in request.items { @is_settled(item) }
+    }
+  }
+
   for _, edit request in @requests { request.pass_time(@scanned, now, lead) }
 }
 
 fn Request.pass_time(edit self, scanned: Set<Page>, now: Moment, lead: Duration) {
+  claim @has_reached(old self, scanned, now, lead)
+
   time = @needed_by else return
   if @priority is not :urgent {
     @priority = if time - now <= lead { :due(time) } else { :routine }

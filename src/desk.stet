@@ -5,7 +5,7 @@ import system
 import tasks
 import zone { UnknownZone }
 import ./catalog { Catalog }
-import ./citations
+import ./citations { NeededBy }
 import ./demand { Priority, Request, RequestId }
 import ./offices { Entry, Extract, Office, RequestFile, Version }
 import ./pages { Item }
@@ -145,6 +145,18 @@ fn Desk.take_in(edit self, office: Office, id: RequestId) {
         and any Catalog.translate(_, cited) returned items {
           cited == form.citations and items.ends_with(request.items)
         }
+    }
+  }
+
+  // It has the time that its text gives, if any. A new one is accepted only before that time.
+  claim before Planner.open(_, request) {
+    any citations.parse_form returned form {
+      match form.needed_by {
+        some(needed) => request.needed_by is some(time)
+          and NeededBy.moment(needed, _) returned time
+          and (replace_extract never called or request.received < time)
+        none => request.needed_by is none
+      }
     }
   }
 

@@ -1,6 +1,6 @@
 // The scanning room: which volumes are in it, and what each scanner does next. It makes every
 // decision and does no I/O. Its callers do the work, and report how that ended.
-import ./demand { Demand, Request, RequestId, Want }
+import ./demand { Demand, Priority, Request, RequestId, Want }
 import ./pages { Item, Page }
 import ./pauses { Pause }
 import ./sessions { Session }
@@ -139,6 +139,19 @@ spec fn Room.is_urgent(self, trip: Trip) -> Bool {
   }
 }
 
+spec fn Room.is_as_pressing(self, trip: Trip, priority: Priority) -> Bool {
+  trip.errand is :fetch and any _, request in @demand.requests {
+    not priority.outranks(request.priority) and any page: Page {
+      page.volume == trip.volume and request.cites(page) and not @demand.scanned.has(page)
+    }
+  }
+}
+
+// The scanner is redoing a blurred page, and has itself failed on this one.
+spec fn Scanner.may_put_off(self, page: Page) -> Bool {
+  @session is some(session) and session.blurs != 0 and @failures.has(page)
+}
+
 // How the worker's tasks share one Room.
 pub shared port Planner = Room {
   open,
@@ -228,7 +241,12 @@ pub fn Room.close(edit self, id: RequestId) {
 
 // Requests' times are on the wall clock, which the other steps don't see. So this comes before each
 // of them that a request's time could change.
-pub fn Room.pass_time(edit self, now: Moment) { @demand.pass_time(now, @lead) }
+pub fn Room.pass_time(edit self, now: Moment) {
+  claim @demand.has_reached(old @demand, now, @lead)
+  claim identical(@scanners, old @scanners) and identical(@places, old @places)
+
+  @demand.pass_time(now, @lead)
+}
 
 pub fn Room.in_order(self) -> List<RequestId> { @demand.in_order() }
 
@@ -284,6 +302,20 @@ pub fn Room.start_trip(edit self, now: MonotonicTime) -> Trip? {
   }
 
   claim if result is some(trip) { trips < 8 or @is_urgent(trip) }
+
+  // A volume is fetched only for a request that's waiting for it, and not ahead of a more pressing
+  // one in the stacks.
+  claim if result is some(trip) and trip.errand is :fetch {
+    any page: Page { page.volume == trip.volume and @demand.waits_for(page) }
+  }
+
+  claim every page: Page {
+    every priority: Priority {
+      if @demand.waits_at(priority, page) and not (old @places).has(page.volume) and trips < 8 {
+        result is some(trip) and @is_as_pressing(trip, priority)
+      }
+    }
+  }
 
   under_way = @places.count((_, place) => place is :on_order(_) | :going_back(_))
   if under_way >= max_trips { return none }
@@ -428,7 +460,7 @@ pub fn Room.start_page(edit self, index: Size, now: MonotonicTime) -> Page? {
       or (old self).may_try_early(index, page.volume, now)
   }
 
-  // A routine page is never started in place of an urgent one that no free scanner can take.
+  // No other page is ever started in place of an urgent one that no free scanner can take.
   claim every page: Page {
     if @demand.waits_urgently_for(page)
         and (old self).is_within_reach(index, page, now)
@@ -436,6 +468,24 @@ pub fn Room.start_page(edit self, index: Size, now: MonotonicTime) -> Page? {
           or not (old self).has_free_scanner_for(page, now)) {
       result is some(chosen) and @demand.waits_urgently_for(chosen)
     }
+  }
+
+  // Nor is one that's routine, or due later, started in place of such a page that's due.
+  claim every page: Page {
+    every time: Moment {
+      if @demand.waits_at(:due(time), page)
+          and (old self).is_within_reach(index, page, now)
+          and not (old self).scanners[index].may_put_off(page)
+          and ((old self).scanners[index].session is none
+            or not (old self).has_free_scanner_for(page, now)) {
+        @scanners[index].session is some(next) and not Priority.due(time).outranks(next.priority)
+      }
+    }
+  }
+
+  // An urgent or a due session scans only the pages that are wanted at its own priority.
+  claim if @scanners[index].session is some(next) and next.priority is not :routine {
+    @demand.waits_at(next.priority, next.page)
   }
 
   claim identical(@demand, old @demand) and identical(@places, old @places)
@@ -454,8 +504,8 @@ pub fn Room.start_page(edit self, index: Size, now: MonotonicTime) -> Page? {
 }
 
 fn Room.next_session(self, scanner: Scanner, now: MonotonicTime) -> Session? {
-  claim if result is some(next) and next.priority is :urgent {
-    @demand.waits_urgently_for(next.page)
+  claim if result is some(next) and next.priority is not :routine {
+    @demand.waits_at(next.priority, next.page)
   }
 
   claim every page: Page {
@@ -464,6 +514,18 @@ fn Room.next_session(self, scanner: Scanner, now: MonotonicTime) -> Session? {
         and (scanner.session is none
           or not any each in @scanners { each.session is none and @can_use(each, page, now) }) {
       result is some(next) and next.priority is :urgent
+    }
+  }
+
+  claim every page: Page {
+    every time: Moment {
+      if @demand.waits_at(:due(time), page)
+          and @can_use(scanner, page, now)
+          and not scanner.may_put_off(page)
+          and (scanner.session is none
+            or not any each in @scanners { each.session is none and @can_use(each, page, now) }) {
+        result is some(next) and not Priority.due(time).outranks(next.priority)
+      }
     }
   }
 
@@ -482,6 +544,7 @@ fn Room.early_session(self, index: Size, now: MonotonicTime) -> Session? {
   claim if result is some(next) {
     next.blurs == 0
       and @demand.waits_for(next.page)
+      and (next.priority is :routine or @demand.waits_at(next.priority, next.page))
       and @may_try_early(index, next.page.volume, now)
   }
 

@@ -8,7 +8,7 @@
 
 ## Rules that must always hold
 1. A page that was scanned well is never scanned again, and never withheld from a request that
-   cites it.
+   cites it, unless that request's time came first.
 2. An office gets only the pages that it asked for, in the order that it asked, and each page that
    it doesn't get is explained.
 3. An extract never says who else has asked for anything. It holds only the office's own citations,
@@ -22,8 +22,8 @@
 8. Failures make a gap only under the three conditions in README.md, so scanners that produce
    nothing make no gaps until a request's time comes.
 9. Work that keeps failing never starves work that can be done, even if it's due.
-10. No request is cut short before its time. When that comes, it gets each of its pages that has been
-    scanned, in order, and a reason for every other.
+10. No request is cut short before its time. When that comes, it gets each of its pages that has
+    been scanned, in order, and a reason for every other.
 11. One request's time never takes a page from another that's still waiting, or tells an office who
     else has asked.
 
@@ -58,18 +58,20 @@ Times
   is stopped, is new. So it's refused if its time has come.
 - When its time comes, a request's unscanned pages become gaps, and nothing more is started for it.
   That includes a page whose scan is under way, which is still finished and stored.
-- A restart forgets the gaps that scanners and stacks gave, unless they're in the extract already. If
-  the request's time has come by then, those pages are said not to have been scanned in time.
-- Times follow the machine's clock, even if it's reset. An accepted request's time is read again at a
-  restart, in the zone that the machine has then.
+- A gap that a request already has keeps its reason, even if the page has since been scanned for a
+  later request.
+- A restart forgets the gaps that scanners and stacks gave, unless they're in the extract already.
+  If the request's time has come by then, those pages are said not to have been scanned in time.
+- Times follow the machine's clock, even if it's reset. An accepted request's time is read again at
+  a restart, in the zone that the machine has then.
 - If `TZ` names a zone that the machine lacks, requests with a time wait, and the log says why.
 
 Sessions
 - Urgent requests go first, oldest first. Due ones follow, by time and then by age, and then routine
   ones by age. A request that isn't urgent is due once its time is within `--lead`. Trips and
   deliveries go in that order too.
-- Urgent work interrupts any session but an urgent one. Due work interrupts a routine session, or one
-  for a later time. Neither does if a free scanner can take the page.
+- Urgent work interrupts any session but an urgent one. Due work interrupts a routine session, or
+  one for a later time. Neither does if a free scanner can take the page.
 - A scanner that's redoing a blurred page finishes with it before it goes back to a due page that it
   has itself failed on.
 - A session is one forward pass through a volume. A request is in time for the pages that the

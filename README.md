@@ -30,6 +30,20 @@ The pages arrive in `extracts/NAME/` in the order that you cited them, as `00001
 `extract.json` there gives each cited page's file, or the reason for its gap. Its status is
 `in_progress`, `complete`, `canceled`, or `refused` with the problem.
 
+### Saying when it's needed
+A request may have one line such as `needed by 2027-03-02 14:00`, with seconds if you like. That's
+the local time of the worker's machine, on a 24-hour clock. The request is refused if the time is in
+another form, doesn't exist or has already come. An edit counts as a new request.
+
+Once its time is within the library's `--lead`, which is four hours by default, the request is
+*due*. Urgent requests still go first. Due ones follow, earliest time first, and routine ones come
+last.
+
+When the time comes, the extract is completed at once, even if the request is urgent. You get every
+page that has been scanned, and each gap that's known keeps its reason. The rest say "the page
+wasn't scanned by the time that it was needed". If the worker is stopped then, this happens at its
+next start. To get those pages later, ask for them under a new name.
+
 ## For the library
 | In the library's folder | |
 |-|-|
@@ -77,8 +91,9 @@ page". Its failures are forgotten once no request waits for it, and at a restart
 
 The rule has two limits:
 - **With no other work to scan, the page goes on waiting,** since nothing shows that the scanner
-  works. It holds back the rest of its extract, and keeps `--until-idle` from ending. So does a trip
-  that always fails. To end that, have your program exit with 4 for the page, or 3 for the fetch.
+  works. It holds back the rest of its extract until the request's time, if it gave one, and keeps
+  `--until-idle` from ending. So does a trip that always fails. To end that, have your program exit
+  with 4 for the page, or 3 for the fetch.
 - **A scanner that breaks at the wrong moment can cost a good page.** Say that the only scanner jams
   once on a page, scans another and then breaks down. Two more failures make that page a gap. The
   office can ask for it again under a new name.
@@ -99,8 +114,18 @@ delivering a request. That those steps add up to a finished extract is only test
   `extract.json`, are only tested.
 - A request that's taken in, or resumed after a restart, has the urgency that its text asks for, and
   the items that its extract still lacks. Noticing that a file is new or has changed is only tested.
+- It has a time just if its text gives one, and a new request is accepted only before that time.
+  Turning the local time into a moment is only tested.
 - Removing or editing a request ends no other, even of the same office. Every page that another
   request was waiting for is still waited for.
+
+**Proved,** of requests' times, whenever the planner is told the time of day:
+- A request whose time hasn't come keeps all of its items, whoever else's has.
+- One whose time has come waits for nothing. It keeps its scanned pages and its known gaps in their
+  places, and every other page gets the new gap.
+- One that isn't urgent is due exactly when its time is within the lead.
+
+That the planner is told the time before each scan, trip and round of deliveries is only tested.
 
 **Proved,** of scans:
 - A scanner is only given a page that an open request is waiting for, and never one that's recorded
@@ -109,12 +134,16 @@ delivering a request. That those steps add up to a finished extract is only test
 - A page that the library has becomes a gap only if the scanner says that this very page can't be
   scanned, or blurs it three times in a row, or the stacks say that they can't supply its volume, or
   it fails under the three conditions above. Every request that's waiting for it then gets the gap.
+  Otherwise it's a gap only for a request whose own time has come.
 - Each failure counts once, against its own scanner and page, and only that scanner's sharp scan
   shows that it works. A request for a page that nobody was waiting for finds no failures.
 - A scanner that asks for work gets some if a wanted page is within its reach. It gets an urgent
   page if one is, unless it's in a session and a free scanner can take that page. A page is out of
   reach while its volume is outside the room or on another scanner, and for a time after this
   scanner has itself failed on that volume. How long that lasts is only tested.
+- In the same way, it doesn't start routine work, or work that's due later, in place of a due page.
+  The one further exception is a due page that it has itself failed on, while it's redoing a blur.
+  A due session scans only pages that are due at its own time.
 - With nothing within reach, it makes an early try exactly when the rule above says. Which page it
   tries, and that its time away is counted from its latest failure, are only tested.
 
@@ -122,6 +151,8 @@ delivering a request. That those steps add up to a finished extract is only test
 - While a volume in the stacks is wanted urgently and fewer than 16 trips are under way, the next
   trip fetches an urgent volume. No other trip starts once 8 are under way. When a volume is fetched
   after a failed trip, or after an earlier run left it out, is only tested.
+- While fewer than 8 are under way, a wanted volume in the stacks is never passed over for a return,
+  or for a volume that's less pressing by urgency or by time. Only a wanted volume is fetched.
 - A volume is planned on one scanner at a time, and only while it's in the room. It's never sent
   back while it's on a scanner or a request is waiting for a page of it.
 - A volume is marked before it's ordered. The mark is removed, and the planner forgets the volume,
@@ -130,13 +161,16 @@ delivering a request. That those steps add up to a finished extract is only test
 **Only tested,** besides:
 - That scans and marks outlast a power cut and are read at the next start, and that `work/` is
   closed to the offices.
-- Running the two programs, the order of sessions, and when idle volumes go back.
+- Running the two programs, the order of sessions and deliveries, and when idle volumes go back.
 - That an extract doesn't say who else asked. It's compared with the one that the office gets alone,
   including when the same scan or trip goes wrong in both runs.
-- Whole days, which are generated. They have edits, cancellations, gaps, failing scanners and trips,
-  kills and power cuts, and are checked for exact extracts, urgency, returns and repeated scans.
-- That scanners, volumes, pages and trips which never stop failing don't stop the other work. Those
-  are generated too, and so are outages after which just one scanner is mended.
+- Whole days, which are generated. They have times, edits, cancellations, gaps, failing scanners and
+  trips, kills and power cuts. They're checked for exact extracts, the order of work, returns, and
+  repeated or unwanted scans. Where a request's time cuts across a restart, a run of blurs or the
+  very end of a call, a page may have either of two answers.
+- That scanners, volumes, pages and trips which never stop failing don't stop the other work, even
+  if they're due. Those are generated too, and so are outages after which just one scanner is
+  mended.
 - That the counts of failures add up to the rule for gaps. Generated histories are compared with a
   plain reading of it.
 - Crashes and disk faults at single file operations, both during new requests and during an edit and
@@ -156,6 +190,11 @@ gets deliveries. The worker stops if one of those fails.
 - **Offices are trusted.** One can move up the line by changing the time in its `extract.json`. Nor
   is there a limit on its open requests: 300 of 10,000 pages took 460 MB, and slowed the worker to
   about two pages a second.
+- **A time isn't a promise.** Nothing checks that the pages can be scanned by then. The extract is
+  completed within about a second, or later if many pages have to be copied for it or for more
+  pressing requests.
+- **An urgent page that keeps failing can hold up a page that always blurs,** and the rest of that
+  volume. See the open question in NOTES.md.
 - **The store only grows.** Scans are kept until staff delete them from `work/scans`, while the
   worker is stopped.
 - A scanner program that leaves a process running, such as a shared ssh connection, fails every

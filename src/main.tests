@@ -674,7 +674,7 @@ fn start_afresh() {
   })
 }
 
-type OtherOffice = before | alongside | urgently | cancels
+type OtherOffice = before | alongside | urgently | cancels | runs_out_of_time
 
 // What goes wrong with a call that both offices need, and what Ann then gets.
 table Trouble | call: Str | code: u8 | times: Size | received: Str {
@@ -701,7 +701,12 @@ test "an extract is the same whoever else asks, if the same things go wrong" wit
 
     trouble.begin()
     other = each(OtherOffice.all)
-    ask("bo", if other is :urgently { "urgent\nActs, pp. 3-6" } else { "ACTS, pp. 3-6" })
+    ask("bo", match other {
+      :urgently => "urgent\nActs, pp. 3-6"
+      :runs_out_of_time => "{needed_in(45s)}\nActs, pp. 3-6"
+      else => "ACTS, pp. 3-6"
+    })
+
     if other is :before { finish(start_worker()) }
     ask("ann", "Acts, pp. 2-4\nActs, p. 99")
     process = start_worker()

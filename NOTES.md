@@ -1,10 +1,14 @@
 # Notes
 
 ## Open questions
-- Should an urgent page that keeps failing wait while a blurred page is redone, as a due one does?
-  Today it interrupts, which starts the count of blurs again. If no other page is scanned well, and
-  scans are slow beside `--retry`, a page that always blurs is then never given up, and holds up the
-  rest of its volume, against rule 9. Rule 5 allows the wait, but no ticket has asked for it.
+`--shelf` clashes with rules 5 and 9, which its ticket doesn't name. Rule 6 keeps a needed volume
+from going back, so in these two cases the worker goes over the limit. See The shelf, below.
+- Should an urgent request wait for a place that routine or due work holds? That could take hours,
+  against rule 5, so today its volume is fetched. If routine requests need those volumes too, they
+  stay after their urgent pages, and a long urgent request can then fill the room.
+- Should the limit hold when every place is taken by work that keeps failing? Nothing else would
+  ever be scanned, against rule 9, so today one more volume is fetched. The worker can't tell bad
+  volumes from broken scanners or stacks, so a long outage can order them all, one by one.
 
 ## Rules that must always hold
 1. A page that was scanned well is never scanned again, and never withheld from a request that
@@ -26,6 +30,10 @@
     been scanned, in order, and a reason for every other.
 11. One request's time never takes a page from another that's still waiting, or tells an office who
     else has asked.
+12. Without `--shelf`, no volume waits for a place. With it, a volume is ordered beyond the limit
+    only to keep rule 5 or rule 9.
+13. The limit sends a volume back early only to make room for one that's waiting.
+14. Waiting for a place makes no gap, unless the request's time comes.
 
 ## Other rules
 Requests
@@ -72,8 +80,8 @@ Sessions
   deliveries go in that order too.
 - Urgent work interrupts any session but an urgent one. Due work interrupts a routine session, or
   one for a later time. Neither does if a free scanner can take the page.
-- A scanner that's redoing a blurred page finishes with it before it goes back to a due page that it
-  has itself failed on.
+- A scanner that's redoing a blurred page finishes with it before it goes back to an urgent or a due
+  page that it has itself failed on.
 - A session is one forward pass through a volume. A request is in time for the pages that the
   session hasn't passed, and the rest wait for a later session.
 - An urgent session scans only urgent pages, and a due one only those that are due at its own time.
@@ -100,6 +108,23 @@ Volumes
 - A trip that fails is tried again after `--retry`.
 - A trip that goes on failing gives way to all others, even if it's urgent, for as long as its
   earlier failures took. A new request for the volume cuts that back to `--retry`.
+
+The shelf
+- A volume takes a place from when it's ordered until the stacks say that it's back, or that they
+  can't supply it. It keeps its place after a failed trip or a restart, and takes no second one.
+- While `--shelf` or more places are taken, a wanted volume that has none waits, even if it's due.
+  Waiting volumes are fetched in the order of trips.
+- While volumes wait, those that nobody needs go back without waiting for `--keep`, longest unused
+  first, and no more than it takes to make room. One that was never scanned counts from its arrival.
+- A return that's under way counts as making room, unless its volume is stuck. One that has failed
+  doesn't, so another volume goes too. A return that makes room for an urgent volume is urgent.
+- A volume is *stuck* once three trips for it have failed in a row. A needed one is also stuck once
+  every scanner has failed on it, and three scans have failed since one of its pages was last
+  scanned well or found unscannable. A restart forgets those counts.
+- When every volume that takes a place is stuck, one more is fetched.
+- An urgent volume goes over the limit if it would be fetched were it not for the volumes that only
+  routine or due requests need. It still waits if sending back those that nobody needs will make
+  room for every urgent volume.
 
 The library
 - An office's file that can't be read or written is tried again after a minute, and not `--retry`.

@@ -142,8 +142,9 @@ That the planner is told the time before each scan, trip and round of deliveries
   reach while its volume is outside the room or on another scanner, and for a time after this
   scanner has itself failed on that volume. How long that lasts is only tested.
 - In the same way, it doesn't start routine work, or work that's due later, in place of a due page.
-  The one further exception is a due page that it has itself failed on, while it's redoing a blur.
   A due session scans only pages that are due at its own time.
+- Those two have one further exception: it may redo a blur before an urgent or a due page that it
+  has itself failed on.
 - With nothing within reach, it makes an early try exactly when the rule above says. Which page it
   tries, and that its time away is counted from its latest failure, are only tested.
 
@@ -193,8 +194,6 @@ gets deliveries. The worker stops if one of those fails.
 - **A time isn't a promise.** Nothing checks that the pages can be scanned by then. The extract is
   completed within about a second, or later if many pages have to be copied for it or for more
   pressing requests.
-- **An urgent page that keeps failing can hold up a page that always blurs,** and the rest of that
-  volume. See the open question in NOTES.md.
 - **The store only grows.** Scans are kept until staff delete them from `work/scans`, while the
   worker is stopped.
 - A scanner program that leaves a process running, such as a shared ssh connection, fails every

@@ -137,17 +137,18 @@ test "a due page that can be scanned doesn't wait for the routine work to run ou
   expect breakdown.unscanned(owed, is_busy: true) == []
 }
 
-// Urgent work can, as the open question in NOTES.md says.
-test "due work that keeps failing can't keep a scanner on pages that always blur" (
+test "pressing work that keeps failing can't keep a scanner on pages that always blur" (
   generated: Breakdown,
   blurry: Position,
   is_alone: Bool,
+  is_urgent: Bool,
 ) {
   // Other good scans would soon make a gap of this page, so half of the rooms have no others.
-  failing = Cited { shelf: 0, position: 1, is_urgent: false, is_awkward: true, hour: 1 }
-  behind = [2, 3, 4].map(position => Cited { ..failing, position, is_awkward: false, hour: none })
+  failing = Cited { shelf: 0, position: 1, is_urgent, is_awkward: true, hour: 1 }
+  behind =
+    [2, 3, 4].map(position => Cited { shelf: 0, position, is_urgent: false, is_awkward: false })
   others = generated.cited.first_items(if is_alone { 0 } else { 6 })
-  cited = [failing] + behind + others.map(each => Cited { ..each, is_urgent: false })
+  cited = [failing] + behind + others
   breakdown = Breakdown { ..generated, cited }
   owed = breakdown.scannable().filter(each => each.position != blurry).map(each => each.page())
   expect breakdown.unscanned(owed, is_busy: false, blurry) == []

@@ -255,7 +255,7 @@ pub fn Diary.complaints(self, events: [Event]) -> List<Text> {
             and rank is some(own)
             and spell.rank(event.at - notice) < own
             and @is_at_hand(volume, event, past)
-            and (spell.wish.is_urgent or not is_redone_before(page, event, past)) {
+            and not is_redone_before(page, event, past) {
           complaints.push("{event.call} went ahead of {page}, which was more pressing")
         }
       }

@@ -186,6 +186,18 @@ test "with no other work to scan, a failing page goes on waiting" with scenarios
   })
 }
 
+test "a blurred page is redone before an urgent one that the scanner has failed on" with scenarios {
+  with_library(() => {
+    always_fail("a1")
+    Library.answer("b1", List.filled(999, 3))
+    ask("ann", "urgent\nActs, p. 1")
+    ask("bo", "Bills, pp. 1-2")
+    finish(start_command("{command} --scanners 1 --retry 15s --keep 0s --until-idle"))
+    expect scans() == "a1 b1 b1 b1 a1 b2 a1"
+    expect received("ann") == "complete gap" and received("bo") == "complete gap b2"
+  })
+}
+
 test "a page that jams one scanner waits for the other, which is busy" with scenarios {
   with_library(() => {
     ask("ann", "Acts, pp. 1-3\nBills, pp. 1-30")

@@ -460,10 +460,12 @@ pub fn Room.start_page(edit self, index: Size, now: MonotonicTime) -> Page? {
       or (old self).may_try_early(index, page.volume, now)
   }
 
-  // No other page is ever started in place of an urgent one that no free scanner can take.
+  // No other page is started in place of an urgent one that no free scanner can take, except to
+  // redo a blur before a page that this scanner has failed on.
   claim every page: Page {
     if @demand.waits_urgently_for(page)
         and (old self).is_within_reach(index, page, now)
+        and not @scanners[index].may_put_off(page)
         and ((old self).scanners[index].session is none
           or not (old self).has_free_scanner_for(page, now)) {
       result is some(chosen) and @demand.waits_urgently_for(chosen)
@@ -475,7 +477,7 @@ pub fn Room.start_page(edit self, index: Size, now: MonotonicTime) -> Page? {
     every time: Moment {
       if @demand.waits_at(:due(time), page)
           and (old self).is_within_reach(index, page, now)
-          and not (old self).scanners[index].may_put_off(page)
+          and not @scanners[index].may_put_off(page)
           and ((old self).scanners[index].session is none
             or not (old self).has_free_scanner_for(page, now)) {
         @scanners[index].session is some(next) and not Priority.due(time).outranks(next.priority)
@@ -513,7 +515,8 @@ fn Room.next_session(self, scanner: Scanner, now: MonotonicTime) -> Session? {
         and @can_use(scanner, page, now)
         and (scanner.session is none
           or not any each in @scanners { each.session is none and @can_use(each, page, now) }) {
-      result is some(next) and next.priority is :urgent
+      result is some(next)
+        and (next.priority is :urgent or (next.blurs != 0 and scanner.failures.has(page)))
     }
   }
 
@@ -521,21 +524,23 @@ fn Room.next_session(self, scanner: Scanner, now: MonotonicTime) -> Session? {
     every time: Moment {
       if @demand.waits_at(:due(time), page)
           and @can_use(scanner, page, now)
-          and not scanner.may_put_off(page)
           and (scanner.session is none
             or not any each in @scanners { each.session is none and @can_use(each, page, now) }) {
-        result is some(next) and not Priority.due(time).outranks(next.priority)
+        result is some(next)
+          and (not Priority.due(time).outranks(next.priority)
+            or (next.blurs != 0 and scanner.failures.has(page)))
       }
     }
   }
 
   wants = @demand.wants().filter(want => @can_use(scanner, want.page, now))
   session = scanner.session else return scanner.new_session(wants)
-  if wants.any(want => @interrupts(want, session, now) and not scanner.redoes_first(want)) {
+  next = session.advanced(wants) else return scanner.new_session(wants)
+  if wants.any(want => @interrupts(want, session, now) and not scanner.redoes_first(next, want)) {
     return scanner.new_session(wants)
   }
 
-  session.advanced(wants) else scanner.new_session(wants)
+  next
 }
 
 // A pause is there to leave time for other work and other scanners. So a scanner that has nothing
@@ -609,13 +614,10 @@ fn Room.interrupts(self, want: Want, session: Session, now: MonotonicTime) -> Bo
     and not @scanners.any(each => each.session is none and @can_use(each, want.page, now))
 }
 
-// An interruption starts the count of blurs again. If a due page that keeps failing could do that,
-// a page that always blurs would never be given up, and would hold up the rest of its volume.
-fn Scanner.redoes_first(self, want: Want) -> Bool {
-  want.priority is :due(_)
-    and @failures.has(want.page)
-    and @session is some(session)
-    and session.blurs != 0
+// An interruption starts the count of blurs again. If a page that keeps failing could do that, a
+// page that always blurs would never be given up, and would hold up the rest of its volume.
+fn Scanner.redoes_first(self, next: Session, want: Want) -> Bool {
+  next.blurs != 0 and @failures.has(want.page)
 }
 
 pub fn Room.end_page(edit self, index: Size, end: PageEnd, now: MonotonicTime) {

@@ -762,12 +762,12 @@ test "after its time, nothing is fetched or scanned for a request, and its volum
   expect bench.start_trips() == "send_back a"
 }
 
-// Each of the due page's tries could end the session in which the blurs are counted.
-test "a due page that always fails doesn't keep a scanner on a page that always blurs" {
+// Each of the pressing page's tries could end the session in which the blurs are counted.
+test "a pressing page that always fails doesn't keep a scanner on a page that always blurs" {
   var bench = Bench.new(retry: each(1s, 1m))
   failing = each("a1", "b1")
   bench.ask("ann", "a5 a6")
-  bench.ask_by(14, "bo", failing)
+  bench.ask_by(14, "bo", failing, is_urgent: each(false, true))
   bench.fetch_all()
   deadline = bench.now + 10m
   while bench.ready_for("ann") != "(a5) a6" {
@@ -781,12 +781,26 @@ test "a due page that always fails doesn't keep a scanner on a page that always 
   }
 }
 
-test "due work that hasn't failed doesn't wait for a blurred page to be redone" {
+test "pressing work that hasn't failed doesn't wait for a blurred page to be redone" {
   var bench = Bench.new()
   bench.ask("ann", "a1")
   bench.fetch_all()
   expect bench.start_page() == "a1"
-  bench.ask_by(14, "bo", "a5")
+  bench.ask_by(14, "bo", "a5", is_urgent: each(false, true))
   bench.end_page(end: :blurred)
   expect bench.scan_all() == "a5 a1"
+}
+
+test "a page that has failed doesn't wait for a blurred one that's no longer wanted" {
+  var bench = Bench.new()
+  bench.ask_by(14, "ann", "a1", is_urgent: each(false, true))
+  bench.ask("bo", "b1")
+  bench.ask("cy", "b2")
+  bench.fetch_all()
+  bench.fail_on("a1")
+  expect bench.start_page() == "b1"
+  bench.now += 1m
+  bench.room.close(id_of("bo"))
+  bench.end_page(end: :blurred)
+  expect bench.scan_all() == "a1 b2"
 }

@@ -100,6 +100,23 @@ fn Equipment.good_scans(self) -> List<Text> { @sharp }
 fn Equipment.trips(self) -> List<Text> { @history.filter(call => call.contains(" ")) }
 fn Equipment.out(self) -> List<Text> { @volumes_out.keys().sorted() }
 
+// The most places that were taken at once. A volume takes one from when it's ordered until the
+// stacks say that it's back, or that they can't supply it.
+pub fn most_out(events: [Event]) -> Int {
+  var taken = Set<Text>(), most = 0
+  for event in events {
+    match (event.call.cut(' ').0, event.code) {
+      ("fetch", none) => _ = taken.add(event.volume)
+      ("fetch", some(3)) | ("return", some(0)) => _ = taken.swap_remove(event.volume)
+      else => {}
+    }
+
+    most = max(most, taken.size)
+  }
+
+  most
+}
+
 pub fn play(program: Str) -> u8 {
   // A program that's killed never reports the end of its scan.
   for scan in Library.under_way() {

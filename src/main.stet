@@ -9,6 +9,7 @@ import tasks
 import ./catalog { BadCatalog, Catalog }
 import ./desk { Desk }
 import ./drivers { CannotRun, Driver }
+import ./shelf { ShelfSize }
 import ./store { Store }
 import ./worker
 
@@ -20,6 +21,7 @@ data Options {
   scanners: ScannerCount = 2,     // how many scanners there are
   extension: Extension = "png",   // the ending of the names of delivered pages
   keep: Duration = 10m,           // how long an idle volume stays before it goes back
+  shelf: ShelfSize?,              // how many volumes may be out of the stacks at once
   scan_timeout: TimeSpan = 5m,    // the time limit for one page
   stacks_timeout: TimeSpan = 2h,  // the time limit for one trip to the stacks
   retry: TimeSpan = 1m,           // how soon a scan or a trip that failed may be tried again
@@ -56,6 +58,7 @@ fn serve(options: Options) -> u8 {
     stacks: Driver { program: options.stacks.setting(), time_limit: options.stacks_timeout },
     scanner_count: options.scanners,
     idle_limit: options.keep,
+    shelf_size: options.shelf,
     retry_delay: options.retry,
     lead: options.lead,
     until_idle: options.until_idle,

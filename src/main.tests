@@ -665,6 +665,84 @@ test "a request becomes due as its time nears, and stays so after a restart" wit
   })
 }
 
+fn start_with_shelf(size: Int, options: Str = "--keep 0s") -> HostProcess {
+  start_command("{command} --scanners 1 --until-idle --shelf {size} {options}")
+}
+
+// Lists the scans and the trips, in the order that they began.
+fn calls() -> Text {
+  Library.events().filter(event => event.code is none).map(event => event.call).join(", ")
+}
+
+fn most_out() -> Int { fake_library.most_out(Library.events()) }
+
+test "--shelf is a whole number of at least 1" with scenarios {
+  with_library(() => {
+    refused = run_command("{command} --shelf {each("0", "-1", "1.5", "many")}")
+    expect refused.exit_code == 2 and refused.stderr.contains("--shelf")
+  })
+}
+
+test "on a shelf for one, a volume is done with and back before the next comes" with scenarios {
+  with_library(() => {
+    ask("ann", "Acts, p. 1\nBills, p. 1")
+    ask("bo", "Acts, p. 2")
+    finish(start_with_shelf(1))
+    expect calls() == "fetch a, a1, a2, return a, fetch b, b1, return b" and most_out() == 1
+    expect received("ann") == "complete a1 b1" and received("bo") == "complete a2"
+  })
+}
+
+test "the shelf is filled, and no more" with scenarios {
+  with_library(() => {
+    ask("ann", "Acts, p. 1")
+    ask("bo", "Bills, p. 1")
+    ask("cy", "Codes, p. 1")
+    size = each(2, 3, Int.max_value())
+    finish(start_with_shelf(size))
+    expect most_out() == min(size, 3)
+    expect ["ann", "bo", "cy"].map(office => received(office))
+      == ["complete a1", "complete b1", "complete c1"]
+  })
+}
+
+test "a due request gets a place before an older routine one" with scenarios {
+  with_library(() => {
+    ask("ann", "Acts, p. 1")
+    ask("bo", "needed by 2090-01-01 14:00\nBills, p. 1")
+    finish(start_with_shelf(1, "--keep 0s --lead 2000000h"))
+    expect calls() == "fetch b, b1, return b, fetch a, a1, return a" and most_out() == 1
+    expect received("ann") == "complete a1" and received("bo") == "complete b1"
+  })
+}
+
+test "a volume that can't be supplied gives up its place" with scenarios {
+  with_library(() => {
+    Library.answer("fetch a", [3])
+    ask("ann", "Acts, p. 1")
+    ask("bo", "Bills, p. 1")
+    finish(start_with_shelf(1))
+    expect calls() == "fetch a, fetch b, b1, return b" and most_out() == 1
+    expect received("ann") == "complete gap" and received("bo") == "complete b1"
+  })
+}
+
+test "a volume keeps its place across a restart, and a wait makes a gap only at a request's time"
+    with scenarios {
+  with_library(() => {
+    ask("ann", "Acts, pp. 1-9")
+    process = start_with_shelf(1)
+    wait_for_scans(1)
+    ask("bo", "{needed_in(1m)}\nBills, p. 1")
+    ask("cy", "Codes, p. 1")
+    halt(process, each(Halt.all))
+    finish(start_with_shelf(1))
+    expect Library.trips() == ["fetch a", "fetch a", "return a", "fetch c", "return c"]
+    expect most_out() == 1 and gaps_of("ann") == [] and gaps_of("bo") == [late]
+    expect received("cy") == "complete c1"
+  })
+}
+
 // Every file in an office's folder, with its contents. The time of receipt is the office's own
 // doing.
 fn everything_of(office: Str) -> List<(Text, Text)> {

@@ -5,6 +5,7 @@ import ./pages { Item, Page }
 import ./pauses { Pause }
 import ./sessions { Session }
 import ./setbacks { Setback }
+import ./shelf { Shelf, ShelfSize }
 
 // The trips beyond the first limit are kept for urgent requests.
 const max_routine_trips = 8
@@ -16,7 +17,8 @@ const max_blurs = 3
 // A page isn't given up for its failures until one scanner has had this many on it.
 const failures_for_gap = 3
 
-// Where a volume is. One that has no Place is in the stacks.
+// Where a volume is. One that has no Place is in the stacks, and every other counts against the
+// shelf's size.
 pub type Place =
   | on_order(since: MonotonicTime)
   | here(last_used: MonotonicTime)
@@ -45,6 +47,7 @@ pub type Room {
   pub readonly demand: Demand,
   pub readonly places: Map<Text, Place>,
   pub readonly scanners: List<Scanner>,
+  shelf_size: ShelfSize?,
   idle_limit: Duration,
   retry_delay: Duration,  // The shortest wait before a scan or a trip that failed is tried again.
   lead: Duration,  // How long before its time a request becomes due.
@@ -176,6 +179,7 @@ pub fn Room.new(
   take scanned: Set<Page>,
   left_out: [Text],
   now: MonotonicTime,
+  shelf_size: ShelfSize? = none,
 ) -> Room {
   // What an earlier run scanned or left out is known to this one.
   claim identical(result.demand.scanned, old scanned)
@@ -184,7 +188,7 @@ pub fn Room.new(
 
   places = Map.of(left_out, volume => (volume, Place.unsure(now)))
   scanners = List.filled(scanner_count, Scanner { began: now })
-  Room { demand: Demand.new(scanned), places, scanners, idle_limit, retry_delay, lead }
+  Room { demand: Demand.new(scanned), places, scanners, shelf_size, idle_limit, retry_delay, lead }
 }
 
 pub fn Room.open(edit self, id: RequestId, take request: Request) {
@@ -336,8 +340,10 @@ fn Room.next_trip(
   now: MonotonicTime,
   waits_out_pauses: Bool,
 ) -> (Trip, Bool)? {
+  has_room = @shelf()?.admits() else true
   to_order = wants.filter(want => {
-    not @places.has(want.page.volume) or @can_retry(want.page.volume, now, waits_out_pauses)
+    volume = want.page.volume
+    if @places.has(volume) { @can_retry(volume, now, waits_out_pauses) } else { has_room }
   })
 
   if demand.most_pressing(to_order) is some(want) {
@@ -354,6 +360,9 @@ fn Room.next_trip(
 
   none
 }
+
+// Returns none if there's no limit.
+fn Room.shelf(self) -> Shelf? { Shelf { size: try @shelf_size, taken: @places.size } }
 
 fn Room.can_retry(self, volume: Str, now: MonotonicTime, waits_out_pauses: Bool) -> Bool {
   if waits_out_pauses and @trip_pauses.get(volume) is some(pause) and pause.is_on(now) {

@@ -3,9 +3,14 @@ import ./helpers { at_hour, id_of, name_of, request_by, request_for, summary }
 // A room with a clock that the test moves.
 type Bench { room: Room, now: MonotonicTime, turn: Int = 0 }
 
-fn Bench.new(scanners: Size = 1, left_out: [Text] = [], retry: Duration = 1m) -> Bench {
+fn Bench.new(
+  scanners: Size = 1,
+  left_out: [Text] = [],
+  retry: Duration = 1m,
+  shelf_size: ShelfSize? = none,
+) -> Bench {
   now = Clock.monotonic()
-  Bench { room: Room.new(scanners, 10m, retry, 4h, Set(), left_out, now), now }
+  Bench { room: Room.new(scanners, 10m, retry, 4h, Set(), left_out, now, shelf_size), now }
 }
 
 fn Bench.ask(edit self, office: Str, names: Str, is_urgent: Bool = false) {
@@ -803,4 +808,47 @@ test "a page that has failed doesn't wait for a blurred one that's no longer wan
   bench.room.close(id_of("bo"))
   bench.end_page(end: :blurred)
   expect bench.scan_all() == "a1 b2"
+}
+
+test "volumes wait for places, and are fetched in their order as those come free" {
+  var bench = Bench.new(shelf_size: 2)
+  bench.ask("ann", "a1 b1 c1")
+  bench.ask_by(14, "bo", "d1")
+  bench.ask("cy", "e1", is_urgent: true)
+  expect bench.start_trips() == "fetch e, fetch d"
+  bench.ask_by(12, "di", "f1")
+  for (lost, next) in [("d", "f"), ("e", "a"), ("a", "b"), ("f", "c")] {
+    bench.end_trip(lost, :unavailable)
+    expect bench.start_trips() == "fetch {next}"
+  }
+}
+
+test "a volume keeps its one place through failed trips, until it's back" {
+  var bench = Bench.new(shelf_size: 1)
+  bench.ask("ann", "a1 b1")
+  for end in [TripEnd.failed, :failed, :done] {
+    expect bench.start_trips() == "fetch a"
+    bench.end_trip("a", end)
+    expect bench.start_trips() == ""
+    bench.now += 1m
+  }
+
+  expect bench.scan_all() == "a1"
+  for end in [TripEnd.failed, :failed, :done] {
+    bench.now += 10m
+    expect bench.start_trips() == "send_back a"
+    bench.end_trip("a", end)
+  }
+
+  expect bench.start_trips() == "fetch b"
+}
+
+test "volumes that an earlier run left out keep their places, even on a smaller shelf" {
+  var bench = Bench.new(left_out: ["a", "b", "c"], shelf_size: 2)
+  bench.ask("ann", "d1 a1")
+  expect bench.start_trips() == "fetch a, send_back b, send_back c"
+  bench.end_trip("b")
+  expect bench.start_trips() == ""
+  bench.end_trip("c")
+  expect bench.start_trips() == "fetch d"
 }

@@ -7,6 +7,7 @@ import ./desk { Desk }
 import ./drivers { Driver }
 import ./pages { Page }
 import ./room { PageEnd, Planner, Room, Trip, TripEnd }
+import ./shelf { ShelfSize }
 import ./store { Store }
 
 // How often a task with nothing to do looks for work.
@@ -19,6 +20,7 @@ pub data Setup {
   stacks: Driver,
   scanner_count: Size,
   idle_limit: Duration,
+  shelf_size: ShelfSize?,
   retry_delay: Duration,
   lead: Duration,
   until_idle: Bool,
@@ -46,6 +48,7 @@ pub fn run(edit front_desk: Desk, work: Store, setup: Setup) {
     work.scanned(),
     work.left_out(),
     Clock.monotonic(),
+    setup.shelf_size,
   ) {
     // This comes first, or a volume that an earlier run left out could go back while it's needed.
     front_desk.check_offices()

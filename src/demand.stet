@@ -40,6 +40,8 @@ pub fn Request.volumes(self) -> Set<Text> {
 // A page that a request is waiting for. It doesn't say who asked, since no plan depends on that.
 pub data Want { page: Page, priority: Priority, received: Moment }
 
+pub fn volumes_of(wants: [Want]) -> Set<Text> { Set.of(wants.map(want => want.page.volume)) }
+
 // Requests go by their priority, and then older ones come first.
 pub fn most_pressing(wants: [Want]) -> Want? {
   claim (result is none) == wants.is_empty()

@@ -727,6 +727,33 @@ test "a volume that can't be supplied gives up its place" with scenarios {
   })
 }
 
+test "a volume that nobody needs doesn't wait for --keep while another waits for its place"
+    with scenarios {
+  with_library(() => {
+    Library.answer("fetch b", [3])
+    ask("ann", "Acts, p. 1")
+    ask("bo", "Bills, p. 1")
+    process = start_with_shelf(1, "--keep 1h")
+    expect process.wait_for_exit(3m) == 0
+    expect calls() == "fetch a, a1, return a, fetch b" and most_out() == 1
+  })
+}
+
+test "only the longest unused volume goes back to make room for one" with scenarios {
+  with_library(() => {
+    Library.answer("fetch c", [3])
+    ask("ann", "Bills, p. 1")
+    ask("bo", "Acts, p. 1")
+    process = start_with_shelf(2, "--keep 10m")
+    wait_for_scans(2)
+    ask("cy", "Codes, p. 1")
+    wait(5m)
+    expect calls().ends_with("b1, a1, return b, fetch c") and Library.out() == ["a"]
+    finish(process)
+    expect most_out() == 2
+  })
+}
+
 test "a volume keeps its place across a restart, and a wait makes a gap only at a request's time"
     with scenarios {
   with_library(() => {

@@ -5,7 +5,7 @@ import ./pages { Item, Page }
 import ./pauses { Pause }
 import ./sessions { Session }
 import ./setbacks { Setback }
-import ./shelf { Shelf, ShelfSize }
+import ./shelf { Holder, Role, Shelf, ShelfSize }
 
 // The trips beyond the first limit are kept for urgent requests.
 const max_routine_trips = 8
@@ -340,7 +340,8 @@ fn Room.next_trip(
   now: MonotonicTime,
   waits_out_pauses: Bool,
 ) -> (Trip, Bool)? {
-  has_room = @shelf()?.admits() else true
+  limit = @shelf_for(wants)
+  has_room = limit?.admits() else true
   to_order = wants.filter(want => {
     volume = want.page.volume
     if @places.has(volume) { @can_retry(volume, now, waits_out_pauses) } else { has_room }
@@ -350,7 +351,13 @@ fn Room.next_trip(
     return (Trip { errand: :fetch, volume: want.page.volume }, want.priority is :urgent)
   }
 
-  needed = Set.of(wants.map(want => want.page.volume))
+  if limit is some(full) and full.is_short() {
+    if @first_to_go(full.spares(), now, waits_out_pauses) is some(volume) {
+      return (Trip { errand: :send_back, volume }, false)
+    }
+  }
+
+  needed = demand.volumes_of(wants)
   for volume, _ in @places {
     if needed.has(volume) { continue }
     if @has_been_idle(volume, now) or @can_retry(volume, now, waits_out_pauses) {
@@ -362,7 +369,32 @@ fn Room.next_trip(
 }
 
 // Returns none if there's no limit.
-fn Room.shelf(self) -> Shelf? { Shelf { size: try @shelf_size, taken: @places.size } }
+fn Room.shelf_for(self, wants: [Want]) -> Shelf? {
+  size = try @shelf_size
+  needed = demand.volumes_of(wants)
+  holders = @places.map((volume, place) => {
+    role: Role = match place {
+      :going_back(_) => :going_back
+      _ if needed.has(volume) => :needed
+      else => :spare
+    }
+
+    Holder { volume, role }
+  })
+
+  Shelf { size, holders, waiting: needed.count(volume => not @places.has(volume)) }
+}
+
+// Chooses the volume that makes room. One that may be anywhere is about to go back in any case, so
+// it's ahead of the one that has been unused longest.
+fn Room.first_to_go(self, spares: [Text], now: MonotonicTime, waits_out_pauses: Bool) -> Text? {
+  if spares.first_where(volume => @can_retry(volume, now, waits_out_pauses)) is some(volume) {
+    return volume
+  }
+
+  unused = spares.filter_map(volume => @unused_for(volume, now).map(time => (volume, time)))
+  unused.max_by(((_, time)) => time)?.0
+}
 
 fn Room.can_retry(self, volume: Str, now: MonotonicTime, waits_out_pauses: Bool) -> Bool {
   if waits_out_pauses and @trip_pauses.get(volume) is some(pause) and pause.is_on(now) {
@@ -373,9 +405,13 @@ fn Room.can_retry(self, volume: Str, now: MonotonicTime, waits_out_pauses: Bool)
 }
 
 fn Room.has_been_idle(self, volume: Str, now: MonotonicTime) -> Bool {
-  @places.get(volume) is some(:here(last_used))
-    and now - last_used >= @idle_limit
-    and not @is_on_scanner(volume)
+  @unused_for(volume, now) is some(time) and time >= @idle_limit
+}
+
+// Returns none unless the volume is in the room and on no scanner.
+fn Room.unused_for(self, volume: Str, now: MonotonicTime) -> Duration? {
+  some(:here(last_used)) = @places.get(volume) else return none
+  if @is_on_scanner(volume) { none } else { now - last_used }
 }
 
 pub fn Room.end_trip(edit self, volume: Str, end: TripEnd, now: MonotonicTime) {

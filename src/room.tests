@@ -852,3 +852,76 @@ test "volumes that an earlier run left out keep their places, even on a smaller 
   bench.end_trip("c")
   expect bench.start_trips() == "fetch d"
 }
+
+// Returns a full shelf of three that nobody needs. b has been unused longest, then c and then a.
+fn idle_shelf() -> Bench {
+  var bench = Bench.new(shelf_size: 3)
+  bench.ask("ann", "a1 b1 c1")
+  bench.fetch_all()
+  bench.room.close(id_of("ann"))
+  for name in ["b1", "c1", "a1"] {
+    bench.now += 1s
+    bench.ask("ann", name)
+    expect bench.scan_all() == name
+  }
+
+  bench
+}
+
+test "one unneeded volume goes back early for each that's waiting, longest unused first" {
+  var bench = idle_shelf()
+  expect bench.start_trips() == ""
+  bench.ask("bo", "d1 d2")
+  bench.ask("cy", "d3")
+  expect bench.start_trips() == "send_back b"
+  bench.ask("di", "e1")
+  expect bench.start_trips() == "send_back c"
+  for (back, next) in [("c", "d"), ("b", "e")] {
+    bench.end_trip(back)
+    expect bench.start_trips() == "fetch {next}"
+  }
+}
+
+test "the longest unused goes first even when they're all past the idle limit" {
+  var bench = idle_shelf()
+  bench.now += 10m
+  bench.ask("bo", "d1 e1")
+  expect bench.start_trips() == "send_back b, send_back c, send_back a"
+}
+
+test "a volume that's needed, or on a scanner, doesn't go back to make room" {
+  var bench = idle_shelf()
+  bench.ask("bo", "b2")
+  expect bench.start_page() == "b2"
+  bench.room.close(id_of("bo"))
+  bench.ask("cy", "c2 d1 e1 f1")
+  expect bench.start_trips() == "send_back a"
+  bench.end_page()
+  expect bench.start_page() == "c2" and bench.start_trips() == "send_back b"
+}
+
+test "a return that fails makes no room, so another volume goes" {
+  var bench = idle_shelf()
+  bench.ask("bo", "d1")
+  expect bench.start_trips() == "send_back b"
+  bench.end_trip("b", :failed)
+  expect bench.start_trips() == "send_back c"
+}
+
+test "a volume that's about to go back anyway makes room before one that's in the room" {
+  var bench = idle_shelf()
+  bench.ask("bo", "d1")
+  expect bench.start_trips() == "send_back b"
+  bench.end_trip("b", :failed)
+  bench.now += 1m
+  expect bench.start_trips() == "send_back b"
+}
+
+test "a shelf that's over its size sends nothing back early until a volume waits" {
+  var bench = Bench.new(left_out: ["a", "b", "c"], shelf_size: 2)
+  bench.ask("ann", "a1 b1 c1")
+  bench.fetch_all()
+  expect bench.scan_all() == "a1 b1 c1" and bench.start_trips() == ""
+  bench.ask("bo", "d1")
+  expect bench.start_trips().count("send_back") == 2
+}

@@ -119,8 +119,8 @@ The shelf
 - A return that's under way counts as making room, unless its volume is stuck. One that has failed
   doesn't, so another volume goes too. A return that makes room for an urgent volume is urgent.
 - A volume is *stuck* once three trips for it have failed in a row. A needed one is also stuck once
-  every scanner has failed on it, and three scans have failed since one of its pages was last
-  scanned well or found unscannable. A restart forgets those counts.
+  every scanner has failed on it, and three scans of it have failed since it came, or since one of
+  its pages was last scanned well or found unscannable. A restart forgets those counts.
 - When every volume that takes a place is stuck, one more is fetched.
 - An urgent volume goes over the limit if it would be fetched were it not for the volumes that only
   routine or due requests need. It still waits if sending back those that nobody needs will make

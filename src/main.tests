@@ -754,6 +754,20 @@ test "only the longest unused volume goes back to make room for one" with scenar
   })
 }
 
+test "a page or a trip that always fails doesn't keep the only place from others" with scenarios {
+  with_library(() => {
+    call = each("a1", "fetch a", "return a")
+    always_fail(call)
+    ask("ann", "Acts, p. 1")
+    ask("bo", "Bills, p. 1\nCodes, p. 1")
+    process = start_with_shelf(1)
+    wait(10m)
+    expect received("bo") == "complete b1 c1" and most_out() == 2
+    Library.answer(call, [])
+    finish(process)
+  })
+}
+
 test "a volume keeps its place across a restart, and a wait makes a gap only at a request's time"
     with scenarios {
   with_library(() => {

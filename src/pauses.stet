@@ -2,6 +2,7 @@
 
 pub type Pause {
   pub readonly start: MonotonicTime,
+  pub readonly failures: Int,  // How many in a row have led to a pause.
   length: Duration,
   time_lost: Duration,  // How long all of the work's failures have taken.
 }
@@ -16,7 +17,12 @@ pub fn Pause.after(
   shortest: Duration,
 ) -> Pause {
   lost_before = earlier?.time_lost else 0s
-  Pause { start: now, length: max(lost_before, shortest), time_lost: lost_before + (now - began) }
+  Pause {
+    start: now,
+    failures: (earlier?.failures else 0) + 1,
+    length: max(lost_before, shortest),
+    time_lost: lost_before + (now - began),
+  }
 }
 
 pub fn Pause.is_on(self, now: MonotonicTime) -> Bool { now < @start + @length }

@@ -17,6 +17,10 @@ const max_blurs = 3
 // A page isn't given up for its failures until one scanner has had this many on it.
 const failures_for_gap = 3
 
+// A volume isn't taken to be stuck until this many of its trips, or its scans, have failed in a
+// row.
+const failures_for_stuck = 3
+
 // Where a volume is. One that has no Place is in the stacks, and every other counts against the
 // shelf's size.
 pub type Place =
@@ -52,6 +56,7 @@ pub type Room {
   retry_delay: Duration,  // The shortest wait before a scan or a trip that failed is tried again.
   lead: Duration,  // How long before its time a request becomes due.
   trip_pauses: Map<Text, Pause> = Map(),  // For each volume whose latest trip failed.
+  failed_scans: Map<Text, Int> = Map(),  // For each volume, since it came or a page was settled.
 }
   // A volume that's on a scanner is in the room, and is on no other scanner.
   claim every scanner in @scanners {
@@ -379,10 +384,19 @@ fn Room.shelf_for(self, wants: [Want]) -> Shelf? {
       else => :spare
     }
 
-    Holder { volume, role }
+    Holder { volume, role, is_stuck: @is_stuck(volume, role) }
   })
 
   Shelf { size, holders, waiting: needed.count(volume => not @places.has(volume)) }
+}
+
+// A scanner that hasn't failed on the volume may yet scan it, however often the others have.
+fn Room.is_stuck(self, volume: Str, role: Role) -> Bool {
+  if @trip_pauses.get(volume) is some(pause) { return pause.failures >= failures_for_stuck }
+  role is :needed
+    and @failed_scans.get(volume) is some(count)
+    and count >= failures_for_stuck
+    and @scanners.all(scanner => scanner.setbacks.has(volume))
 }
 
 // Chooses the volume that makes room. One that may be anywhere is about to go back in any case, so
@@ -437,6 +451,7 @@ pub fn Room.end_trip(edit self, volume: Str, end: TripEnd, now: MonotonicTime) {
   // A trip that doesn't fail puts its volume's earlier failures behind it.
   claim @trip_pauses.has(volume) == (@places.get(volume) is some(:unsure(_)))
 
+  _ = @failed_scans.swap_remove(volume)
   earlier = @trip_pauses.swap_remove(volume)
   match (@places.get(volume), end) {
     (some(:on_order(_)), :done) => @places[volume] = :here(now)
@@ -722,6 +737,7 @@ pub fn Room.end_page(edit self, index: Size, end: PageEnd, now: MonotonicTime) {
   @places[page.volume] = :here(now)
   @scanners[index].session = Session { ..session, blurs: 0 }
   if end is not :failed { @scanners[index].recover(page, now) }
+  if end is :sharp | :unscannable { _ = @failed_scans.swap_remove(page.volume) }
   match end {
     :sharp => {
       @demand.record_scan(page)
@@ -734,6 +750,7 @@ pub fn Room.end_page(edit self, index: Size, end: PageEnd, now: MonotonicTime) {
     :unscannable => @demand.give_up(:unscannable, each => each == page)
     :failed => {
       @scanners[index].failures.get_or_insert(page, Failures {}).count += 1
+      @failed_scans.increment(page.volume)
       if @is_to_blame(page, index) { @demand.give_up(:kept_failing, each => each == page) }
       @scanners[index].set_back(page, @demand.wants(), now, @retry_delay)
     }

@@ -768,6 +768,28 @@ test "a page or a trip that always fails doesn't keep the only place from others
   })
 }
 
+test "an urgent request doesn't wait for the routine session that has the only place"
+    with scenarios {
+  with_library(() => {
+    ask("ann", "Acts, pp. 3-9\nCodes, p. 1")
+    process = start_with_shelf(1)
+    wait_for_scans(1)
+    ask("bo", "urgent\nBills, pp. 1-2")
+    finish(process)
+    expect scans() == "a3 a4 a5 a6 a7 b1 b2 a8 a9 c1" and most_out() == 2
+    expect calls().ends_with("return a, fetch c, c1, return c")
+  })
+}
+
+test "urgent work by itself keeps to the limit" with scenarios {
+  with_library(() => {
+    ask("ann", "Codes, p. 1")
+    ask("bo", "urgent\nActs, p. 1\nBills, p. 1")
+    finish(start_with_shelf(1))
+    expect scans() == "a1 b1 c1" and most_out() == 1
+  })
+}
+
 test "a volume keeps its place across a restart, and a wait makes a gap only at a request's time"
     with scenarios {
   with_library(() => {

@@ -347,19 +347,24 @@ fn Room.next_trip(
 ) -> (Trip, Bool)? {
   limit = @shelf_for(wants)
   has_room = limit?.admits() else true
+  has_urgent_room = limit?.admits_urgent() else true
   to_order = wants.filter(want => {
-    volume = want.page.volume
-    if @places.has(volume) { @can_retry(volume, now, waits_out_pauses) } else { has_room }
+    if @places.has(want.page.volume) { return @can_retry(want.page.volume, now, waits_out_pauses) }
+    if want.priority is :urgent { has_urgent_room } else { has_room }
   })
 
-  if demand.most_pressing(to_order) is some(want) {
-    return (Trip { errand: :fetch, volume: want.page.volume }, want.priority is :urgent)
+  // A return that makes room for an urgent volume is urgent too, so it goes before other fetches.
+  lead = demand.most_pressing(to_order)
+  if limit is some(full) and lead?.priority != :urgent {
+    is_urgent = full.is_short_for(full.waiting_urgently)
+    if (is_urgent or (lead is none and full.is_short_for(full.waiting)))
+        and @first_to_go(full.spares(), now, waits_out_pauses) is some(volume) {
+      return (Trip { errand: :send_back, volume }, is_urgent)
+    }
   }
 
-  if limit is some(full) and full.is_short() {
-    if @first_to_go(full.spares(), now, waits_out_pauses) is some(volume) {
-      return (Trip { errand: :send_back, volume }, false)
-    }
+  if lead is some(want) {
+    return (Trip { errand: :fetch, volume: want.page.volume }, want.priority is :urgent)
   }
 
   needed = demand.volumes_of(wants)
@@ -377,9 +382,11 @@ fn Room.next_trip(
 fn Room.shelf_for(self, wants: [Want]) -> Shelf? {
   size = try @shelf_size
   needed = demand.volumes_of(wants)
+  urgent = demand.volumes_of(wants.filter(want => want.priority is :urgent))
   holders = @places.map((volume, place) => {
     role: Role = match place {
       :going_back(_) => :going_back
+      _ if urgent.has(volume) => :needed_urgently
       _ if needed.has(volume) => :needed
       else => :spare
     }
@@ -387,13 +394,15 @@ fn Room.shelf_for(self, wants: [Want]) -> Shelf? {
     Holder { volume, role, is_stuck: @is_stuck(volume, role) }
   })
 
-  Shelf { size, holders, waiting: needed.count(volume => not @places.has(volume)) }
+  waiting = needed.count(volume => not @places.has(volume))
+  waiting_urgently = urgent.count(volume => not @places.has(volume))
+  Shelf { size, holders, waiting, waiting_urgently }
 }
 
 // A scanner that hasn't failed on the volume may yet scan it, however often the others have.
 fn Room.is_stuck(self, volume: Str, role: Role) -> Bool {
   if @trip_pauses.get(volume) is some(pause) { return pause.failures >= failures_for_stuck }
-  role is :needed
+  role is :needed | :needed_urgently
     and @failed_scans.get(volume) is some(count)
     and count >= failures_for_stuck
     and @scanners.all(scanner => scanner.setbacks.has(volume))

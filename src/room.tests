@@ -1011,3 +1011,68 @@ test "a stuck volume doesn't lift the limit while another place is doing work" {
   for _ in 0..5 { bench.fail_on("a1") }
   expect bench.start_trips() == ""
 }
+
+test "an urgent volume doesn't wait for a place that routine or due work holds" {
+  var bench = Bench.new(shelf_size: 1)
+  bench.ask_by(each(12, 99), "ann", "a1 a2 a3 d1")
+  bench.fetch_all()
+  expect bench.start_page() == "a1"
+  bench.ask("bo", "b1 c1", is_urgent: true)
+  for volume in ["b", "c"] {
+    expect bench.start_trips() == "fetch {volume}"
+    bench.end_trip(volume)
+    bench.end_page()
+    expect bench.start_page() == "{volume}1"
+    bench.end_page()
+    expect bench.start_page() is "a2" | "a3" and bench.start_trips() == "send_back {volume}"
+    bench.end_trip(volume)
+  }
+
+  expect bench.start_trips() == ""
+}
+
+test "an urgent volume waits for urgent work, until only routine work holds the place" {
+  var bench = Bench.new(shelf_size: 1)
+  bench.ask("ann", "a1 a2")
+  bench.ask("bo", "a1 b1", is_urgent: true)
+  expect bench.start_trips() == "fetch a"
+  bench.end_trip("a")
+  expect bench.start_page() == "a1" and bench.start_trips() == ""
+  bench.end_page()
+  expect bench.start_trips() == "fetch b"
+}
+
+test "urgent volumes wait for returns only if those can make room for them" {
+  var bench = idle_shelf()
+  (routine, urgent, trips) = each(
+    ("a2 b2", "d1", "send_back c"),
+    ("a2 b2", "d1 e1", "fetch d, fetch e"),
+    ("a2", "d1 e1", "send_back b, send_back c"),
+    ("a2", "d1 e1 f1", "fetch d, send_back b, send_back c"),
+  )
+  bench.ask("bo", routine)
+  bench.ask("cy", urgent, is_urgent: true)
+  expect bench.start_trips() == trips
+}
+
+test "a return that makes room for an urgent volume doesn't wait behind routine trips" {
+  var bench = Bench.new(shelf_size: 10)
+  bench.ask("ann", "x1 y1")
+  bench.fetch_all()
+  expect bench.scan_all() == "x1 y1"
+  bench.ask("bo", "a1 b1 c1 d1 e1 f1 g1 h1 i1")
+  expect bench.start_trips().count("fetch") == 8
+  bench.ask("cy", "j1", is_urgent: true)
+  expect bench.start_trips() == "send_back x"
+  bench.end_trip("x")
+  expect bench.start_trips() == "fetch j"
+}
+
+test "an urgent volume doesn't wait for routine work that went past a stuck urgent one" {
+  var bench = jammed_shelf()
+  bench.ask("cy", "a1", is_urgent: true)
+  bench.fail_on("a1")
+  expect bench.start_trips() == "fetch b"
+  bench.ask("di", "c1 d1", is_urgent: true)
+  expect bench.start_trips() == "fetch c"
+}

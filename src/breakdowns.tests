@@ -31,6 +31,8 @@ table Condition | is_broken: Bool | failure_time: Duration {
 
 type Conditions = List<Condition> where 1 <= it.size <= 4
 
+type Places = Int where 1 <= it <= 3
+
 type Outage = Int where 0 <= it <= 12
 
 // Every scanner fails on the awkward volumes and pages, and a broken one fails on everything. The
@@ -69,10 +71,11 @@ fn Breakdown.run(
   self,
   is_busy: Bool,
   blurry: Position? = none,
+  places: Places? = none,
   is_over: fn(Room, MonotonicTime) -> Bool,
 ) -> Room {
   var now = Clock.monotonic()
-  var room = Room.new(@scanners.size, 10m, 1m, 4h, Set(), [], now), backlog = 0, begun = 0
+  var room = Room.new(@scanners.size, 10m, 1m, 4h, Set(), [], now, places), backlog = 0, begun = 0
   var scans = List<UnderWay?>.filled(@scanners.size, none)
   for turn, each in @cited {
     name = helpers.name_of(each.page())
@@ -113,8 +116,15 @@ fn Breakdown.run(
 }
 
 // Returns the pages of `owed` that are never scanned.
-fn Breakdown.unscanned(self, owed: [Page], is_busy: Bool, blurry: Position? = none) -> List<Page> {
-  room = @run(is_busy, blurry, (so_far, _) => owed.all(page => so_far.demand.scanned.has(page)))
+fn Breakdown.unscanned(
+  self,
+  owed: [Page],
+  is_busy: Bool,
+  blurry: Position? = none,
+  places: Places? = none,
+) -> List<Page> {
+  room =
+    @run(is_busy, blurry, places, (so_far, _) => owed.all(page => so_far.demand.scanned.has(page)))
   owed.filter(page => not room.demand.scanned.has(page))
 }
 
@@ -128,6 +138,36 @@ test "an urgent page that can be scanned doesn't wait for the routine work to ru
 ) {
   owed = breakdown.scannable().filter(each => each.is_urgent).map(each => each.page())
   expect breakdown.unscanned(owed, is_busy: true) == []
+}
+
+test "on a small shelf, every page that can be scanned still is" (
+  breakdown: Breakdown,
+  places: Places,
+) {
+  owed = breakdown.scannable().map(each => each.page())
+  expect breakdown.unscanned(owed, is_busy: false, places: places) == []
+}
+
+test "on a small shelf, an urgent page still doesn't wait for the routine work to run out" (
+  breakdown: Breakdown,
+  places: Places,
+) {
+  owed = breakdown.scannable().filter(each => each.is_urgent).map(each => each.page())
+  expect breakdown.unscanned(owed, is_busy: true, places: places) == []
+}
+
+test "broken scanners don't lift the limit while one scanner can do the work" (
+  generated: Breakdown,
+  places: Places,
+  sound: Position,
+) {
+  cited = generated.cited.map(each => Cited { ..each, is_urgent: false, is_awkward: false })
+  var breakdown = Breakdown { ..generated, awkward: [], outage: 0, cited }
+  breakdown.scanners[sound % breakdown.scanners.size] = :sound
+  _ = breakdown.run(is_busy: false, places: places, (room, _) => {
+    expect room.places.size <= places
+    room.demand.wants().is_empty()
+  })
 }
 
 test "a due page that can be scanned doesn't wait for the routine work to run out" (
@@ -263,7 +303,8 @@ type BatchSize = Int where 1 <= it <= 12
 type Need = urgent | due | routine | idle
 type Batches = List<Batch> where it.size <= 4
 
-test "every trip that can succeed is made, whichever others keep failing" (batches: Batches) {
+// Returns the volumes whose trips could succeed, and never do.
+fn unmade_trips(batches: Batches, shelf_size: BatchSize?) -> List<Text> {
   var services = Map<Text, Service>(), left_out = List<Text>(), requests = List<(Text, Need)>()
   for batch in batches {
     for _ in 0..batch.size {
@@ -274,7 +315,7 @@ test "every trip that can succeed is made, whichever others keep failing" (batch
   }
 
   var now = Clock.monotonic()
-  var room = Room.new(1, 10m, 1m, 4h, Set(), left_out, now)
+  var room = Room.new(1, 10m, 1m, 4h, Set(), left_out, now, shelf_size)
   for turn, (volume, need) in requests {
     items = [Item { citation: volume, source: :page(Page { volume, position: 1 }) }]
     needed_by = if need is :due { at_hour(1 + turn % 3) } else { none }
@@ -297,8 +338,22 @@ test "every trip that can succeed is made, whichever others keep failing" (batch
       room.end_trip(volume, if is_done { :done } else { :failed }, now)
       _ = ends_at.swap_remove(volume)
       if is_done { _ = owed.swap_remove(volume) }
+
+      // Nothing is scanned here, so this is how a volume comes to give up its place.
+      if is_done and shelf_size is not none { room.close(id_of(volume)) }
     }
   }
 
-  expect owed.keys() == []
+  owed.keys()
+}
+
+test "every trip that can succeed is made, whichever others keep failing" (batches: Batches) {
+  expect unmade_trips(batches, none) == []
+}
+
+test "trips that keep failing can't keep the shelf from those that can succeed" (
+  batches: Batches,
+  shelf_size: BatchSize,
+) {
+  expect unmade_trips(batches, shelf_size) == []
 }

@@ -993,14 +993,22 @@ fn halt(process: HostProcess, how: Halt) {
 }
 
 // Plays the actions, and then lets a last run finish the work.
-fn play_day(actions: Actions, scanners: Small, damage: Damage, ends_early: Bool) -> Diary {
+fn play_day(
+  actions: Actions,
+  scanners: Small,
+  damage: Damage,
+  ends_early: Bool,
+  shelf: Small? = none,
+) -> Diary {
   var diary = Diary { damage }, troubled = Set<Text>()
   for (call, code) in damage.answers() {
     _ = troubled.add(call)
     Library.answer(call, List.filled(999, code))
   }
 
-  always_on = "{command} --scanners {scanners} --keep 20s --lead {days.lead}"
+  limit = shelf.map(size => "--shelf {size}") else ""
+  each_run = "{command} --scanners {scanners} --lead {days.lead} {limit}"
+  always_on = "{each_run} --keep 20s"
   diary.starts.push(Clock.now())
   var process = start_command(always_on)
   wait(1s)
@@ -1038,7 +1046,7 @@ fn play_day(actions: Actions, scanners: Small, damage: Damage, ends_early: Bool)
 
   stop(process)
   diary.starts.push(Clock.now())
-  finish(start_command("{command} --scanners {scanners} --keep 1m --lead {days.lead} --until-idle"))
+  finish(start_command("{each_run} --keep 1m --until-idle"))
   diary
 }
 
@@ -1060,19 +1068,39 @@ fn check_extract(slot: Slot, diary: Diary) {
   }
 }
 
+fn check_day(diary: Diary) {
+  for spell in diary.spells { check_extract(spell.slot, diary) }
+  expect diary.complaints(Library.events()) == []
+
+  cited = Set.of(diary.spells.flat_map(spell => spell.wish.pages()))
+  good = Library.good_scans()
+  expect cited.has_all(Set.of(Library.scans())) and Set.of(good).size == good.size
+}
+
 test "however requests come and go, each gets its pages in its turn, and none is scanned twice" (
   actions: Actions,
   scanners: Small,
   damage: Damage,
   ends_early: Bool,
 ) with scenarios {
-  with_library(() => {
-    diary = play_day(actions, scanners, damage, ends_early)
-    for spell in diary.spells { check_extract(spell.slot, diary) }
-    expect diary.complaints(Library.events()) == []
+  with_library(() => check_day(play_day(actions, scanners, damage, ends_early)))
+}
 
-    cited = Set.of(diary.spells.flat_map(spell => spell.wish.pages()))
-    good = Library.good_scans()
-    expect cited.has_all(Set.of(Library.scans())) and Set.of(good).size == good.size
+type Places = Int where 1 <= it <= 2
+
+test "a day with a small shelf gives the same extracts, and only urgency or jams go over it" (
+  actions: Actions,
+  scanners: Small,
+  damage: Damage,
+  ends_early: Bool,
+  places: Places,
+) with scenarios {
+  with_library(() => {
+    diary = play_day(actions, scanners, damage, ends_early, places)
+    check_day(diary)
+    jams = Library.events().count(event => event.scanner is not none and event.code == 1)
+    if jams < 3 and not diary.spells.any(spell => spell.wish.is_urgent) {
+      expect most_out() <= places
+    }
   })
 }

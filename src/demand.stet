@@ -40,7 +40,14 @@ pub fn Request.volumes(self) -> Set<Text> {
 // A page that a request is waiting for. It doesn't say who asked, since no plan depends on that.
 pub data Want { page: Page, priority: Priority, received: Moment }
 
-pub fn volumes_of(wants: [Want]) -> Set<Text> { Set.of(wants.map(want => want.page.volume)) }
+pub fn volumes_of(wants: [Want]) -> Set<Text> {
+  claim every want in wants { result.has(want.page.volume) }
+  claim every volume in result {
+    any want in wants { want.page.volume == volume }
+  }
+
+  Set.of(wants.map(want => want.page.volume))
+}
 
 // Requests go by their priority, and then older ones come first.
 pub fn most_pressing(wants: [Want]) -> Want? {
@@ -81,6 +88,14 @@ pub spec fn Demand.waits_at(self, priority: Priority, page: Page) -> Bool {
 
 pub spec fn Demand.waits_urgently_for(self, page: Page) -> Bool { @waits_at(:urgent, page) }
 
+pub spec fn Demand.needs(self, volume: Text) -> Bool {
+  any page: Page { page.volume == volume and @waits_for(page) }
+}
+
+pub spec fn Demand.needs_urgently(self, volume: Text) -> Bool {
+  any page: Page { page.volume == volume and @waits_urgently_for(page) }
+}
+
 spec fn Demand.is_settled(self, item: Item) -> Bool {
   match item.source {
     :page(page) => @scanned.has(page)
@@ -120,22 +135,25 @@ spec fn has_want(wants: [Want], priority: Priority, page: Page) -> Bool {
   any want in wants { want.page == page and want.priority == priority }
 }
 
-pub fn Demand.wants(self) -> List<Want> {
-  claim every want in result {
+// These are just the pages that are waited for, each at every priority that it's waited for at.
+pub spec fn Demand.is_listed_in(self, wants: [Want]) -> Bool {
+  (every want in wants {
     @waits_for(want.page) and @waits_at(want.priority, want.page)
-  }
-
-  claim every page: Page {
-    if @waits_for(page) {
-      any want in result { want.page == page }
+  })
+    and (every page: Page {
+      if @waits_for(page) {
+        any want in wants { want.page == page }
+      }
+    })
+    and every page: Page {
+      every priority: Priority {
+        if @waits_at(priority, page) { has_want(wants, priority, page) }
+      }
     }
-  }
+}
 
-  claim every page: Page {
-    every priority: Priority {
-      if @waits_at(priority, page) { has_want(result, priority, page) }
-    }
-  }
+pub fn Demand.wants(self) -> List<Want> {
+  claim @is_listed_in(result)
 
   var wants = List<Want>()
   for _, request in @requests {

@@ -155,6 +155,71 @@ spec fn Room.is_as_pressing(self, trip: Trip, priority: Priority) -> Bool {
   }
 }
 
+spec fn Room.is_full(self) -> Bool { @shelf_size is some(size) and @places.size >= size }
+
+// Three of its trips have failed in a row, or it's needed and three of its scans have failed, and
+// every scanner has failed on it.
+spec fn Room.keeps_failing(self, volume: Text) -> Bool {
+  if @trip_pauses.get(volume) is some(pause) { return pause.failures >= 3 }
+  @places.get(volume) is not some(:going_back(_))
+    and @demand.needs(volume)
+    and @failed_scans.get(volume) is some(count)
+    and count >= 3
+    and every scanner in @scanners { scanner.setbacks.has(volume) }
+}
+
+// A place is free, or all of them are taken by work that keeps failing.
+spec fn Room.has_room(self) -> Bool {
+  not @is_full() or every volume, _ in @places { @keeps_failing(volume) }
+}
+
+// Only routine or due work keeps the volume in its place.
+spec fn Room.is_held_for_less_urgent(self, volume: Text) -> Bool {
+  @places.get(volume) is not some(:going_back(_))
+    and @demand.needs(volume)
+    and not @demand.needs_urgently(volume)
+}
+
+spec fn Room.holds_less_urgent_work(self) -> Bool {
+  any volume, _ in @places { @is_held_for_less_urgent(volume) }
+}
+
+spec fn Room.is_early(self, volume: Text, now: MonotonicTime) -> Bool {
+  @places.get(volume) is some(:here(last_used)) and now - last_used < @idle_limit
+}
+
+// Of the volumes in the room that nobody needs and that are on no scanner.
+spec fn Room.is_longest_unused(self, volume: Text) -> Bool {
+  @places.get(volume) is some(:here(last_used)) and every other, place in @places {
+    if place is :here(used) and not @demand.needs(other) and not @is_on_scanner(other) {
+      last_used <= used
+    }
+  }
+}
+
+spec fn Room.has_urgent_room(self) -> Bool {
+  not @is_full()
+    or every volume, _ in @places { @is_held_for_less_urgent(volume) or @keeps_failing(volume) }
+}
+
+spec fn Room.has_waiting(self) -> Bool {
+  any page: Page { @demand.waits_for(page) and not @places.has(page.volume) }
+}
+
+spec fn Room.has_urgent_waiting(self) -> Bool {
+  any page: Page {
+    @demand.waits_urgently_for(page) and not @places.has(page.volume)
+  }
+}
+
+spec fn Room.describes(self, holder: Holder) -> Bool {
+  @places.get(holder.volume) is some(place)
+    and holder.is_stuck == @keeps_failing(holder.volume)
+    and (holder.role is :needed) == @is_held_for_less_urgent(holder.volume)
+    and (holder.role is :spare)
+      == (place is not :going_back(_) and not @demand.needs(holder.volume))
+}
+
 // The scanner is redoing a blurred page, and has itself failed on this one.
 spec fn Scanner.may_put_off(self, page: Page) -> Bool {
   @session is some(session) and session.blurs != 0 and @failures.has(page)
@@ -189,6 +254,7 @@ pub fn Room.new(
   // What an earlier run scanned or left out is known to this one.
   claim identical(result.demand.scanned, old scanned)
   claim every volume in left_out { result.places.get(volume) == :unsure(now) }
+  claim result.shelf_size == shelf_size
   claim every scanner in result.scanners { scanner.session is none and scanner.failures.is_empty() }
 
   places = Map.of(left_out, volume => (volume, Place.unsure(now)))
@@ -301,26 +367,41 @@ pub fn Room.start_trip(edit self, now: MonotonicTime) -> Trip? {
       }
   }
 
-  // While a volume in the stacks is wanted urgently, one like it is ordered, unless 16 trips are
-  // under way. Other trips stop at 8, so they can't take up all 16.
-  spec trips = (old @places).count((_, place) => place is :on_order(_) | :going_back(_))
-  claim every page: Page {
-    if @demand.waits_urgently_for(page) and not (old @places).has(page.volume) and trips < 16 {
-      result is some(trip) and @is_urgent(trip)
-    }
+  // A volume goes over the limit only past work that keeps failing, or if it's urgent and less
+  // urgent work has a place.
+  claim if result is some(trip) and not (old @places).has(trip.volume) {
+    (old self).has_room() or (@is_urgent(trip) and (old self).holds_less_urgent_work())
   }
 
-  claim if result is some(trip) { trips < 8 or @is_urgent(trip) }
+  // A volume goes back early only while the shelf is full and another is waiting for a place.
+  claim if result is some(trip) and (old self).is_early(trip.volume, now) {
+    (old self).is_full() and (old self).has_waiting() and (old self).is_longest_unused(trip.volume)
+  }
+
+  // While a volume in the stacks is wanted urgently, one like it is ordered, unless 16 trips are
+  // under way. A shelf that's full of less urgent or failing work doesn't stop that.
+  spec trips = (old @places).count((_, place) => place is :on_order(_) | :going_back(_))
+  claim if (old self).has_urgent_waiting() and (old self).has_urgent_room() and trips < 16 {
+    result is some(trip) and @is_urgent(trip)
+  }
+
+  // Other trips stop at 8, so they can't take up all 16, unless they make room for an urgent one.
+  claim if result is some(trip) and trips >= 8 and not @is_urgent(trip) {
+    trip.errand is :send_back and (old self).is_full() and (old self).has_urgent_waiting()
+  }
 
   // A volume is fetched only for a request that's waiting for it, and not ahead of a more pressing
-  // one in the stacks.
+  // one in the stacks that there's room for.
   claim if result is some(trip) and trip.errand is :fetch {
     any page: Page { page.volume == trip.volume and @demand.waits_for(page) }
   }
 
   claim every page: Page {
     every priority: Priority {
-      if @demand.waits_at(priority, page) and not (old @places).has(page.volume) and trips < 8 {
+      if @demand.waits_at(priority, page)
+          and not (old @places).has(page.volume)
+          and trips < 8
+          and (old self).has_room() {
         result is some(trip) and @is_as_pressing(trip, priority)
       }
     }
@@ -345,6 +426,40 @@ fn Room.next_trip(
   now: MonotonicTime,
   waits_out_pauses: Bool,
 ) -> (Trip, Bool)? {
+  proved require @demand.is_listed_in(wants)
+  claim if result is some((trip, _)) {
+    match trip.errand {
+      :fetch => @demand.needs(trip.volume) and @places.get(trip.volume) is none | some(:unsure(_))
+      :send_back => @places.has(trip.volume)
+        and not @demand.needs(trip.volume)
+        and not @is_on_scanner(trip.volume)
+    }
+  }
+
+  claim if result is some((trip, _)) and not @places.has(trip.volume) {
+    @has_room() or (@is_urgent(trip) and @holds_less_urgent_work())
+  }
+
+  claim if result is some((trip, _)) and @is_early(trip.volume, now) {
+    @is_full() and @has_waiting() and @is_longest_unused(trip.volume)
+  }
+
+  claim if @has_urgent_waiting() and @has_urgent_room() {
+    result is some((trip, true)) and @is_urgent(trip)
+  }
+
+  claim if result is some((trip, true)) and not @is_urgent(trip) {
+    trip.errand is :send_back and @is_full() and @has_urgent_waiting()
+  }
+
+  claim every page: Page {
+    every priority: Priority {
+      if @demand.waits_at(priority, page) and not @places.has(page.volume) and @has_room() {
+        result is some((trip, _)) and @is_as_pressing(trip, priority)
+      }
+    }
+  }
+
   limit = @shelf_for(wants)
   has_room = limit?.admits() else true
   has_urgent_room = limit?.admits_urgent() else true
@@ -380,9 +495,34 @@ fn Room.next_trip(
 
 // Returns none if there's no limit.
 fn Room.shelf_for(self, wants: [Want]) -> Shelf? {
+  proved require @demand.is_listed_in(wants)
+  claim (result is none) == (@shelf_size is none)
+  claim if result is some(limit) { limit.admits() == @has_room() }
+  claim if result is some(limit) and limit.admits_urgent() {
+    @has_room() or @holds_less_urgent_work()
+  }
+
+  claim if result is some(limit) and @has_urgent_waiting() and @has_urgent_room() {
+    limit.admits_urgent()
+  }
+
+  claim if result is some(limit) and limit.waiting > 0 { @has_waiting() }
+  claim if result is some(limit) and limit.waiting_urgently > 0 { @has_urgent_waiting() }
+  claim if result is some(limit) {
+    every volume in limit.spares() { @places.has(volume) and not @demand.needs(volume) }
+  }
+
+  claim if result is some(limit) {
+    every volume, place in @places {
+      if place is :here(_) and not @demand.needs(volume) { limit.spares().has(volume) }
+    }
+  }
+
   size = try @shelf_size
   needed = demand.volumes_of(wants)
   urgent = demand.volumes_of(wants.filter(want => want.priority is :urgent))
+  prove every volume: Text { needed.has(volume) == @demand.needs(volume) }
+  prove every volume: Text { urgent.has(volume) == @demand.needs_urgently(volume) }
   holders = @places.map((volume, place) => {
     role: Role = match place {
       :going_back(_) => :going_back
@@ -394,8 +534,31 @@ fn Room.shelf_for(self, wants: [Want]) -> Shelf? {
     Holder { volume, role, is_stuck: @is_stuck(volume, role) }
   })
 
+  prove every holder in holders { @describes(holder) }
+  prove every volume, _ in @places {
+    any holder in holders { holder.volume == volume }
+  }
+
   waiting = needed.count(volume => not @places.has(volume))
   waiting_urgently = urgent.count(volume => not @places.has(volume))
+  prove if @has_urgent_waiting() { waiting_urgently > 0 }
+  prove if @is_full() and @has_urgent_room() {
+    holders.count(holder => not holder.can_leave()) == holders.size
+  }
+
+  prove if @is_full() and @has_urgent_room() {
+    every holder in holders { holder.role is :needed or holder.is_stuck }
+  }
+
+  prove every volume in needed { @demand.needs(volume) }
+  prove if waiting > 0 {
+    any volume in needed { not @places.has(volume) }
+  }
+
+  prove if waiting_urgently > 0 {
+    any volume in urgent { not @places.has(volume) }
+  }
+
   Shelf { size, holders, waiting, waiting_urgently }
 }
 
@@ -411,6 +574,13 @@ fn Room.is_stuck(self, volume: Str, role: Role) -> Bool {
 // Chooses the volume that makes room. One that may be anywhere is about to go back in any case, so
 // it's ahead of the one that has been unused longest.
 fn Room.first_to_go(self, spares: [Text], now: MonotonicTime, waits_out_pauses: Bool) -> Text? {
+  claim if result is some(volume) { spares.has(volume) and not @is_on_scanner(volume) }
+  claim if result is some(volume) and @places.get(volume) is some(:here(last_used)) {
+    every other in spares {
+      if @places.get(other) is some(:here(used)) and not @is_on_scanner(other) { last_used <= used }
+    }
+  }
+
   if spares.first_where(volume => @can_retry(volume, now, waits_out_pauses)) is some(volume) {
     return volume
   }

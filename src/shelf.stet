@@ -12,7 +12,7 @@ pub type Role = needed_urgently | needed | spare | going_back
 pub data Holder { volume: Text, role: Role, is_stuck: Bool }
 
 fn Holder.is_leaving(self) -> Bool { @role is :going_back and not @is_stuck }
-fn Holder.can_leave(self) -> Bool { @role is :spare | :going_back and not @is_stuck }
+pub fn Holder.can_leave(self) -> Bool { @role is :spare | :going_back and not @is_stuck }
 
 // How the places are taken at one moment, and how many wanted volumes have none.
 pub data Shelf { size: ShelfSize, holders: List<Holder>, waiting: Size, waiting_urgently: Size }
@@ -23,6 +23,15 @@ pub fn Shelf.admits(self) -> Bool { @has_room_beside(@holders) }
 // An urgent one may also be ordered if just routine or due work is in its way, unless returns can
 // make room for it.
 pub fn Shelf.admits_urgent(self) -> Bool {
+  claim if result {
+    @admits() or any holder in @holders { holder.role is :needed }
+  }
+
+  claim if @waiting_urgently > 0
+      and (every holder in @holders { holder.role is :needed or holder.is_stuck }) {
+    result
+  }
+
   if @admits() { return true }
   @has_room_beside(@holders.filter(holder => holder.role is not :needed))
     and @holders.count(holder => not holder.can_leave()) + @waiting_urgently > @size
@@ -38,5 +47,13 @@ pub fn Shelf.is_short_for(self, waiting: Size) -> Bool {
 }
 
 pub fn Shelf.spares(self) -> List<Text> {
+  claim every volume in result {
+    any holder in @holders { holder.volume == volume and holder.role is :spare }
+  }
+
+  claim every holder in @holders {
+    if holder.role is :spare { result.has(holder.volume) }
+  }
+
   @holders.filter(holder => holder.role is :spare).map(holder => holder.volume)
 }

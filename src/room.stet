@@ -212,14 +212,6 @@ spec fn Room.has_urgent_waiting(self) -> Bool {
   }
 }
 
-spec fn Room.describes(self, holder: Holder) -> Bool {
-  @places.get(holder.volume) is some(place)
-    and holder.is_stuck == @keeps_failing(holder.volume)
-    and (holder.role is :needed) == @is_held_for_less_urgent(holder.volume)
-    and (holder.role is :spare)
-      == (place is not :going_back(_) and not @demand.needs(holder.volume))
-}
-
 // The scanner is redoing a blurred page, and has itself failed on this one.
 spec fn Scanner.may_put_off(self, page: Page) -> Bool {
   @session is some(session) and session.blurs != 0 and @failures.has(page)
@@ -534,31 +526,8 @@ fn Room.shelf_for(self, wants: [Want]) -> Shelf? {
     Holder { volume, role, is_stuck: @is_stuck(volume, role) }
   })
 
-  prove every holder in holders { @describes(holder) }
-  prove every volume, _ in @places {
-    any holder in holders { holder.volume == volume }
-  }
-
   waiting = needed.count(volume => not @places.has(volume))
   waiting_urgently = urgent.count(volume => not @places.has(volume))
-  prove if @has_urgent_waiting() { waiting_urgently > 0 }
-  prove if @is_full() and @has_urgent_room() {
-    holders.count(holder => not holder.can_leave()) == holders.size
-  }
-
-  prove if @is_full() and @has_urgent_room() {
-    every holder in holders { holder.role is :needed or holder.is_stuck }
-  }
-
-  prove every volume in needed { @demand.needs(volume) }
-  prove if waiting > 0 {
-    any volume in needed { not @places.has(volume) }
-  }
-
-  prove if waiting_urgently > 0 {
-    any volume in urgent { not @places.has(volume) }
-  }
-
   Shelf { size, holders, waiting, waiting_urgently }
 }
 

@@ -12,7 +12,7 @@ pub type Role = needed_urgently | needed | spare | going_back
 pub data Holder { volume: Text, role: Role, is_stuck: Bool }
 
 fn Holder.is_leaving(self) -> Bool { @role is :going_back and not @is_stuck }
-pub fn Holder.can_leave(self) -> Bool { @role is :spare | :going_back and not @is_stuck }
+fn Holder.can_leave(self) -> Bool { @role is :spare | :going_back and not @is_stuck }
 
 // How the places are taken at one moment, and how many wanted volumes have none.
 pub data Shelf { size: ShelfSize, holders: List<Holder>, waiting: Size, waiting_urgently: Size }

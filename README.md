@@ -71,6 +71,20 @@ program shouldn't put the time of the scan in them.
 Both programs have to wait for every process that they start. Any that's left behind is killed, and
 a scan that leaves one is a failure, since its image may be cut short.
 
+### Limiting the volumes that are out
+`--shelf N` gives the room N places. Without it, there's no limit. A volume takes a place from when
+it's ordered until the stacks say that it's back, or that they can't supply it, even across a
+restart. While all N are taken, other volumes wait in the stacks, and are then fetched in the usual
+order. To make room for them, volumes that nobody needs go back without waiting for `--keep`,
+longest unused first. Waiting makes no gap, unless the request's time comes.
+
+A volume that's needed never goes back, so **the worker goes over the limit in two cases:**
+- **An urgent request doesn't wait for places that routine or due work holds.** It does wait for
+  other urgent work, and for returns that will make room for it.
+- **Work that keeps failing doesn't close the room.** When every volume that's out is stuck, one
+  more is fetched. A volume is stuck after three failed trips in a row, or after three failed scans
+  with no page done in between, once every scanner has failed on it.
+
 ### After an outage
 A scanner that keeps failing on a volume stays away from it for longer and longer, which leaves time
 for other work. But when every scanner is staying away from a wanted volume, one with nothing else
@@ -150,10 +164,20 @@ That the planner is told the time before each scan, trip and round of deliveries
 
 **Proved,** of volumes:
 - While a volume in the stacks is wanted urgently and fewer than 16 trips are under way, the next
-  trip fetches an urgent volume. No other trip starts once 8 are under way. When a volume is fetched
+  trip fetches an urgent volume. That's so if the shelf has a free place or no limit, or if every
+  volume that's out is stuck or is needed only for routine or due work. When a volume is fetched
   after a failed trip, or after an earlier run left it out, is only tested.
-- While fewer than 8 are under way, a wanted volume in the stacks is never passed over for a return,
-  or for a volume that's less pressing by urgency or by time. Only a wanted volume is fetched.
+- No other trip starts once 8 are under way, except a return while an urgent volume waits for a
+  place.
+- While fewer than 8 are under way, and the shelf isn't full or has only stuck volumes, a wanted
+  volume in the stacks is never passed over for a return, or for a volume that's less pressing by
+  urgency or by time. Only a wanted volume is fetched.
+- A volume is ordered beyond the limit only if every volume that's out is stuck, or if it's urgent
+  and routine or due work holds a place. How far urgent volumes go beyond it, and counting the
+  failures that make a volume stuck, are only tested.
+- A volume in the room goes back before `--keep` only while the shelf is full and a wanted volume
+  has no place, and none that could go has been unused for longer. That enough go, and no more, is
+  only tested. Choosing a trip, or finding none to make, never makes a gap.
 - A volume is planned on one scanner at a time, and only while it's in the room. It's never sent
   back while it's on a scanner or a request is waiting for a page of it.
 - A volume is marked before it's ordered. The mark is removed, and the planner forgets the volume,
@@ -170,8 +194,10 @@ That the planner is told the time before each scan, trip and round of deliveries
   repeated or unwanted scans. Where a request's time cuts across a restart, a run of blurs or the
   very end of a call, a page may have either of two answers.
 - That scanners, volumes, pages and trips which never stop failing don't stop the other work, even
-  if they're due. Those are generated too, and so are outages after which just one scanner is
-  mended.
+  if they're due or hold every place. Those are generated too, and so are outages after which just
+  one scanner is mended.
+- Which volumes come and go on a small shelf. Generated histories are compared with a plain reading
+  of its rules, and some of the generated days have one.
 - That the counts of failures add up to the rule for gaps. Generated histories are compared with a
   plain reading of it.
 - Crashes and disk faults at single file operations, both during new requests and during an edit and
@@ -184,8 +210,8 @@ gets deliveries. The worker stops if one of those fails.
 - **An office can tell that a page has been scanned before,** though not for whom. The page arrives
   at once. It also arrives if it couldn't be scanned now, as when its volume can't be supplied and
   the pages around it are gaps.
-- **An office can tell that there's other work.** Busy scanners make it late, and the failures and
-  good scans that turn its page into a gap may have been for others.
+- **An office can tell that there's other work.** Busy scanners or a full shelf make it late, and
+  the failures and good scans that turn its page into a gap may have been for others.
 - Anyone who can list the machine's processes sees which volume and page are being scanned, so
   offices shouldn't have logins there.
 - **Offices are trusted.** One can move up the line by changing the time in its `extract.json`. Nor
@@ -194,6 +220,11 @@ gets deliveries. The worker stops if one of those fails.
 - **A time isn't a promise.** Nothing checks that the pages can be scanned by then. The extract is
   completed within about a second, or later if many pages have to be copied for it or for more
   pressing requests.
+- **`--shelf` isn't a hard limit.** Volumes that come for an urgent request stay if routine requests
+  need them too. And in a long outage of all the scanners or of the stacks, each volume gets stuck
+  in turn, so every wanted one may be ordered. Stop the worker to prevent that. See the open
+  questions in NOTES.md.
+- **A due request waits for a place,** even if routine work holds it, and its time may come first.
 - **The store only grows.** Scans are kept until staff delete them from `work/scans`, while the
   worker is stopped.
 - A scanner program that leaves a process running, such as a shared ssh connection, fails every

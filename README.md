@@ -113,11 +113,12 @@ The rule has two limits:
   office can ask for it again under a new name.
 
 ## How sure it is
-The proofs are about single steps: a decision of the planner, a scan, a trip, and taking in or
-delivering a request. That those steps add up to a finished extract is only tested.
+The proofs are about single steps: a scan, a trip to the stacks, taking in or delivering a request,
+and a decision of the *planner*, which chooses each scan and trip. That those steps add up to a
+finished extract is only tested. So is giving the planner its options, such as `--shelf`.
 
 **Proved,** of citations and extracts:
-- A request becomes one item for each cited page, in the order of the citations. Each is the page
+- A request becomes a list with one item for each cited page, in the order cited. Each is the page
   that the catalog gives for that number, or the catalog's own reason for a gap. A catalog is
   accepted only if its runs don't overlap. Reading the text, and spelling a page's label, are only
   tested.
@@ -136,7 +137,7 @@ delivering a request. That those steps add up to a finished extract is only test
 **Proved,** of requests' times, whenever the planner is told the time of day:
 - A request whose time hasn't come keeps all of its items, whoever else's has.
 - One whose time has come waits for nothing. It keeps its scanned pages and its known gaps in their
-  places, and every other page gets the new gap.
+  places, and every other page is said not to have been scanned in time.
 - One that isn't urgent is due exactly when its time is within the lead.
 
 That the planner is told the time before each scan, trip and round of deliveries is only tested.
@@ -151,37 +152,40 @@ That the planner is told the time before each scan, trip and round of deliveries
   Otherwise it's a gap only for a request whose own time has come.
 - Each failure counts once, against its own scanner and page, and only that scanner's sharp scan
   shows that it works. A request for a page that nobody was waiting for finds no failures.
-- A scanner that asks for work gets some if a wanted page is within its reach. It gets an urgent
-  page if one is, unless it's in a session and a free scanner can take that page. A page is out of
+- A scanner that asks for work gets some if a wanted page is within its reach. A page is out of
   reach while its volume is outside the room or on another scanner, and for a time after this
   scanner has itself failed on that volume. How long that lasts is only tested.
-- In the same way, it doesn't start routine work, or work that's due later, in place of a due page.
-  A due session scans only pages that are due at its own time.
-- Those two have one further exception: it may redo a blur before an urgent or a due page that it
-  has itself failed on.
-- With nothing within reach, it makes an early try exactly when the rule above says. Which page it
-  tries, and that its time away is counted from its latest failure, are only tested.
+- Of the pages within its reach, it takes urgent ones first, then due ones by their time, and then
+  routine ones. There are two exceptions. In the middle of a session, it may leave a page to a free
+  scanner. And it may redo a blur before an urgent or a due page that it has itself failed on.
+  That it always finishes that redo isn't proved, and REVIEWS.md has a case where it doesn't.
+- A due session scans only pages that are due at its own time.
+- With nothing within reach, a scanner makes an early try exactly when "After an outage" says. Which
+  page it tries, and that its time away is counted from its latest failure, are only tested.
 
 **Proved,** of volumes:
-- While a volume in the stacks is wanted urgently and fewer than 16 trips are under way, the next
-  trip fetches an urgent volume. That's so if the shelf has a free place or no limit, or if every
-  volume that's out is stuck or is needed only for routine or due work. When a volume is fetched
-  after a failed trip, or after an earlier run left it out, is only tested.
-- No other trip starts once 8 are under way, except a return while an urgent volume waits for a
-  place.
-- While fewer than 8 are under way, and the shelf isn't full or has only stuck volumes, a wanted
-  volume in the stacks is never passed over for a return, or for a volume that's less pressing by
-  urgency or by time. Only a wanted volume is fetched.
+- An urgent volume is fetched ahead of any other trip, while fewer than 16 trips are under way. On a
+  full shelf, that's proved only if every volume that's out is stuck, or is needed just for routine
+  or due work. On any other full shelf, how soon it gets a place is only tested.
+- Once 8 trips are under way, the only ones that start are urgent fetches, and returns while an
+  urgent volume waits for a place.
+- Only a wanted volume is fetched. It's never passed over for a return or a less pressing volume,
+  while fewer than 8 trips are under way and the shelf has room or holds only stuck volumes. That's
+  by urgency and by time. That older requests go first is only tested.
 - A volume is ordered beyond the limit only if every volume that's out is stuck, or if it's urgent
   and routine or due work holds a place. How far urgent volumes go beyond it, and counting the
   failures that make a volume stuck, are only tested.
 - A volume in the room goes back before `--keep` only while the shelf is full and a wanted volume
-  has no place, and none that could go has been unused for longer. That enough go, and no more, is
-  only tested. Choosing a trip, or finding none to make, never makes a gap.
+  has no place, and the longest unused goes first. Recording when a volume was last used is only
+  tested, and so is sending back just enough.
+- Waiting for a place never makes a gap, unless the request's time comes.
 - A volume is planned on one scanner at a time, and only while it's in the room. It's never sent
   back while it's on a scanner or a request is waiting for a page of it.
-- A volume is marked before it's ordered. The mark is removed, and the planner forgets the volume,
-  only when the stacks say that it's back or that they can't supply it.
+- A volume is marked as out, in `work/`, before it's ordered. It loses its mark and its place only
+  when the stacks say that it's back or that they can't supply it.
+
+After a restart or a failed trip, a volume that's marked may be anywhere. It's fetched again if it's
+needed, and otherwise goes back without waiting for `--keep`. When that happens is only tested.
 
 **Only tested,** besides:
 - That scans and marks outlast a power cut and are read at the next start, and that `work/` is
@@ -195,7 +199,7 @@ That the planner is told the time before each scan, trip and round of deliveries
   very end of a call, a page may have either of two answers.
 - That scanners, volumes, pages and trips which never stop failing don't stop the other work, even
   if they're due or hold every place. Those are generated too, and so are outages after which just
-  one scanner is mended.
+  one scanner is mended. The tests miss the case in REVIEWS.md, where the other work does stop.
 - Which volumes come and go on a small shelf. Generated histories are compared with a plain reading
   of its rules, and some of the generated days have one.
 - That the counts of failures add up to the rule for gaps. Generated histories are compared with a

@@ -77,3 +77,98 @@ the words of the shelf's ticket, which has no exceptions.
   `work/` or an office's folder is a link out of the library, it's refused, and the log says so.
 
 I didn't try a full disk, a power cut, a reset clock, or offices that are separate users.
+
+## 2027-01-09, a second review, at 7903c22
+Two more bugs were found. Both break rule 9, and neither needs `--shelf` or a lone scanner. The code
+hasn't changed since the first review. All of this was seen in the built program, with the same
+volumes as above, `--keep 0s --until-idle`, and stacks that always succeed. `2:a1` is scanner 2's
+scan of `a1`. Both bugs begin with these requests, and A's page 2 is a good page:
+
+| Office | Request |
+|-|-|
+| ann | `urgent`, and `A, p. 1` |
+| bo | `A, p. 2` |
+
+### Bug 1: an urgent page that fails quickly keeps working scanners from the rest of its volume
+**Input.** The other options have their defaults, so there are two scanners. A third office, cy,
+asks for `B, p. 1` and `C, p. 1`, and those two pages hang until the time limit.
+
+    #!/bin/sh
+    case $2$3 in
+      a1) exit 1;;
+      b1|c1) exec sleep 400;;
+    esac
+    echo "$2 $3"
+
+**The right answer.** bo gets A's page 2 after a hang or two, and `a1` can then become a gap. Rule 9
+says that work which keeps failing never starves work that can be done. NOTES.md says that once a
+scanner has failed on a page again, the volume's untried pages go first when it comes back, even if
+that page is urgent.
+
+**What it did.** In 30 minutes, it scanned `a1`, `b1` and `c1` seven times each, and never tried
+`a2`. ann's and bo's extracts were still empty and `in_progress` when I stopped it.
+- It's the same with one scanner. With `--retry 1s --scan-timeout 5s`, it scanned `a1` 48 times in
+  four minutes, and never `a2`. If ann's request is routine, that lone scanner does `a2` in 6 s.
+- **One scanner that hangs is enough, without cy.** Let scanner 2 hang on everything, and scanner 1
+  work, but fail on `a1` after 2 s. bo's page was needed in 30 minutes, and the other options had
+  their defaults. Scanner 1 tried `a1` six times and was otherwise idle, and only scanner 2 tried
+  `a2`. bo got "the page wasn't scanned by the time that it was needed". With no time, and
+  `--retry 4s --scan-timeout 30s`, the page came after nine hangs, or after one if ann was routine.
+- **With `--retry 1s`, nothing has to hang.** Without cy, the scanners took turns, as
+  `1:a1 2:a1 1:a1 2:a1 …`. In ten runs, `a2` waited from 3 to 142 s, and over 30 s in seven of them.
+  With one scanner, or if ann was routine, it took 3 s.
+
+### Bug 2: an urgent page that blurs, and then fails on its redo, blocks its volume
+**Input.** The other options have their defaults, and there are no other requests.
+
+    #!/bin/sh
+    if [ $2$3 = a1 ]; then
+      if [ -e blurred ]; then rm blurred; exit 1; fi
+      touch blurred; exit 3
+    fi
+    echo "$2 $3"
+
+**The right answer.** bo gets A's page 2 within a few `--retry`s, and ann then gets "the scanners
+kept failing on this page", by the same two rules as in bug 1. With `--retry 1s`, the run does end
+that way in 6 s if ann's request is routine.
+
+**What it did.** It scanned `a1` 124 times in 30 minutes, and never tried `a2`, though both scanners
+were idle nearly all the time. bo's page was needed by then, so he got "the page wasn't scanned by
+the time that it was needed". ann's extract was still empty. With `--retry 1s` and no time, it
+scanned `a1` over 470 times in four minutes and nothing else, with one scanner or with two.
+
+### For the owner to decide
+README.md or NOTES.md allows each of these, or doesn't rule it out. They're numbered on from above.
+
+9. **One scanner that's out of focus turns whole requests into gaps.** Scanner 1 always blurred, and
+   scanner 2 was sound and idle. All 20 pages of a request became gaps for their blurs, and scanner 2
+   was never given one. A scanner that fails hands its volume over, but one that blurs doesn't.
+10. **An urgent page is left to free scanners that have already hung on it.** Of three scanners, two
+    always hung. They took turns on an urgent page for six `--scan-timeout`s (of 5 s, with
+    `--retry 1s`), while the sound one went on with routine pages.
+11. **On a full shelf, newer requests can keep an older one waiting without end.** With `--shelf 1`,
+    new requests for A came as fast as it was scanned. An older one for B was still waiting after
+    all 20 of them, beside an idle scanner.
+12. **Two citations on one line are taken for one title.** `A, p. 1, p. 2` and `A, pp. 1-3; B, p. 4`
+    weren't refused. Each got a `complete` extract with no pages and one gap, "the catalog has no
+    volume with this title". So did a file whose lines end in a bare CR.
+13. **A stored scan is trusted as it is.** One that I had emptied while the worker was stopped was
+    delivered as an empty file, in a `complete` extract. When I removed one while the worker ran,
+    which README.md says not to do, a request for it got none of its three pages, even two minutes
+    after its time. A restart ended that.
+14. **A scanner's output has no limit.** One that printed 1.5 GB and then failed took the worker to
+    1.5 GB of memory.
+
+### Tried, with nothing wrong
+- Links for the library and for an office inside it, names that aren't UTF-8, stray files and pipes,
+  and time options of 30,000 years. A link out of the library at `catalog.json` or inside `work/`
+  stops the worker at its start, and it says why.
+- A store that refused writes for a while (by a limit on file size), a log on `/dev/full`, and 30
+  scanners with only 40 file descriptors. No good page was scanned twice.
+- Pausing the worker for longer than `--scan-timeout`, SIGHUP under `nohup`, a scanner program that's
+  moved away during a run, and a catalog that's corrected between runs.
+- A request that's replaced by the same text hundreds of times a second, among files that come and go.
+- 256 scanners with 10,000 pages, 10,000 entries under a title of 500 bytes, and 650 offices with
+  32,500 finished requests. An urgent page took about 2 s beside those finished requests.
+
+I didn't try a disk that's really full, a power cut, a reset clock, or offices that are separate users.

@@ -141,6 +141,22 @@ test "blurred pages are redone, and gaps are explained" with scenarios {
   })
 }
 
+test "a line with several citations is refused, and a bare carriage return ends a line"
+    with scenarios {
+  with_library(() => {
+    ask("ann", "Acts, p. 1\rActs, p. 2\r")
+    ask("bo", "Acts, pp. 1-3; Bills, p. 4")
+    ask("cy", "Acts, p. 5\r\n\rActs, p. 1, p. 2")
+    finish(start_worker())
+    expect received("ann") == "complete a1 a2" and scans() == "a1 a2"
+    for (office, line) in [("bo", 1), ("cy", 3)] {
+      expect received(office) == "refused"
+      expect extract_of(office).problem
+        == "line {line} seems to have several citations, so put one citation on each line"
+    }
+  })
+}
+
 const kept_failing = "the scanners kept failing on this page"
 
 fn always_fail(call: Str) { Library.answer(call, List.filled(999, 1)) }

@@ -106,6 +106,50 @@ test "a refusal says why" {
   expect extract_of("ann").problem == "line 2 isn't a citation such as 'Hansard 412, pp. 45-48'"
 }
 
+type Scanned = Int where 1 <= it <= 3
+
+table Spelling | text: Str {
+  usual        | "Acts, p. "
+  plural       | "Acts, pp. "
+  tight        | "acts,p."
+  loose        | "ACTS ,\t PP. "
+  mixed        | "Acts,\u{a0}Pp."
+}
+
+// What an office may put after a citation.
+table Joint      | text: Str  | ends_line: Bool {
+  line_feed      | "\n"       | true
+  carriage       | "\r"       | true
+  both           | "\r\n"     | true
+  semicolon      | "; "       | false
+  comma          | ", "       | false
+  space          | " "        | false
+  word           | " and "    | false
+  line_separator | "\u{2028}" | false
+}
+
+test "however citations are joined, an office gets every page or is told which line to mend" (
+  first: (Spelling, Scanned),
+  rest: List<(Joint, Spelling, Scanned)>,
+) {
+  var text = "{first.0.text}{first.1}", pages = "a{first.1}"
+  joined = rest.first_items(8)
+  for (joint, spelling, number) in joined {
+    text.add("{joint.text}{spelling.text}{number}")
+    pages.add(" a{number}")
+  }
+
+  var desk = new_desk()
+  ask("ann", text)
+  desk.round()
+  if joined.find_where(((joint, _, _)) => not joint.ends_line) is some(index) {
+    expect received("ann") == "refused" and Planner.is_idle()
+    expect extract_of("ann").problem is some(problem) and problem.starts_with("line {index + 1} ")
+  } else {
+    expect received("ann") == "complete {pages}"
+  }
+}
+
 test "a file that isn't text is refused, and ends the request that it replaces" {
   var desk = new_desk()
   ask("ann", "Acts, p. 4")

@@ -41,7 +41,10 @@ Requests
   don't end in `.txt`. Titles match in any case.
 - A request is refused whole if a line isn't a citation, as with an abbreviated range such as
   `145-48`. It's also refused beyond 10,000 pages, 1 MiB, or 500 bytes in a title.
-- A title or a page that the catalog doesn't have is a gap, and not a refusal.
+- A line ends at a line feed, a carriage return, or a carriage return and then a line feed.
+- A title or a page that the catalog doesn't have is a gap, and not a refusal, unless the title looks
+  like several citations, as README.md describes. A request that was already accepted isn't refused
+  for that at a restart, even if the catalog has lost the title.
 - A page that's cited twice is delivered twice.
 - A request's age counts from when the worker first saw it. Those that it sees together, as after
   it's been stopped, go by the names of their offices and then their own.

@@ -26,6 +26,11 @@ Save a request as `requests/NAME.txt` in your office's folder, with one citation
 Leave out `urgent` for routine work. Remove the file to cancel, or edit it to replace the request
 and its extract.
 
+A line such as `Acts, pp. 1-3; Bills, p. 4` gets the whole request refused, with that line's number.
+The check only looks for a comma and then `p.` or `pp.`, in any case or spacing, inside a title that
+the catalog lacks. So `Acts p. 1; Bills, p. 4` is taken for one unknown title, which is a gap. And
+`Smith, P. J., Memoirs, p. 4` is refused unless the catalog has that title.
+
 The pages arrive in `extracts/NAME/` in the order that you cited them, as `00001.png` and so on.
 `extract.json` there gives each cited page's file, or the reason for its gap. Its status is
 `in_progress`, `complete`, `canceled`, or `refused` with the problem.

@@ -1,7 +1,7 @@
 // Translates citations into physical pages.
 import json { Json }
 import unicode
-import ./citations { Citation, Numbering, PageNumber, Span }
+import ./citations { Citation, Form, Numbering, PageNumber, Refusal, Span }
 import ./pages { Item, Page, Source, VolumeId }
 
 // Printed pages that follow each other in the binding. Either `at` is the position of the first of
@@ -138,6 +138,12 @@ fn Volume.locate(self, numbering: Numbering, number: PageNumber) -> Source {
   if run.missing is some(note) { return :gap(:missing(note)) }
   at = run.at else panic("a run that isn't missing has a position")
   :page(Page { volume: @id, position: at + number - run.pages.first })
+}
+
+// Says why a new request can't be accepted. Any other title that the catalog lacks is just a gap.
+pub fn Catalog.refusal(self, form: Form) -> Refusal? {
+  unknown = try form.doubtful.first_where(each => not @by_title.has(unicode.name_key(each.title)))
+  :several_citations(unknown.line)
 }
 
 // Returns an item for each cited page, in the order of the citations.

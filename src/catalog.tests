@@ -29,6 +29,25 @@ test "pages that can't be had are gaps, in their places" {
   expect sources("Hansard 41, p. 1\nHansard 412, p. 1") == [:gap(:unknown_volume), at(7)]
 }
 
+test "a title that cites pages is refused only if the catalog lacks it" {
+  volumes =
+    `{"volumes": [{"id": "a", "title": "Debates, pp. 1-500", "runs": [{"pages": "1-9", "at": 1}]}]}`
+  (line, is_refused) = each(
+    ("DEBATES, PP. 1-500, p. 2", false),
+    ("Debates, pp. 1-50, p. 2", true),
+    ("Smith, P. J., Memoirs, p. 2", true),
+    ("Acts, 1998,pp., p. 2", true),
+    ("Nowhere, p. 1", false),
+    ("Acts, part 2, p. 1", false),
+    ("P. Smith, App. 3, p. 1", false),
+    ("Acts p. 1; Bills, p. 4", false),
+  )
+
+  form = citations.parse_form("# For Tuesday\nDebates, pp. 1-500, pp. 2-3\n{line}")
+  expect Catalog.parse(volumes).refusal(form)
+    == if is_refused { Refusal.several_citations(3) } else { none }
+}
+
 test "a title matches in any case, and is repeated as the office wrote it" {
   expect translated("HANSARD 412, p. II")
     == [Item { citation: "HANSARD 412, p. ii", source: at(4) }]

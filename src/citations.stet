@@ -16,7 +16,16 @@ pub type PageNumber = Int where 1 <= it <= 999_999
 pub data Span { numbering: Numbering, first: PageNumber, last: PageNumber } where first <= last
 
 pub data Citation { title: Text, pages: Span }
-pub data Form { is_urgent: Bool, needed_by: NeededBy? = none, citations: List<Citation> }
+
+pub data Form {
+  is_urgent: Bool,
+  needed_by: NeededBy? = none,
+  citations: List<Citation>,
+  doubtful: List<DoubtfulTitle> = [],
+}
+
+// A title that cites pages itself. Its line has several citations, unless a volume has that title.
+pub data DoubtfulTitle { title: Text, line: Int }
 
 // The time that a request gives, as the clocks show it, and the line that gives it.
 pub data NeededBy { shown: LocalTime, line: Int }
@@ -25,6 +34,7 @@ pub data NeededBy { shown: LocalTime, line: Int }
 pub type Refusal =
   | bad_line(number: Int)
   | long_title(line: Int)
+  | several_citations(line: Int)
   | no_citations
   | too_many_pages
   | bad_time(line: Int)
@@ -37,6 +47,8 @@ pub fn Refusal.explanation(self) -> Text {
   match self {
     :bad_line(number) => "line {number} isn't a citation such as 'Hansard 412, pp. 45-48'"
     :long_title(line) => "the title on line {line} has more than {max_title_bytes} bytes"
+    :several_citations(line) =>
+      "line {line} seems to have several citations, so put one citation on each line"
     :no_citations => "the request cites no pages"
     :too_many_pages => "the request cites more than {max_request_pages.with_commas()} pages"
     :bad_time(line) => "line {line} isn't in the form 'needed by 2027-03-02 14:00'"
@@ -139,9 +151,18 @@ fn parse_citation(line: Str) -> Citation? {
   (before, some(after)) = line.cut_last(',') else return none
   title = unicode.trim(before)
   if title.is_empty() { return none }
-  pages = unicode.trim(after).lower_ascii()
-  span = try (pages.strip_prefix("pp.") else pages.strip_prefix("p."))
-  Citation { title, pages: try parse_span(span) }
+  Citation { title, pages: try parse_span(try after_page_mark(after)) }
+}
+
+// Returns what follows "p." or "pp.", if the text begins with one of those.
+fn after_page_mark(text: Str) -> Text? {
+  lower = unicode.trim(text).lower_ascii()
+  copy try (lower.strip_prefix("pp.") else lower.strip_prefix("p."))
+}
+
+fn cites_pages(title: Str) -> Bool {
+  (_, some(rest)) = title.cut(',') else return false
+  rest.split(',').any(part => after_page_mark(part) is not none)
 }
 
 // `rest` is what follows the words "needed by".
@@ -169,7 +190,8 @@ pub fn NeededBy.moment(self, local: Zone) -> Moment {
 
 pub fn parse_form(text: Str) -> Form {
   var form = Form { is_urgent: false, citations: [] }, page_count = 0
-  for index, written in text.trim_prefix("\u{feff}").lines() {
+  plain = text.trim_prefix("\u{feff}").replace("\r\n", "\n").replace("\r", "\n")
+  for index, written in plain.lines() {
     line = unicode.trim(written)
     if line.is_empty() or line.starts_with("#") { continue }
     if line.equals_no_case_ascii("urgent") {
@@ -190,6 +212,10 @@ pub fn parse_form(text: Str) -> Form {
     if citation.title.size > max_title_bytes { fail Refusal.long_title(index + 1) }
     page_count += citation.pages.size()
     if page_count > max_request_pages { fail Refusal.too_many_pages }
+    if cites_pages(citation.title) {
+      form.doubtful.push(DoubtfulTitle { title: citation.title, line: index + 1 })
+    }
+
     form.citations.push(citation)
   }
 

@@ -38,6 +38,13 @@ test "a refusal names the line that's wrong" {
   expect parse_form("Acts, p. 1\n\n{line}") fails Refusal.bad_line(3)
 }
 
+test "a line ends at a line feed, a carriage return or both" {
+  end = each("\n", "\r", "\r\n")
+  text = "# For Tuesday{end}urgent{end}{end}Acts, p. 1{end}"
+  expect parse_form(text) == parse_form("urgent\nActs, p. 1")
+  expect parse_form("{text}Acts") fails Refusal.bad_line(5)
+}
+
 test "a request cites from 1 to 10,000 pages" {
   expect parse_form("urgent\n") fails Refusal.no_citations
   expect parse_form("Acts, pp. 1-9999\nActs, p. 1") succeeds

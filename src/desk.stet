@@ -191,15 +191,21 @@ fn Desk.take_in(edit self, office: Office, id: RequestId) {
   if @open.get(id) is some(open) and written == open.extract.request { return }
   @close(id)
   text = written else return refuse(office, id, "", not_text)
-  form = citations.parse_form(text) catch e { return refuse(office, id, text, e.explanation()) }
+
+  // A complete extract stays, even if its text would be refused now.
   earlier = office.read_extract(id.name)
   if earlier is some(done) and done.request == text and done.status is :complete { return }
 
+  form = citations.parse_form(text) catch e { return refuse(office, id, text, e.explanation()) }
   var items = @catalog.translate(form.citations)
   resumed = if earlier is some(begun) and can_resume(begun, text, items.size) {
     begun
   } else {
     none
+  }
+
+  if resumed is none and @catalog.refusal(form) is some(refusal) {
+    return refuse(office, id, text, refusal.explanation())
   }
 
   now = Clock.now()

@@ -2,6 +2,7 @@ import file_details
 import system { Disks, FakeDisk, FakeLog }
 import zone
 import ./helpers { page }
+import ./offices { Status }
 import ./room { Room }
 
 // The first three pages have been scanned already.
@@ -269,4 +270,20 @@ test "an extract with impossible counts is made again" {
   Office.open("offices/ann").save_extract("debate", extract)
   desk.round()
   expect received("ann") == "complete a1 a2"
+}
+
+test "an extract from an earlier run isn't lost because its text would be refused now" {
+  var desk = new_desk()
+  (request, status, cited, expected) = each(
+    ("Acts, p. 1, p. 2\nActs, p. 3", Status.in_progress, 2, "complete gap a3"),
+    ("Acts, p. 1, p. 2", Status.complete, 1, "complete gap"),
+    ("Acts\rof 1998, p. 1", Status.complete, 1, "complete gap"),
+  )
+
+  ask("ann", request)
+  pages = [Entry { citation: "?", gap: "the catalog has no volume with this title" }]
+  extract = Extract { status, request, received: Clock.now(), cited, pages }
+  Office.open("offices/ann").save_extract("debate", extract)
+  desk.round()
+  expect received("ann") == expected
 }

@@ -30,6 +30,7 @@ pub data Equipment {
   // The exit codes to give in turn for a scan, for "fetch a" or for "return a". After them, it's 0.
   // Those for "a7 on 2" are for that scanner alone.
   codes: Map<Text, List<u8>> = Map(),
+  times: Map<Text, Duration> = Map(),  // For the scans that don't take `scan_time`.
   history: List<Text> = [],
   sharp: List<Text> = [],
   volumes_out: Set<Text> = Set(),
@@ -44,6 +45,8 @@ pub data UnderWay { scanner: Int, volume: Text, pid: Int }
 
 pub shared port Library = Equipment {
   answer,
+  set_time,
+  time_for,
   begin_scan,
   end_scan,
   end_trip,
@@ -58,6 +61,8 @@ pub shared port Library = Equipment {
 }
 
 fn Equipment.answer(edit self, call: Str, take codes: List<u8>) { @codes[call] = codes }
+fn Equipment.set_time(edit self, name: Str, time: Duration) { @times[name] = time }
+fn Equipment.time_for(self, name: Str) -> Duration { @times.get(name) else scan_time }
 
 fn Equipment.next_code(edit self, call: Str) -> u8 {
   edit codes = @codes.get(call) else return 0
@@ -130,7 +135,8 @@ pub fn play(program: Str) -> u8 {
       name = "{volume}{(position.to_int() else panic("a position is a number")) - 10}"
       scan = UnderWay { scanner, volume, pid: Process.pid() }
       Library.begin_scan(scan)
-      code = take_time(scan_time, name, volume, scanner, () => Library.end_scan(scan, name))
+      time = Library.time_for(name)
+      code = take_time(time, name, volume, scanner, () => Library.end_scan(scan, name))
       if code == hang { _ = tasks.sleep(forever) }
       Console.print(if code == 0 { name } else { "a smear" })
       code

@@ -214,6 +214,36 @@ test "a blurred page is redone before an urgent one that the scanner has failed 
   })
 }
 
+// Ann's urgent page never scans well, and Bo wants the good page after it.
+fn ask_past_bad_page(codes: [u8], time: Duration, heading: Str = "") {
+  Library.answer("a1", List.filled_by(999, turn => codes[turn % codes.size]))
+  Library.set_time("a1", time)
+  ask("ann", "urgent\nActs, p. 1")
+  ask("bo", "{heading}\nActs, p. 2")
+}
+
+// Waits for both extracts, and returns how often Ann's page was scanned before Bo's was done.
+fn tries_before_good_page() -> Int {
+  wait(5s)
+  wait_for(5m, () => received("ann") == "complete gap" and received("bo") == "complete a2")
+  expect gaps_of("ann") == [kept_failing]
+  done = Library.scans().find_last_where(name => name == "a2") else panic("it was delivered")
+  Library.scans()[..done].count(name => name == "a1")
+}
+
+test "a jammed page and a slow blur don't take turns ahead of a due page" with scenarios {
+  with_library(() => {
+    ask_past_bad_page([1], 10ms, needed_in(1h))
+    Library.answer("b1", List.filled(999, 3))
+    Library.set_time("b1", 3s)
+    ask("cy", "Bills, pp. 1-2")
+    process = start_command("{command} --scanners 1 --retry 1s --keep 0s --until-idle")
+    expect tries_before_good_page() == 1
+    finish(process)
+    expect received("cy") == "complete gap b2"
+  })
+}
+
 test "a page that jams one scanner waits for the other, which is busy" with scenarios {
   with_library(() => {
     ask("ann", "Acts, pp. 1-3\nBills, pp. 1-30")

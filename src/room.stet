@@ -217,6 +217,16 @@ spec fn Scanner.may_put_off(self, page: Page) -> Bool {
   @session is some(session) and session.blurs != 0 and @failures.has(page)
 }
 
+// Its last scan was a blur, and it could carry on with that page.
+spec fn Room.has_redo(self, index: Int, now: MonotonicTime) -> Bool {
+  0 <= index < @scanners.size
+    and @scanners[index].session is some(session)
+    and session.blurs != 0
+    and @is_within_reach(index, session.page, now)
+    and @demand.waits_for(session.page)
+    and (session.priority is :routine or @demand.waits_at(session.priority, session.page))
+}
+
 // How the worker's tasks share one Room.
 pub shared port Planner = Room {
   open,
@@ -691,6 +701,13 @@ pub fn Room.start_page(edit self, index: Size, now: MonotonicTime) -> Page? {
         @scanners[index].session is some(next) and not Priority.due(time).outranks(next.priority)
       }
     }
+  }
+
+  // A blur is redone, and so comes nearer to its end, unless the scanner turns to a page that it
+  // has never failed on. So no page that keeps failing can start the count of blurs again.
+  claim if (old self).has_redo(index, now) {
+    @scanners[index].session == (old @scanners)[index].session
+      or (result is some(page) and not @scanners[index].failures.has(page))
   }
 
   // An urgent or a due session scans only the pages that are wanted at its own priority.

@@ -84,7 +84,7 @@ Sessions
 - Urgent work interrupts any session but an urgent one. Due work interrupts a routine session, or
   one for a later time. Neither does if a free scanner can take the page.
 - A scanner that's redoing a blurred page finishes with it before it goes back to an urgent or a due
-  page that it has itself failed on.
+  page that it has itself failed on. Other pressing work still interrupts it, and then goes first.
 - A session is one forward pass through a volume. A request is in time for the pages that the
   session hasn't passed, and the rest wait for a later session.
 - An urgent session scans only urgent pages, and a due one only those that are due at its own time.

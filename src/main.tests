@@ -225,8 +225,8 @@ fn ask_past_bad_page(codes: [u8], time: Duration, heading: Str = "") {
 // Waits for both extracts, and returns how often Ann's page was scanned before Bo's was done.
 fn tries_before_good_page() -> Int {
   wait(5s)
-  wait_for(5m, () => received("ann") == "complete gap" and received("bo") == "complete a2")
-  expect gaps_of("ann") == [kept_failing]
+  wait_for(5m, () => ["ann", "bo"].all(office => extract_of(office).status is :complete))
+  expect received("bo") == "complete a2" and gaps_of("ann") == [kept_failing]
   done = Library.scans().find_last_where(name => name == "a2") else panic("it was delivered")
   Library.scans()[..done].count(name => name == "a1")
 }

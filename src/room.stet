@@ -212,11 +212,6 @@ spec fn Room.has_urgent_waiting(self) -> Bool {
   }
 }
 
-// The scanner is redoing a blurred page, and has itself failed on this one.
-spec fn Scanner.may_put_off(self, page: Page) -> Bool {
-  @session is some(session) and session.blurs != 0 and @failures.has(page)
-}
-
 // Its last scan was a blur, and it could carry on with that page.
 spec fn Room.has_redo(self, index: Int, now: MonotonicTime) -> Bool {
   0 <= index < @scanners.size
@@ -225,6 +220,11 @@ spec fn Room.has_redo(self, index: Int, now: MonotonicTime) -> Bool {
     and @is_within_reach(index, session.page, now)
     and @demand.waits_for(session.page)
     and (session.priority is :routine or @demand.waits_at(session.priority, session.page))
+}
+
+// The scanner has a blur to redo, and has itself failed on this page.
+spec fn Room.may_put_off(self, index: Int, page: Page, now: MonotonicTime) -> Bool {
+  @has_redo(index, now) and @scanners[index].failures.has(page)
 }
 
 // How the worker's tasks share one Room.
@@ -678,12 +678,12 @@ pub fn Room.start_page(edit self, index: Size, now: MonotonicTime) -> Page? {
       or (old self).may_try_early(index, page.volume, now)
   }
 
-  // No other page is started in place of an urgent one that no free scanner can take, except to
-  // redo a blur before a page that this scanner has failed on.
+  // No other page is started in place of an urgent one that no free scanner can take, unless this
+  // scanner has failed on it and has a blur to redo.
   claim every page: Page {
     if @demand.waits_urgently_for(page)
         and (old self).is_within_reach(index, page, now)
-        and not @scanners[index].may_put_off(page)
+        and not (old self).may_put_off(index, page, now)
         and ((old self).scanners[index].session is none
           or not (old self).has_free_scanner_for(page, now)) {
       result is some(chosen) and @demand.waits_urgently_for(chosen)
@@ -695,7 +695,7 @@ pub fn Room.start_page(edit self, index: Size, now: MonotonicTime) -> Page? {
     every time: Moment {
       if @demand.waits_at(:due(time), page)
           and (old self).is_within_reach(index, page, now)
-          and not @scanners[index].may_put_off(page)
+          and not (old self).may_put_off(index, page, now)
           and ((old self).scanners[index].session is none
             or not (old self).has_free_scanner_for(page, now)) {
         @scanners[index].session is some(next) and not Priority.due(time).outranks(next.priority)
@@ -703,11 +703,12 @@ pub fn Room.start_page(edit self, index: Size, now: MonotonicTime) -> Page? {
     }
   }
 
-  // A blur is redone, and so comes nearer to its end, unless the scanner turns to a page that it
-  // has never failed on. So no page that keeps failing can start the count of blurs again.
-  claim if (old self).has_redo(index, now) {
-    @scanners[index].session == (old @scanners)[index].session
-      or (result is some(page) and not @scanners[index].failures.has(page))
+  // A blur is redone unless the scanner turns to a more pressing page that it has never failed on.
+  // So no page that keeps failing can start the count of blurs again.
+  claim if (old self).has_redo(index, now) and (old @scanners)[index].session is some(redo) {
+    @scanners[index].session is some(next)
+      and (next == redo
+        or (next.priority.outranks(redo.priority) and not @scanners[index].failures.has(next.page)))
   }
 
   // An urgent or a due session scans only the pages that are wanted at its own priority.
@@ -761,11 +762,12 @@ fn Room.next_session(self, scanner: Scanner, now: MonotonicTime) -> Session? {
   wants = @demand.wants().filter(want => @can_use(scanner, want.page, now))
   session = scanner.session else return scanner.new_session(wants)
   next = session.advanced(wants) else return scanner.new_session(wants)
-  if wants.any(want => @interrupts(want, session, now) and not scanner.redoes_first(next, want)) {
-    return scanner.new_session(wants)
+  rivals = wants.filter(want => not scanner.redoes_first(next, want))
+  if rivals.any(want => @interrupts(want, session, now)) {
+    scanner.new_session(rivals)
+  } else {
+    next
   }
-
-  next
 }
 
 // A pause is there to leave time for other work and other scanners. So a scanner that has nothing

@@ -796,6 +796,20 @@ test "pressing work that hasn't failed doesn't wait for a blurred page to be red
   expect bench.scan_all() == "a5 a1"
 }
 
+test "pressing work that interrupts a redo goes ahead of a page that has failed" {
+  var bench = Bench.new()
+  bench.ask("ann", "a1", is_urgent: true)
+  bench.ask("bo", "b1")
+  bench.fetch_all()
+  bench.fail_on("a1")
+  expect bench.start_page() == "b1"
+  bench.ask_by(14, "cy", "c1", is_urgent: each(false, true))
+  bench.fetch_all()
+  bench.now += 1m
+  bench.end_page(end: :blurred)
+  expect bench.scan_all() == "c1 a1 b1"
+}
+
 test "a page that has failed doesn't wait for a blurred one that's no longer wanted" {
   var bench = Bench.new()
   bench.ask_by(14, "ann", "a1", is_urgent: each(false, true))

@@ -244,6 +244,37 @@ test "a jammed page and a slow blur don't take turns ahead of a due page" with s
   })
 }
 
+fn always_hang(call: Str) { Library.answer(call, List.filled(999, fake_library.hang)) }
+
+test "an urgent page that jams doesn't starve its volume, beside pages that hang" with scenarios {
+  with_library(() => {
+    ask_past_bad_page([1], 10ms)
+    Library.set_time("a2", 10ms)
+    for name in ["b1", "c1"] {
+      always_hang(name)
+      Library.set_time(name, 10ms)
+    }
+
+    // The first office's request is older than Bo's, and the second's is newer.
+    ask(each("al", "cy"), "Bills, p. 1\nCodes, p. 1")
+    scanners = each(1, 2)
+    process = start_command("{command} --scanners {scanners} --retry 1s --scan-timeout 5s")
+    expect tries_before_good_page() <= 2 * scanners
+    stop(process)
+  })
+}
+
+test "an urgent page that jams doesn't starve its volume, beside a scanner that hangs"
+    with scenarios {
+  with_library(() => {
+    ask_past_bad_page([1], 2s)
+    for name in ["a1", "a2"] { always_hang("{name} on 2") }
+    process = start_command("{command} --retry 4s --scan-timeout 30s --keep 0s --until-idle")
+    expect tries_before_good_page() <= 4
+    finish(process)
+  })
+}
+
 test "a page that jams one scanner waits for the other, which is busy" with scenarios {
   with_library(() => {
     ask("ann", "Acts, pp. 1-3\nBills, pp. 1-30")

@@ -1,0 +1,105 @@
+// Generated rooms in which each bad page and each broken scanner fails in its own way, and at its
+// own speed. No page that a scanner could do may be left waiting.
+import ./demand { Request }
+import ./helpers { at_hour, id_of, name_of, request_for }
+import ./room { PageEnd, Room }
+
+table Pace | time: Duration {
+  hang     | 30s
+  slow     | 3s
+  quick    | 1s
+  at_once  | 10ms
+}
+
+data Scan { end: PageEnd, pace: Pace }
+
+// What happens each time that a bad page is tried, or that a broken scanner tries any page.
+data Fault { failure: Pace }
+
+type Volume = a | b | c | d
+type Few = Int where 1 <= it <= 3
+type Need = routine | due | urgent
+
+// If a bad page has a `knack`, the scanner with that number can do it.
+data Cited { volume: Volume, position: Few, need: Need, fault: Fault?, knack: Few? = none }
+
+type Citations = List<Cited> where it.size <= 8
+type Scanners = List<Fault?> where 1 <= it.size <= 3
+
+data Mix { scanners: Scanners, cited: Citations, good: Pace, is_retry_long: Bool, places: Few? }
+
+fn Cited.name(self) -> Text { "{@volume.name}{@position}" }
+
+// Where several requests cite a page, the first says what's wrong with it.
+fn Mix.fault(self, index: Int, name: Str) -> Fault? {
+  page = @cited.first_where(each => each.name() == name) else panic("only cited pages are scanned")
+  @scanners[index] else if page.knack == index + 1 { none } else { page.fault }
+}
+
+fn Mix.scan(self, index: Int, name: Str) -> Scan {
+  fault = @fault(index, name) else return Scan { end: :sharp, pace: @good }
+  Scan { end: :failed, pace: fault.failure }
+}
+
+fn Mix.can_be_done(self, name: Str) -> Bool {
+  List.filled_by(@scanners.size, index => @fault(index, name)).has(none)
+}
+
+// A scanner's next step is at `until`, when it ends its scan if it's on one.
+data Station { until: MonotonicTime, end: PageEnd? = none }
+
+// Returns the pages that can be done, and are still waited for after `max_scans` scans.
+fn Mix.starved(self, max_scans: Int) -> List<Text> {
+  start = Clock.monotonic()
+  retry = if @is_retry_long { 4s } else { 1s }
+  var room = Room.new(@scanners.size, 10m, retry, 4h, Set(), [], start, @places)
+  for turn, each in @cited {
+    request = request_for(each.name(), turn, each.need is :urgent)
+    needed_by = if each.need is :due { at_hour(1 + turn % 2) } else { none }
+    room.open(id_of("{turn}"), Request { ..request, needed_by })
+  }
+
+  room.pass_time(at_hour(0))
+  var stations = List.filled(@scanners.size, Station { until: start }), scans = 0
+  loop {
+    owed = room.demand.wants().map(want => name_of(want.page)).filter(name => @can_be_done(name))
+    index = stations.find_min_by(station => station.until) else panic("there's a scanner")
+    now = stations[index].until
+    if owed.is_empty() or scans >= max_scans or now > start + 6h { return owed }
+
+    if stations[index].end is some(end) { room.end_page(index, end, now) }
+    while room.start_trip(now) is some(trip) { room.end_trip(trip.volume, :done, now) }
+    stations[index] = Station { until: now + 1s }
+    if room.start_page(index, now) is some(page) {
+      scan = @scan(index, name_of(page))
+      stations[index] = Station { until: now + scan.pace.time, end: scan.end }
+      scans += 1
+    }
+  }
+}
+
+test "no mix of failures starves a page that a scanner could do" (mix: Mix) {
+  expect mix.starved(max_scans: 300) == []
+}
+
+// Any other good page would soon make gaps of the bad ones, so in these rooms it's just a2.
+test "the only good page is done, whichever bad ones are more pressing" (
+  generated: Mix,
+  beside: Fault,
+  elsewhere: Fault,
+  need: Need,
+  turn: Few,
+) {
+  var mix = copy generated
+  mix.scanners[turn % mix.scanners.size] = none
+  others = generated.cited.first_items(6).filter(each => each.name() != "a2").map(each => {
+    Cited { ..each, fault: each.fault else elsewhere, knack: none }
+  })
+
+  for failure in Pace.all {
+    bad = Cited { volume: :a, position: 1, need: :urgent, fault: Fault { ..beside, failure } }
+    mix.cited = [bad] + others
+    mix.cited.insert(turn % mix.cited.size, Cited { volume: :a, position: 2, need, fault: none })
+    expect mix.starved(max_scans: 300) == []
+  }
+}

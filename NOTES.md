@@ -100,6 +100,10 @@ Sessions
   doesn't lengthen it. Of several volumes, it tries the most pressing.
 - If it fails on a page again while others in the volume haven't been tried, those others go first
   when it comes back, even if that page is urgent. They do so for as long again as it stayed away.
+- That head start doesn't run out until the scanner has tried one of those pages, or has *settled*
+  some other page that it began after its pause, or nobody wants them. A page is settled by a good
+  scan, by being found unscannable, or by its third blur. Once the head start's time has passed, its
+  pages go before older ones that are no more pressing.
 - Apart from that head start, a scan that doesn't fail puts the scanner's pauses on that volume
   behind it. A trip that doesn't fail does the same for the volume's trips.
 

@@ -48,8 +48,8 @@ fn Mix.can_be_done(self, name: Str) -> Bool {
 // A scanner's next step is at `until`, when it ends its scan if it's on one.
 data Station { until: MonotonicTime, end: PageEnd? = none }
 
-// Returns the pages that can be done, and are still waited for after `max_scans` scans.
-fn Mix.starved(self, max_scans: Int) -> List<Text> {
+// Runs the scanners until no page that can be done is waited for, which mustn't take an hour.
+fn Mix.run(self) -> Room {
   start = Clock.monotonic()
   retry = if @is_retry_long { 4s } else { 1s }
   var room = Room.new(@scanners.size, 10m, retry, 4h, Set(), [], start, @places)
@@ -60,12 +60,15 @@ fn Mix.starved(self, max_scans: Int) -> List<Text> {
   }
 
   room.pass_time(at_hour(0))
-  var stations = List.filled(@scanners.size, Station { until: start }), scans = 0
+  var stations = List.filled(@scanners.size, Station { until: start })
   loop {
     owed = room.demand.wants().map(want => name_of(want.page)).filter(name => @can_be_done(name))
     index = stations.find_min_by(station => station.until) else panic("there's a scanner")
     now = stations[index].until
-    if owed.is_empty() or scans >= max_scans or now > start + 6h { return owed }
+    if owed.is_empty() or now > start + 1h {
+      expect owed == []
+      return room
+    }
 
     if stations[index].end is some(end) { room.end_page(index, end, now) }
     while room.start_trip(now) is some(trip) { room.end_trip(trip.volume, :done, now) }
@@ -73,17 +76,14 @@ fn Mix.starved(self, max_scans: Int) -> List<Text> {
     if room.start_page(index, now) is some(page) {
       scan = @scan(index, name_of(page))
       stations[index] = Station { until: now + scan.pace.time, end: scan.end }
-      scans += 1
     }
   }
 }
 
-test "no mix of failures starves a page that a scanner could do" (mix: Mix) {
-  expect mix.starved(max_scans: 300) == []
-}
+test "no mix of failures starves a page that a scanner could do" (mix: Mix) { _ = mix.run() }
 
 // Any other good page would soon make gaps of the bad ones, so in these rooms it's just a2.
-test "the only good page is done, whichever bad ones are more pressing" (
+test "the only good page is done in a few tries, whichever bad ones are more pressing" (
   generated: Mix,
   beside: Fault,
   elsewhere: Fault,
@@ -91,7 +91,8 @@ test "the only good page is done, whichever bad ones are more pressing" (
   turn: Few,
 ) {
   var mix = copy generated
-  mix.scanners[turn % mix.scanners.size] = none
+  sound = turn % mix.scanners.size
+  mix.scanners[sound] = none
   others = generated.cited.first_items(6).filter(each => each.name() != "a2").map(each => {
     Cited { ..each, fault: each.fault else elsewhere, knack: none }
   })
@@ -100,6 +101,10 @@ test "the only good page is done, whichever bad ones are more pressing" (
     bad = Cited { volume: :a, position: 1, need: :urgent, fault: Fault { ..beside, failure } }
     mix.cited = [bad] + others
     mix.cited.insert(turn % mix.cited.size, Cited { volume: :a, position: 2, need, fault: none })
-    expect mix.starved(max_scans: 300) == []
+    room = mix.run()
+    expect room.demand.scanned.has(helpers.page("a2"))
+
+    // It fails on a1 once, and then once more before each of the volume's other pages.
+    expect (room.scanners[sound].failures.get(helpers.page("a1"))?.count else 0) <= 3
   }
 }

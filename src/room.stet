@@ -728,7 +728,20 @@ pub fn Room.start_page(edit self, index: Size, now: MonotonicTime) -> Page? {
   session = @next_session(@scanners[index], now) else @early_session(index, now)
   @scanners[index].session = session
   @scanners[index].began = now
+  @scanners[index].review_head_starts(@demand)
   session?.page
+}
+
+// A head start isn't owed once its pages have been canceled, or done by another scanner.
+fn Scanner.review_head_starts(edit self, work: Demand) {
+  if not @setbacks.any((_, setback) => setback.owes_head_start()) { return }
+  untried = demand.volumes_of(work.wants().filter(want => {
+    @setbacks.get(want.page.volume) is some(setback) and not setback.has_tried(want.page.position)
+  }))
+
+  for volume, edit setback in @setbacks {
+    if not untried.has(volume) { setback.let_head_start_run_out() }
+  }
 }
 
 fn Room.next_session(self, scanner: Scanner, now: MonotonicTime) -> Session? {
@@ -760,11 +773,11 @@ fn Room.next_session(self, scanner: Scanner, now: MonotonicTime) -> Session? {
   }
 
   wants = @demand.wants().filter(want => @can_use(scanner, want.page, now))
-  session = scanner.session else return scanner.new_session(wants)
-  next = session.advanced(wants) else return scanner.new_session(wants)
+  session = scanner.session else return scanner.new_session(wants, now)
+  next = session.advanced(wants) else return scanner.new_session(wants, now)
   rivals = wants.filter(want => not scanner.redoes_first(next, want))
   if rivals.any(want => @interrupts(want, session, now)) {
-    scanner.new_session(rivals)
+    scanner.new_session(rivals, now)
   } else {
     next
   }
@@ -804,7 +817,7 @@ fn Room.early_session(self, index: Size, now: MonotonicTime) -> Session? {
     not scanner.setbacks[want.page.volume].holds_back(want.page.position, now)
   })
 
-  scanner.new_session(ahead) else scanner.new_session(wants)
+  scanner.new_session(ahead, now) else scanner.new_session(wants, now)
 }
 
 // The free scanner that has been away longest goes first, or two broken ones could take turns.
@@ -828,8 +841,17 @@ fn Room.all_stay_away(self, volume: Str, wants: [Want], now: MonotonicTime) -> B
   })
 }
 
-fn Scanner.new_session(self, wants: [Want]) -> Session? {
-  session = try sessions.begin(wants)
+// Pages whose head start is overdue go before older ones, so that those which they hold back
+// needn't wait while all of the older work fails too.
+fn Scanner.new_session(self, wants: [Want], now: MonotonicTime) -> Session? {
+  usual = try sessions.begin(wants)
+  overdue = wants.filter(want => {
+    @setbacks.get(want.page.volume) is some(setback)
+      and setback.is_overdue(now)
+      and want.priority == usual.priority
+  })
+
+  session = sessions.begin(overdue) else usual
   setback = @setbacks.get(session.page.volume) else return session
   session.beyond(setback.position, wants)
 }
@@ -903,6 +925,8 @@ pub fn Room.end_page(edit self, index: Size, end: PageEnd, now: MonotonicTime) {
   page = session.page
   @places[page.volume] = :here(now)
   @scanners[index].session = Session { ..session, blurs: 0 }
+  is_redone = end is :blurred and session.blurs + 1 < max_blurs
+  if end is not :failed and not is_redone { @scanners[index].note_progress(page) }
   if end is not :failed { @scanners[index].recover(page, now) }
   if end is :sharp | :unscannable { _ = @failed_scans.swap_remove(page.volume) }
   match end {
@@ -910,7 +934,7 @@ pub fn Room.end_page(edit self, index: Size, end: PageEnd, now: MonotonicTime) {
       @demand.record_scan(page)
       @scanners[index].note_good_scan()
     }
-    :blurred if session.blurs + 1 < max_blurs => {
+    :blurred if is_redone => {
       @scanners[index].session = Session { ..session, blurs: session.blurs + 1 }
     }
     :blurred => @demand.give_up(:blurred, each => each == page)
@@ -952,6 +976,14 @@ fn Scanner.set_back(
   earlier = @setbacks.swap_remove(page.volume)
   @setbacks[page.volume] = Setback.new(earlier, page.position, wanted, @began, now, retry_delay)
   @session = none
+}
+
+// The scanner has settled a page that it began when it could have gone back to these volumes. So
+// each time that a head start is let go, there's one page less to wait for.
+fn Scanner.note_progress(edit self, page: Page) {
+  for volume, edit setback in @setbacks {
+    if volume == page.volume or not setback.pause.is_on(@began) { setback.let_head_start_run_out() }
+  }
 }
 
 // Only a head start outlasts a scan that doesn't fail, and not if this page was being held back.

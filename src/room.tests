@@ -584,6 +584,40 @@ test "an urgent page that always fails leaves its volume's routine pages a minut
   }
 }
 
+// Returns a room whose scanner has failed twice on the urgent a1, and has then hung on b1 for
+// longer than a2's head start. The routine b1 and c1 were asked for before a2.
+fn after_lost_head_start() -> Bench {
+  var bench = Bench.new()
+  bench.ask("ann", "a1", is_urgent: true)
+  bench.ask("bo", "b1 c1")
+  bench.ask("cy", "a2 a3")
+  bench.fetch_all()
+  for _ in 0..2 { bench.fail_on("a1") }
+  expect bench.start_page() == "b1"
+  bench.now += 5m
+  bench.end_page(end: :failed)
+  bench
+}
+
+test "a head start that was lost to a hang is still owed one page, ahead of older work" {
+  var bench = after_lost_head_start()
+  expect bench.scan_all() == "a2 a1 c1 a3"
+}
+
+test "a head start that's owed waits for due work, but holds an urgent page for just one good scan" {
+  var bench = after_lost_head_start()
+  bench.ask_by(14, "di", "d1 d2")
+  bench.fetch_all()
+  expect bench.scan_all() == "d1 a1 d2 c1 a2 a3"
+}
+
+test "a head start isn't owed to pages that have been canceled" {
+  var bench = after_lost_head_start()
+  bench.room.close(id_of("cy"))
+  _ = bench.hang_unless("")
+  expect bench.start_page() == "a1"
+}
+
 test "sixteen volumes whose trips hang don't keep the others from coming or going" {
   var bench = Bench.new()
   bench.ask("ann", "x1")

@@ -9,8 +9,13 @@ pub type Setback {
   pub readonly position: Int,
   pub pause: Pause,
   tried: Set<Int>,  // The pages that have failed. It starts again once every wanted page has.
-  is_repeat: Bool,  // A page has failed twice while others haven't been tried.
+  head_start: HeadStart?,  // If a page has failed twice while others haven't been tried.
 }
+
+// The untried pages go ahead of those that failed, even if those are urgent. A `timed` head start
+// lasts as long as the pause did. But any length of time can be lost to other failures, or while
+// another scanner has the volume, so one that's still `owed` doesn't run out.
+type HeadStart = owed | timed
 
 // `wanted` has the positions that requests are waiting for in the volume.
 pub fn Setback.new(
@@ -36,7 +41,7 @@ pub fn Setback.new(
     position,
     pause,
     tried: if has_untried { tried } else { Set() },
-    is_repeat: has_untried and not is_new,
+    head_start: if has_untried and not is_new { :owed } else { none },
   }
 }
 
@@ -48,8 +53,19 @@ pub fn Setback.holds_back(self, position: Int, now: MonotonicTime) -> Bool {
   @is_giving_head_start(now) and @tried.has(position)
 }
 
-// After a repeat, the untried pages go ahead of those that failed, even if those are urgent. That
-// lasts as long as the pause did, so that it too can't always be lost to another failure.
+pub fn Setback.has_tried(self, position: Int) -> Bool { @tried.has(position) }
+
 pub fn Setback.is_giving_head_start(self, now: MonotonicTime) -> Bool {
-  @is_repeat and @pause.is_recent(now)
+  @owes_head_start() or (@head_start is not none and @pause.is_recent(now))
+}
+
+pub fn Setback.owes_head_start(self) -> Bool { @head_start is some(:owed) }
+
+// The head start's time has passed, and nothing has come of it.
+pub fn Setback.is_overdue(self, now: MonotonicTime) -> Bool {
+  @owes_head_start() and not @pause.is_recent(now)
+}
+
+pub fn Setback.let_head_start_run_out(edit self) {
+  if @owes_head_start() { @head_start = :timed }
 }

@@ -275,6 +275,16 @@ test "an urgent page that jams doesn't starve its volume, beside a scanner that 
   })
 }
 
+test "an urgent page that blurs and then jams doesn't starve its volume" with scenarios {
+  with_library(() => {
+    ask_past_bad_page([3, 1], 10ms)
+    scanners = each(1, 2)
+    process = start_command("{command} --scanners {scanners} --retry 1s --keep 0s --until-idle")
+    expect tries_before_good_page() <= 4 * scanners
+    finish(process)
+  })
+}
+
 test "a page that jams one scanner waits for the other, which is busy" with scenarios {
   with_library(() => {
     ask("ann", "Acts, pp. 1-3\nBills, pp. 1-30")

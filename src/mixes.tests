@@ -13,15 +13,23 @@ table Pace | time: Duration {
 
 data Scan { end: PageEnd, pace: Pace }
 
-// What happens each time that a bad page is tried, or that a broken scanner tries any page.
-data Fault { failure: Pace }
+// What happens, over and over, when a bad page is tried or a broken scanner tries any page. There
+// are some blurs, and then a failure.
+data Fault { blurs: Blurs, failure: Pace }
+type Blurs = List<Pace> where it.size <= 2
 
 type Volume = a | b | c | d
 type Few = Int where 1 <= it <= 3
 type Need = routine | due | urgent
 
-// If a bad page has a `knack`, the scanner with that number can do it.
-data Cited { volume: Volume, position: Few, need: Need, fault: Fault?, knack: Few? = none }
+data Cited {
+  volume: Volume,
+  position: Few,
+  need: Need,
+  fault: Fault?,
+  knack: Few? = none,       // The scanner with this number doesn't have the page's fault.
+  is_blurry: Bool = false,  // A scan that has no fault is blurred, so the page has to end as a gap.
+}
 
 type Citations = List<Cited> where it.size <= 8
 type Scanners = List<Fault?> where 1 <= it.size <= 3
@@ -31,14 +39,23 @@ data Mix { scanners: Scanners, cited: Citations, good: Pace, is_retry_long: Bool
 fn Cited.name(self) -> Text { "{@volume.name}{@position}" }
 
 // Where several requests cite a page, the first says what's wrong with it.
+fn Mix.page(self, name: Str) -> Cited {
+  @cited.first_where(each => each.name() == name) else panic("only cited pages are scanned")
+}
+
 fn Mix.fault(self, index: Int, name: Str) -> Fault? {
-  page = @cited.first_where(each => each.name() == name) else panic("only cited pages are scanned")
+  page = @page(name)
   @scanners[index] else if page.knack == index + 1 { none } else { page.fault }
 }
 
-fn Mix.scan(self, index: Int, name: Str) -> Scan {
-  fault = @fault(index, name) else return Scan { end: :sharp, pace: @good }
-  Scan { end: :failed, pace: fault.failure }
+// `earlier` is how often this scanner has scanned this page before.
+fn Mix.scan(self, index: Int, name: Str, earlier: Int) -> Scan {
+  fault = @fault(index, name)
+    else return Scan { end: if @page(name).is_blurry { :blurred } else { :sharp }, pace: @good }
+  match fault.blurs.get(earlier % (fault.blurs.size + 1)) {
+    some(pace) => Scan { end: :blurred, pace }
+    none => Scan { end: :failed, pace: fault.failure }
+  }
 }
 
 fn Mix.can_be_done(self, name: Str) -> Bool {
@@ -61,6 +78,7 @@ fn Mix.run(self) -> Room {
 
   room.pass_time(at_hour(0))
   var stations = List.filled(@scanners.size, Station { until: start })
+  var counts = Map<(Int, Text), Int>()
   loop {
     owed = room.demand.wants().map(want => name_of(want.page)).filter(name => @can_be_done(name))
     index = stations.find_min_by(station => station.until) else panic("there's a scanner")
@@ -74,7 +92,8 @@ fn Mix.run(self) -> Room {
     while room.start_trip(now) is some(trip) { room.end_trip(trip.volume, :done, now) }
     stations[index] = Station { until: now + 1s }
     if room.start_page(index, now) is some(page) {
-      scan = @scan(index, name_of(page))
+      scan = @scan(index, name_of(page), counts.get((index, name_of(page))) else 0)
+      counts.increment((index, name_of(page)))
       stations[index] = Station { until: now + scan.pace.time, end: scan.end }
     }
   }

@@ -104,8 +104,9 @@ Sessions
   some other page that it began after its pause, or nobody wants them. A page is settled by a good
   scan, by being found unscannable, or by its third blur. Once the head start's time has passed, its
   pages go before older ones that are no more pressing.
-- Apart from that head start, a scan that doesn't fail puts the scanner's pauses on that volume
-  behind it. A trip that doesn't fail does the same for the volume's trips.
+- Apart from that head start, a page that it settles puts the scanner's pauses on that volume behind
+  it. A trip that doesn't fail does the same for the volume's trips.
+- A blur and its redos are one try. If the last of them fails, the failure took all of their time.
 
 Volumes
 - A volume that nobody needs goes back once it has been unused for `--keep`, which is 10 minutes by

@@ -42,7 +42,7 @@ pub data Failures { count: Int = 0, has_scanned_since: Bool = false }
 
 pub data Scanner {
   session: Session? = none,
-  began: MonotonicTime,  // When it began the page that it's on.
+  began: MonotonicTime,  // When it began the page that it's on, before any blurs of it.
   setbacks: Map<Text, Setback> = Map(),
   failures: Map<Page, Failures> = Map(),
 }
@@ -81,12 +81,14 @@ spec fn Room.is_at_hand(self, index: Int, volume: Text) -> Bool {
   }
 }
 
-// The page's volume is at hand, and no failure of this scanner's still keeps it from the page.
+// The page's volume is at hand, and no failure of this scanner's still keeps it from the page. None
+// keeps it from a page that it has just blurred.
 spec fn Room.is_within_reach(self, index: Int, page: Page, now: MonotonicTime) -> Bool {
   0 <= index < @scanners.size
     and @is_at_hand(index, page.volume)
     and if @scanners[index].setbacks.get(page.volume) is some(setback) {
       not setback.keeps_from(page.position, now)
+        or (@scanners[index].session is some(redo) and redo.blurs != 0 and redo.page == page)
     }
 }
 
@@ -212,19 +214,18 @@ spec fn Room.has_urgent_waiting(self) -> Bool {
   }
 }
 
-// Its last scan was a blur, and it could carry on with that page.
-spec fn Room.has_redo(self, index: Int, now: MonotonicTime) -> Bool {
+// Its last scan was a blur, and that page is still wanted in its session.
+spec fn Room.has_redo(self, index: Int) -> Bool {
   0 <= index < @scanners.size
     and @scanners[index].session is some(session)
     and session.blurs != 0
-    and @is_within_reach(index, session.page, now)
     and @demand.waits_for(session.page)
     and (session.priority is :routine or @demand.waits_at(session.priority, session.page))
 }
 
 // The scanner has a blur to redo, and has itself failed on this page.
-spec fn Room.may_put_off(self, index: Int, page: Page, now: MonotonicTime) -> Bool {
-  @has_redo(index, now) and @scanners[index].failures.has(page)
+spec fn Room.may_put_off(self, index: Int, page: Page) -> Bool {
+  @has_redo(index) and @scanners[index].failures.has(page)
 }
 
 // How the worker's tasks share one Room.
@@ -639,13 +640,15 @@ fn Scanner.shorten_setbacks(edit self, volumes: Set<Text>, retry_delay: Duration
 fn Room.is_on_scanner(self, volume: Str) -> Bool { @scanners.any(each => each.holds(volume)) }
 
 fn Room.can_use(self, scanner: Scanner, page: Page, now: MonotonicTime) -> Bool {
-  volume = page.volume
-  if scanner.setbacks.get(volume) is some(setback) and setback.keeps_from(page.position, now) {
-    return false
-  }
-
-  @can_take(scanner, volume)
+  not scanner.stays_away_from(page, now) and @can_take(scanner, page.volume)
 }
+
+fn Scanner.stays_away_from(self, page: Page, now: MonotonicTime) -> Bool {
+  setback = @setbacks.get(page.volume) else return false
+  setback.keeps_from(page.position, now) and not (@is_redoing() and @session?.page == page)
+}
+
+fn Scanner.is_redoing(self) -> Bool { @session is some(session) and session.blurs != 0 }
 
 fn Room.can_take(self, scanner: Scanner, volume: Str) -> Bool {
   @places.get(volume) is some(:here(_)) and (scanner.holds(volume) or not @is_on_scanner(volume))
@@ -683,7 +686,7 @@ pub fn Room.start_page(edit self, index: Size, now: MonotonicTime) -> Page? {
   claim every page: Page {
     if @demand.waits_urgently_for(page)
         and (old self).is_within_reach(index, page, now)
-        and not (old self).may_put_off(index, page, now)
+        and not (old self).may_put_off(index, page)
         and ((old self).scanners[index].session is none
           or not (old self).has_free_scanner_for(page, now)) {
       result is some(chosen) and @demand.waits_urgently_for(chosen)
@@ -695,7 +698,7 @@ pub fn Room.start_page(edit self, index: Size, now: MonotonicTime) -> Page? {
     every time: Moment {
       if @demand.waits_at(:due(time), page)
           and (old self).is_within_reach(index, page, now)
-          and not (old self).may_put_off(index, page, now)
+          and not (old self).may_put_off(index, page)
           and ((old self).scanners[index].session is none
             or not (old self).has_free_scanner_for(page, now)) {
         @scanners[index].session is some(next) and not Priority.due(time).outranks(next.priority)
@@ -705,7 +708,7 @@ pub fn Room.start_page(edit self, index: Size, now: MonotonicTime) -> Page? {
 
   // A blur is redone unless the scanner turns to a more pressing page that it has never failed on.
   // So no page that keeps failing can start the count of blurs again.
-  claim if (old self).has_redo(index, now) and (old @scanners)[index].session is some(redo) {
+  claim if (old self).has_redo(index) and (old @scanners)[index].session is some(redo) {
     @scanners[index].session is some(next)
       and (next == redo
         or (next.priority.outranks(redo.priority) and not @scanners[index].failures.has(next.page)))
@@ -727,7 +730,7 @@ pub fn Room.start_page(edit self, index: Size, now: MonotonicTime) -> Page? {
 
   session = @next_session(@scanners[index], now) else @early_session(index, now)
   @scanners[index].session = session
-  @scanners[index].began = now
+  if not @scanners[index].is_redoing() { @scanners[index].began = now }
   @scanners[index].review_head_starts(@demand)
   session?.page
 }
@@ -909,9 +912,12 @@ pub fn Room.end_page(edit self, index: Size, end: PageEnd, now: MonotonicTime) {
       and session == Session { ..ended, blurs: ended.blurs + 1 }
   }
 
-  // A scan that doesn't fail ends the setback on its volume, apart from a head start on others.
+  // A blur that's to be redone shows nothing yet, so the scanner's setbacks stand. Any other scan
+  // that doesn't fail ends the one on its volume, apart from a head start on others.
   claim if end is not :failed and (old self).scanners[index].session is some(ended) {
-    if @scanners[index].setbacks.get(ended.page.volume) is some(setback) {
+    if end is :blurred and ended.blurs < 2 {
+      identical(@scanners[index].setbacks, (old @scanners)[index].setbacks)
+    } else if @scanners[index].setbacks.get(ended.page.volume) is some(setback) {
       setback.is_giving_head_start(now)
         and not setback.holds_back(ended.page.position, now)
         and not setback.pause.is_on(@scanners[index].began)
@@ -926,8 +932,7 @@ pub fn Room.end_page(edit self, index: Size, end: PageEnd, now: MonotonicTime) {
   @places[page.volume] = :here(now)
   @scanners[index].session = Session { ..session, blurs: 0 }
   is_redone = end is :blurred and session.blurs + 1 < max_blurs
-  if end is not :failed and not is_redone { @scanners[index].note_progress(page) }
-  if end is not :failed { @scanners[index].recover(page, now) }
+  if end is not :failed and not is_redone { @scanners[index].recover(page, now) }
   if end is :sharp | :unscannable { _ = @failed_scans.swap_remove(page.volume) }
   match end {
     :sharp => {
@@ -978,18 +983,16 @@ fn Scanner.set_back(
   @session = none
 }
 
-// The scanner has settled a page that it began when it could have gone back to these volumes. So
-// each time that a head start is let go, there's one page less to wait for.
-fn Scanner.note_progress(edit self, page: Page) {
-  for volume, edit setback in @setbacks {
-    if volume == page.volume or not setback.pause.is_on(@began) { setback.let_head_start_run_out() }
-  }
-}
-
-// Only a head start outlasts a scan that doesn't fail, and not if this page was being held back.
+// The scanner has settled this page. Only a head start outlasts that in the page's volume, and not
+// if this page was being held back.
 fn Scanner.recover(edit self, page: Page, now: MonotonicTime) {
-  edit setback = @setbacks.get(page.volume) else return
-  setback.pause.end_by(@began)
+  // A head start that it could have used is let go only here, with one page less to wait for.
+  for volume, edit setback in @setbacks {
+    if volume == page.volume { setback.pause.end_by(@began) }
+    if not setback.pause.is_on(@began) { setback.let_head_start_run_out() }
+  }
+
+  setback = @setbacks.get(page.volume) else return
   if setback.holds_back(page.position, now) or not setback.is_giving_head_start(now) {
     _ = @setbacks.swap_remove(page.volume)
   }

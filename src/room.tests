@@ -502,6 +502,37 @@ test "early tries don't put a volume further behind other work" {
   expect bench.scan_all() == "a1 b2"
 }
 
+test "a blur doesn't end a pause, and its time counts toward the next if the redo fails" {
+  // The second scanner never fails, so the first can't try early.
+  var bench = Bench.new(scanners: 2)
+  bench.ask("ann", "a1")
+  bench.fetch_all()
+  for pause in [1m, 5m, 10m] {
+    expect bench.start_page() == "a1"
+    bench.now += 5m
+    bench.end_page(end: :blurred)
+    expect bench.start_page() == "a1"
+    bench.end_page(end: :failed)
+    bench.now += pause - 1s
+    expect bench.start_page() == "nothing"
+    bench.now += 1s
+  }
+}
+
+test "an early try that blurs is redone at once" {
+  var bench = Bench.new(scanners: each(1, 2))
+  bench.ask("ann", "a1")
+  bench.fetch_all()
+  bench.hang_twice("a1")
+  bench.now += 1m
+  for _ in 0..3 {
+    expect bench.start_page() == "a1"
+    bench.end_page(end: :blurred)
+  }
+
+  expect bench.ready_for("ann") == "(a1)"
+}
+
 // Returns a room whose two scanners are both staying away from a1, the first for longer.
 fn after_outage() -> Bench {
   var bench = Bench.new(scanners: 2)

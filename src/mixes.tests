@@ -66,7 +66,7 @@ fn Mix.can_be_done(self, name: Str) -> Bool {
 data Station { until: MonotonicTime, end: PageEnd? = none }
 
 // Runs the scanners until no page that can be done is waited for, which mustn't take an hour.
-fn Mix.run(self) -> Room {
+fn Mix.run(self, check: fn(Room)) -> Room {
   start = Clock.monotonic()
   retry = if @is_retry_long { 4s } else { 1s }
   var room = Room.new(@scanners.size, 10m, retry, 4h, Set(), [], start, @places)
@@ -80,6 +80,7 @@ fn Mix.run(self) -> Room {
   var stations = List.filled(@scanners.size, Station { until: start })
   var counts = Map<(Int, Text), Int>()
   loop {
+    check(room)
     owed = room.demand.wants().map(want => name_of(want.page)).filter(name => @can_be_done(name))
     index = stations.find_min_by(station => station.until) else panic("there's a scanner")
     now = stations[index].until
@@ -99,7 +100,9 @@ fn Mix.run(self) -> Room {
   }
 }
 
-test "no mix of failures starves a page that a scanner could do" (mix: Mix) { _ = mix.run() }
+test "no mix of failures starves a page that a scanner could do" (mix: Mix) {
+  _ = mix.run(_ => {})
+}
 
 // Any other good page would soon make gaps of the bad ones, so in these rooms it's just a2.
 test "the only good page is done in a few tries, whichever bad ones are more pressing" (
@@ -113,17 +116,22 @@ test "the only good page is done in a few tries, whichever bad ones are more pre
   sound = turn % mix.scanners.size
   mix.scanners[sound] = none
   others = generated.cited.first_items(6).filter(each => each.name() != "a2").map(each => {
-    Cited { ..each, fault: each.fault else elsewhere, knack: none }
+    fault = if each.is_blurry { each.fault } else { each.fault else elsewhere }
+    Cited { ..each, fault, knack: none }
   })
 
+  // The sound scanner may fail on a1 once, once more before each of the volume's other pages, and
+  // once after each page that it gives up for its blurs.
+  most_failures = 3 + others.count(each => each.fault is none)
   for failure in Pace.all {
     bad = Cited { volume: :a, position: 1, need: :urgent, fault: Fault { ..beside, failure } }
     mix.cited = [bad] + others
     mix.cited.insert(turn % mix.cited.size, Cited { volume: :a, position: 2, need, fault: none })
-    room = mix.run()
-    expect room.demand.scanned.has(helpers.page("a2"))
+    room = mix.run(so_far => {
+      failures = so_far.scanners[sound].failures.get(helpers.page("a1"))?.count else 0
+      expect failures <= most_failures or so_far.demand.scanned.has(helpers.page("a2"))
+    })
 
-    // It fails on a1 once, and then once more before each of the volume's other pages.
-    expect (room.scanners[sound].failures.get(helpers.page("a1"))?.count else 0) <= 3
+    expect room.demand.scanned.has(helpers.page("a2"))
   }
 }

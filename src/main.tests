@@ -868,6 +868,30 @@ test "an urgent request doesn't wait for the routine session that has the only p
   })
 }
 
+test "due volumes don't wait for the routine session that has the only place, but take turns"
+    with scenarios {
+  with_library(() => {
+    ask("ann", "Acts, pp. 1-30")
+    process = start_with_shelf(1)
+    wait_for_scans(1)
+    ask("bo", "{needed_in(3m)}\nBills, p. 1\nCodes, p. 1")
+    finish(process)
+    expect received("bo") == "complete b1 c1" and gaps_of("ann") == [] and most_out() == 2
+    expect Library.trips() == ["fetch a", "fetch b", "return b", "fetch c", "return c", "return a"]
+  })
+}
+
+test "a due volume waits for a return that will make room for it" with scenarios {
+  with_library(() => {
+    ask("ann", "Bills, p. 1\nActs, pp. 1-30")
+    process = start_with_shelf(2)
+    wait_for_scans(1)
+    ask("bo", "{needed_in(3m)}\nCodes, p. 1")
+    finish(process)
+    expect received("bo") == "complete c1" and gaps_of("ann") == [] and most_out() == 2
+  })
+}
+
 test "urgent work by itself keeps to the limit" with scenarios {
   with_library(() => {
     ask("ann", "Codes, p. 1")

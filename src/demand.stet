@@ -96,6 +96,13 @@ pub spec fn Demand.needs_urgently(self, volume: Text) -> Bool {
   any page: Page { page.volume == volume and @waits_urgently_for(page) }
 }
 
+// A request that's due is waiting for one of its pages.
+pub spec fn Demand.needs_by_a_time(self, volume: Text) -> Bool {
+  any page: Page {
+    page.volume == volume and any time: Moment { @waits_at(:due(time), page) }
+  }
+}
+
 spec fn Demand.is_settled(self, item: Item) -> Bool {
   match item.source {
     :page(page) => @scanned.has(page)

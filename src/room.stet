@@ -186,6 +186,11 @@ spec fn Room.holds_less_urgent_work(self) -> Bool {
   any volume, _ in @places { @is_held_for_less_urgent(volume) }
 }
 
+// Only routine work keeps the volume in its place.
+spec fn Room.is_held_for_routine(self, volume: Text) -> Bool {
+  @is_held_for_less_urgent(volume) and not @demand.needs_by_a_time(volume)
+}
+
 spec fn Room.is_early(self, volume: Text, now: MonotonicTime) -> Bool {
   @places.get(volume) is some(:here(last_used)) and now - last_used < @idle_limit
 }
@@ -202,6 +207,13 @@ spec fn Room.is_longest_unused(self, volume: Text) -> Bool {
 spec fn Room.has_urgent_room(self) -> Bool {
   not @is_full()
     or every volume, _ in @places { @is_held_for_less_urgent(volume) or @keeps_failing(volume) }
+}
+
+// There's room, or the work isn't routine and every place is held by routine or failing work.
+spec fn Room.has_room_at(self, priority: Priority) -> Bool {
+  @has_room()
+    or (priority is not :routine
+      and every volume, _ in @places { @is_held_for_routine(volume) or @keeps_failing(volume) })
 }
 
 spec fn Room.has_waiting(self) -> Bool {
@@ -394,7 +406,8 @@ pub fn Room.start_trip(edit self, now: MonotonicTime) -> Trip? {
   }
 
   // A volume is fetched only for a request that's waiting for it, and not ahead of a more pressing
-  // one in the stacks that there's room for.
+  // one in the stacks that there's room for. A shelf that's full of routine work has room for any
+  // other.
   claim if result is some(trip) and trip.errand is :fetch {
     any page: Page { page.volume == trip.volume and @demand.waits_for(page) }
   }
@@ -404,7 +417,7 @@ pub fn Room.start_trip(edit self, now: MonotonicTime) -> Trip? {
       if @demand.waits_at(priority, page)
           and not (old @places).has(page.volume)
           and trips < 8
-          and (old self).has_room() {
+          and (old self).has_room_at(priority) {
         result is some(trip) and @is_as_pressing(trip, priority)
       }
     }

@@ -1,6 +1,7 @@
 // Generated histories of a small shelf, compared with a plain reading of its rules. No work fails
 // here, and no volume reaches the idle limit, so every return is an early one.
-import ./helpers { id_of, request_for }
+import ./demand { Request }
+import ./helpers { at_hour, id_of, request_for }
 import ./room { Room }
 
 type Volume = a | b | c | d | e | f
@@ -8,6 +9,7 @@ type Few = Int where 1 <= it <= 4
 
 type Step =
   | ask(Volume)
+  | ask_by(Volume, hour: Few)
   | ask_urgently(Volume)
   | cancel(Volume)
   | end_trip(which: Few)
@@ -19,19 +21,23 @@ type Steps = List<Step> where it.size <= 40
 
 type Whereabouts = coming | here(last_used: MonotonicTime) | leaving
 
+// A need is the hour that a request is due at, or else one of these. A lower one goes first.
+const urgent = 0
+const routine = 99
+
 // Each wanted volume has one request, for a page that has never been scanned.
 data Trial {
   room: Room,
   size: Int,
   now: MonotonicTime,
   turn: Int = 0,
-  is_urgent: Map<Text, Bool> = Map(),  // For each wanted volume, oldest first.
+  needs: Map<Text, Int> = Map(),  // For each wanted volume, oldest first.
   out: Map<Text, Whereabouts> = Map(),
 }
 
 // The volumes that are waiting for places, in their order.
 fn Trial.waiting(self) -> List<Text> {
-  @is_urgent.keys().filter(each => not @out.has(each)).sorted_by(each => not @is_urgent[each])
+  @needs.keys().filter(each => not @out.has(each)).sorted_by(each => @needs[each])
 }
 
 fn Trial.is_short(self) -> Bool {
@@ -42,45 +48,54 @@ fn Trial.is_short(self) -> Bool {
 // When each volume that's in the room, and that nobody needs, was last used.
 fn Trial.unneeded(self) -> List<MonotonicTime> {
   @out.filter_map((volume, state) => {
-    if state is :here(last_used) and not @is_urgent.has(volume) { last_used } else { none }
+    if state is :here(last_used) and not @needs.has(volume) { last_used } else { none }
   })
 }
 
-// An urgent volume would have a place but for the routine work, and returns can't make room.
+// It would be fetched but for the volumes that it needn't wait for, and returns can't make room for
+// all of the others. An urgent one needn't wait for due or routine work, and a due one for routine.
 fn Trial.may_go_over(self, volume: Str) -> Bool {
-  needed = @out.keys().filter(each => @out[each] is not :leaving and @is_urgent.has(each))
-  @is_urgent[volume]
-    and @out.size - needed.count(each => not @is_urgent[each]) < @size
-    and needed.size + @waiting().count(each => @is_urgent[each]) > @size
+  if @needs[volume] == routine { return false }
+  lesser = if @needs[volume] == urgent { urgent + 1 } else { routine }
+  needed = @out.keys().filter(each => @out[each] is not :leaving and @needs.has(each))
+  ahead = @waiting().find(volume) else panic("it's waiting")
+  @out.size - needed.count(each => @needs[each] >= lesser) + ahead < @size
+    and needed.size + @waiting().count(each => @needs[each] < lesser) > @size
+}
+
+// Volumes come in their order, so the first goes over the limit if one behind it may.
+fn Trial.has_fetch(self) -> Bool {
+  @waiting().any(each => @out.size < @size or @may_go_over(each))
 }
 
 fn Trial.check_trips(edit self) {
   while @room.start_trip(@now) is some(trip) {
     if trip.errand is :fetch {
-      expect @waiting().first() == trip.volume
-      expect @out.size < @size or @may_go_over(trip.volume)
+      expect @has_fetch() and @waiting().first() == trip.volume
       @out[trip.volume] = :coming
     } else {
-      expect @is_short() and not @is_urgent.has(trip.volume)
+      expect @is_short() and not @needs.has(trip.volume)
       expect @out[trip.volume] is :here(last_used) and last_used == @unneeded().min()
       @out[trip.volume] = :leaving
     }
   }
 
-  next = @waiting().first() else return
-  expect @out.size >= @size and not @may_go_over(next)
+  expect not @has_fetch()
   expect not @is_short() or @unneeded().is_empty()
 }
 
 fn Trial.close(edit self, volume: Str) {
   @room.close(id_of(volume))
-  @is_urgent.retain((each, _) => each != volume)
+  @needs.retain((each, _) => each != volume)
 }
 
-fn Trial.ask(edit self, volume: Str, is_urgent: Bool) {
+fn Trial.ask(edit self, volume: Str, need: Int) {
   @close(volume)
-  @room.open(id_of(volume), request_for("{volume}{@turn}", @turn, is_urgent))
-  @is_urgent[volume] = is_urgent
+  request = request_for("{volume}{@turn}", @turn, need == urgent)
+  needed_by = if urgent < need < routine { at_hour(need) } else { none }
+  @room.open(id_of(volume), Request { ..request, needed_by })
+  @room.pass_time(at_hour(0))
+  @needs[volume] = need
 }
 
 fn Trial.under_way(self) -> List<Text> { @out.keys().filter(each => @out[each] is not :here(_)) }
@@ -96,7 +111,9 @@ fn Trial.take_step(edit self, step: Step) {
   @turn += 1
   @now += 1s
   match step {
-    :ask(volume) | :ask_urgently(volume) => @ask(volume.name, step is :ask_urgently(_))
+    :ask(volume) => @ask(volume.name, routine)
+    :ask_by(volume, hour) => @ask(volume.name, hour)
+    :ask_urgently(volume) => @ask(volume.name, urgent)
     :cancel(volume) => @close(volume.name)
     :end_trip(which) | :cannot_supply(which) => {
       trips = @under_way()

@@ -1,14 +1,9 @@
 # Notes
 
 ## Open questions
-`--shelf` clashes with rules 5 and 9, which its ticket doesn't name. Rule 6 keeps a needed volume
-from going back, so in these two cases the worker goes over the limit. See The shelf, below.
-- Should an urgent request wait for a place that routine or due work holds? That could take hours,
-  against rule 5, so today its volume is fetched. If routine requests need those volumes too, they
-  stay after their urgent pages, and a long urgent request can then fill the room.
-- Should the limit hold when every place is taken by work that keeps failing? Nothing else would
-  ever be scanned, against rule 9, so today one more volume is fetched. The worker can't tell bad
-  volumes from broken scanners or stacks, so a long outage can order them all, one by one.
+- Should a line that begins with `#` be a citation if the catalog has its title, as with `#MeToo
+  Inquiry`? The ticket on several citations says that a title in the catalog can always be cited.
+  That was taken to be about its new check, so such a line is still skipped as a comment.
 
 ## Rules that must always hold
 1. A page that was scanned well is never scanned again, and never withheld from a request that
@@ -25,15 +20,17 @@ from going back, so in these two cases the worker goes over the limit. See The s
 7. Stopping the worker, or a crash, loses no request and leaves no volume forgotten.
 8. Failures make a gap only under the three conditions in README.md, so scanners that produce
    nothing make no gaps until a request's time comes.
-9. Work that keeps failing never starves work that can be done, even if it's due.
+9. Work that keeps failing, by any mix of jams, hangs and blurs, never starves a page that a working
+   scanner could do, even if the failing work is urgent or due.
 10. No request is cut short before its time. When that comes, it gets each of its pages that has
     been scanned, in order, and a reason for every other.
 11. One request's time never takes a page from another that's still waiting, or tells an office who
     else has asked.
 12. Without `--shelf`, no volume waits for a place. With it, a volume is ordered beyond the limit
-    only to keep rule 5 or rule 9.
+    only to keep rule 5, 9 or 15, and a routine one only when every place is stuck.
 13. The limit sends a volume back early only to make room for one that's waiting.
 14. Waiting for a place makes no gap, unless the request's time comes.
+15. A due volume never waits for a place while routine work holds them all.
 
 ## Other rules
 Requests
@@ -120,7 +117,7 @@ Volumes
 The shelf
 - A volume takes a place from when it's ordered until the stacks say that it's back, or that they
   can't supply it. It keeps its place after a failed trip or a restart, and takes no second one.
-- While `--shelf` or more places are taken, a wanted volume that has none waits, even if it's due.
+- While `--shelf` or more places are taken, a wanted volume that has none waits, except as below.
   Waiting volumes are fetched in the order of trips.
 - While volumes wait, those that nobody needs go back without waiting for `--keep`, longest unused
   first, and no more than it takes to make room. One that was never scanned counts from its arrival.
@@ -133,6 +130,11 @@ The shelf
 - An urgent volume goes over the limit if it would be fetched were it not for the volumes that only
   routine or due requests need. It still waits if sending back those that nobody needs will make
   room for every urgent volume.
+- A due volume goes over the limit if it would be fetched were it not for the volumes that only
+  routine requests need. It waits for places that urgent or due work holds, whatever their times. It
+  also waits if sending back those that nobody needs will make room for every urgent and due volume.
+- Urgent volumes that are waiting count ahead of a due one. If it may go over the limit even so, they
+  stop waiting for returns, and are fetched first.
 
 The library
 - An office's file that can't be read or written is tried again after a minute, and not `--retry`.

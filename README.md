@@ -83,12 +83,20 @@ restart. While all N are taken, other volumes wait in the stacks, and are then f
 order. To make room for them, volumes that nobody needs go back without waiting for `--keep`,
 longest unused first. Waiting makes no gap, unless the request's time comes.
 
-A volume that's needed never goes back, so **the worker goes over the limit in two cases:**
+A volume that's needed never goes back, so **the worker goes over the limit in three cases:**
 - **An urgent request doesn't wait for places that routine or due work holds.** It does wait for
   other urgent work, and for returns that will make room for it.
+- **A due request doesn't wait for places that routine work holds.** It does wait for urgent work,
+  for other due work whatever its time, and for returns that will make room for every urgent and
+  due volume.
 - **Work that keeps failing doesn't close the room.** When every volume that's out is stuck, one
   more is fetched. A volume is stuck after three failed trips in a row, or after three failed scans
   with no page done in between, once every scanner has failed on it.
+
+So due work can bring the room to 2N volumes, and urgent work on top of that to 3N. **There's no
+bound if less pressing requests need those same volumes.** Each then stays after its pressing pages
+are done, and no longer stands in the next one's way, so every volume that's cited both by a due
+request and by a routine one may be out at once. Stuck volumes come on top of all that.
 
 ### After an outage
 A scanner that keeps failing on a volume stays away from it for longer and longer, which leaves time
@@ -229,11 +237,11 @@ gets deliveries. The worker stops if one of those fails.
 - **A time isn't a promise.** Nothing checks that the pages can be scanned by then. The extract is
   completed within about a second, or later if many pages have to be copied for it or for more
   pressing requests.
-- **`--shelf` isn't a hard limit.** Volumes that come for an urgent request stay if routine requests
-  need them too. And in a long outage of all the scanners or of the stacks, each volume gets stuck
-  in turn, so every wanted one may be ordered. Stop the worker to prevent that. See the open
-  questions in NOTES.md.
-- **A due request waits for a place,** even if routine work holds it, and its time may come first.
+- **`--shelf` isn't a hard limit.** Volumes that come for an urgent or a due request stay if routine
+  requests need them too. And in a long outage of all the scanners or of the stacks, each volume gets
+  stuck in turn, so every wanted one may be ordered. Stop the worker to prevent that.
+- **A due request waits for a place that other due work holds,** even if that's for a later time, and
+  its own time may come first.
 - **The store only grows.** Scans are kept until staff delete them from `work/scans`, while the
   worker is stopped.
 - A scanner program that leaves a process running, such as a shared ssh connection, fails every

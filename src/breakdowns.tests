@@ -160,8 +160,14 @@ test "broken scanners don't lift the limit while one scanner can do the work" (
   generated: Breakdown,
   places: Places,
   sound: Position,
+  is_due: Bool,
 ) {
-  cited = generated.cited.map(each => Cited { ..each, is_urgent: false, is_awkward: false })
+  // Due work may go past routine work, so a room has just one of those.
+  cited = generated.cited.map(each => {
+    hour: Hour? = if is_due { each.hour else 1 } else { none }
+    Cited { ..each, is_urgent: false, is_awkward: false, hour }
+  })
+
   var breakdown = Breakdown { ..generated, awkward: [], outage: 0, cited }
   breakdown.scanners[sound % breakdown.scanners.size] = :sound
   _ = breakdown.run(is_busy: false, places: places, (room, _) => {

@@ -145,6 +145,15 @@ fn Spell.rank(self, now: Moment) -> Int {
   if @needed_by is some(time) and time <= now + lead { time.seconds() } else { Int.max_value() }
 }
 
+// Whether an urgent or a due request cited the volume when its trip began.
+pub fn Diary.is_pressing(self, trip: Event) -> Bool {
+  @spells.any(spell => {
+    spell.is_recent(trip.at)
+      and spell.rank(trip.at) < Int.max_value()
+      and spell.wish.pages().any(page => page[..1] == trip.volume)
+  })
+}
+
 // Whether an extract may begin with these entries, each a citation and then its image or its gap.
 pub fn Diary.allows(self, spell: Spell, entries: [(Text, Text)], events: [Event]) -> Bool {
   numbers = spell.wish.numbers()

@@ -105,21 +105,19 @@ fn Equipment.good_scans(self) -> List<Text> { @sharp }
 fn Equipment.trips(self) -> List<Text> { @history.filter(call => call.contains(" ")) }
 fn Equipment.out(self) -> List<Text> { @volumes_out.keys().sorted() }
 
-// The most places that were taken at once. A volume takes one from when it's ordered until the
-// stacks say that it's back, or that they can't supply it.
-pub fn most_out(events: [Event]) -> Int {
-  var taken = Set<Text>(), most = 0
+// Each fetch that took a place, with how many were then taken. A volume takes one from when it's
+// ordered until the stacks say that it's back, or that they can't supply it.
+pub fn places_taken(events: [Event]) -> List<(Event, Int)> {
+  var taken = Set<Text>(), fetches = List<(Event, Int)>()
   for event in events {
     match (event.call.cut(' ').0, event.code) {
-      ("fetch", none) => _ = taken.add(event.volume)
+      ("fetch", none) => if taken.add(event.volume) { fetches.push((event, taken.size)) }
       ("fetch", some(3)) | ("return", some(0)) => _ = taken.swap_remove(event.volume)
       else => {}
     }
-
-    most = max(most, taken.size)
   }
 
-  most
+  fetches
 }
 
 pub fn play(program: Str) -> u8 {

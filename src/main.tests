@@ -761,7 +761,9 @@ fn calls() -> Text {
   Library.events().filter(event => event.code is none).map(event => event.call).join(", ")
 }
 
-fn most_out() -> Int { fake_library.most_out(Library.events()) }
+fn most_out() -> Int {
+  fake_library.places_taken(Library.events()).map(each => each.1).max() else 0
+}
 
 test "--shelf is a whole number of at least 1" with scenarios {
   with_library(() => {
@@ -904,7 +906,7 @@ test "urgent work by itself keeps to the limit" with scenarios {
 test "a volume keeps its place across a restart, and a wait makes a gap only at a request's time"
     with scenarios {
   with_library(() => {
-    ask("ann", "Acts, pp. 1-9")
+    ask("ann", "{needed_in(1h)}\nActs, pp. 1-9")
     process = start_with_shelf(1)
     wait_for_scans(1)
     ask("bo", "{needed_in(1m)}\nBills, p. 1")
@@ -1199,7 +1201,7 @@ test "however requests come and go, each gets its pages in its turn, and none is
 
 type Places = Int where 1 <= it <= 2
 
-test "a day with a small shelf gives the same extracts, and only urgency or jams go over it" (
+test "a day with a small shelf gives the same extracts, and only haste or jams go over it" (
   actions: Actions,
   scanners: Small,
   damage: Damage,
@@ -1210,8 +1212,8 @@ test "a day with a small shelf gives the same extracts, and only urgency or jams
     diary = play_day(actions, scanners, damage, ends_early, places)
     check_day(diary)
     jams = Library.events().count(event => event.scanner is not none and event.code == 1)
-    if jams < 3 and not diary.spells.any(spell => spell.wish.is_urgent) {
-      expect most_out() <= places
+    for (fetch, taken) in fake_library.places_taken(Library.events()) {
+      expect taken <= places or jams >= 3 or diary.is_pressing(fetch)
     }
   })
 }

@@ -149,6 +149,10 @@ spec fn Room.is_urgent(self, trip: Trip) -> Bool {
   }
 }
 
+spec fn Room.is_due(self, trip: Trip) -> Bool {
+  trip.errand is :fetch and @demand.needs_by_a_time(trip.volume)
+}
+
 spec fn Room.is_as_pressing(self, trip: Trip, priority: Priority) -> Bool {
   trip.errand is :fetch and any _, request in @demand.requests {
     not priority.outranks(request.priority) and any page: Page {
@@ -189,6 +193,17 @@ spec fn Room.holds_less_urgent_work(self) -> Bool {
 // Only routine work keeps the volume in its place.
 spec fn Room.is_held_for_routine(self, volume: Text) -> Bool {
   @is_held_for_less_urgent(volume) and not @demand.needs_by_a_time(volume)
+}
+
+spec fn Room.holds_routine_work(self) -> Bool {
+  any volume, _ in @places { @is_held_for_routine(volume) }
+}
+
+// There's room, or the trip is for a more pressing kind of work than some place is held for.
+spec fn Room.may_order(self, trip: Trip) -> Bool {
+  @has_room()
+    or (@is_urgent(trip) and @holds_less_urgent_work())
+    or (@is_due(trip) and @holds_routine_work())
 }
 
 spec fn Room.is_early(self, volume: Text, now: MonotonicTime) -> Bool {
@@ -383,9 +398,9 @@ pub fn Room.start_trip(edit self, now: MonotonicTime) -> Trip? {
   }
 
   // A volume goes over the limit only past work that keeps failing, or if it's urgent and less
-  // urgent work has a place.
+  // urgent work has a place, or if it's due and routine work has one.
   claim if result is some(trip) and not (old @places).has(trip.volume) {
-    (old self).has_room() or (@is_urgent(trip) and (old self).holds_less_urgent_work())
+    (old self).may_order(trip)
   }
 
   // A volume goes back early only while the shelf is full and another is waiting for a place.
@@ -452,9 +467,7 @@ fn Room.next_trip(
     }
   }
 
-  claim if result is some((trip, _)) and not @places.has(trip.volume) {
-    @has_room() or (@is_urgent(trip) and @holds_less_urgent_work())
-  }
+  claim if result is some((trip, _)) and not @places.has(trip.volume) { @may_order(trip) }
 
   claim if result is some((trip, _)) and @is_early(trip.volume, now) {
     @is_full() and @has_waiting() and @is_longest_unused(trip.volume)
@@ -470,7 +483,9 @@ fn Room.next_trip(
 
   claim every page: Page {
     every priority: Priority {
-      if @demand.waits_at(priority, page) and not @places.has(page.volume) and @has_room() {
+      if @demand.waits_at(priority, page)
+          and not @places.has(page.volume)
+          and @has_room_at(priority) {
         result is some((trip, _)) and @is_as_pressing(trip, priority)
       }
     }
@@ -478,10 +493,15 @@ fn Room.next_trip(
 
   limit = @shelf_for(wants)
   has_room = limit?.admits() else true
+  has_due_room = limit?.admits_due() else true
   has_urgent_room = limit?.admits_urgent() else true
   to_order = wants.filter(want => {
     if @places.has(want.page.volume) { return @can_retry(want.page.volume, now, waits_out_pauses) }
-    if want.priority is :urgent { has_urgent_room } else { has_room }
+    match want.priority {
+      :urgent => has_urgent_room
+      :due(_) => has_due_room
+      :routine => has_room
+    }
   })
 
   // A return that makes room for an urgent volume is urgent too, so it goes before other fetches.
@@ -522,6 +542,18 @@ fn Room.shelf_for(self, wants: [Want]) -> Shelf? {
     limit.admits_urgent()
   }
 
+  claim if result is some(limit) and limit.admits_due() { @has_room() or @holds_routine_work() }
+  claim every page: Page {
+    every time: Moment {
+      if result is some(limit)
+          and @demand.waits_at(:due(time), page)
+          and not @places.has(page.volume)
+          and @has_room_at(:due(time)) {
+        limit.admits_due()
+      }
+    }
+  }
+
   claim if result is some(limit) and limit.waiting > 0 { @has_waiting() }
   claim if result is some(limit) and limit.waiting_urgently > 0 { @has_urgent_waiting() }
   claim if result is some(limit) {
@@ -537,13 +569,16 @@ fn Room.shelf_for(self, wants: [Want]) -> Shelf? {
   size = try @shelf_size
   needed = demand.volumes_of(wants)
   urgent = demand.volumes_of(wants.filter(want => want.priority is :urgent))
+  due = demand.volumes_of(wants.filter(want => want.priority is :due(_)))
+  prove every volume: Text { due.has(volume) == @demand.needs_by_a_time(volume) }
   prove every volume: Text { needed.has(volume) == @demand.needs(volume) }
   prove every volume: Text { urgent.has(volume) == @demand.needs_urgently(volume) }
   holders = @places.map((volume, place) => {
     role: Role = match place {
       :going_back(_) => :going_back
-      _ if urgent.has(volume) => :needed_urgently
-      _ if needed.has(volume) => :needed
+      _ if urgent.has(volume) => :urgent
+      _ if due.has(volume) => :due
+      _ if needed.has(volume) => :routine
       else => :spare
     }
 
@@ -552,13 +587,14 @@ fn Room.shelf_for(self, wants: [Want]) -> Shelf? {
 
   waiting = needed.count(volume => not @places.has(volume))
   waiting_urgently = urgent.count(volume => not @places.has(volume))
-  Shelf { size, holders, waiting, waiting_urgently }
+  waiting_due = due.count(volume => not @places.has(volume) and not urgent.has(volume))
+  Shelf { size, holders, waiting, waiting_urgently, waiting_due }
 }
 
 // A scanner that hasn't failed on the volume may yet scan it, however often the others have.
 fn Room.is_stuck(self, volume: Str, role: Role) -> Bool {
   if @trip_pauses.get(volume) is some(pause) { return pause.failures >= failures_for_stuck }
-  role is :needed | :needed_urgently
+  role is :urgent | :due | :routine
     and @failed_scans.get(volume) is some(count)
     and count >= failures_for_stuck
     and @scanners.all(scanner => scanner.setbacks.has(volume))

@@ -1155,3 +1155,50 @@ test "an urgent volume doesn't wait for routine work that went past a stuck urge
   bench.ask("di", "c1 d1", is_urgent: true)
   expect bench.start_trips() == "fetch c"
 }
+
+test "a due volume waits for a place that urgent or due work holds, whatever its time" {
+  var bench = Bench.new(shelf_size: 1)
+  bench.ask("ann", "a1 a2")
+  (hour, is_urgent) = each((11, false), (14, false), (99, true))
+  bench.ask_by(hour, "bo", "a1", is_urgent)
+  bench.fetch_all()
+  bench.ask_by(12, "cy", "b1")
+  expect bench.start_page() == "a1" and bench.start_trips() == ""
+  bench.end_page()
+  expect bench.start_trips() == "fetch b"
+}
+
+test "a waiting volume goes over the limit as soon as its request becomes due" {
+  var bench = Bench.new(shelf_size: 1)
+  bench.ask("ann", "a1")
+  bench.ask_by(15, "bo", "b1")
+  expect bench.start_trips() == "fetch a"
+  bench.room.pass_time(at_hour(11))
+  expect bench.start_trips() == "fetch b"
+}
+
+test "due volumes wait for returns only if those can make room for every urgent and due one" {
+  var bench = idle_shelf()
+  (routine, due, urgent, trips) = each(
+    ("a2 b2", "d1", "", "send_back c"),
+    ("a2 b2", "d1 e1", "", "fetch d, fetch e"),
+    ("a2", "d1", "e1", "send_back b, send_back c"),
+    ("a2", "d1 e1", "e1", "send_back b, send_back c"),
+    ("a2 b2", "d1", "e1", "fetch e, fetch d"),
+    // Even without a2, there would be a place just for e.
+    ("a2", "d1 f1", "e1", "send_back b, send_back c"),
+  )
+  bench.ask("bo", routine)
+  bench.ask_by(12, "cy", due)
+  bench.ask("di", urgent, is_urgent: true)
+  expect bench.start_trips() == trips
+}
+
+test "a due volume doesn't wait for routine work that went past a stuck due one" {
+  var bench = jammed_shelf()
+  bench.ask_by(12, "cy", "a1")
+  bench.fail_on("a1")
+  expect bench.start_trips() == "fetch b"
+  bench.ask_by(13, "di", "c1 d1")
+  expect bench.start_trips() == "fetch c"
+}

@@ -35,6 +35,11 @@ data Trial {
   out: Map<Text, Whereabouts> = Map(),
 }
 
+fn Trial.new(size: Few) -> Trial {
+  now = Clock.monotonic()
+  Trial { room: Room.new(1, 1h, 1m, 4h, Set(), [], now, size), size, now }
+}
+
 // The volumes that are waiting for places, in their order.
 fn Trial.waiting(self) -> List<Text> {
   @needs.keys().filter(each => not @out.has(each)).sorted_by(each => @needs[each])
@@ -130,10 +135,24 @@ fn Trial.take_step(edit self, step: Step) {
 }
 
 test "volumes are fetched and sent back just as the shelf's rules say" (size: Few, steps: Steps) {
-  now = Clock.monotonic()
-  var trial = Trial { room: Room.new(1, 1h, 1m, 4h, Set(), [], now, size), size, now }
+  var trial = Trial.new(size)
   for step in steps {
     trial.take_step(step)
     trial.check_trips()
+  }
+}
+
+test "due work at most doubles the volumes that are out, and urgent work adds as many again" (
+  size: Few,
+  steps: Steps,
+) {
+  var trial = Trial.new(size), kinds = 2
+  for step in steps {
+    // README.md gives no bound once less pressing work needs a volume that's out.
+    if step is :ask(volume) | :ask_by(volume, _) and trial.out.has(volume.name) { continue }
+    if step is :ask_urgently(_) { kinds = 3 }
+    trial.take_step(step)
+    trial.check_trips()
+    expect trial.room.places.size <= kinds * size
   }
 }

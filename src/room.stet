@@ -241,18 +241,32 @@ spec fn Room.has_urgent_waiting(self) -> Bool {
   }
 }
 
+spec fn Room.describes(self, holder: Holder) -> Bool {
+  @places.get(holder.volume) is some(place)
+    and holder.is_stuck == @keeps_failing(holder.volume)
+    and (holder.role is :due | :routine) == @is_held_for_less_urgent(holder.volume)
+    and (holder.role is :routine) == @is_held_for_routine(holder.volume)
+    and (holder.role is :spare)
+      == (place is not :going_back(_) and not @demand.needs(holder.volume))
+}
+
 // Its last scan was a blur, and that page is still wanted in its session.
-spec fn Room.has_redo(self, index: Int) -> Bool {
-  0 <= index < @scanners.size
-    and @scanners[index].session is some(session)
+spec fn Room.has_redo(self, scanner: Scanner) -> Bool {
+  scanner.session is some(session)
     and session.blurs != 0
     and @demand.waits_for(session.page)
     and (session.priority is :routine or @demand.waits_at(session.priority, session.page))
 }
 
 // The scanner has a blur to redo, and has itself failed on this page.
-spec fn Room.may_put_off(self, index: Int, page: Page) -> Bool {
-  @has_redo(index) and @scanners[index].failures.has(page)
+spec fn Room.may_put_off(self, scanner: Scanner, page: Page) -> Bool {
+  @has_redo(scanner) and scanner.failures.has(page)
+}
+
+// The session is the scanner's redo, or is more pressing and at a page that it has never failed on.
+spec fn Scanner.may_follow_blur(self, next: Session) -> Bool {
+  @session is some(redo)
+    and (next == redo or (next.priority.outranks(redo.priority) and not @failures.has(next.page)))
 }
 
 // How the worker's tasks share one Room.
@@ -573,7 +587,42 @@ fn Room.shelf_for(self, wants: [Want]) -> Shelf? {
   prove every volume: Text { due.has(volume) == @demand.needs_by_a_time(volume) }
   prove every volume: Text { needed.has(volume) == @demand.needs(volume) }
   prove every volume: Text { urgent.has(volume) == @demand.needs_urgently(volume) }
-  holders = @places.map((volume, place) => {
+  holders = @holders(needed, due, urgent)
+  waiting = @count_waiting(needed)
+  waiting_urgently = @count_waiting(urgent)
+  waiting_due = @count_waiting(due.difference(urgent))
+  prove every volume in due { @places.has(volume) or waiting_urgently + waiting_due > 0 }
+  prove if waiting > 0 {
+    any volume in needed { not @places.has(volume) and @demand.needs(volume) }
+  }
+
+  prove if waiting_urgently > 0 {
+    any volume in urgent { not @places.has(volume) and @demand.needs_urgently(volume) }
+  }
+
+  Shelf { size, holders, waiting, waiting_urgently, waiting_due }
+}
+
+fn Room.count_waiting(self, volumes: Set<Text>) -> Size {
+  claim (result > 0) == any volume in volumes { not @places.has(volume) }
+
+  volumes.count(volume => not @places.has(volume))
+}
+
+fn Room.holders(self, needed: Set<Text>, due: Set<Text>, urgent: Set<Text>) -> List<Holder> {
+  proved require every volume: Text {
+    needed.has(volume) == @demand.needs(volume)
+      and due.has(volume) == @demand.needs_by_a_time(volume)
+      and urgent.has(volume) == @demand.needs_urgently(volume)
+  }
+
+  claim result.size == @places.size
+  claim every holder in result { @describes(holder) }
+  claim every volume, _ in @places {
+    any holder in result { holder.volume == volume }
+  }
+
+  @places.map((volume, place) => {
     role: Role = match place {
       :going_back(_) => :going_back
       _ if urgent.has(volume) => :urgent
@@ -584,11 +633,6 @@ fn Room.shelf_for(self, wants: [Want]) -> Shelf? {
 
     Holder { volume, role, is_stuck: @is_stuck(volume, role) }
   })
-
-  waiting = needed.count(volume => not @places.has(volume))
-  waiting_urgently = urgent.count(volume => not @places.has(volume))
-  waiting_due = due.count(volume => not @places.has(volume) and not urgent.has(volume))
-  Shelf { size, holders, waiting, waiting_urgently, waiting_due }
 }
 
 // A scanner that hasn't failed on the volume may yet scan it, however often the others have.
@@ -735,7 +779,7 @@ pub fn Room.start_page(edit self, index: Size, now: MonotonicTime) -> Page? {
   claim every page: Page {
     if @demand.waits_urgently_for(page)
         and (old self).is_within_reach(index, page, now)
-        and not (old self).may_put_off(index, page)
+        and not (old self).may_put_off((old @scanners)[index], page)
         and ((old self).scanners[index].session is none
           or not (old self).has_free_scanner_for(page, now)) {
       result is some(chosen) and @demand.waits_urgently_for(chosen)
@@ -747,7 +791,7 @@ pub fn Room.start_page(edit self, index: Size, now: MonotonicTime) -> Page? {
     every time: Moment {
       if @demand.waits_at(:due(time), page)
           and (old self).is_within_reach(index, page, now)
-          and not (old self).may_put_off(index, page)
+          and not (old self).may_put_off((old @scanners)[index], page)
           and ((old self).scanners[index].session is none
             or not (old self).has_free_scanner_for(page, now)) {
         @scanners[index].session is some(next) and not Priority.due(time).outranks(next.priority)
@@ -757,10 +801,8 @@ pub fn Room.start_page(edit self, index: Size, now: MonotonicTime) -> Page? {
 
   // A blur is redone unless the scanner turns to a more pressing page that it has never failed on.
   // So no page that keeps failing can start the count of blurs again.
-  claim if (old self).has_redo(index) and (old @scanners)[index].session is some(redo) {
-    @scanners[index].session is some(next)
-      and (next == redo
-        or (next.priority.outranks(redo.priority) and not @scanners[index].failures.has(next.page)))
+  claim if (old self).has_redo((old @scanners)[index]) {
+    @scanners[index].session is some(next) and (old @scanners)[index].may_follow_blur(next)
   }
 
   // An urgent or a due session scans only the pages that are wanted at its own priority.
@@ -786,6 +828,8 @@ pub fn Room.start_page(edit self, index: Size, now: MonotonicTime) -> Page? {
 
 // A head start isn't owed once its pages have been canceled, or done by another scanner.
 fn Scanner.review_head_starts(edit self, work: Demand) {
+  claim @session == old @session and identical(@failures, old @failures)
+
   if not @setbacks.any((_, setback) => setback.owes_head_start()) { return }
   untried = demand.volumes_of(work.wants().filter(want => {
     @setbacks.get(want.page.volume) is some(setback) and not setback.has_tried(want.page.position)
@@ -806,8 +850,7 @@ fn Room.next_session(self, scanner: Scanner, now: MonotonicTime) -> Session? {
         and @can_use(scanner, page, now)
         and (scanner.session is none
           or not any each in @scanners { each.session is none and @can_use(each, page, now) }) {
-      result is some(next)
-        and (next.priority is :urgent or (next.blurs != 0 and scanner.failures.has(page)))
+      result is some(next) and (next.priority is :urgent or @may_put_off(scanner, page))
     }
   }
 
@@ -818,21 +861,42 @@ fn Room.next_session(self, scanner: Scanner, now: MonotonicTime) -> Session? {
           and (scanner.session is none
             or not any each in @scanners { each.session is none and @can_use(each, page, now) }) {
         result is some(next)
-          and (not Priority.due(time).outranks(next.priority)
-            or (next.blurs != 0 and scanner.failures.has(page)))
+          and (not Priority.due(time).outranks(next.priority) or @may_put_off(scanner, page))
       }
     }
+  }
+
+  claim if result is some(next) {
+    @demand.waits_for(next.page) and @can_use(scanner, next.page, now)
+  }
+
+  claim if result is some(next) and next.blurs != 0 { scanner.session == next }
+  claim every page: Page {
+    if @demand.waits_for(page) and @can_use(scanner, page, now) { result is not none }
+  }
+
+  claim if @has_redo(scanner)
+      and scanner.session is some(redo)
+      and @can_use(scanner, redo.page, now) {
+    result is some(next) and scanner.may_follow_blur(next)
   }
 
   wants = @demand.wants().filter(want => @can_use(scanner, want.page, now))
   session = scanner.session else return scanner.new_session(wants, now)
   next = session.advanced(wants) else return scanner.new_session(wants, now)
-  rivals = wants.filter(want => not scanner.redoes_first(next, want))
-  if rivals.any(want => @interrupts(want, session, now)) {
-    scanner.new_session(rivals, now)
-  } else {
-    next
+  prove if @has_redo(scanner) and @can_use(scanner, session.page, now) {
+    session.is_for_one_of(wants)
   }
+
+  prove if next.blurs != 0 { @has_redo(scanner) }
+  rivals = wants.filter(want => not scanner.redoes_first(next, want))
+  if rivals.any(want => @interrupts(want, session, now)) { return scanner.new_session(rivals, now) }
+
+  prove every want in wants {
+    if @interrupts(want, session, now) { @may_put_off(scanner, want.page) }
+  }
+
+  next
 }
 
 // A pause is there to leave time for other work and other scanners. So a scanner that has nothing
@@ -896,6 +960,13 @@ fn Room.all_stay_away(self, volume: Str, wants: [Want], now: MonotonicTime) -> B
 // Pages whose head start is overdue go before older ones, so that those which they hold back
 // needn't wait while all of the older work fails too.
 fn Scanner.new_session(self, wants: [Want], now: MonotonicTime) -> Session? {
+  claim (result is none) == wants.is_empty()
+  claim if result is some(session) {
+    session.blurs == 0
+      and session.is_for_one_of(wants)
+      and every want in wants { not want.priority.outranks(session.priority) }
+  }
+
   usual = try sessions.begin(wants)
   overdue = wants.filter(want => {
     @setbacks.get(want.page.volume) is some(setback)
@@ -1035,13 +1106,14 @@ fn Scanner.set_back(
 // The scanner has settled this page. Only a head start outlasts that in the page's volume, and not
 // if this page was being held back.
 fn Scanner.recover(edit self, page: Page, now: MonotonicTime) {
-  // A head start that it could have used is let go only here, with one page less to wait for.
-  for volume, edit setback in @setbacks {
-    if volume == page.volume { setback.pause.end_by(@began) }
+  // The head starts that it passed up for this page may run out, with one page less to wait for.
+  for _, edit setback in @setbacks {
     if not setback.pause.is_on(@began) { setback.let_head_start_run_out() }
   }
 
-  setback = @setbacks.get(page.volume) else return
+  edit setback = @setbacks.get(page.volume) else return
+  setback.pause.end_by(@began)
+  setback.let_head_start_run_out()
   if setback.holds_back(page.position, now) or not setback.is_giving_head_start(now) {
     _ = @setbacks.swap_remove(page.volume)
   }

@@ -39,6 +39,7 @@ pub fn Session.advanced(self, wants: [Want]) -> Session? {
   claim (result is none) == not any want in wants { @covers(want) }
   claim if result is some(next) { next.is_for_one_of(wants) and next.priority == @priority }
   claim if result is some(next) and next.blurs != 0 { next == self }
+  claim if @is_for_one_of(wants) { result == self }
 
   next = try wants.filter(want => @covers(want)).min_by(want => want.page.position)
   if next.page == @page { self } else { Session { page: next.page, priority: @priority } }

@@ -884,10 +884,6 @@ fn Room.next_session(self, scanner: Scanner, now: MonotonicTime) -> Session? {
   wants = @demand.wants().filter(want => @can_use(scanner, want.page, now))
   session = scanner.session else return scanner.new_session(wants, now)
   next = session.advanced(wants) else return scanner.new_session(wants, now)
-  prove if @has_redo(scanner) and @can_use(scanner, session.page, now) {
-    session.is_for_one_of(wants)
-  }
-
   prove if next.blurs != 0 { @has_redo(scanner) }
   rivals = wants.filter(want => not scanner.redoes_first(next, want))
   if rivals.any(want => @interrupts(want, session, now)) { return scanner.new_session(rivals, now) }

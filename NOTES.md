@@ -34,14 +34,14 @@
 
 ## Other rules
 Requests
-- Blank lines and lines that begin with `#` are skipped. So are files whose names begin with a dot or
-  don't end in `.txt`. Titles match in any case.
+- Blank lines and lines that begin with `#` are skipped. So are files whose names begin with a dot
+  or don't end in `.txt`. Titles match in any case.
 - A request is refused whole if a line isn't a citation, as with an abbreviated range such as
   `145-48`. It's also refused beyond 10,000 pages, 1 MiB, or 500 bytes in a title.
 - A line ends at a line feed, a carriage return, or a carriage return and then a line feed.
-- A title or a page that the catalog doesn't have is a gap, and not a refusal, unless the title looks
-  like several citations, as README.md describes. A request that was already accepted isn't refused
-  for that at a restart, even if the catalog has lost the title.
+- A title or a page that the catalog doesn't have is a gap, and not a refusal, unless the title
+  looks like several citations, as README.md describes. A request that was already accepted isn't
+  refused for that at a restart, even if the catalog has lost the title.
 - A page that's cited twice is delivered twice.
 - A request's age counts from when the worker first saw it. Those that it sees together, as after
   it's been stopped, go by the names of their offices and then their own.
@@ -54,7 +54,8 @@ Requests
   filled.
 - A page that's listed in an extract isn't delivered again, even if the office removes its file or
   the catalog is corrected.
-- A complete extract stays as it is while its request's text does. To retry its gaps, use a new name.
+- A complete extract stays as it is while its request's text does. To retry its gaps, use a new
+  name.
 
 Times
 - A request may have one line such as `needed by 2027-03-02 14:00` or `… 14:00:30`, in the machine's
@@ -98,9 +99,9 @@ Sessions
 - If it fails on a page again while others in the volume haven't been tried, those others go first
   when it comes back, even if that page is urgent. They do so for as long again as it stayed away.
 - That head start doesn't run out until the scanner has tried one of those pages, or has *settled*
-  some other page that it began after its pause, or nobody wants them. A page is settled by a good
-  scan, by being found unscannable, or by its third blur. Once the head start's time has passed, its
-  pages go before older ones that are no more pressing.
+  some other page that it began after its pause, or sees that nobody wants them. A page is settled
+  by a good scan, by being found unscannable, or by its third blur. Once the head start's time has
+  passed, its pages go before older ones that are no more pressing.
 - Apart from that head start, a page that it settles puts the scanner's pauses on that volume behind
   it. A trip that doesn't fail does the same for the volume's trips.
 - A blur and its redos are one try. If the last of them fails, the failure took all of their time.
@@ -133,8 +134,8 @@ The shelf
 - A due volume goes over the limit if it would be fetched were it not for the volumes that only
   routine requests need. It waits for places that urgent or due work holds, whatever their times. It
   also waits if sending back those that nobody needs will make room for every urgent and due volume.
-- Urgent volumes that are waiting count ahead of a due one. If it may go over the limit even so, they
-  stop waiting for returns, and are fetched first.
+- Urgent volumes that are waiting count ahead of a due one. If it may go over the limit even so,
+  they stop waiting for returns, and are fetched first.
 
 The library
 - An office's file that can't be read or written is tried again after a minute, and not `--retry`.

@@ -108,6 +108,11 @@ There's no early try by a scanner that has other work, or while another scanner 
 even if that one is busy. Then a new request for the volume, or a restart, cuts the wait short.
 
 ### A page that keeps failing
+Once a scanner has failed on a page twice, with or without blurs, it gives the volume's untried
+pages a head start, even if that page is urgent. Other failures can't use the head start up. It
+lasts at least until the scanner has tried one of those pages, or has come back and finished some
+other page.
+
 A page becomes a gap when a scanner fails on it and all of these hold:
 - That scanner has failed on it at least three times, counting this one.
 - That scanner has scanned another page well since the first of those failures.
@@ -133,8 +138,8 @@ finished extract is only tested. So is giving the planner its options, such as `
 **Proved,** of citations and extracts:
 - A request becomes a list with one item for each cited page, in the order cited. Each is the page
   that the catalog gives for that number, or the catalog's own reason for a gap. A catalog is
-  accepted only if its runs don't overlap. Reading the text, and spelling a page's label, are only
-  tested.
+  accepted only if its runs don't overlap. Reading the text, spotting several citations on a line,
+  and spelling a page's label are only tested.
 - What's ready for an office is the start of its own list, up to the first page that isn't scanned.
   That depends only on its own list and on which of those pages are scanned.
 - Those items are delivered in that order, to the office that asked. A page's file is given what the
@@ -170,8 +175,10 @@ That the planner is told the time before each scan, trip and round of deliveries
   scanner has itself failed on that volume. How long that lasts is only tested.
 - Of the pages within its reach, it takes urgent ones first, then due ones by their time, and then
   routine ones. There are two exceptions. In the middle of a session, it may leave a page to a free
-  scanner. And it may redo a blur before an urgent or a due page that it has itself failed on.
-  That it always finishes that redo isn't proved, and REVIEWS.md has a case where it doesn't.
+  scanner. And while it has a blur to redo, it may put off pages that it has itself failed on.
+- A blurred page that its session still wants is redone next, unless the scanner turns to a more
+  pressing page that it has never failed on. A blur that's to be redone doesn't wipe out the
+  scanner's earlier failures on that volume.
 - A due session scans only pages that are due at its own time.
 - With nothing within reach, a scanner makes an early try exactly when "After an outage" says. Which
   page it tries, and that its time away is counted from its latest failure, are only tested.
@@ -185,9 +192,12 @@ That the planner is told the time before each scan, trip and round of deliveries
 - Only a wanted volume is fetched. It's never passed over for a return or a less pressing volume,
   while fewer than 8 trips are under way and the shelf has room or holds only stuck volumes. That's
   by urgency and by time. That older requests go first is only tested.
+- Nor does a due volume wait for a place while every volume that's out is stuck, or is needed just
+  for routine work. It still waits for its turn among the 8 trips. On any other full shelf, how soon
+  it gets a place is only tested.
 - A volume is ordered beyond the limit only if every volume that's out is stuck, or if it's urgent
-  and routine or due work holds a place. How far urgent volumes go beyond it, and counting the
-  failures that make a volume stuck, are only tested.
+  and routine or due work holds a place, or if it's due and routine work holds one. How far urgent
+  and due volumes go beyond it, and counting the failures that make a volume stuck, are only tested.
 - A volume in the room goes back before `--keep` only while the shelf is full and a wanted volume
   has no place, and the longest unused goes first. Recording when a volume was last used is only
   tested, and so is sending back just enough.
@@ -212,7 +222,7 @@ needed, and otherwise goes back without waiting for `--keep`. When that happens 
   very end of a call, a page may have either of two answers.
 - That scanners, volumes, pages and trips which never stop failing don't stop the other work, even
   if they're due or hold every place. Those are generated too, and so are outages after which just
-  one scanner is mended. The tests miss the case in REVIEWS.md, where the other work does stop.
+  one scanner is mended, and mixes of jams, hangs and blurs at different speeds.
 - Which volumes come and go on a small shelf. Generated histories are compared with a plain reading
   of its rules, and some of the generated days have one.
 - That the counts of failures add up to the rule for gaps. Generated histories are compared with a
@@ -238,10 +248,12 @@ gets deliveries. The worker stops if one of those fails.
   completed within about a second, or later if many pages have to be copied for it or for more
   pressing requests.
 - **`--shelf` isn't a hard limit.** Volumes that come for an urgent or a due request stay if routine
-  requests need them too. And in a long outage of all the scanners or of the stacks, each volume gets
-  stuck in turn, so every wanted one may be ordered. Stop the worker to prevent that.
-- **A due request waits for a place that other due work holds,** even if that's for a later time, and
-  its own time may come first.
+  requests need them too. And in a long outage of all the scanners or of the stacks, each volume
+  gets stuck in turn, so every wanted one may be ordered. Stop the worker to prevent that.
+- **A due request waits for a place that other due work holds,** even if that's for a later time,
+  and its own time may come first.
+- **A scanner that's out of focus makes gaps.** Three blurs in a row give a page up, even if another
+  scanner could have done it.
 - **The store only grows.** Scans are kept until staff delete them from `work/scans`, while the
   worker is stopped.
 - A scanner program that leaves a process running, such as a shared ssh connection, fails every

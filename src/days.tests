@@ -227,13 +227,15 @@ fn Diary.is_at_hand(self, volume: Str, scan: Event, past: [Event]) -> Bool {
   })
 }
 
-// The scanner's last scan was a blur of this same page, and it has itself jammed on the other.
-fn is_redone_before(page: Str, scan: Event, past: [Event]) -> Bool {
+// The scanner's last scan was a blur, and it has itself jammed on this page. What it begins instead
+// is the redo, or else a page that it has never jammed on.
+fn is_put_off(page: Str, scan: Event, past: [Event]) -> Bool {
   own = past.filter(event => event.scanner == scan.scanner)
+  jams = own.filter(event => event.code == 1).map(event => event.call)
   own.last() is some(last)
-    and last.call == scan.call
     and last.code == 3
-    and own.any(event => event.call == page and event.code == 1)
+    and jams.has(page)
+    and (last.call == scan.call or not jams.has(scan.call))
 }
 
 // Lists each page that was begun while a more pressing one could have been, each scan or fetch that
@@ -264,7 +266,7 @@ pub fn Diary.complaints(self, events: [Event]) -> List<Text> {
             and rank is some(own)
             and spell.rank(event.at - notice) < own
             and @is_at_hand(volume, event, past)
-            and not is_redone_before(page, event, past) {
+            and not is_put_off(page, event, past) {
           complaints.push("{event.call} went ahead of {page}, which was more pressing")
         }
       }

@@ -1,10 +1,5 @@
 # Notes
 
-## Open questions
-- Should a line that begins with `#` be a citation if the catalog has its title, as with `#MeToo
-  Inquiry`? The ticket on several citations says that a title in the catalog can always be cited.
-  That was taken to be about its new check, so such a line is still skipped as a comment.
-
 ## Rules that must always hold
 1. A page that was scanned well is never scanned again, and never withheld from a request that
    cites it, unless that request's time came first.
@@ -34,8 +29,8 @@
 
 ## Other rules
 Requests
-- Blank lines and lines that begin with `#` are skipped. So are files whose names begin with a dot
-  or don't end in `.txt`. Titles match in any case.
+- Blank lines and lines that begin with `#` are skipped, even if the catalog has such a title. So
+  are files whose names begin with a dot or don't end in `.txt`. Titles match in any case.
 - A request is refused whole if a line isn't a citation, as with an abbreviated range such as
   `145-48`. It's also refused beyond 10,000 pages, 1 MiB, or 500 bytes in a title.
 - A line ends at a line feed, a carriage return, or a carriage return and then a line feed.

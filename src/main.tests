@@ -919,6 +919,121 @@ test "a volume keeps its place across a restart, and a wait makes a gap only at 
   })
 }
 
+// The fakes name a scan for its position less 10, so p. iv is a6 here, and p. 4 is a12.
+const plates_and_a_torn_leaf = """
+  \{"volumes": [\{"id": "a", "title": "A", "runs": [
+    \{"pages": "i-iv", "at": 13},
+    \{"pages": "1-2", "at": 17},
+    \{"pages": "3", "missing": "torn out"},
+    \{"pages": "4-5", "at": 22}
+  ]}]}
+  """
+
+test "files are numbered by their places in the request, and an edit reuses stored pages"
+    with scenarios {
+  with_library(() => {
+    write_file("lib/catalog.json", plates_and_a_torn_leaf)
+    as_tif = "{command} --scanners 1 --keep 0s --until-idle --extension tif"
+    ask("ann", "a, PP. 2–4\nA, p. IV\nA, p. 6\nA, p. 2\n")
+    finish(start_command(as_tif))
+    expect scans() == "a6 a8 a12" and received("ann") == "complete a8 gap a12 a6 gap a8"
+    expect pages_in_folder("ann") == ["00001.tif", "00003.tif", "00004.tif", "00006.tif"]
+    expect gaps_of("ann")
+      == ["the library's copy lacks this page: torn out", "the volume has no page with this number"]
+
+    ask("ann", "A, p. 4\nA, p. 5\n")
+    finish(start_command(as_tif))
+    expect scans() == "a6 a8 a12 a13" and received("ann") == "complete a12 a13"
+    expect pages_in_folder("ann") == ["00001.tif", "00002.tif"]
+  })
+}
+
+test "a page that's under way at a cancellation goes only to the office that still wants it"
+    with scenarios {
+  with_library(() => {
+    ask("ann", "Acts, pp. 1-5")
+    ask("bo", "Acts, p. 4\nActs, p. 1")
+    process = start_worker()
+    wait_for(1m, () => not Library.under_way().is_empty())
+    cancel("ann")
+    finish(process)
+    expect scans() == "a1 a4"
+    expect received("ann") == "canceled" and received("bo") == "complete a4 a1"
+  })
+}
+
+test "a page that's sharp at its third try is delivered, and an unscannable one gets one try"
+    with scenarios {
+  with_library(() => {
+    Library.answer("a1", [3, 3])
+    Library.answer("a2", [4])
+    ask("ann", "Acts, pp. 1-3")
+    finish(start_worker())
+    expect scans() == "a1 a1 a1 a2 a3" and received("ann") == "complete a1 gap a3"
+    expect gaps_of("ann") == ["the page can't be scanned in its present condition"]
+  })
+}
+
+test "drafts are skipped, and so is a comment that the catalog has as a title" with scenarios {
+  with_library(() => {
+    write_file("lib/catalog.json", fake_library.catalog_text.replace("Bills", "#MeToo Inquiry"))
+    ask("ann", "#MeToo Inquiry, p. 1\n\nActs, p. 1\n")
+    write_file("lib/offices/ann/requests/draft.tmp", "Acts, p. 2")
+    write_file("lib/offices/ann/requests/.old.txt", "Acts, p. 3")
+    finish(start_worker())
+    expect scans() == "a1" and received("ann") == "complete a1"
+    expect main_host().run_function(() => io.list_names("lib/offices/ann/extracts")) == ["debate"]
+  })
+}
+
+test "nothing is scanned for a request with a bad line, too many pages or none" with scenarios {
+  with_library(() => {
+    ask("ann", "Acts, p. 1")
+    ask("bo", "Acts, p. 2\nActs, pp. 145-48")
+    ask("cy", "Acts, pp. 1-10000\nActs, p. 3")
+    ask("di", "urgent")
+    finish(start_worker())
+    expect scans() == "a1" and received("ann") == "complete a1"
+    offices = ["bo", "cy", "di"]
+    expect offices.all(office => received(office) == "refused")
+    expect offices.filter_map(office => extract_of(office).problem) == [
+      "line 2 isn't a citation such as 'Hansard 412, pp. 45-48'",
+      "the request cites more than 10,000 pages",
+      "the request cites no pages",
+    ]
+  })
+}
+
+test "an urgent request doesn't wait for the due session that has the only place" with scenarios {
+  with_library(() => {
+    Library.set_time("a1", 1m)
+    ask("ann", "needed by 2090-01-01 14:00\nActs, pp. 1-2")
+    process = start_with_shelf(1, "--keep 0s --lead 700000h")
+    wait_for(1m, () => not Library.under_way().is_empty())
+    ask("bo", "urgent\nBills, p. 1")
+    finish(process)
+    expect scans() == "a1 b1 a2" and most_out() == 2
+    expect received("ann") == "complete a1 a2" and received("bo") == "complete b1"
+  })
+}
+
+test "the worker names the runs that overlap in a catalog, and doesn't start" with scenarios {
+  with_library(() => {
+    write_file(
+      "lib/catalog.json",
+      """
+        \{"volumes": [\{"id": "a", "title": "A", "runs": [
+          \{"pages": "i-v", "at": 1},
+          \{"pages": "1-9", "at": 5}
+        ]}]}
+        """,
+    )
+    ask("ann", "A, p. 1")
+    overlap = "scanroom: catalog.json: in a, the runs i-v and 1-9 overlap\n"
+    expect run_command(command) == CommandResult { exit_code: 2, stderr: overlap }
+  })
+}
+
 // Every file in an office's folder, with its contents. The time of receipt is the office's own
 // doing.
 fn everything_of(office: Str) -> List<(Text, Text)> {

@@ -1,8 +1,8 @@
 // Generated rooms in which some things never stop failing. Whatever can be done still has to be.
 import ./demand { Request }
 import ./helpers { at_hour, id_of, request_for }
-import ./pages { Item, Page }
-import ./room { PageEnd, Room }
+import ./pages { Item, Page, PageEnd }
+import ./room { Room }
 
 type Shelf = Int where 0 <= it <= 7
 type Position = Int where 1 <= it <= 4

@@ -1,7 +1,8 @@
 // Generated histories of scans. The gaps are compared with those that the rule gives, when it's
 // worked out afresh from the whole history. Nothing in that calls the room's own code.
 import ./helpers { id_of, name_of, request_for }
-import ./room { PageEnd, Room }
+import ./pages { PageEnd }
+import ./room { Room }
 
 type Member = ann | bo
 type Few = Int where 1 <= it <= 3

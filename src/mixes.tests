@@ -2,7 +2,8 @@
 // own speed. No page that a scanner could do may be left waiting.
 import ./demand { Request }
 import ./helpers { at_hour, id_of, name_of, request_for }
-import ./room { PageEnd, Room }
+import ./pages { PageEnd }
+import ./room { Room }
 
 table Pace | time: Duration {
   hang     | 30s

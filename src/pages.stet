@@ -40,3 +40,7 @@ pub type Source = page(Page) | gap(Gap)
 
 // One cited page. `citation` is in the office's own words, as in "Hansard 412, p. 45".
 pub data Item { citation: Text, source: Source }
+
+// How a scan came out. `failed` is a jam or the like, and doesn't say whether the scanner or the
+// page is at fault.
+pub type PageEnd = sharp | blurred | unscannable | failed

@@ -1,10 +1,10 @@
 // The scanning room: which volumes are in it, and what each scanner does next. It makes every
 // decision and does no I/O. Its callers do the work, and report how that ended.
 import ./demand { Demand, Priority, Request, RequestId, Want }
-import ./pages { Item, Page }
+import ./pages { Item, Page, PageEnd }
 import ./pauses { Pause }
+import ./scanners { Failures, Scanner }
 import ./sessions { Session }
-import ./setbacks { Setback }
 import ./shelf { Holder, Role, Shelf, ShelfSize }
 
 // The trips beyond the first limit are kept for urgent requests.
@@ -33,19 +33,6 @@ pub type Place =
 pub type Errand = fetch | send_back
 pub data Trip { errand: Errand, volume: Text }
 pub type TripEnd = done | unavailable | failed
-
-// `failed` is a jam or the like, and doesn't say whether the scanner or the page is at fault.
-pub type PageEnd = sharp | blurred | unscannable | failed
-
-// One scanner's failures on one page, and whether it has scanned a page well since the first.
-pub data Failures { count: Int = 0, has_scanned_since: Bool = false }
-
-pub data Scanner {
-  session: Session? = none,
-  began: MonotonicTime,  // When it began the page that it's on, before any blurs of it.
-  setbacks: Map<Text, Setback> = Map(),
-  failures: Map<Page, Failures> = Map(),
-}
 
 pub type Room {
   pub readonly demand: Demand,
@@ -261,12 +248,6 @@ spec fn Room.has_redo(self, scanner: Scanner) -> Bool {
 // The scanner has a blur to redo, and has itself failed on this page.
 spec fn Room.may_put_off(self, scanner: Scanner, page: Page) -> Bool {
   @has_redo(scanner) and scanner.failures.has(page)
-}
-
-// The session is the scanner's redo, or is more pressing and at a page that it has never failed on.
-spec fn Scanner.may_follow_blur(self, next: Session) -> Bool {
-  @session is some(redo)
-    and (next == redo or (next.priority.outranks(redo.priority) and not @failures.has(next.page)))
 }
 
 // How the worker's tasks share one Room.
@@ -720,28 +701,11 @@ pub fn Room.end_trip(edit self, volume: Str, end: TripEnd, now: MonotonicTime) {
   }
 }
 
-fn Scanner.holds(self, volume: Str) -> Bool {
-  @session is some(session) and session.page.volume == volume
-}
-
-fn Scanner.shorten_setbacks(edit self, volumes: Set<Text>, retry_delay: Duration) {
-  for volume, edit setback in @setbacks {
-    if volumes.has(volume) { setback.pause.shorten(retry_delay) }
-  }
-}
-
 fn Room.is_on_scanner(self, volume: Str) -> Bool { @scanners.any(each => each.holds(volume)) }
 
 fn Room.can_use(self, scanner: Scanner, page: Page, now: MonotonicTime) -> Bool {
   not scanner.stays_away_from(page, now) and @can_take(scanner, page.volume)
 }
-
-fn Scanner.stays_away_from(self, page: Page, now: MonotonicTime) -> Bool {
-  setback = @setbacks.get(page.volume) else return false
-  setback.keeps_from(page.position, now) and not (@is_redoing() and @session?.page == page)
-}
-
-fn Scanner.is_redoing(self) -> Bool { @session is some(session) and session.blurs != 0 }
 
 fn Room.can_take(self, scanner: Scanner, volume: Str) -> Bool {
   @places.get(volume) is some(:here(_)) and (scanner.holds(volume) or not @is_on_scanner(volume))
@@ -824,20 +788,6 @@ pub fn Room.start_page(edit self, index: Size, now: MonotonicTime) -> Page? {
   if not @scanners[index].is_redoing() { @scanners[index].began = now }
   @scanners[index].review_head_starts(@demand)
   session?.page
-}
-
-// A head start isn't owed once its pages have been canceled, or done by another scanner.
-fn Scanner.review_head_starts(edit self, work: Demand) {
-  claim @session == old @session and identical(@failures, old @failures)
-
-  if not @setbacks.any((_, setback) => setback.owes_head_start()) { return }
-  untried = demand.volumes_of(work.wants().filter(want => {
-    @setbacks.get(want.page.volume) is some(setback) and not setback.has_tried(want.page.position)
-  }))
-
-  for volume, edit setback in @setbacks {
-    if not untried.has(volume) { setback.let_head_start_run_out() }
-  }
 }
 
 fn Room.next_session(self, scanner: Scanner, now: MonotonicTime) -> Session? {
@@ -953,39 +903,11 @@ fn Room.all_stay_away(self, volume: Str, wants: [Want], now: MonotonicTime) -> B
   })
 }
 
-// Pages whose head start is overdue go before older ones, so that those which they hold back
-// needn't wait while all of the older work fails too.
-fn Scanner.new_session(self, wants: [Want], now: MonotonicTime) -> Session? {
-  claim (result is none) == wants.is_empty()
-  claim if result is some(session) {
-    session.blurs == 0
-      and session.is_for_one_of(wants)
-      and every want in wants { not want.priority.outranks(session.priority) }
-  }
-
-  usual = try sessions.begin(wants)
-  overdue = wants.filter(want => {
-    @setbacks.get(want.page.volume) is some(setback)
-      and setback.is_overdue(now)
-      and want.priority == usual.priority
-  })
-
-  session = sessions.begin(overdue) else usual
-  setback = @setbacks.get(session.page.volume) else return session
-  session.beyond(setback.position, wants)
-}
-
 // Changing volumes takes time, so more pressing work is left to a free scanner if there's one that
 // can take it.
 fn Room.interrupts(self, want: Want, session: Session, now: MonotonicTime) -> Bool {
   want.priority.rank() < session.priority.rank()
     and not @scanners.any(each => each.session is none and @can_use(each, want.page, now))
-}
-
-// An interruption starts the count of blurs again. If a page that keeps failing could do that, a
-// page that always blurs would never be given up, and would hold up the rest of its volume.
-fn Scanner.redoes_first(self, next: Session, want: Want) -> Bool {
-  next.blurs != 0 and @failures.has(want.page)
 }
 
 pub fn Room.end_page(edit self, index: Size, end: PageEnd, now: MonotonicTime) {
@@ -1075,42 +997,4 @@ fn Room.is_to_blame(self, page: Page, index: Size) -> Bool {
   failures.count >= failures_for_gap
     and failures.has_scanned_since
     and (@scanners.size == 1 or @scanners.count(each => each.failures.has(page)) > 1)
-}
-
-fn Scanner.note_good_scan(edit self) {
-  claim every page: Page {
-    @failures.get(page)
-      == (old @failures).get(page).map(so_far => Failures { ..so_far, has_scanned_since: true })
-  }
-
-  for _, edit failures in @failures { failures.has_scanned_since = true }
-}
-
-fn Scanner.set_back(
-  edit self,
-  page: Page,
-  wants: [Want],
-  now: MonotonicTime,
-  retry_delay: Duration,
-) {
-  wanted = wants.filter(want => want.page.volume == page.volume).map(want => want.page.position)
-  earlier = @setbacks.swap_remove(page.volume)
-  @setbacks[page.volume] = Setback.new(earlier, page.position, wanted, @began, now, retry_delay)
-  @session = none
-}
-
-// The scanner has settled this page. Only a head start outlasts that in the page's volume, and not
-// if this page was being held back.
-fn Scanner.recover(edit self, page: Page, now: MonotonicTime) {
-  // The head starts that it passed up for this page may run out, with one page less to wait for.
-  for _, edit setback in @setbacks {
-    if not setback.pause.is_on(@began) { setback.let_head_start_run_out() }
-  }
-
-  edit setback = @setbacks.get(page.volume) else return
-  setback.pause.end_by(@began)
-  setback.let_head_start_run_out()
-  if setback.holds_back(page.position, now) or not setback.is_giving_head_start(now) {
-    _ = @setbacks.swap_remove(page.volume)
-  }
 }

@@ -5,8 +5,8 @@ import queue
 import tasks
 import ./desk { Desk }
 import ./drivers { Driver }
-import ./pages { Page }
-import ./room { PageEnd, Planner, Room, Trip, TripEnd }
+import ./pages { Page, PageEnd }
+import ./room { Planner, Room, Trip, TripEnd }
 import ./shelf { ShelfSize }
 import ./store { Store }
 

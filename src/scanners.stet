@@ -1,0 +1,118 @@
+// What the room knows of one scanner: the session that it's in, and what it has failed on.
+import ./demand { Demand, Want }
+import ./pages { Page }
+import ./sessions { Session }
+import ./setbacks { Setback }
+
+// One scanner's failures on one page, and whether it has scanned a page well since the first.
+pub data Failures { count: Int = 0, has_scanned_since: Bool = false }
+
+pub data Scanner {
+  session: Session? = none,
+  began: MonotonicTime,  // When it began the page that it's on, before any blurs of it.
+  setbacks: Map<Text, Setback> = Map(),
+  failures: Map<Page, Failures> = Map(),
+}
+
+// The session is the scanner's redo, or is more pressing and at a page that it has never failed on.
+pub spec fn Scanner.may_follow_blur(self, next: Session) -> Bool {
+  @session is some(redo)
+    and (next == redo or (next.priority.outranks(redo.priority) and not @failures.has(next.page)))
+}
+
+pub fn Scanner.holds(self, volume: Str) -> Bool {
+  @session is some(session) and session.page.volume == volume
+}
+
+pub fn Scanner.is_redoing(self) -> Bool { @session is some(session) and session.blurs != 0 }
+
+// An interruption starts the count of blurs again. If a page that keeps failing could do that, a
+// page that always blurs would never be given up, and would hold up the rest of its volume.
+pub fn Scanner.redoes_first(self, next: Session, want: Want) -> Bool {
+  next.blurs != 0 and @failures.has(want.page)
+}
+
+pub fn Scanner.stays_away_from(self, page: Page, now: MonotonicTime) -> Bool {
+  setback = @setbacks.get(page.volume) else return false
+  setback.keeps_from(page.position, now) and not (@is_redoing() and @session?.page == page)
+}
+
+// Pages whose head start is overdue go before older ones, so that those which they hold back
+// needn't wait while all of the older work fails too.
+pub fn Scanner.new_session(self, wants: [Want], now: MonotonicTime) -> Session? {
+  claim (result is none) == wants.is_empty()
+  claim if result is some(session) {
+    session.blurs == 0
+      and session.is_for_one_of(wants)
+      and every want in wants { not want.priority.outranks(session.priority) }
+  }
+
+  usual = try sessions.begin(wants)
+  overdue = wants.filter(want => {
+    @setbacks.get(want.page.volume) is some(setback)
+      and setback.is_overdue(now)
+      and want.priority == usual.priority
+  })
+
+  session = sessions.begin(overdue) else usual
+  setback = @setbacks.get(session.page.volume) else return session
+  session.beyond(setback.position, wants)
+}
+
+// A head start isn't owed once its pages have been canceled, or done by another scanner.
+pub fn Scanner.review_head_starts(edit self, work: Demand) {
+  claim @session == old @session and identical(@failures, old @failures)
+
+  if not @setbacks.any((_, setback) => setback.owes_head_start()) { return }
+  untried = demand.volumes_of(work.wants().filter(want => {
+    @setbacks.get(want.page.volume) is some(setback) and not setback.has_tried(want.page.position)
+  }))
+
+  for volume, edit setback in @setbacks {
+    if not untried.has(volume) { setback.let_head_start_run_out() }
+  }
+}
+
+pub fn Scanner.shorten_setbacks(edit self, volumes: Set<Text>, retry_delay: Duration) {
+  for volume, edit setback in @setbacks {
+    if volumes.has(volume) { setback.pause.shorten(retry_delay) }
+  }
+}
+
+pub fn Scanner.note_good_scan(edit self) {
+  claim every page: Page {
+    @failures.get(page)
+      == (old @failures).get(page).map(so_far => Failures { ..so_far, has_scanned_since: true })
+  }
+
+  for _, edit failures in @failures { failures.has_scanned_since = true }
+}
+
+pub fn Scanner.set_back(
+  edit self,
+  page: Page,
+  wants: [Want],
+  now: MonotonicTime,
+  retry_delay: Duration,
+) {
+  wanted = wants.filter(want => want.page.volume == page.volume).map(want => want.page.position)
+  earlier = @setbacks.swap_remove(page.volume)
+  @setbacks[page.volume] = Setback.new(earlier, page.position, wanted, @began, now, retry_delay)
+  @session = none
+}
+
+// The scanner has settled this page. Only a head start outlasts that in the page's volume, and not
+// if this page was being held back.
+pub fn Scanner.recover(edit self, page: Page, now: MonotonicTime) {
+  // The head starts that it passed up for this page may run out, with one page less to wait for.
+  for _, edit setback in @setbacks {
+    if not setback.pause.is_on(@began) { setback.let_head_start_run_out() }
+  }
+
+  edit setback = @setbacks.get(page.volume) else return
+  setback.pause.end_by(@began)
+  setback.let_head_start_run_out()
+  if setback.holds_back(page.position, now) or not setback.is_giving_head_start(now) {
+    _ = @setbacks.swap_remove(page.volume)
+  }
+}

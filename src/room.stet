@@ -1,5 +1,7 @@
 // The scanning room: which volumes are in it, and what each scanner does next. It makes every
 // decision and does no I/O. Its callers do the work, and report how that ended.
+part room/trips, room/places, room/trip_terms
+
 import ./demand { Demand, Priority, Request, RequestId, Want }
 import ./pages { Item, Page, PageEnd }
 import ./pauses { Pause }
@@ -7,19 +9,11 @@ import ./scanners { Failures, Scanner }
 import ./sessions { Session }
 import ./shelf { Holder, Role, Shelf, ShelfSize }
 
-// The trips beyond the first limit are kept for urgent requests.
-const max_routine_trips = 8
-pub const max_trips = 16
-
 // A page that comes out blurred this many times in a row is given up.
 const max_blurs = 3
 
 // A page isn't given up for its failures until one scanner has had this many on it.
 const failures_for_gap = 3
-
-// A volume isn't taken to be stuck until this many of its trips, or its scans, have failed in a
-// row.
-const failures_for_stuck = 3
 
 // Where a volume is. One that has no Place is in the stacks, and every other counts against the
 // shelf's size.
@@ -29,10 +23,6 @@ pub type Place =
   | going_back(since: MonotonicTime)
   // A trip failed or the worker restarted, so it may be anywhere.
   | unsure(retry_at: MonotonicTime)
-
-pub type Errand = fetch | send_back
-pub data Trip { errand: Errand, volume: Text }
-pub type TripEnd = done | unavailable | failed
 
 pub type Room {
   pub readonly demand: Demand,
@@ -128,113 +118,6 @@ spec fn Room.is_last_chance(self, index: Int, page: Page) -> Bool {
     and earlier.has_scanned_since
     and (@scanners.size == 1
       or any other, scanner in @scanners { other != index and scanner.failures.has(page) })
-}
-
-spec fn Room.is_urgent(self, trip: Trip) -> Bool {
-  trip.errand is :fetch and any page: Page {
-    page.volume == trip.volume and @demand.waits_urgently_for(page)
-  }
-}
-
-spec fn Room.is_due(self, trip: Trip) -> Bool {
-  trip.errand is :fetch and @demand.needs_by_a_time(trip.volume)
-}
-
-spec fn Room.is_as_pressing(self, trip: Trip, priority: Priority) -> Bool {
-  trip.errand is :fetch and any _, request in @demand.requests {
-    not priority.outranks(request.priority) and any page: Page {
-      page.volume == trip.volume and request.cites(page) and not @demand.scanned.has(page)
-    }
-  }
-}
-
-spec fn Room.is_full(self) -> Bool { @shelf_size is some(size) and @places.size >= size }
-
-// Three of its trips have failed in a row, or it's needed and three of its scans have failed, and
-// every scanner has failed on it.
-spec fn Room.keeps_failing(self, volume: Text) -> Bool {
-  if @trip_pauses.get(volume) is some(pause) { return pause.failures >= 3 }
-  @places.get(volume) is not some(:going_back(_))
-    and @demand.needs(volume)
-    and @failed_scans.get(volume) is some(count)
-    and count >= 3
-    and every scanner in @scanners { scanner.setbacks.has(volume) }
-}
-
-// A place is free, or all of them are taken by work that keeps failing.
-spec fn Room.has_room(self) -> Bool {
-  not @is_full() or every volume, _ in @places { @keeps_failing(volume) }
-}
-
-// Only routine or due work keeps the volume in its place.
-spec fn Room.is_held_for_less_urgent(self, volume: Text) -> Bool {
-  @places.get(volume) is not some(:going_back(_))
-    and @demand.needs(volume)
-    and not @demand.needs_urgently(volume)
-}
-
-spec fn Room.holds_less_urgent_work(self) -> Bool {
-  any volume, _ in @places { @is_held_for_less_urgent(volume) }
-}
-
-// Only routine work keeps the volume in its place.
-spec fn Room.is_held_for_routine(self, volume: Text) -> Bool {
-  @is_held_for_less_urgent(volume) and not @demand.needs_by_a_time(volume)
-}
-
-spec fn Room.holds_routine_work(self) -> Bool {
-  any volume, _ in @places { @is_held_for_routine(volume) }
-}
-
-// There's room, or the trip is for a more pressing kind of work than some place is held for.
-spec fn Room.may_order(self, trip: Trip) -> Bool {
-  @has_room()
-    or (@is_urgent(trip) and @holds_less_urgent_work())
-    or (@is_due(trip) and @holds_routine_work())
-}
-
-spec fn Room.is_early(self, volume: Text, now: MonotonicTime) -> Bool {
-  @places.get(volume) is some(:here(last_used)) and now - last_used < @idle_limit
-}
-
-// Of the volumes in the room that nobody needs and that are on no scanner.
-spec fn Room.is_longest_unused(self, volume: Text) -> Bool {
-  @places.get(volume) is some(:here(last_used)) and every other, place in @places {
-    if place is :here(used) and not @demand.needs(other) and not @is_on_scanner(other) {
-      last_used <= used
-    }
-  }
-}
-
-spec fn Room.has_urgent_room(self) -> Bool {
-  not @is_full()
-    or every volume, _ in @places { @is_held_for_less_urgent(volume) or @keeps_failing(volume) }
-}
-
-// There's room, or the work isn't routine and every place is held by routine or failing work.
-spec fn Room.has_room_at(self, priority: Priority) -> Bool {
-  @has_room()
-    or (priority is not :routine
-      and every volume, _ in @places { @is_held_for_routine(volume) or @keeps_failing(volume) })
-}
-
-spec fn Room.has_waiting(self) -> Bool {
-  any page: Page { @demand.waits_for(page) and not @places.has(page.volume) }
-}
-
-spec fn Room.has_urgent_waiting(self) -> Bool {
-  any page: Page {
-    @demand.waits_urgently_for(page) and not @places.has(page.volume)
-  }
-}
-
-spec fn Room.describes(self, holder: Holder) -> Bool {
-  @places.get(holder.volume) is some(place)
-    and holder.is_stuck == @keeps_failing(holder.volume)
-    and (holder.role is :due | :routine) == @is_held_for_less_urgent(holder.volume)
-    and (holder.role is :routine) == @is_held_for_routine(holder.volume)
-    and (holder.role is :spare)
-      == (place is not :going_back(_) and not @demand.needs(holder.volume))
 }
 
 // Its last scan was a blur, and that page is still wanted in its session.
@@ -368,338 +251,6 @@ pub fn Room.record_delivery(edit self, id: RequestId, count: Size) {
 }
 
 pub fn Room.is_idle(self) -> Bool { @demand.requests.is_empty() and @places.is_empty() }
-
-// Chooses a trip to the stacks. The caller makes it, and then calls `end_trip`.
-pub fn Room.start_trip(edit self, now: MonotonicTime) -> Trip? {
-  // A volume goes back only if it's on no scanner, and nobody is waiting for any of its pages.
-  claim if result is some(trip) and trip.errand is :send_back {
-    (every page: Page {
-      if page.volume == trip.volume { not @demand.waits_for(page) }
-    })
-      and every scanner in @scanners {
-        if scanner.session is some(session) { session.page.volume != trip.volume }
-      }
-  }
-
-  // The trip's volume is recorded as on its way, and nothing else changes.
-  claim identical(@demand, old @demand) and identical(@scanners, old @scanners)
-  claim every volume: Text {
-    @places.get(volume)
-      == if result is some(trip) and trip.volume == volume {
-        if trip.errand is :fetch { :on_order(now) } else { :going_back(now) }
-      } else {
-        (old @places).get(volume)
-      }
-  }
-
-  // A volume goes over the limit only past work that keeps failing, or if it's urgent and less
-  // urgent work has a place, or if it's due and routine work has one.
-  claim if result is some(trip) and not (old @places).has(trip.volume) {
-    (old self).may_order(trip)
-  }
-
-  // A volume goes back early only while the shelf is full and another is waiting for a place.
-  claim if result is some(trip) and (old self).is_early(trip.volume, now) {
-    (old self).is_full() and (old self).has_waiting() and (old self).is_longest_unused(trip.volume)
-  }
-
-  // While a volume in the stacks is wanted urgently, one like it is ordered, unless 16 trips are
-  // under way. A shelf that's full of less urgent or failing work doesn't stop that.
-  spec trips = (old @places).count((_, place) => place is :on_order(_) | :going_back(_))
-  claim if (old self).has_urgent_waiting() and (old self).has_urgent_room() and trips < 16 {
-    result is some(trip) and @is_urgent(trip)
-  }
-
-  // Other trips stop at 8, so they can't take up all 16, unless they make room for an urgent one.
-  claim if result is some(trip) and trips >= 8 and not @is_urgent(trip) {
-    trip.errand is :send_back and (old self).is_full() and (old self).has_urgent_waiting()
-  }
-
-  // A volume is fetched only for a request that's waiting for it, and not ahead of a more pressing
-  // one in the stacks that there's room for. A shelf that's full of routine work has room for any
-  // other.
-  claim if result is some(trip) and trip.errand is :fetch {
-    any page: Page { page.volume == trip.volume and @demand.waits_for(page) }
-  }
-
-  claim every page: Page {
-    every priority: Priority {
-      if @demand.waits_at(priority, page)
-          and not (old @places).has(page.volume)
-          and trips < 8
-          and (old self).has_room_at(priority) {
-        result is some(trip) and @is_as_pressing(trip, priority)
-      }
-    }
-  }
-
-  under_way = @places.count((_, place) => place is :on_order(_) | :going_back(_))
-  if under_way >= max_trips { return none }
-
-  // A trip that's pausing is made only when no other is waiting for its place.
-  wants = @demand.wants()
-  (trip, is_urgent) = try (@next_trip(wants, now, waits_out_pauses: true)
-    else @next_trip(wants, now, waits_out_pauses: false))
-  if under_way >= max_routine_trips and not is_urgent { return none }
-  @places[trip.volume] = if trip.errand is :fetch { :on_order(now) } else { :going_back(now) }
-  trip
-}
-
-// Returns the most pressing trip that can be made, and whether it's urgent.
-fn Room.next_trip(
-  self,
-  wants: [Want],
-  now: MonotonicTime,
-  waits_out_pauses: Bool,
-) -> (Trip, Bool)? {
-  proved require @demand.is_listed_in(wants)
-  claim if result is some((trip, _)) {
-    match trip.errand {
-      :fetch => @demand.needs(trip.volume) and @places.get(trip.volume) is none | some(:unsure(_))
-      :send_back => @places.has(trip.volume)
-        and not @demand.needs(trip.volume)
-        and not @is_on_scanner(trip.volume)
-    }
-  }
-
-  claim if result is some((trip, _)) and not @places.has(trip.volume) { @may_order(trip) }
-
-  claim if result is some((trip, _)) and @is_early(trip.volume, now) {
-    @is_full() and @has_waiting() and @is_longest_unused(trip.volume)
-  }
-
-  claim if @has_urgent_waiting() and @has_urgent_room() {
-    result is some((trip, true)) and @is_urgent(trip)
-  }
-
-  claim if result is some((trip, true)) and not @is_urgent(trip) {
-    trip.errand is :send_back and @is_full() and @has_urgent_waiting()
-  }
-
-  claim every page: Page {
-    every priority: Priority {
-      if @demand.waits_at(priority, page)
-          and not @places.has(page.volume)
-          and @has_room_at(priority) {
-        result is some((trip, _)) and @is_as_pressing(trip, priority)
-      }
-    }
-  }
-
-  limit = @shelf_for(wants)
-  has_room = limit?.admits() else true
-  has_due_room = limit?.admits_due() else true
-  has_urgent_room = limit?.admits_urgent() else true
-  to_order = wants.filter(want => {
-    if @places.has(want.page.volume) { return @can_retry(want.page.volume, now, waits_out_pauses) }
-    match want.priority {
-      :urgent => has_urgent_room
-      :due(_) => has_due_room
-      :routine => has_room
-    }
-  })
-
-  // A return that makes room for an urgent volume is urgent too, so it goes before other fetches.
-  lead = demand.most_pressing(to_order)
-  if limit is some(full) and lead?.priority != :urgent {
-    is_urgent = full.is_short_for(full.waiting_urgently)
-    if (is_urgent or (lead is none and full.is_short_for(full.waiting)))
-        and @first_to_go(full.spares(), now, waits_out_pauses) is some(volume) {
-      return (Trip { errand: :send_back, volume }, is_urgent)
-    }
-  }
-
-  if lead is some(want) {
-    return (Trip { errand: :fetch, volume: want.page.volume }, want.priority is :urgent)
-  }
-
-  needed = demand.volumes_of(wants)
-  for volume, _ in @places {
-    if needed.has(volume) { continue }
-    if @has_been_idle(volume, now) or @can_retry(volume, now, waits_out_pauses) {
-      return (Trip { errand: :send_back, volume }, false)
-    }
-  }
-
-  none
-}
-
-// Returns none if there's no limit.
-fn Room.shelf_for(self, wants: [Want]) -> Shelf? {
-  proved require @demand.is_listed_in(wants)
-  claim (result is none) == (@shelf_size is none)
-  claim if result is some(limit) { limit.admits() == @has_room() }
-  claim if result is some(limit) and limit.admits_urgent() {
-    @has_room() or @holds_less_urgent_work()
-  }
-
-  claim if result is some(limit) and @has_urgent_waiting() and @has_urgent_room() {
-    limit.admits_urgent()
-  }
-
-  claim if result is some(limit) and limit.admits_due() { @has_room() or @holds_routine_work() }
-  claim every page: Page {
-    every time: Moment {
-      if result is some(limit)
-          and @demand.waits_at(:due(time), page)
-          and not @places.has(page.volume)
-          and @has_room_at(:due(time)) {
-        limit.admits_due()
-      }
-    }
-  }
-
-  claim if result is some(limit) and limit.waiting > 0 { @has_waiting() }
-  claim if result is some(limit) and limit.waiting_urgently > 0 { @has_urgent_waiting() }
-  claim if result is some(limit) {
-    every volume in limit.spares() { @places.has(volume) and not @demand.needs(volume) }
-  }
-
-  claim if result is some(limit) {
-    every volume, place in @places {
-      if place is :here(_) and not @demand.needs(volume) { limit.spares().has(volume) }
-    }
-  }
-
-  size = try @shelf_size
-  needed = demand.volumes_of(wants)
-  urgent = demand.volumes_of(wants.filter(want => want.priority is :urgent))
-  due = demand.volumes_of(wants.filter(want => want.priority is :due(_)))
-  prove every volume: Text { due.has(volume) == @demand.needs_by_a_time(volume) }
-  prove every volume: Text { needed.has(volume) == @demand.needs(volume) }
-  prove every volume: Text { urgent.has(volume) == @demand.needs_urgently(volume) }
-  holders = @holders(needed, due, urgent)
-  waiting = @count_waiting(needed)
-  waiting_urgently = @count_waiting(urgent)
-  waiting_due = @count_waiting(due.difference(urgent))
-  prove every volume in due { @places.has(volume) or waiting_urgently + waiting_due > 0 }
-  prove if waiting > 0 {
-    any volume in needed { not @places.has(volume) and @demand.needs(volume) }
-  }
-
-  prove if waiting_urgently > 0 {
-    any volume in urgent { not @places.has(volume) and @demand.needs_urgently(volume) }
-  }
-
-  Shelf { size, holders, waiting, waiting_urgently, waiting_due }
-}
-
-fn Room.count_waiting(self, volumes: Set<Text>) -> Size {
-  claim (result > 0) == any volume in volumes { not @places.has(volume) }
-
-  volumes.count(volume => not @places.has(volume))
-}
-
-fn Room.holders(self, needed: Set<Text>, due: Set<Text>, urgent: Set<Text>) -> List<Holder> {
-  proved require every volume: Text {
-    needed.has(volume) == @demand.needs(volume)
-      and due.has(volume) == @demand.needs_by_a_time(volume)
-      and urgent.has(volume) == @demand.needs_urgently(volume)
-  }
-
-  claim result.size == @places.size
-  claim every holder in result { @describes(holder) }
-  claim every volume, _ in @places {
-    any holder in result { holder.volume == volume }
-  }
-
-  @places.map((volume, place) => {
-    role: Role = match place {
-      :going_back(_) => :going_back
-      _ if urgent.has(volume) => :urgent
-      _ if due.has(volume) => :due
-      _ if needed.has(volume) => :routine
-      else => :spare
-    }
-
-    Holder { volume, role, is_stuck: @is_stuck(volume, role) }
-  })
-}
-
-// A scanner that hasn't failed on the volume may yet scan it, however often the others have.
-fn Room.is_stuck(self, volume: Str, role: Role) -> Bool {
-  if @trip_pauses.get(volume) is some(pause) { return pause.failures >= failures_for_stuck }
-  role is :urgent | :due | :routine
-    and @failed_scans.get(volume) is some(count)
-    and count >= failures_for_stuck
-    and @scanners.all(scanner => scanner.setbacks.has(volume))
-}
-
-// Chooses the volume that makes room. One that may be anywhere is about to go back in any case, so
-// it's ahead of the one that has been unused longest.
-fn Room.first_to_go(self, spares: [Text], now: MonotonicTime, waits_out_pauses: Bool) -> Text? {
-  claim if result is some(volume) { spares.has(volume) and not @is_on_scanner(volume) }
-  claim if result is some(volume) and @places.get(volume) is some(:here(last_used)) {
-    every other in spares {
-      if @places.get(other) is some(:here(used)) and not @is_on_scanner(other) { last_used <= used }
-    }
-  }
-
-  if spares.first_where(volume => @can_retry(volume, now, waits_out_pauses)) is some(volume) {
-    return volume
-  }
-
-  unused = spares.filter_map(volume => @unused_for(volume, now).map(time => (volume, time)))
-  unused.max_by(((_, time)) => time)?.0
-}
-
-fn Room.can_retry(self, volume: Str, now: MonotonicTime, waits_out_pauses: Bool) -> Bool {
-  if waits_out_pauses and @trip_pauses.get(volume) is some(pause) and pause.is_on(now) {
-    return false
-  }
-
-  @places.get(volume) is some(:unsure(retry_at)) and now >= retry_at
-}
-
-fn Room.has_been_idle(self, volume: Str, now: MonotonicTime) -> Bool {
-  @unused_for(volume, now) is some(time) and time >= @idle_limit
-}
-
-// Returns none unless the volume is in the room and on no scanner.
-fn Room.unused_for(self, volume: Str, now: MonotonicTime) -> Duration? {
-  some(:here(last_used)) = @places.get(volume) else return none
-  if @is_on_scanner(volume) { none } else { now - last_used }
-}
-
-pub fn Room.end_trip(edit self, volume: Str, end: TripEnd, now: MonotonicTime) {
-  // A trip makes gaps only if the stacks can't supply its volume, and only in that volume.
-  claim if (old @places).get(volume) is some(:on_order(_)) and end is :unavailable {
-    @demand.has_given_up(old @demand, :unavailable, page => page.volume == volume)
-  } else {
-    identical(@demand, old @demand)
-  }
-
-  // A volume is forgotten only when it's known to be in the stacks, and is here only once it's
-  // come.
-  claim match ((old @places).get(volume), end) {
-    (some(:on_order(_)), :done) => @places.get(volume) is some(:here(_))
-    (some(:on_order(_)), :unavailable) | (some(:going_back(_)), :done) => not @places.has(volume)
-    else => @places.get(volume) is some(:unsure(_))
-  }
-
-  claim every other: Text {
-    other == volume or @places.get(other) == (old @places).get(other)
-  }
-
-  // A trip that doesn't fail puts its volume's earlier failures behind it.
-  claim @trip_pauses.has(volume) == (@places.get(volume) is some(:unsure(_)))
-
-  _ = @failed_scans.swap_remove(volume)
-  earlier = @trip_pauses.swap_remove(volume)
-  match (@places.get(volume), end) {
-    (some(:on_order(_)), :done) => @places[volume] = :here(now)
-    (some(:on_order(_)), :unavailable) => {
-      _ = @places.swap_remove(volume)
-      @demand.give_up(:unavailable, page => page.volume == volume)
-    }
-    (some(:going_back(_)), :done) => _ = @places.swap_remove(volume)
-    (some(:on_order(since) | :going_back(since)), _) => {
-      @trip_pauses[volume] = Pause.after(earlier, since, now, @retry_delay)
-      @places[volume] = :unsure(now + @retry_delay)
-    }
-    else => panic("only a trip that's under way can end")
-  }
-}
 
 fn Room.is_on_scanner(self, volume: Str) -> Bool { @scanners.any(each => each.holds(volume)) }
 

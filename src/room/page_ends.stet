@@ -1,0 +1,105 @@
+// What comes of a scan: a stored page, a redo, a gap or a setback.
+part of room
+
+// A page that comes out blurred this many times in a row is given up.
+const max_blurs = 3
+
+// A page isn't given up for its failures until one scanner has had this many on it.
+const failures_for_gap = 3
+
+pub fn Room.end_page(edit self, index: Size, end: PageEnd, now: MonotonicTime) {
+  // A page counts as scanned exactly when it has come out sharp.
+  claim every page: Page {
+    @demand.scanned.has(page)
+      == ((old self).demand.scanned.has(page)
+        or (end is :sharp and (old self).scanners[index].session?.page == page))
+  }
+
+  // Only the page that was on the scanner can become a gap, and only if it can't be scanned, has
+  // come out blurred for the third time or has failed on its last chance.
+  claim (old self).scanners[index].session is some(ended) and match end {
+    :unscannable => @demand.has_given_up(old @demand, :unscannable, page => page == ended.page)
+    :blurred if ended.blurs >= 2 =>
+      @demand.has_given_up(old @demand, :blurred, page => page == ended.page)
+    :failed if (old self).is_last_chance(index, ended.page) =>
+      @demand.has_given_up(old @demand, :kept_failing, page => page == ended.page)
+    else => identical(@demand.requests, (old @demand).requests)
+  }
+
+  // A failure counts once, against this scanner and page. Only a sharp scan shows that it works.
+  claim (old self).scanners[index].session is some(ended) and every page: Page {
+    earlier = (old self).scanners[index].failures.get(page)
+    @scanners[index].failures.get(page) == match (end, earlier) {
+      (:failed, none) if page == ended.page => Failures { count: 1, has_scanned_since: false }
+      (:failed, some(so_far)) if page == ended.page => Failures {
+        ..so_far,
+        count: so_far.count + 1,
+      }
+      (:sharp, some(so_far)) => Failures { ..so_far, has_scanned_since: true }
+      else => earlier
+    }
+  }
+
+  // The count of blurs goes up by one with each blur, and anything else starts it again.
+  claim if @scanners[index].session is some(session) and session.blurs != 0 {
+    end is :blurred
+      and (old self).scanners[index].session is some(ended)
+      and session == Session { ..ended, blurs: ended.blurs + 1 }
+  }
+
+  // A blur that's to be redone shows nothing yet, so the scanner's setbacks stand. Any other scan
+  // that doesn't fail ends the one on its volume, apart from a head start on others.
+  claim if end is not :failed and (old self).scanners[index].session is some(ended) {
+    if end is :blurred and ended.blurs < 2 {
+      identical(@scanners[index].setbacks, (old @scanners)[index].setbacks)
+    } else if @scanners[index].setbacks.get(ended.page.volume) is some(setback) {
+      setback.is_giving_head_start(now)
+        and not setback.holds_back(ended.page.position, now)
+        and not setback.pause.is_on(@scanners[index].began)
+    }
+  }
+
+  claim every volume: Text { @places.has(volume) == (old @places).has(volume) }
+  claim @keeps_other_scanners(index, old self)
+
+  session = @scanners[index].session else panic("only a page that was started can end")
+  page = session.page
+  @places[page.volume] = :here(now)
+  @scanners[index].session = Session { ..session, blurs: 0 }
+  is_redone = end is :blurred and session.blurs + 1 < max_blurs
+  if end is not :failed and not is_redone { @scanners[index].recover(page, now) }
+  if end is :sharp | :unscannable { _ = @failed_scans.swap_remove(page.volume) }
+  match end {
+    :sharp => {
+      @demand.record_scan(page)
+      @scanners[index].note_good_scan()
+    }
+    :blurred if is_redone => {
+      @scanners[index].session = Session { ..session, blurs: session.blurs + 1 }
+    }
+    :blurred => @demand.give_up(:blurred, each => each == page)
+    :unscannable => @demand.give_up(:unscannable, each => each == page)
+    :failed => {
+      @scanners[index].failures.get_or_insert(page, Failures {}).count += 1
+      @failed_scans.increment(page.volume)
+      if @is_to_blame(page, index) { @demand.give_up(:kept_failing, each => each == page) }
+      @scanners[index].set_back(page, @demand.wants(), now, @retry_delay)
+    }
+  }
+}
+
+// The page keeps failing on a scanner that can scan others, and not only on that one.
+fn Room.is_to_blame(self, page: Page, index: Size) -> Bool {
+  failures = @scanners[index].failures[page]
+  failures.count >= failures_for_gap
+    and failures.has_scanned_since
+    and (@scanners.size == 1 or @scanners.count(each => each.failures.has(page)) > 1)
+}
+
+// Forgets the failures of the pages that nobody is waiting for. They can't make a gap until a new
+// request cites them, so it's enough to do this before each one opens.
+fn Room.forget_failures(edit self) {
+  if @scanners.all(scanner => scanner.failures.is_empty()) { return }
+  wanted = Set.of(@demand.wants().map(want => want.page))
+  for edit scanner in @scanners { scanner.failures.retain((page, _) => wanted.has(page)) }
+}

@@ -24,17 +24,17 @@ pub fn Scanner.holds(self, volume: Str) -> Bool {
   @session is some(session) and session.page.volume == volume
 }
 
-pub fn Scanner.is_redoing(self) -> Bool { @session is some(session) and session.blurs != 0 }
-
 // An interruption starts the count of blurs again. If a page that keeps failing could do that, a
 // page that always blurs would never be given up, and would hold up the rest of its volume.
 pub fn Scanner.redoes_first(self, next: Session, want: Want) -> Bool {
-  next.blurs != 0 and @failures.has(want.page)
+  next.is_redo() and @failures.has(want.page)
 }
 
+// No setback keeps a scanner from its own redo, since a blur and its redos are one try.
 pub fn Scanner.stays_away_from(self, page: Page, now: MonotonicTime) -> Bool {
   setback = @setbacks.get(page.volume) else return false
-  setback.keeps_from(page.position, now) and not (@is_redoing() and @session?.page == page)
+  setback.keeps_from(page.position, now)
+    and not (@session is some(session) and session.is_redo() and session.page == page)
 }
 
 // Pages whose head start is overdue go before older ones, so that those which they hold back
@@ -42,7 +42,7 @@ pub fn Scanner.stays_away_from(self, page: Page, now: MonotonicTime) -> Bool {
 pub fn Scanner.new_session(self, wants: [Want], now: MonotonicTime) -> Session? {
   claim (result is none) == wants.is_empty()
   claim if result is some(session) {
-    session.blurs == 0
+    not session.was_blurred()
       and session.is_for_one_of(wants)
       and every want in wants { not want.priority.outranks(session.priority) }
   }
@@ -57,6 +57,12 @@ pub fn Scanner.new_session(self, wants: [Want], now: MonotonicTime) -> Session? 
   session = sessions.begin(overdue) else usual
   setback = @setbacks.get(session.page.volume) else return session
   session.beyond(setback.position, wants)
+}
+
+// With no session, the scanner is free.
+pub fn Scanner.begin_page(edit self, take next: Session?, now: MonotonicTime) {
+  if next?.is_redo() != true { @began = now }
+  @session = next
 }
 
 // A head start isn't owed once its pages have been canceled, or done by another scanner.

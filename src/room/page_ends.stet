@@ -1,9 +1,6 @@
 // What comes of a scan: a stored page, a redo, a gap or a setback.
 part of room
 
-// A page that comes out blurred this many times in a row is given up.
-const max_blurs = 3
-
 // A page isn't given up for its failures until one scanner has had this many on it.
 const failures_for_gap = 3
 
@@ -41,7 +38,7 @@ pub fn Room.end_page(edit self, index: Size, end: PageEnd, now: MonotonicTime) {
   }
 
   // The count of blurs goes up by one with each blur, and anything else starts it again.
-  claim if @scanners[index].session is some(session) and session.blurs != 0 {
+  claim if @scanners[index].session is some(session) and session.was_blurred() {
     end is :blurred
       and (old self).scanners[index].session is some(ended)
       and session == Session { ..ended, blurs: ended.blurs + 1 }
@@ -66,7 +63,7 @@ pub fn Room.end_page(edit self, index: Size, end: PageEnd, now: MonotonicTime) {
   page = session.page
   @places[page.volume] = :here(now)
   @scanners[index].session = Session { ..session, blurs: 0 }
-  is_redone = end is :blurred and session.blurs + 1 < max_blurs
+  is_redone = end is :blurred and session.may_redo()
   if end is not :failed and not is_redone { @scanners[index].recover(page, now) }
   if end is :sharp | :unscannable { _ = @failed_scans.swap_remove(page.volume) }
   match end {

@@ -16,7 +16,7 @@ spec fn Room.is_within_reach(self, index: Int, page: Page, now: MonotonicTime) -
     and @is_at_hand(index, page.volume)
     and if @scanners[index].setbacks.get(page.volume) is some(setback) {
       not setback.keeps_from(page.position, now)
-        or (@scanners[index].session is some(redo) and redo.blurs != 0 and redo.page == page)
+        or (@scanners[index].session is some(redo) and redo.was_blurred() and redo.page == page)
     }
 }
 
@@ -57,7 +57,7 @@ spec fn Room.may_try_early(self, index: Int, volume: Text, now: MonotonicTime) -
 // Its last scan was a blur, and that page is still wanted in its session.
 spec fn Room.has_redo(self, scanner: Scanner) -> Bool {
   scanner.session is some(session)
-    and session.blurs != 0
+    and session.was_blurred()
     and @demand.waits_for(session.page)
     and (session.priority is :routine or @demand.waits_at(session.priority, session.page))
 }

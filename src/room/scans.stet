@@ -69,13 +69,12 @@ pub fn Room.start_page(edit self, index: Size, now: MonotonicTime) -> Page? {
   claim identical(@scanners[index].failures, (old @scanners)[index].failures)
 
   // One page's blurs never count against another.
-  claim if @scanners[index].session is some(session) and session.blurs != 0 {
+  claim if @scanners[index].session is some(session) and session.was_blurred() {
     (old self).scanners[index].session == session
   }
 
   session = @next_session(@scanners[index], now) else @early_session(index, now)
-  @scanners[index].session = session
-  if not @scanners[index].is_redoing() { @scanners[index].began = now }
+  @scanners[index].begin_page(session, now)
   @scanners[index].review_head_starts(@demand)
   session?.page
 }
@@ -110,7 +109,7 @@ fn Room.next_session(self, scanner: Scanner, now: MonotonicTime) -> Session? {
     @demand.waits_for(next.page) and @can_use(scanner, next.page, now)
   }
 
-  claim if result is some(next) and next.blurs != 0 { scanner.session == next }
+  claim if result is some(next) and next.was_blurred() { scanner.session == next }
   claim every page: Page {
     if @demand.waits_for(page) and @can_use(scanner, page, now) { result is not none }
   }
@@ -124,7 +123,7 @@ fn Room.next_session(self, scanner: Scanner, now: MonotonicTime) -> Session? {
   wants = @demand.wants().filter(want => @can_use(scanner, want.page, now))
   session = scanner.session else return scanner.new_session(wants, now)
   next = session.advanced(wants) else return scanner.new_session(wants, now)
-  prove if next.blurs != 0 { @has_redo(scanner) }
+  prove if next.was_blurred() { @has_redo(scanner) }
   rivals = wants.filter(want => not scanner.redoes_first(next, want))
   if rivals.any(want => @interrupts(want, session, now)) { return scanner.new_session(rivals, now) }
 
@@ -154,7 +153,7 @@ fn Room.can_take(self, scanner: Scanner, volume: Str) -> Bool {
 // else to do may try a volume that all of them are staying away from.
 fn Room.early_session(self, index: Size, now: MonotonicTime) -> Session? {
   claim if result is some(next) {
-    next.blurs == 0
+    not next.was_blurred()
       and @demand.waits_for(next.page)
       and (next.priority is :routine or @demand.waits_at(next.priority, next.page))
       and @may_try_early(index, next.page.volume, now)

@@ -3,7 +3,7 @@
 pub type Pause {
   pub readonly start: MonotonicTime,
   pub readonly failures: Int,  // How many in a row have led to a pause.
-  length: Duration,
+  pub readonly length: Duration,
   time_lost: Duration,  // How long all of the work's failures have taken.
 }
 
@@ -26,9 +26,6 @@ pub fn Pause.after(
 }
 
 pub fn Pause.is_on(self, now: MonotonicTime) -> Bool { now < @start + @length }
-
-// It's still on, or has been over for less time than it lasted.
-pub fn Pause.is_recent(self, now: MonotonicTime) -> Bool { now < @start + @length * 2 }
 
 // A new request doesn't wait for a pause that grew before it came, since the fault may be mended.
 pub fn Pause.shorten(edit self, shortest: Duration) { @length = shortest }

@@ -105,7 +105,7 @@ pub fn Room.open(edit self, id: RequestId, take request: Request) {
 
   @forget_failures()
   volumes = request.volumes()
-  for edit scanner in @scanners { scanner.shorten_setbacks(volumes, @retry_delay) }
+  for edit scanner in @scanners { scanner.setbacks.shorten(volumes, @retry_delay) }
   for volume, edit pause in @trip_pauses {
     if volumes.has(volume) { pause.shorten(@retry_delay) }
   }

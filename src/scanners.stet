@@ -1,8 +1,8 @@
 // What the room knows of one scanner: the session that it's in, and what it has failed on.
-import ./demand { Demand, Want }
+import ./demand { Want }
 import ./pages { Page }
 import ./sessions { Session }
-import ./setbacks { Setback }
+import ./setbacks { Setbacks }
 
 // One scanner's failures on one page, and whether it has scanned a page well since the first.
 pub data Failures { count: Int = 0, has_scanned_since: Bool = false }
@@ -10,7 +10,7 @@ pub data Failures { count: Int = 0, has_scanned_since: Bool = false }
 pub data Scanner {
   session: Session? = none,
   began: MonotonicTime,  // When it began the page that it's on, before any blurs of it.
-  setbacks: Map<Text, Setback> = Map(),
+  setbacks: Setbacks = Setbacks.new(),
   failures: Map<Page, Failures> = Map(),
 }
 
@@ -32,7 +32,7 @@ pub fn Scanner.redoes_first(self, next: Session, want: Want) -> Bool {
 
 // No setback keeps a scanner from its own redo, since a blur and its redos are one try.
 pub fn Scanner.stays_away_from(self, page: Page, now: MonotonicTime) -> Bool {
-  setback = @setbacks.get(page.volume) else return false
+  setback = @setbacks.by_volume.get(page.volume) else return false
   setback.keeps_from(page.position, now)
     and not (@session is some(session) and session.is_redo() and session.page == page)
 }
@@ -49,13 +49,11 @@ pub fn Scanner.new_session(self, wants: [Want], now: MonotonicTime) -> Session? 
 
   usual = try sessions.begin(wants)
   overdue = wants.filter(want => {
-    @setbacks.get(want.page.volume) is some(setback)
-      and setback.is_overdue(now)
-      and want.priority == usual.priority
+    @setbacks.is_overdue(want.page.volume, now) and want.priority == usual.priority
   })
 
   session = sessions.begin(overdue) else usual
-  setback = @setbacks.get(session.page.volume) else return session
+  setback = @setbacks.by_volume.get(session.page.volume) else return session
   session.beyond(setback.position, wants)
 }
 
@@ -65,26 +63,6 @@ pub fn Scanner.begin_page(edit self, take next: Session?, now: MonotonicTime) {
   @session = next
 }
 
-// A head start isn't owed once its pages have been canceled, or done by another scanner.
-pub fn Scanner.review_head_starts(edit self, work: Demand) {
-  claim @session == old @session and identical(@failures, old @failures)
-
-  if not @setbacks.any((_, setback) => setback.owes_head_start()) { return }
-  untried = demand.volumes_of(work.wants().filter(want => {
-    @setbacks.get(want.page.volume) is some(setback) and not setback.has_tried(want.page.position)
-  }))
-
-  for volume, edit setback in @setbacks {
-    if not untried.has(volume) { setback.let_head_start_run_out() }
-  }
-}
-
-pub fn Scanner.shorten_setbacks(edit self, volumes: Set<Text>, retry_delay: Duration) {
-  for volume, edit setback in @setbacks {
-    if volumes.has(volume) { setback.pause.shorten(retry_delay) }
-  }
-}
-
 pub fn Scanner.note_good_scan(edit self) {
   claim every page: Page {
     @failures.get(page)
@@ -92,33 +70,4 @@ pub fn Scanner.note_good_scan(edit self) {
   }
 
   for _, edit failures in @failures { failures.has_scanned_since = true }
-}
-
-pub fn Scanner.set_back(
-  edit self,
-  page: Page,
-  wants: [Want],
-  now: MonotonicTime,
-  retry_delay: Duration,
-) {
-  wanted = wants.filter(want => want.page.volume == page.volume).map(want => want.page.position)
-  earlier = @setbacks.swap_remove(page.volume)
-  @setbacks[page.volume] = Setback.new(earlier, page.position, wanted, @began, now, retry_delay)
-  @session = none
-}
-
-// The scanner has settled this page. Only a head start outlasts that in the page's volume, and not
-// if this page was being held back.
-pub fn Scanner.recover(edit self, page: Page, now: MonotonicTime) {
-  // The head starts that it passed up for this page may run out, with one page less to wait for.
-  for _, edit setback in @setbacks {
-    if not setback.pause.is_on(@began) { setback.let_head_start_run_out() }
-  }
-
-  edit setback = @setbacks.get(page.volume) else return
-  setback.pause.end_by(@began)
-  setback.let_head_start_run_out()
-  if setback.holds_back(page.position, now) or not setback.is_giving_head_start(now) {
-    _ = @setbacks.swap_remove(page.volume)
-  }
 }

@@ -49,7 +49,7 @@ pub fn Room.end_page(edit self, index: Size, end: PageEnd, now: MonotonicTime) {
   claim if end is not :failed and (old self).scanners[index].session is some(ended) {
     if end is :blurred and ended.blurs < 2 {
       identical(@scanners[index].setbacks, (old @scanners)[index].setbacks)
-    } else if @scanners[index].setbacks.get(ended.page.volume) is some(setback) {
+    } else if @scanners[index].setbacks.by_volume.get(ended.page.volume) is some(setback) {
       setback.is_giving_head_start(now)
         and not setback.holds_back(ended.page.position, now)
         and not setback.pause.is_on(@scanners[index].began)
@@ -64,7 +64,11 @@ pub fn Room.end_page(edit self, index: Size, end: PageEnd, now: MonotonicTime) {
   @places[page.volume] = :here(now)
   @scanners[index].session = Session { ..session, blurs: 0 }
   is_redone = end is :blurred and session.may_redo()
-  if end is not :failed and not is_redone { @scanners[index].recover(page, now) }
+  began = @scanners[index].began
+  if end is not :failed and not is_redone {
+    @scanners[index].setbacks.record_settled(page, began, now)
+  }
+
   if end is :sharp | :unscannable { _ = @failed_scans.swap_remove(page.volume) }
   match end {
     :sharp => {
@@ -80,7 +84,8 @@ pub fn Room.end_page(edit self, index: Size, end: PageEnd, now: MonotonicTime) {
       @scanners[index].failures.get_or_insert(page, Failures {}).count += 1
       @failed_scans.increment(page.volume)
       if @is_to_blame(page, index) { @demand.give_up(:kept_failing, each => each == page) }
-      @scanners[index].set_back(page, @demand.wants(), now, @retry_delay)
+      @scanners[index].setbacks.record_failure(page, @demand.wants(), began, now, @retry_delay)
+      @scanners[index].session = none
     }
   }
 }

@@ -103,5 +103,5 @@ fn Room.is_stuck(self, volume: Str, role: Role) -> Bool {
   role is :urgent | :due | :routine
     and @failed_scans.get(volume) is some(count)
     and count >= failures_for_stuck
-    and @scanners.all(scanner => scanner.setbacks.has(volume))
+    and @scanners.all(scanner => scanner.setbacks.by_volume.has(volume))
 }

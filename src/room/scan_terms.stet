@@ -14,7 +14,7 @@ spec fn Room.is_at_hand(self, index: Int, volume: Text) -> Bool {
 spec fn Room.is_within_reach(self, index: Int, page: Page, now: MonotonicTime) -> Bool {
   0 <= index < @scanners.size
     and @is_at_hand(index, page.volume)
-    and if @scanners[index].setbacks.get(page.volume) is some(setback) {
+    and if @scanners[index].setbacks.by_volume.get(page.volume) is some(setback) {
       not setback.keeps_from(page.position, now)
         or (@scanners[index].session is some(redo) and redo.was_blurred() and redo.page == page)
     }
@@ -31,7 +31,8 @@ spec fn Room.is_unattended(self, volume: Text, now: MonotonicTime) -> Bool {
   every page: Page {
     if page.volume == volume and @demand.waits_for(page) {
       every scanner in @scanners {
-        scanner.setbacks.get(volume) is some(setback) and setback.keeps_from(page.position, now)
+        scanner.setbacks.by_volume.get(volume) is some(setback)
+          and setback.keeps_from(page.position, now)
       }
     }
   }
@@ -41,10 +42,10 @@ spec fn Room.is_unattended(self, volume: Text, now: MonotonicTime) -> Bool {
 spec fn Room.is_next_in_turn(self, index: Int, volume: Text, now: MonotonicTime) -> Bool {
   0 <= index < @scanners.size
     and @is_at_hand(index, volume)
-    and @scanners[index].setbacks.get(volume) is some(own)
+    and @scanners[index].setbacks.by_volume.get(volume) is some(own)
     and now >= own.pause.start + @retry_delay
     and every scanner in @scanners {
-      if scanner.session is none and scanner.setbacks.get(volume) is some(setback) {
+      if scanner.session is none and scanner.setbacks.by_volume.get(volume) is some(setback) {
         setback.pause.start >= own.pause.start
       }
     }

@@ -75,7 +75,7 @@ pub fn Room.start_page(edit self, index: Size, now: MonotonicTime) -> Page? {
 
   session = @next_session(@scanners[index], now) else @early_session(index, now)
   @scanners[index].begin_page(session, now)
-  @scanners[index].review_head_starts(@demand)
+  @scanners[index].setbacks.review(@demand)
   session?.page
 }
 
@@ -164,7 +164,7 @@ fn Room.early_session(self, index: Size, now: MonotonicTime) -> Session? {
   }
 
   scanner = @scanners[index]
-  in_turn = scanner.setbacks.keys().filter(volume => @has_turn(index, volume, now))
+  in_turn = scanner.setbacks.by_volume.keys().filter(volume => @has_turn(index, volume, now))
   if in_turn.is_empty() { return none }
 
   all_wants = @demand.wants()
@@ -180,7 +180,7 @@ fn Room.early_session(self, index: Size, now: MonotonicTime) -> Session? {
 
   // A head start still puts its pages first, but the others needn't wait once those are done.
   ahead = wants.filter(want => {
-    not scanner.setbacks[want.page.volume].holds_back(want.page.position, now)
+    not scanner.setbacks.by_volume[want.page.volume].holds_back(want.page.position, now)
   })
 
   scanner.new_session(ahead, now) else scanner.new_session(wants, now)
@@ -191,18 +191,17 @@ fn Room.has_turn(self, index: Size, volume: Str, now: MonotonicTime) -> Bool {
   claim result == @is_next_in_turn(index, volume, now)
 
   scanner = @scanners[index]
-  since = scanner.setbacks.get(volume)?.pause.start else return false
+  since = scanner.setbacks.by_volume.get(volume)?.pause.start else return false
   @can_take(scanner, volume) and now >= since + @retry_delay and not @scanners.any(each => {
-    each.session is none and each.setbacks.get(volume) is some(other) and other.pause.start < since
+    each.session is none
+      and each.setbacks.by_volume.get(volume) is some(other)
+      and other.pause.start < since
   })
 }
 
 fn Room.all_stay_away(self, volume: Str, wants: [Want], now: MonotonicTime) -> Bool {
   @scanners.all(scanner => {
-    setback = scanner.setbacks.get(volume) else return false
-    setback.pause.is_on(now)
-      or wants.all(
-        want => want.page.volume != volume or setback.holds_back(want.page.position, now)
-      )
+    setback = scanner.setbacks.by_volume.get(volume) else return false
+    wants.all(want => setback.keeps_from(want.page.position, now) or want.page.volume != volume)
   })
 }

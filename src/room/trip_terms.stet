@@ -40,7 +40,7 @@ spec fn Room.keeps_failing(self, volume: Text) -> Bool {
     and @demand.needs(volume)
     and @failed_scans.get(volume) is some(count)
     and count >= 3
-    and every scanner in @scanners { scanner.setbacks.has(volume) }
+    and every scanner in @scanners { scanner.setbacks.by_volume.has(volume) }
 }
 
 // Only routine or due work keeps the volume in its place.

@@ -6,7 +6,7 @@ part room/trips, room/places, room/trip_terms
 part room/scans, room/page_ends, room/scan_terms
 
 import ./demand { Demand, Priority, Request, RequestId, Want }
-import ./pages { Item, Page, PageEnd }
+import ./pages { Gap, Item, Page, PageEnd }
 import ./pauses { Pause }
 import ./scanners { Failures, Scanner }
 import ./sessions { Session }

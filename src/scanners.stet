@@ -1,6 +1,6 @@
 // What the room knows of one scanner: the session that it's in, and what it has failed on.
-import ./demand { Want }
-import ./pages { Page }
+import ./demand { Demand, Want }
+import ./pages { Page, PageEnd }
 import ./sessions { Session }
 import ./setbacks { Setbacks }
 
@@ -61,6 +61,28 @@ pub fn Scanner.new_session(self, wants: [Want], now: MonotonicTime) -> Session? 
 pub fn Scanner.begin_page(edit self, take next: Session?, now: MonotonicTime) {
   if next?.is_redo() != true { @began = now }
   @session = next
+}
+
+// A failure ends the session, a blur may call for a redo, and anything else settles the page.
+pub fn Scanner.end_page(
+  edit self,
+  end: PageEnd,
+  work: Demand,
+  now: MonotonicTime,
+  retry_delay: Duration,
+) {
+  edit session = @session else panic("only a page that was started can end")
+  match end {
+    :failed => {
+      @setbacks.record_failure(session.page, work.wants(), @began, now, retry_delay)
+      @session = none
+    }
+    :blurred if session.may_redo() => session.blurs += 1
+    :sharp | :blurred | :unscannable => {
+      @setbacks.record_settled(session.page, @began, now)
+      session.blurs = 0
+    }
+  }
 }
 
 pub fn Scanner.note_good_scan(edit self) {

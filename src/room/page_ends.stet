@@ -62,31 +62,36 @@ pub fn Room.end_page(edit self, index: Size, end: PageEnd, now: MonotonicTime) {
   session = @scanners[index].session else panic("only a page that was started can end")
   page = session.page
   @places[page.volume] = :here(now)
-  @scanners[index].session = Session { ..session, blurs: 0 }
-  is_redone = end is :blurred and session.may_redo()
-  began = @scanners[index].began
-  if end is not :failed and not is_redone {
-    @scanners[index].setbacks.record_settled(page, began, now)
-  }
+  @count_failures(index, page, end)
+  if end is :sharp { @demand.record_scan(page) }
+  if @gap_after(index, session, end) is some(gap) { @demand.give_up(gap, each => each == page) }
 
-  if end is :sharp | :unscannable { _ = @failed_scans.swap_remove(page.volume) }
+  // This comes last, since a setback depends on which pages are still wanted.
+  @scanners[index].end_page(end, @demand, now, @retry_delay)
+}
+
+fn Room.count_failures(edit self, index: Size, page: Page, end: PageEnd) {
   match end {
     :sharp => {
-      @demand.record_scan(page)
       @scanners[index].note_good_scan()
+      _ = @failed_scans.swap_remove(page.volume)
     }
-    :blurred if is_redone => {
-      @scanners[index].session = Session { ..session, blurs: session.blurs + 1 }
-    }
-    :blurred => @demand.give_up(:blurred, each => each == page)
-    :unscannable => @demand.give_up(:unscannable, each => each == page)
+    :blurred => {}
+    :unscannable => _ = @failed_scans.swap_remove(page.volume)
     :failed => {
       @scanners[index].failures.get_or_insert(page, Failures {}).count += 1
       @failed_scans.increment(page.volume)
-      if @is_to_blame(page, index) { @demand.give_up(:kept_failing, each => each == page) }
-      @scanners[index].setbacks.record_failure(page, @demand.wants(), began, now, @retry_delay)
-      @scanners[index].session = none
     }
+  }
+}
+
+// Returns the reason, if the session's page is to be given up now that it has ended this way.
+fn Room.gap_after(self, index: Size, session: Session, end: PageEnd) -> Gap? {
+  match end {
+    :sharp => none
+    :blurred => if session.may_redo() { none } else { :blurred }
+    :unscannable => :unscannable
+    :failed => if @is_to_blame(session.page, index) { :kept_failing } else { none }
   }
 }
 

@@ -4,6 +4,7 @@
 // This file has the room's state, and the steps that requests take. The parts have the rest.
 part room/trips, room/places, room/trip_terms
 part room/scans, room/page_ends, room/scan_terms
+part room/failures
 
 import ./demand { Demand, Priority, Request, RequestId, Want }
 import ./pages { Gap, Item, Page, PageEnd }

@@ -11,7 +11,7 @@ pub data Scanner {
   session: Session? = none,
   began: MonotonicTime,  // When it began the page that it's on, before any blurs of it.
   setbacks: Setbacks = Setbacks.new(),
-  failures: Map<Page, Failures> = Map(),
+  failures: Map<Page, Failures> = Map(),  // room/failures.stet says what these are for.
 }
 
 // The session is the scanner's redo, or is more pressing and at a page that it has never failed on.

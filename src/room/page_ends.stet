@@ -1,9 +1,7 @@
 // What comes of a scan: a stored page, a redo, a gap or a setback.
 part of room
 
-// A page isn't given up for its failures until one scanner has had this many on it.
-const failures_for_gap = 3
-
+// Records how the page that `start_page` gave this scanner came out.
 pub fn Room.end_page(edit self, index: Size, end: PageEnd, now: MonotonicTime) {
   // A page counts as scanned exactly when it has come out sharp.
   claim every page: Page {
@@ -70,21 +68,6 @@ pub fn Room.end_page(edit self, index: Size, end: PageEnd, now: MonotonicTime) {
   @scanners[index].end_page(end, @demand, now, @retry_delay)
 }
 
-fn Room.count_failures(edit self, index: Size, page: Page, end: PageEnd) {
-  match end {
-    :sharp => {
-      @scanners[index].note_good_scan()
-      _ = @failed_scans.swap_remove(page.volume)
-    }
-    :blurred => {}
-    :unscannable => _ = @failed_scans.swap_remove(page.volume)
-    :failed => {
-      @scanners[index].failures.get_or_insert(page, Failures {}).count += 1
-      @failed_scans.increment(page.volume)
-    }
-  }
-}
-
 // Returns the reason, if the session's page is to be given up now that it has ended this way.
 fn Room.gap_after(self, index: Size, session: Session, end: PageEnd) -> Gap? {
   match end {
@@ -93,20 +76,4 @@ fn Room.gap_after(self, index: Size, session: Session, end: PageEnd) -> Gap? {
     :unscannable => :unscannable
     :failed => if @is_to_blame(session.page, index) { :kept_failing } else { none }
   }
-}
-
-// The page keeps failing on a scanner that can scan others, and not only on that one.
-fn Room.is_to_blame(self, page: Page, index: Size) -> Bool {
-  failures = @scanners[index].failures[page]
-  failures.count >= failures_for_gap
-    and failures.has_scanned_since
-    and (@scanners.size == 1 or @scanners.count(each => each.failures.has(page)) > 1)
-}
-
-// Forgets the failures of the pages that nobody is waiting for. They can't make a gap until a new
-// request cites them, so it's enough to do this before each one opens.
-fn Room.forget_failures(edit self) {
-  if @scanners.all(scanner => scanner.failures.is_empty()) { return }
-  wanted = Set.of(@demand.wants().map(want => want.page))
-  for edit scanner in @scanners { scanner.failures.retain((page, _) => wanted.has(page)) }
 }

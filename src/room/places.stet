@@ -1,10 +1,6 @@
 // Works out how the shelf's places are taken, and which volumes are waiting for one.
 part of room
 
-// A volume isn't taken to be stuck until this many of its trips, or its scans, have failed in a
-// row.
-const failures_for_stuck = 3
-
 // Returns none if there's no limit.
 fn Room.shelf_for(self, wants: [Want]) -> Shelf? {
   proved require @demand.is_listed_in(wants)
@@ -95,13 +91,4 @@ fn Room.holders(self, needed: Set<Text>, due: Set<Text>, urgent: Set<Text>) -> L
 
     Holder { volume, role, is_stuck: @is_stuck(volume, role) }
   })
-}
-
-// A scanner that hasn't failed on the volume may yet scan it, however often the others have.
-fn Room.is_stuck(self, volume: Str, role: Role) -> Bool {
-  if @trip_pauses.get(volume) is some(pause) { return pause.failures >= failures_for_stuck }
-  role is :urgent | :due | :routine
-    and @failed_scans.get(volume) is some(count)
-    and count >= failures_for_stuck
-    and @scanners.all(scanner => scanner.setbacks.by_volume.has(volume))
 }

@@ -30,6 +30,23 @@ pub spec fn Priority.outranks(self, other: Priority) -> Bool {
   }
 }
 
+// A Priority without its time, which is all that the shelf goes by.
+pub type Urgency = urgent | due | routine
+
+pub fn Priority.urgency(self) -> Urgency {
+  match self {
+    :urgent => :urgent
+    :due(_) => :due
+    :routine => :routine
+  }
+}
+
+pub fn Urgency.is_above(self, other: Urgency) -> Bool { Int(self) < Int(other) }
+
+pub spec fn Urgency.outranks(self, other: Urgency) -> Bool {
+  (self, other) is (:urgent, :due | :routine) | (:due, :routine)
+}
+
 // `items` are those that the office hasn't been given yet, in order.
 pub data Request { priority: Priority, needed_by: Moment?, received: Moment, items: List<Item> }
 
@@ -47,6 +64,28 @@ pub fn volumes_of(wants: [Want]) -> Set<Text> {
   }
 
   Set.of(wants.map(want => want.page.volume))
+}
+
+// Each wanted volume, with the urgency of the most pressing request that wants it.
+pub fn urgencies_of(wants: [Want]) -> Map<Text, Urgency> {
+  claim every want in wants {
+    result.get(want.page.volume) is some(urgency) and not want.priority.urgency().outranks(urgency)
+  }
+
+  claim every volume, urgency in result {
+    any want in wants {
+      want.page.volume == volume and want.priority.urgency() == urgency
+    }
+  }
+
+  var urgencies = Map<Text, Urgency>()
+  for want in wants {
+    urgency = want.priority.urgency()
+    if urgencies.get(want.page.volume) is some(known) and not urgency.is_above(known) { continue }
+    urgencies[want.page.volume] = urgency
+  }
+
+  urgencies
 }
 
 // Requests go by their priority, and then older ones come first.

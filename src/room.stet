@@ -6,7 +6,7 @@ part room/trips, room/places, room/trip_terms
 part room/scans, room/page_ends, room/scan_terms
 part room/failures
 
-import ./demand { Demand, Priority, Request, RequestId, Want }
+import ./demand { Demand, Priority, Request, RequestId, Urgency, Want }
 import ./pages { Gap, Item, Page, PageEnd }
 import ./pauses { Pause }
 import ./scanners { Failures, Scanner }

@@ -1,12 +1,13 @@
 // The limit on how many volumes are out of the stacks at once.
 //
 // A volume that's needed can't be sent back. So where waiting for its place would starve another
-// volume, or put it behind a less pressing kind of work, the other goes over the limit.
+// volume, or put it behind less urgent work, the other goes over the limit.
+import ./demand { Urgency }
 
 pub type ShelfSize = Int where it >= 1
 
-// Why a volume has its place, by the most pressing request that needs it. A spare one has none.
-pub type Role = urgent | due | routine | spare | going_back
+// Why a volume has its place. Nobody needs a spare one.
+pub type Role = needed(Urgency) | spare | going_back
 
 // The work on a volume that's stuck keeps failing, so it may never give up its place.
 pub data Holder { volume: Text, role: Role, is_stuck: Bool }
@@ -14,63 +15,65 @@ pub data Holder { volume: Text, role: Role, is_stuck: Bool }
 fn Holder.is_leaving(self) -> Bool { @role is :going_back and not @is_stuck }
 fn Holder.can_leave(self) -> Bool { @role is :spare | :going_back and not @is_stuck }
 
-// How the places are taken at one moment, and how many wanted volumes have none.
+fn Holder.is_needed_below(self, urgency: Urgency) -> Bool {
+  @role is :needed(own) and urgency.is_above(own)
+}
+
+spec fn Holder.is_outranked_by(self, urgency: Urgency) -> Bool {
+  @role is :needed(own) and urgency.outranks(own)
+}
+
+// How the places are taken at one moment. A volume's urgency is that of its most pressing request.
 pub data Shelf {
   size: ShelfSize,
   holders: List<Holder>,
-  waiting: Size,
-  waiting_urgently: Size,
-  waiting_due: Size,  // Leaves out those that are urgent too.
+  waiting: List<Urgency>,  // One for each wanted volume that has no place.
 }
 
-// Whether any volume that has no place may be ordered.
-pub fn Shelf.admits(self) -> Bool { @has_room_beside(@holders) }
-
-// A due one may also be ordered if just routine work is in its way, unless returns can make room
-// for it. The urgent ones that are waiting come first.
-pub fn Shelf.admits_due(self) -> Bool {
+// Whether a volume of this urgency that has no place may be ordered.
+pub fn Shelf.admits(self, urgency: Urgency) -> Bool {
+  // It goes over the limit only past stuck volumes, or past less urgent work.
   claim if result {
-    @admits() or any holder in @holders { holder.role is :routine }
+    @holders.size < @size
+      or (every holder in @holders { holder.is_stuck })
+      or any holder in @holders { holder.is_outranked_by(urgency) }
   }
 
-  claim if @waiting_urgently + @waiting_due > 0
-      and (every holder in @holders { holder.role is :routine or holder.is_stuck }) {
+  // It never waits while those have every place.
+  claim if (any each in @waiting { not urgency.outranks(each) })
+      and (every holder in @holders { holder.is_outranked_by(urgency) or holder.is_stuck }) {
     result
   }
 
-  if @admits() { return true }
-  @has_room_beside(@holders.filter(holder => holder.role is not :routine), ahead: @waiting_urgently)
-    and not @can_make_room(@waiting_urgently + @waiting_due)
+  // An urgent one doesn't go on waiting for returns while a due one is ordered.
+  @has_room_beside(@holders) or @may_go_over(urgency) or (urgency is :urgent and @may_go_over(:due))
 }
 
-// An urgent one may also be ordered if just routine or due work is in its way, unless returns can
-// make room for it. Nor does it wait for those while a due one is ordered.
-pub fn Shelf.admits_urgent(self) -> Bool {
-  claim if result {
-    @admits() or any holder in @holders { holder.role is :due | :routine }
-  }
-
-  claim if @waiting_urgently > 0
-      and (every holder in @holders { holder.role is :due | :routine or holder.is_stuck }) {
-    result
-  }
-
-  if @admits() or (@waiting_due > 0 and @admits_due()) { return true }
-  @has_room_beside(@holders.filter(holder => holder.role is not :due | :routine))
-    and not @can_make_room(@waiting_urgently)
+// Just less urgent work is in the volume's way, counting the more urgent volumes that wait ahead of
+// it, and returns can't make room for them all.
+fn Shelf.may_go_over(self, urgency: Urgency) -> Bool {
+  in_the_way = @holders.filter(holder => not holder.is_needed_below(urgency))
+  ahead = @waiting.count(each => each.is_above(urgency))
+  @has_room_beside(in_the_way, ahead) and not @can_make_room_for(urgency)
 }
 
 fn Shelf.has_room_beside(self, holders: [Holder], ahead: Size = 0) -> Bool {
   holders.size + ahead < @size or holders.all(holder => holder.is_stuck)
 }
 
-// Whether this many volumes would have places once all that nobody needs had gone back.
-fn Shelf.can_make_room(self, waiting: Int) -> Bool {
-  @holders.count(holder => not holder.can_leave()) + waiting <= @size
+fn Shelf.count_at_least(self, urgency: Urgency) -> Size {
+  @waiting.count(each => not urgency.is_above(each))
 }
 
-// Whether the returns that are under way will leave one of this many volumes with no place.
-pub fn Shelf.is_short_for(self, waiting: Size) -> Bool {
+// Whether the waiting volumes that are at least this urgent would all have places, once all that
+// nobody needs had gone back.
+fn Shelf.can_make_room_for(self, urgency: Urgency) -> Bool {
+  @holders.count(holder => not holder.can_leave()) + @count_at_least(urgency) <= @size
+}
+
+// Whether the returns that are under way will leave one that's at least this urgent with no place.
+pub fn Shelf.is_short_for(self, urgency: Urgency) -> Bool {
+  waiting = @count_at_least(urgency)
   waiting > 0 and @holders.count(holder => not holder.is_leaving()) + waiting > @size
 }
 

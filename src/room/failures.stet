@@ -54,7 +54,7 @@ fn Room.is_to_blame(self, page: Page, index: Size) -> Bool {
 // A scanner that hasn't failed on the volume may yet scan it, however often the others have.
 fn Room.is_stuck(self, volume: Str, role: Role) -> Bool {
   if @trip_pauses.get(volume) is some(pause) { return pause.failures >= failures_for_stuck }
-  role is :urgent | :due | :routine
+  role is :needed(_)
     and @failed_scans.get(volume) is some(count)
     and count >= failures_for_stuck
     and @scanners.all(scanner => scanner.setbacks.by_volume.has(volume))

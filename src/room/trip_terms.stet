@@ -100,11 +100,17 @@ spec fn Room.is_longest_unused(self, volume: Text) -> Bool {
   }
 }
 
+spec fn Room.urgency_of(self, volume: Text) -> Urgency? {
+  if @demand.needs_urgently(volume) { return :urgent }
+  if @demand.needs_by_a_time(volume) { return :due }
+  if @demand.needs(volume) { :routine } else { none }
+}
+
 spec fn Room.describes(self, holder: Holder) -> Bool {
   @places.get(holder.volume) is some(place)
     and holder.is_stuck == @keeps_failing(holder.volume)
-    and (holder.role is :due | :routine) == @is_held_for_less_urgent(holder.volume)
-    and (holder.role is :routine) == @is_held_for_routine(holder.volume)
+    and (holder.role is :needed(:due | :routine)) == @is_held_for_less_urgent(holder.volume)
+    and (holder.role is :needed(:routine)) == @is_held_for_routine(holder.volume)
     and (holder.role is :spare)
       == (place is not :going_back(_) and not @demand.needs(holder.volume))
 }

@@ -127,23 +127,17 @@ fn Room.next_trip(
   }
 
   limit = @shelf_for(wants)
-  has_room = limit?.admits() else true
-  has_due_room = limit?.admits_due() else true
-  has_urgent_room = limit?.admits_urgent() else true
+  admitted = Urgency.all.filter(urgency => limit?.admits(urgency) else true)
   to_order = wants.filter(want => {
     if @places.has(want.page.volume) { return @can_retry(want.page.volume, now, waits_out_pauses) }
-    match want.priority {
-      :urgent => has_urgent_room
-      :due(_) => has_due_room
-      :routine => has_room
-    }
+    admitted.has(want.priority.urgency())
   })
 
   // A return that makes room for an urgent volume is urgent too, so it goes before other fetches.
   lead = demand.most_pressing(to_order)
   if limit is some(full) and lead?.priority != :urgent {
-    is_urgent = full.is_short_for(full.waiting_urgently)
-    if (is_urgent or (lead is none and full.is_short_for(full.waiting)))
+    is_urgent = full.is_short_for(:urgent)
+    if (is_urgent or (lead is none and full.is_short_for(:routine)))
         and @first_to_go(full.spares(), now, waits_out_pauses) is some(volume) {
       return (Trip { errand: :send_back, volume }, is_urgent)
     }

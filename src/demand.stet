@@ -91,13 +91,13 @@ pub fn urgencies_of(wants: [Want]) -> Map<Text, Urgency> {
 // Requests go by their priority, and then older ones come first.
 pub fn most_pressing(wants: [Want]) -> Want? {
   claim (result is none) == wants.is_empty()
-  claim if result is some(lead) {
-    wants.has(lead) and every want in wants { not want.priority.outranks(lead.priority) }
+  claim if result is some(first) {
+    wants.has(first) and every want in wants { not want.priority.outranks(first.priority) }
   }
 
-  claim if result is some(lead) {
+  claim if result is some(first) {
     every want in wants {
-      want.priority != lead.priority or lead.received <= want.received
+      want.priority != first.priority or first.received <= want.received
     }
   }
 

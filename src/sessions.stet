@@ -41,9 +41,9 @@ pub fn begin(wants: [Want]) -> Session? {
 
   claim if result is some(session) { not session.was_blurred() }
 
-  lead = try demand.most_pressing(wants)
-  start = Page { volume: lead.page.volume, position: Int.min_value() }  // Before any page.
-  Session { page: start, priority: lead.priority }.advanced(wants)
+  first = try demand.most_pressing(wants)
+  start = Page { volume: first.page.volume, position: Int.min_value() }  // Before any page.
+  Session { page: start, priority: first.priority }.advanced(wants)
 }
 
 // Returns the session at its next wanted page, or none if it's over. For a redo, that's the same

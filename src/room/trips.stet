@@ -9,6 +9,9 @@ pub type Errand = fetch | send_back
 pub data Trip { errand: Errand, volume: Text }
 pub type TripEnd = done | unavailable | failed
 
+// A trip that could be made next. Only an urgent one may go beyond `max_routine_trips`.
+data Choice { trip: Trip, is_urgent: Bool }
+
 // Chooses a trip to the stacks. The caller makes it, and then calls `end_trip`.
 pub fn Room.start_trip(edit self, now: MonotonicTime) -> Trip? {
   // A volume goes back only if it's on no scanner, and nobody is waiting for any of its pages.
@@ -78,22 +81,17 @@ pub fn Room.start_trip(edit self, now: MonotonicTime) -> Trip? {
 
   // A trip that's pausing is made only when no other is waiting for its place.
   wants = @demand.wants()
-  (trip, is_urgent) = try (@next_trip(wants, now, waits_out_pauses: true)
+  Choice { trip, is_urgent } = try (@next_trip(wants, now, waits_out_pauses: true)
     else @next_trip(wants, now, waits_out_pauses: false))
   if under_way >= max_routine_trips and not is_urgent { return none }
   @places[trip.volume] = if trip.errand is :fetch { :on_order(now) } else { :going_back(now) }
   trip
 }
 
-// Returns the most pressing trip that can be made, and whether it's urgent.
-fn Room.next_trip(
-  self,
-  wants: [Want],
-  now: MonotonicTime,
-  waits_out_pauses: Bool,
-) -> (Trip, Bool)? {
+// Returns the most pressing trip that can be made.
+fn Room.next_trip(self, wants: [Want], now: MonotonicTime, waits_out_pauses: Bool) -> Choice? {
   proved require @demand.is_listed_in(wants)
-  claim if result is some((trip, _)) {
+  claim if result?.trip is some(trip) {
     match trip.errand {
       :fetch => @demand.needs(trip.volume) and @places.get(trip.volume) is none | some(:unsure(_))
       :send_back => @places.has(trip.volume)
@@ -102,18 +100,18 @@ fn Room.next_trip(
     }
   }
 
-  claim if result is some((trip, _)) and not @places.has(trip.volume) { @may_order(trip) }
+  claim if result?.trip is some(trip) and not @places.has(trip.volume) { @may_order(trip) }
 
-  claim if result is some((trip, _)) and @is_early(trip.volume, now) {
+  claim if result?.trip is some(trip) and @is_early(trip.volume, now) {
     @is_full() and @has_waiting() and @is_longest_unused(trip.volume)
   }
 
   claim if @has_urgent_waiting() and @has_urgent_room() {
-    result is some((trip, true)) and @is_urgent(trip)
+    result is some(choice) and choice.is_urgent and @is_urgent(choice.trip)
   }
 
-  claim if result is some((trip, true)) and not @is_urgent(trip) {
-    trip.errand is :send_back and @is_full() and @has_urgent_waiting()
+  claim if result is some(choice) and choice.is_urgent and not @is_urgent(choice.trip) {
+    choice.trip.errand is :send_back and @is_full() and @has_urgent_waiting()
   }
 
   claim every page: Page {
@@ -121,41 +119,52 @@ fn Room.next_trip(
       if @demand.waits_at(priority, page)
           and not @places.has(page.volume)
           and @has_room_at(priority) {
-        result is some((trip, _)) and @is_as_pressing(trip, priority)
+        result?.trip is some(trip) and @is_as_pressing(trip, priority)
       }
     }
   }
 
   limit = @shelf_for(wants)
+  fetch = @next_fetch(wants, limit, now, waits_out_pauses)
+  if fetch is some(choice) and choice.is_urgent { return choice }
+  @return_for_room(limit, :urgent, now, waits_out_pauses)
+    else fetch
+    else @return_for_room(limit, :routine, now, waits_out_pauses)
+    else @idle_return(wants, now, waits_out_pauses)
+}
+
+// Fetches the most pressing volume that the shelf admits, or that has a place and may be anywhere.
+fn Room.next_fetch(
+  self,
+  wants: [Want],
+  limit: Shelf?,
+  now: MonotonicTime,
+  waits_out_pauses: Bool,
+) -> Choice? {
   admitted = Urgency.all.filter(urgency => limit?.admits(urgency) else true)
   to_order = wants.filter(want => {
     if @places.has(want.page.volume) { return @can_retry(want.page.volume, now, waits_out_pauses) }
     admitted.has(want.priority.urgency())
   })
 
-  // A return that makes room for an urgent volume is urgent too, so it goes before other fetches.
-  lead = demand.most_pressing(to_order)
-  if limit is some(full) and lead?.priority != :urgent {
-    is_urgent = full.is_short_for(:urgent)
-    if (is_urgent or (lead is none and full.is_short_for(:routine)))
-        and @first_to_go(full.spares(), now, waits_out_pauses) is some(volume) {
-      return (Trip { errand: :send_back, volume }, is_urgent)
-    }
-  }
+  first = try demand.most_pressing(to_order)
+  trip = Trip { errand: :fetch, volume: first.page.volume }
+  Choice { trip, is_urgent: first.priority is :urgent }
+}
 
-  if lead is some(want) {
-    return (Trip { errand: :fetch, volume: want.page.volume }, want.priority is :urgent)
-  }
-
-  needed = demand.volumes_of(wants)
-  for volume, _ in @places {
-    if needed.has(volume) { continue }
-    if @has_been_idle(volume, now) or @can_retry(volume, now, waits_out_pauses) {
-      return (Trip { errand: :send_back, volume }, false)
-    }
-  }
-
-  none
+// Sends back a spare volume, if one that's at least this urgent needs its place. A return that
+// makes room for an urgent volume is urgent too.
+fn Room.return_for_room(
+  self,
+  limit: Shelf?,
+  urgency: Urgency,
+  now: MonotonicTime,
+  waits_out_pauses: Bool,
+) -> Choice? {
+  full = try limit
+  if not full.is_short_for(urgency) { return none }
+  volume = try @first_to_go(full.spares(), now, waits_out_pauses)
+  Choice { trip: Trip { errand: :send_back, volume }, is_urgent: urgency is :urgent }
 }
 
 // Chooses the volume that makes room. One that may be anywhere is about to go back in any case, so
@@ -174,6 +183,19 @@ fn Room.first_to_go(self, spares: [Text], now: MonotonicTime, waits_out_pauses: 
 
   unused = spares.filter_map(volume => @unused_for(volume, now).map(time => (volume, time)))
   unused.max_by(((_, time)) => time)?.0
+}
+
+// Sends back a volume that nobody needs, if it has reached the idle limit or may be anywhere.
+fn Room.idle_return(self, wants: [Want], now: MonotonicTime, waits_out_pauses: Bool) -> Choice? {
+  needed = demand.volumes_of(wants)
+  for volume, _ in @places {
+    if needed.has(volume) { continue }
+    if @has_been_idle(volume, now) or @can_retry(volume, now, waits_out_pauses) {
+      return Choice { trip: Trip { errand: :send_back, volume }, is_urgent: false }
+    }
+  }
+
+  none
 }
 
 fn Room.can_retry(self, volume: Str, now: MonotonicTime, waits_out_pauses: Bool) -> Bool {

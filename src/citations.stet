@@ -32,6 +32,7 @@ pub data NeededBy { shown: LocalTime, line: Int }
 
 // Why a request can't be accepted.
 pub type Refusal =
+  | not_text
   | bad_line(number: Int)
   | long_title(line: Int)
   | several_citations(line: Int)
@@ -45,6 +46,7 @@ pub type Refusal =
 
 pub fn Refusal.explanation(self) -> Text {
   match self {
+    :not_text => "a request has to be a plain file of UTF-8 text, up to 1 MiB"
     :bad_line(number) => "line {number} isn't a citation such as 'Hansard 412, pp. 45-48'"
     :long_title(line) => "the title on line {line} has more than {max_title_bytes} bytes"
     :several_citations(line) =>

@@ -3,19 +3,17 @@
 import io
 import system
 import tasks
-import zone { UnknownZone }
+import zone { UnknownZone, Zone }
 import ./catalog { Catalog }
-import ./citations { NeededBy }
+import ./citations { Form, NeededBy, Refusal }
 import ./demand { Priority, Request, RequestId }
 import ./offices { Entry, Extract, Office, RequestFile, Version }
 import ./pages { Item }
 import ./room { Planner }
 import ./store { Store }
 
-// How long a chore is put off after it fails.
-const retry_delay = 1m
-
-const not_text = "a request has to be a plain file of UTF-8 text, up to 1 MiB"
+// How long a chore is put off after it fails, whatever --retry says of scans and trips.
+const chore_delay = 1m
 
 pub type Desk {
   offices_folder: Path,
@@ -44,8 +42,8 @@ fn Desk.attempt(edit self, chore: Chore, work: fn(edit Desk) fails io.Error | Un
   if @put_off_until.has(chore) or tasks.is_canceled() { return }
   work(edit self) catch e {
     if tasks.is_canceled() { return }
-    Log.line("{e} (trying again in {retry_delay})")
-    @put_off_until[chore] = Clock.monotonic() + retry_delay
+    Log.line("{e} (trying again in {chore_delay})")
+    @put_off_until[chore] = Clock.monotonic() + chore_delay
   }
 }
 
@@ -190,43 +188,54 @@ fn Desk.take_in(edit self, office: Office, id: RequestId) {
   written = office.read_request(id.name)
   if @open.get(id) is some(open) and written == open.extract.request { return }
   @close(id)
-  text = written else return refuse(office, id, "", not_text)
+  @accept(office, id, written) catch Refusal(refusal) {
+    refuse(office, id, written else "", refusal)
+  }
+}
 
-  // A complete extract stays, even if its text would be refused now.
+// Opens the request unless it has been answered already, or else fails with a Refusal.
+//
+// What an earlier run accepted isn't judged again, as a new request is. Its time may have come
+// since, or the catalog may have lost a title, and a refusal would remove the pages that it has.
+fn Desk.accept(edit self, office: Office, id: RequestId, written: Text?) {
+  text = written else fail Refusal.not_text
   earlier = office.read_extract(id.name)
   if earlier is some(done) and done.request == text and done.status is :complete { return }
 
-  form = citations.parse_form(text) catch e { return refuse(office, id, text, e.explanation()) }
-  var items = @catalog.translate(form.citations)
-  resumed = if earlier is some(begun) and can_resume(begun, text, items.size) {
-    begun
-  } else {
-    none
-  }
-
-  if resumed is none and @catalog.refusal(form) is some(refusal) {
-    return refuse(office, id, text, refusal.explanation())
+  form = citations.parse_form(text)
+  items = @catalog.translate(form.citations)
+  if earlier is some(begun) and can_resume(begun, text, items.size) {
+    needed_by = form.needed_by.map(needed => needed.moment(local_zone()))
+    return @open_request(id, form, needed_by, items, begun)
   }
 
   now = Clock.now()
-  var needed_by: Moment? = none
-  if form.needed_by is some(needed) {
-    // Only such a request needs the zone, so the others are served even if TZ is wrong.
-    local = zone.local(system.time_zone())
-    if resumed is none and needed.refusal(local, now) is some(refusal) {
-      return refuse(office, id, text, refusal.explanation())
-    }
+  needed_by = @judge(form, now)
+  extract = Extract { status: :in_progress, request: text, received: now, cited: items.size }
+  @open_request(id, form, needed_by, items, replace_extract(office, id, extract))
+}
 
-    needed_by = needed.moment(local)
-  }
+// Fails with a Refusal if a new request can't have its titles or its time, and returns that time.
+fn Desk.judge(self, form: Form, now: Moment) -> Moment? {
+  if @catalog.refusal(form) is some(refusal) { fail refusal }
+  needed = try form.needed_by
+  local = local_zone()
+  if needed.refusal(local, now) is some(refusal) { fail refusal }
+  needed.moment(local)
+}
 
-  extract = resumed else replace_extract(office, id, Extract {
-    status: :in_progress,
-    request: text,
-    received: now,
-    cited: items.size,
-  })
+// Only a request that gives a time asks for this, so the others are served even if TZ is wrong.
+fn local_zone() -> Zone { zone.local(system.time_zone()) }
 
+// `items` are all that the request cites, including those that its extract has already.
+fn Desk.open_request(
+  edit self,
+  id: RequestId,
+  form: Form,
+  needed_by: Moment?,
+  take items: List<Item>,
+  take extract: Extract,
+) {
   items.remove_range(0, extract.pages.size)
   priority: Priority = if form.is_urgent { :urgent } else { :routine }
   Planner.open(id, Request { priority, needed_by, received: extract.received, items })
@@ -249,9 +258,10 @@ fn replace_extract(office: Office, id: RequestId, take extract: Extract) -> Extr
   extract
 }
 
-fn refuse(office: Office, id: RequestId, request: Str, problem: Str) {
-  refusal = Extract { status: :refused, problem, request, received: Clock.now() }
-  _ = replace_extract(office, id, refusal)
+fn refuse(office: Office, id: RequestId, request: Str, refusal: Refusal) {
+  problem = refusal.explanation()
+  extract = Extract { status: :refused, problem, request, received: Clock.now() }
+  _ = replace_extract(office, id, extract)
   Log.line("{id}: refused")
 }
 

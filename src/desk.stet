@@ -188,31 +188,43 @@ fn Desk.take_in(edit self, office: Office, id: RequestId) {
   written = office.read_request(id.name)
   if @open.get(id) is some(open) and written == open.extract.request { return }
   @close(id)
-  @accept(office, id, written) catch Refusal(refusal) {
-    refuse(office, id, written else "", refusal)
+  accepted = @accept(office, id, written) catch Refusal(refusal) {
+    return refuse(office, id, written else "", refusal)
   }
+
+  (request, extract) = take accepted else return
+  Planner.open(id, request)
+  @open[id] = OpenRequest { extract }
+  Log.line("{id}: accepted")
 }
 
-// Opens the request unless it has been answered already, or else fails with a Refusal.
+// Returns the work that's left and the extract that it's for, or none if that's complete. Otherwise
+// it fails with a Refusal.
 //
 // What an earlier run accepted isn't judged again, as a new request is. Its time may have come
 // since, or the catalog may have lost a title, and a refusal would remove the pages that it has.
-fn Desk.accept(edit self, office: Office, id: RequestId, written: Text?) {
+fn Desk.accept(self, office: Office, id: RequestId, written: Text?) -> (Request, Extract)? {
   text = written else fail Refusal.not_text
   earlier = office.read_extract(id.name)
-  if earlier is some(done) and done.request == text and done.status is :complete { return }
+  if earlier is some(done) and done.request == text and done.status is :complete { return none }
 
   form = citations.parse_form(text)
   items = @catalog.translate(form.citations)
   if earlier is some(begun) and can_resume(begun, text, items.size) {
     needed_by = form.needed_by.map(needed => needed.moment(local_zone()))
-    return @open_request(id, form, needed_by, items, begun)
+    return (work_left(begun, form, needed_by, items), begun)
   }
 
   now = Clock.now()
   needed_by = @judge(form, now)
-  extract = Extract { status: :in_progress, request: text, received: now, cited: items.size }
-  @open_request(id, form, needed_by, items, replace_extract(office, id, extract))
+  extract = replace_extract(office, id, Extract {
+    status: :in_progress,
+    request: text,
+    received: now,
+    cited: items.size,
+  })
+
+  (work_left(extract, form, needed_by, items), extract)
 }
 
 // Fails with a Refusal if a new request can't have its titles or its time, and returns that time.
@@ -228,20 +240,10 @@ fn Desk.judge(self, form: Form, now: Moment) -> Moment? {
 fn local_zone() -> Zone { zone.local(system.time_zone()) }
 
 // `items` are all that the request cites, including those that its extract has already.
-fn Desk.open_request(
-  edit self,
-  id: RequestId,
-  form: Form,
-  needed_by: Moment?,
-  take items: List<Item>,
-  take extract: Extract,
-) {
+fn work_left(extract: Extract, form: Form, needed_by: Moment?, take items: List<Item>) -> Request {
   items.remove_range(0, extract.pages.size)
   priority: Priority = if form.is_urgent { :urgent } else { :routine }
-  Planner.open(id, Request { priority, needed_by, received: extract.received, items })
-
-  @open[id] = OpenRequest { extract }
-  Log.line("{id}: accepted")
+  Request { priority, needed_by, received: extract.received, items }
 }
 
 // The office may have edited the extract, so its counts are checked too.

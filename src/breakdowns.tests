@@ -1,6 +1,6 @@
 // Generated rooms in which some things never stop failing. Whatever can be done still has to be.
 import ./demand { Request }
-import ./helpers { at_hour, id_of, request_for }
+import ./helpers { at_hour, finish_trips, id_of, new_room, request_by, request_for }
 import ./pages { Item, Page, PageEnd }
 import ./room { Room }
 
@@ -75,12 +75,11 @@ fn Breakdown.run(
   is_over: fn(Room, MonotonicTime) -> Bool,
 ) -> Room {
   var now = Clock.monotonic()
-  var room = Room.new(@scanners.size, 10m, 1m, 4h, Set(), [], now, places), backlog = 0, begun = 0
+  var room = new_room(@scanners.size, places), backlog = 0, begun = 0
   var scans = List<UnderWay?>.filled(@scanners.size, none)
   for turn, each in @cited {
     name = helpers.name_of(each.page())
-    needed_by = each.hour.map(hour => at_hour(hour))
-    room.open(id_of("{turn}"), Request { ..request_for(name, turn, each.is_urgent), needed_by })
+    room.open(id_of("{turn}"), request_by(each.hour, name, turn, each.is_urgent))
   }
 
   room.pass_time(at_hour(0))
@@ -91,7 +90,7 @@ fn Breakdown.run(
       room.open(id_of("busy"), request_for("z{backlog} z{backlog + 1}", @cited.size))
     }
 
-    while room.start_trip(now) is some(trip) { room.end_trip(trip.volume, :done, now) }
+    finish_trips(edit room, now)
     for index, edit scan in scans {
       if scan is some(under_way) {
         if now < under_way.until { continue }
@@ -253,9 +252,9 @@ test "after an outage, a mended scanner waits for at most one hang of each of th
   repair: Repair,
 ) {
   var now = Clock.monotonic()
-  var room = Room.new(repair.scanners.size, 10m, 1m, 4h, Set(), [], now)
+  var room = new_room(repair.scanners.size)
   for position in 1..=repair.pages { room.open(id_of("{position}"), request_for("a{position}")) }
-  while room.start_trip(now) is some(trip) { room.end_trip(trip.volume, :done, now) }
+  finish_trips(edit room, now)
 
   mended = repair.mended % repair.scanners.size
   mended_at = now + 1h * repair.hours + 1m * repair.minutes
@@ -321,11 +320,11 @@ fn unmade_trips(batches: Batches, shelf_size: BatchSize?) -> List<Text> {
   }
 
   var now = Clock.monotonic()
-  var room = Room.new(1, 10m, 1m, 4h, Set(), left_out, now, shelf_size)
+  var room = new_room(shelf_size: shelf_size, left_out: left_out)
   for turn, (volume, need) in requests {
     items = [Item { citation: volume, source: :page(Page { volume, position: 1 }) }]
-    needed_by = if need is :due { at_hour(1 + turn % 3) } else { none }
-    room.open(id_of(volume), Request { ..request_for("", turn, need is :urgent), needed_by, items })
+    hour = if need is :due { 1 + turn % 3 } else { none }
+    room.open(id_of(volume), Request { ..request_by(hour, "", turn, need is :urgent), items })
   }
 
   room.pass_time(at_hour(0))

@@ -1,7 +1,7 @@
 // Generated days at the library, and what should come of them. Nothing here calls the worker's
 // own code.
-import zone
 import ./fake_library { Event }
+import ./helpers
 
 pub type Member = ann | bo | cy
 pub type Topic = debate | speech
@@ -86,7 +86,7 @@ pub fn Spell.text(self) -> Text {
     "{cited.title}, pp. {cited.first}-{cited.first + cited.count - 1}"
   })
 
-  time = @needed_by.map(moment => zone.format("needed by %Y-%m-%d %H:%M:%S", moment)) else ""
+  time = @needed_by.map(moment => helpers.needed_at(moment)) else ""
   "{if @wish.is_urgent { "urgent" } else { "" }}\n{lines.join("\n")}\n{time}"
 }
 

@@ -1,15 +1,13 @@
 import file_details
 import system { Disks, FakeDisk, FakeLog }
-import zone
-import ./helpers { page }
+import ./helpers { needed_in, new_room, page }
 import ./offices { Status }
-import ./room { Room }
+import ./room { Trip }
 
 // The first three pages have been scanned already.
 with Fs, Disk, Disks, FileInfo, FileControl = FakeDisk.new(),
   Log = FakeLog.new(),
-  Planner =
-    Room.new(1, 10m, 1m, 4h, Set.of([page("a1"), page("a2"), page("a3")]), [], Clock.monotonic())
+  Planner = new_room(scanned: [page("a1"), page("a2"), page("a3")])
 
 fn new_desk() -> Desk {
   work = Store.open("work")
@@ -31,7 +29,8 @@ fn Desk.round(edit self, time: Duration = 1s) {
 // Fetches the volume and scans the page, which has to be the next that the Planner chooses.
 fn Desk.scan(self, name: Str) {
   now = Clock.monotonic()
-  while Planner.start_trip(now) is some(trip) { Planner.end_trip(trip.volume, :done, now) }
+  expect Planner.start_trip(now) == Trip { errand: :fetch, volume: "a" }
+  Planner.end_trip("a", :done, now)
   expect Planner.start_page(0, now) == page(name)
   @store.save_scan(page(name), name)
   Planner.end_page(0, :sharp, now)
@@ -87,7 +86,7 @@ test "when time is short, due extracts go by their times, between urgent and rou
   var desk = new_desk()
   ask("ann", "Acts, p. 1")
   for (office, time) in [("bo", 48h), ("cy", 2h), ("di", 1h)] {
-    ask(office, "{zone.format("needed by %Y-%m-%d %H:%M", Clock.now() + time)}\nActs, p. 1")
+    ask(office, "{needed_in(time)}\nActs, p. 1")
   }
 
   ask("ed", "urgent\nActs, p. 1")

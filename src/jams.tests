@@ -1,6 +1,6 @@
 // Generated histories of scans. The gaps are compared with those that the rule gives, when it's
 // worked out afresh from the whole history. Nothing in that calls the room's own code.
-import ./helpers { id_of, name_of, request_for }
+import ./helpers { finish_trips, id_of, name_of, new_room, request_for }
 import ./pages { PageEnd }
 import ./room { Room }
 
@@ -80,7 +80,7 @@ fn Trial.ask(edit self, office: Str, take pages: List<Text>, is_urgent: Bool) {
   @cancel(office)
   @room.open(id_of(office), request_for(pages.join(" "), is_urgent: is_urgent))
   @model.requests[office] = pages
-  while @room.start_trip(@now) is some(trip) { @room.end_trip(trip.volume, :done, @now) }
+  finish_trips(edit @room, @now)
   @check()
 }
 
@@ -128,9 +128,8 @@ fn Trial.take_step(edit self, step: Step) {
 }
 
 test "failures make a gap under the three conditions, and only then" (scanners: Few, steps: Steps) {
-  now = Clock.monotonic()
-  room = Room.new(scanners, 10m, 1m, 4h, Set(), [], now)
-  var trial = Trial { room, model: Model { scanner_count: scanners }, now }
+  model = Model { scanner_count: scanners }
+  var trial = Trial { room: new_room(scanners), model, now: Clock.monotonic() }
   trial.ask("ann", ["a1"], is_urgent: false)
   for step in steps { trial.take_step(step) }
 }

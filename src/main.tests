@@ -1,13 +1,13 @@
 // These tests run the real main on a simulated machine. The scripts in test/ use a real one.
 import io
 import json
-import zone
 import server/scenarios {
   CommandResult, HostProcess, main_host, move_clock, power_loss, read_file, remove_file,
   run_command, set_disk_fault, start_command, wait, wait_for, write_file,
 }
 import ./days { Actions, Damage, Diary, Halt, Slot, Small, late }
 import ./fake_library { Equipment, Library }
+import ./helpers { needed_in }
 import ./offices { Extract }
 
 with Library = Equipment {}
@@ -538,11 +538,6 @@ test "the worker says why it can't start" with scenarios {
     refused = run_command(command)
     expect refused.exit_code == 2 and refused.stderr.starts_with("scanroom: catalog.json: ")
   })
-}
-
-// The line for a request that's needed this long from now, on a machine that keeps UTC.
-fn needed_in(time: Duration) -> Text {
-  zone.format("needed by %Y-%m-%d %H:%M:%S", Clock.now() + time)
 }
 
 test "a request with a wrong time is refused whole, and is told why" with scenarios {

@@ -1,7 +1,6 @@
 // Generated rooms in which each bad page and each broken scanner fails in its own way, and at its
 // own speed. No page that a scanner could do may be left waiting.
-import ./demand { Request }
-import ./helpers { at_hour, id_of, name_of, request_for }
+import ./helpers { at_hour, finish_trips, id_of, name_of, new_room, request_by }
 import ./pages { PageEnd }
 import ./room { Room }
 
@@ -70,11 +69,10 @@ data Station { until: MonotonicTime, end: PageEnd? = none }
 fn Mix.run(self, check: fn(Room)) -> Room {
   start = Clock.monotonic()
   retry = if @is_retry_long { 4s } else { 1s }
-  var room = Room.new(@scanners.size, 10m, retry, 4h, Set(), [], start, @places)
+  var room = new_room(@scanners.size, @places, retry: retry)
   for turn, each in @cited {
-    request = request_for(each.name(), turn, each.need is :urgent)
-    needed_by = if each.need is :due { at_hour(1 + turn % 2) } else { none }
-    room.open(id_of("{turn}"), Request { ..request, needed_by })
+    hour = if each.need is :due { 1 + turn % 2 } else { none }
+    room.open(id_of("{turn}"), request_by(hour, each.name(), turn, each.need is :urgent))
   }
 
   room.pass_time(at_hour(0))
@@ -91,7 +89,7 @@ fn Mix.run(self, check: fn(Room)) -> Room {
     }
 
     if stations[index].end is some(end) { room.end_page(index, end, now) }
-    while room.start_trip(now) is some(trip) { room.end_trip(trip.volume, :done, now) }
+    finish_trips(edit room, now)
     stations[index] = Station { until: now + 1s }
     if room.start_page(index, now) is some(page) {
       scan = @scan(index, name_of(page), counts.get((index, name_of(page))) else 0)

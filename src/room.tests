@@ -1,4 +1,6 @@
-import ./helpers { at_hour, id_of, name_of, request_by, request_for, summary }
+import ./helpers {
+  at_hour, finish_trips, id_of, name_of, new_room, request_by, request_for, summary,
+}
 
 // A room with a clock that the test moves.
 type Bench { room: Room, now: MonotonicTime, turn: Int = 0 }
@@ -9,8 +11,10 @@ fn Bench.new(
   retry: Duration = 1m,
   shelf_size: ShelfSize? = none,
 ) -> Bench {
-  now = Clock.monotonic()
-  Bench { room: Room.new(scanners, 10m, retry, 4h, Set(), left_out, now, shelf_size), now }
+  Bench {
+    room: new_room(scanners, shelf_size, retry: retry, left_out: left_out),
+    now: Clock.monotonic(),
+  }
 }
 
 fn Bench.ask(edit self, office: Str, names: Str, is_urgent: Bool = false) {
@@ -31,9 +35,7 @@ fn Bench.end_trip(edit self, volume: Str, end: TripEnd = :done) {
   @room.end_trip(volume, end, @now)
 }
 
-fn Bench.fetch_all(edit self) {
-  while @room.start_trip(@now) is some(trip) { @end_trip(trip.volume) }
-}
+fn Bench.fetch_all(edit self) { finish_trips(edit @room, @now) }
 
 fn Bench.start_page(edit self, scanner: Size = 0) -> Text {
   @room.start_page(scanner, @now).map(page => name_of(page)) else "nothing"

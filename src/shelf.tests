@@ -1,7 +1,6 @@
 // Generated histories of a small shelf, compared with a plain reading of its rules. No work fails
 // here, and no volume reaches the idle limit, so every return is an early one.
-import ./demand { Request }
-import ./helpers { at_hour, id_of, request_for }
+import ./helpers { at_hour, id_of, new_room, request_by }
 import ./room { Room }
 
 type Volume = a | b | c | d | e | f
@@ -36,8 +35,7 @@ data Trial {
 }
 
 fn Trial.new(size: Few) -> Trial {
-  now = Clock.monotonic()
-  Trial { room: Room.new(1, 1h, 1m, 4h, Set(), [], now, size), size, now }
+  Trial { room: new_room(shelf_size: size, keep: 1h), size, now: Clock.monotonic() }
 }
 
 // The volumes that are waiting for places, in their order.
@@ -96,9 +94,8 @@ fn Trial.close(edit self, volume: Str) {
 
 fn Trial.ask(edit self, volume: Str, need: Int) {
   @close(volume)
-  request = request_for("{volume}{@turn}", @turn, need == urgent)
-  needed_by = if urgent < need < routine { at_hour(need) } else { none }
-  @room.open(id_of(volume), Request { ..request, needed_by })
+  hour = if urgent < need < routine { need } else { none }
+  @room.open(id_of(volume), request_by(hour, "{volume}{@turn}", @turn, need == urgent))
   @room.pass_time(at_hour(0))
   @needs[volume] = need
 }

@@ -1,17 +1,22 @@
 // Generated rooms in which some things never stop failing. Whatever can be done still has to be.
+//
+// These are about long stretches: outages, endless routine work and trips that hang. So they run
+// for days, in even steps, and a scan that's going to fail just fails. mixes.tests looks closely at
+// how failures interleave, which needs a finer clock and more to be said of each cited page.
 import ./demand { Request }
 import ./helpers { at_hour, finish_trips, id_of, new_room, request_by, request_for }
 import ./pages { Item, Page, PageEnd }
 import ./room { Room }
 
-type Shelf = Int where 0 <= it <= 7
+// A volume by its number, where 0 is a.
+type Volume = Int where 0 <= it <= 7
 type Position = Int where 1 <= it <= 4
 
 // The time of day stays at hour 0, so a request that has an hour is due, and its time never comes.
 type Hour = Int where 1 <= it <= 3
 
 data Cited {
-  shelf: Shelf,
+  volume: Volume,
   position: Position,
   is_urgent: Bool,
   is_awkward: Bool,
@@ -19,7 +24,7 @@ data Cited {
 }
 
 type Citations = List<Cited> where it.size <= 10
-type Shelves = List<Shelf> where it.size <= 8
+type Volumes = List<Volume> where it.size <= 8
 
 // A failure comes as quickly as a page does, or when the time limit runs out.
 table Condition | is_broken: Bool | failure_time: Duration {
@@ -37,18 +42,18 @@ type Outage = Int where 0 <= it <= 12
 
 // Every scanner fails on the awkward volumes and pages, and a broken one fails on everything. The
 // first `outage` scans fail too, whatever they're of.
-data Breakdown { scanners: Conditions, awkward: Shelves, outage: Outage, cited: Citations }
+data Breakdown { scanners: Conditions, awkward: Volumes, outage: Outage, cited: Citations }
 
 data UnderWay { until: MonotonicTime, end: PageEnd }
 
 const page_time = 10s
 
 fn Cited.page(self) -> Page {
-  Page { volume: "abcdefgh"[@shelf..@shelf + 1], position: @position }
+  Page { volume: "abcdefgh"[@volume..@volume + 1], position: @position }
 }
 
 fn Breakdown.is_awkward(self, page: Page) -> Bool {
-  @cited.any(each => each.page() == page and (each.is_awkward or @awkward.has(each.shelf)))
+  @cited.any(each => each.page() == page and (each.is_awkward or @awkward.has(each.volume)))
 }
 
 fn Breakdown.scannable(self) -> List<Cited> {
@@ -189,9 +194,9 @@ test "pressing work that keeps failing can't keep a scanner on pages that always
   is_urgent: Bool,
 ) {
   // Other good scans would soon make a gap of this page, so half of the rooms have no others.
-  failing = Cited { shelf: 0, position: 1, is_urgent, is_awkward: true, hour: 1 }
+  failing = Cited { volume: 0, position: 1, is_urgent, is_awkward: true, hour: 1 }
   behind =
-    [2, 3, 4].map(position => Cited { shelf: 0, position, is_urgent: false, is_awkward: false })
+    [2, 3, 4].map(position => Cited { volume: 0, position, is_urgent: false, is_awkward: false })
   others = generated.cited.first_items(if is_alone { 0 } else { 6 })
   cited = [failing] + behind + others
   breakdown = Breakdown { ..generated, cited }
@@ -284,11 +289,11 @@ test "after an outage, a mended scanner waits for at most one hang of each of th
 
 test "a head start isn't always lost to another volume that hangs" {
   cited = [
-    Cited { shelf: 1, position: 1, is_urgent: false, is_awkward: false },
-    Cited { shelf: 0, position: 1, is_urgent: true, is_awkward: true },
-    Cited { shelf: 0, position: 2, is_urgent: true, is_awkward: false },
-    Cited { shelf: 2, position: 1, is_urgent: false, is_awkward: true },
-    Cited { shelf: 0, position: 3, is_urgent: false, is_awkward: false },
+    Cited { volume: 1, position: 1, is_urgent: false, is_awkward: false },
+    Cited { volume: 0, position: 1, is_urgent: true, is_awkward: true },
+    Cited { volume: 0, position: 2, is_urgent: true, is_awkward: false },
+    Cited { volume: 2, position: 1, is_urgent: false, is_awkward: true },
+    Cited { volume: 0, position: 3, is_urgent: false, is_awkward: false },
   ]
   breakdown = Breakdown { scanners: [:slow], awkward: [], outage: each(0..8), cited }
   expect breakdown.unscanned([helpers.page("a3")], is_busy: false) == []

@@ -1,5 +1,9 @@
 // Generated rooms in which each bad page and each broken scanner fails in its own way, and at its
 // own speed. No page that a scanner could do may be left waiting.
+//
+// These find the patterns in which quick failures, hangs and blurs take turns and shut a page out.
+// So the clock jumps to the end of each scan, however short, and a run lasts at most an hour. The
+// even steps of breakdowns.tests would hide those patterns, and are there to cover whole days.
 import ./helpers { at_hour, finish_trips, id_of, name_of, new_room, request_by }
 import ./pages { PageEnd }
 import ./room { Room }

@@ -1,25 +1,19 @@
 #!/bin/sh
 # Stops the built program, $PROGRAM, with real signals in the middle of a page.
-set -eu
+. "$(dirname "$0")/library.sh"
 
-mkdir -p lib/offices/ann/requests
-echo '{"volumes": [{"id": "a", "title": "Acts", "runs": [{"pages": "1-9", "at": 1}]}]}' \
-  > lib/catalog.json
-echo 'Acts, pp. 1-4' > lib/offices/ann/requests/debate.txt
+catalog 1-9
+ask ann 'Acts, pp. 1-4'
 
 # The scanner stays on page N for as long as there's a file named hold-N.
-cat > scanner <<'END'
-#!/bin/sh
+program scanner '
 echo "$3" >> scans
 for _ in $(seq 300); do if [ -e "hold-$3" ]; then sleep 0.1; fi; done
-echo "$3"
-END
-printf '#!/bin/sh\necho "$1" >> trips\n' > stacks
-chmod +x scanner stacks
+echo "$3"'
 touch hold-2 hold-3
 
 start_and_reach_page() {
-  "$PROGRAM" lib --scanner ./scanner --stacks ./stacks &
+  "$PROGRAM" $library &
   worker=$!
   trap 'kill -KILL $worker 2> /dev/null || true' EXIT
   for _ in $(seq 300); do
@@ -34,7 +28,7 @@ expect_exit() {
   status=0
   wait $worker || status=$?
   trap - EXIT
-  test $status = "$1"
+  same $status "$1"
 }
 
 # SIGTERM waits for the page, so it isn't scanned again.
@@ -50,7 +44,7 @@ kill -KILL $worker
 expect_exit 137
 rm hold-3
 
-"$PROGRAM" lib --scanner ./scanner --stacks ./stacks --keep 0s --until-idle
-test "$(paste -sd ' ' scans)" = '1 2 3 3 4'
-test "$(cat lib/offices/ann/extracts/debate/*.png | paste -sd ' ')" = '1 2 3 4'
-test "$(paste -sd ' ' trips)" = 'fetch fetch fetch return'
+work
+same "$(paste -sd ' ' scans)" '1 2 3 3 4'
+same "$(images_of ann | paste -sd ' ')" '1 2 3 4'
+same "$(paste -sd , trips)" 'fetch a,fetch a,fetch a,return a'

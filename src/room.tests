@@ -1,60 +1,5 @@
-import ./helpers {
-  at_hour, finish_trips, id_of, name_of, new_room, request_by, request_for, summary,
-}
-
-// A room with a clock that the test moves.
-type Bench { room: Room, now: MonotonicTime, turn: Int = 0 }
-
-fn Bench.new(
-  scanners: Size = 1,
-  left_out: [Text] = [],
-  retry: Duration = 1m,
-  shelf_size: ShelfSize? = none,
-) -> Bench {
-  Bench {
-    room: new_room(scanners, shelf_size, retry: retry, left_out: left_out),
-    now: Clock.monotonic(),
-  }
-}
-
-fn Bench.ask(edit self, office: Str, names: Str, is_urgent: Bool = false) {
-  @turn += 1
-  @room.open(id_of(office), request_for(names, @turn, is_urgent))
-}
-
-fn Bench.ready_for(self, office: Str) -> Text { summary(@room.ready(id_of(office))) }
-
-// Starts every trip that can be made, and lists them as in "fetch a, send_back b".
-fn Bench.start_trips(edit self) -> Text {
-  var started = List<Text>()
-  while @room.start_trip(@now) is some(trip) { started.push("{trip.errand.name} {trip.volume}") }
-  started.join(", ")
-}
-
-fn Bench.end_trip(edit self, volume: Str, end: TripEnd = :done) {
-  @room.end_trip(volume, end, @now)
-}
-
-fn Bench.fetch_all(edit self) { finish_trips(edit @room, @now) }
-
-fn Bench.start_page(edit self, scanner: Size = 0) -> Text {
-  @room.start_page(scanner, @now).map(page => name_of(page)) else "nothing"
-}
-
-fn Bench.end_page(edit self, scanner: Size = 0, end: PageEnd = :sharp) {
-  @room.end_page(scanner, end, @now)
-}
-
-// Runs the first scanner until it has nothing to do, and lists the pages that it scanned.
-fn Bench.scan_all(edit self) -> Text {
-  var scanned = List<Text>()
-  loop {
-    name = @start_page()
-    if name == "nothing" { return scanned.join(" ") }
-    scanned.push(name)
-    @end_page()
-  }
-}
+import ./helpers { at_hour, id_of, request_for }
+import ./room/bench { Bench }
 
 test "each volume is ordered once, with urgent ones first" {
   var bench = Bench.new()
@@ -319,21 +264,6 @@ test "pages that always make the scanner fail don't hold up the rest of their vo
   expect bench.ready_for("bo") == "a2 a4" and bench.ready_for("ann") == "(a1)"
 }
 
-// Waits out the scanner's pause, and then has it fail on this page.
-fn Bench.fail_on(edit self, name: Str, scanner: Size = 0) {
-  @now += 2m
-  expect @start_page(scanner) == name
-  @end_page(scanner, :failed)
-}
-
-// Gives the scanner a page of another volume.
-fn Bench.scan_another(edit self, name: Str, scanner: Size = 0, end: PageEnd = :sharp) {
-  @ask("clerk", name, is_urgent: true)
-  @fetch_all()
-  expect @start_page(scanner) == name
-  @end_page(scanner, end)
-}
-
 type Between = good_scan | unscannable_page | good_scan_elsewhere
 
 test "a page's third failure makes a gap only if that scanner has scanned well since the first" {
@@ -405,15 +335,6 @@ test "a page's failures are forgotten once nobody waits for it, and not before" 
   expect bench.ready_for("bo") == "(a1)"
 }
 
-// The scanner hangs on each page that it's given, unless that's `good`. Returns whether it was.
-fn Bench.hang_unless(edit self, good: Str, scanner: Size = 0) -> Bool {
-  name = @start_page(scanner)
-  if name == good { return true }
-  @now += 5m
-  if name != "nothing" { @end_page(scanner, :failed) }
-  false
-}
-
 test "two volumes that make a scanner hang don't keep it from a third" {
   var bench = Bench.new()
   bench.ask("ann", "a1 b1")
@@ -456,18 +377,6 @@ test "a pause grows with the time that was lost, until a new request needs the v
   expect bench.start_page() == "nothing"
   bench.ask("cy", "a2")
   expect bench.scan_all() == "a2 a1"
-}
-
-// Each scanner in turn hangs on the page for an hour, twice, and so stays away for an hour.
-fn Bench.hang_twice(edit self, name: Str) {
-  for _ in 0..2 {
-    @now += 1m
-    for scanner in 0..@room.scanners.size {
-      expect @start_page(scanner) == name
-      @now += 1h
-      @end_page(scanner, :failed)
-    }
-  }
 }
 
 test "a scanner tries early only after a minute, and only with nothing else to do" {
@@ -725,13 +634,6 @@ test "a trip that succeeds again puts its failures behind it" {
   bench.now += 1m
   bench.ask("bo", "b1")
   expect bench.start_trips() == "fetch a, fetch b"
-}
-
-// The time of day is 10:00, so a request is due if it's needed by 14:00.
-fn Bench.ask_by(edit self, hour: Int, office: Str, names: Str, is_urgent: Bool = false) {
-  @turn += 1
-  @room.open(id_of(office), request_by(hour, names, @turn, is_urgent))
-  @room.pass_time(at_hour(10))
 }
 
 test "due work goes after urgent work, by time and then by age, and the rest by age" {

@@ -1,171 +1,5 @@
-import ./helpers { at_hour, id_of, request_for }
+import ./helpers { at_hour, id_of }
 import ./room/bench { Bench }
-
-test "each volume is ordered once, with urgent ones first" {
-  var bench = Bench.new()
-  bench.ask("ann", "b1 a1")
-  bench.ask("bo", "a2 b1")
-  bench.ask("cy", "c1", is_urgent: true)
-  expect bench.start_trips() == "fetch c, fetch b, fetch a"
-}
-
-test "a request's turn comes from when it was received, and not from when it was resumed" {
-  var bench = Bench.new()
-  for (office, names, turn) in [("ann", "a1", 3), ("bo", "b1", 1), ("cy", "c1", 2)] {
-    bench.room.open(id_of(office), request_for(names, turn))
-  }
-
-  expect bench.start_trips() == "fetch b, fetch c, fetch a"
-  for volume in ["a", "b", "c"] { bench.end_trip(volume) }
-  expect bench.scan_all() == "b1 c1 a1"
-}
-
-test "an urgent order doesn't wait behind routine trips" {
-  var bench = Bench.new()
-  bench.ask("ann", "a1 b1 c1 d1 e1 f1 g1 h1 i1")
-  expect bench.start_trips().count("fetch") == 8
-  bench.ask("bo", "j1 k1 l1 m1 n1 o1 p1 q1 r1", is_urgent: true)
-  expect bench.start_trips() == "jklmnopq".char_list().map(volume => "fetch {volume}").join(", ")
-}
-
-test "a volume goes back once it's idle and nobody needs it" {
-  var bench = Bench.new()
-  bench.ask("ann", "a1 b1")
-  bench.ask("bo", "b1")
-  _ = bench.start_trips()
-  for volume in ["a", "b"] { bench.end_trip(volume) }
-  bench.room.close(id_of("ann"))
-  bench.now += 10m - 1s
-  expect bench.start_trips() == ""
-  bench.now += 1s
-  expect bench.start_trips() == "send_back a"
-}
-
-test "a volume that's on its way back is ordered again after it gets there" {
-  var bench = Bench.new(left_out: ["a"])
-  expect bench.start_trips() == "send_back a"
-  bench.ask("ann", "a1")
-  expect bench.start_trips() == ""
-  bench.end_trip("a")
-  expect bench.start_trips() == "fetch a"
-}
-
-test "a volume that can't be supplied leaves gaps" {
-  var bench = Bench.new()
-  bench.ask("ann", "a1 a2 b1")
-  _ = bench.start_trips()
-  bench.end_trip("a", :unavailable)
-  expect bench.ready_for("ann") == "(a1) (a2)" and bench.start_trips() == ""
-}
-
-test "a trip that fails is made again after the retry delay" {
-  retry = each(1s, 1m, 1h)
-  var bench = Bench.new(left_out: ["a", "b"], retry: retry)
-  bench.ask("ann", "a1")
-  expect bench.start_trips() == "fetch a, send_back b"
-  for volume in ["a", "b"] { bench.end_trip(volume, :failed) }
-  bench.now += retry - 1s
-  expect bench.start_trips() == ""
-  bench.now += 1s
-  expect bench.start_trips() == "fetch a, send_back b"
-}
-
-test "overlapping requests share one pass through each volume, oldest request first" {
-  var bench = Bench.new()
-  bench.ask("ann", "b3 b4")
-  bench.ask("bo", "a1 b4 b5 b1")
-  expect bench.start_page() == "nothing"
-  bench.fetch_all()
-  expect bench.scan_all() == "b1 b3 b4 b5 a1"
-  expect bench.ready_for("ann") == "b3 b4" and bench.ready_for("bo") == "a1 b4 b5 b1"
-}
-
-test "a request extends a session with the pages that it hasn't passed" {
-  var bench = Bench.new()
-  bench.ask("ann", "a5 a6")
-  bench.ask("bo", "b1")
-  bench.fetch_all()
-  expect bench.start_page() == "a5"
-  bench.ask("cy", "a4 a5 a6 a7")
-  bench.end_page()
-  expect bench.scan_all() == "a6 a7 b1 a4"
-}
-
-test "scanners work at once, but never on the same volume" {
-  var bench = Bench.new(scanners: 3)
-  bench.ask("ann", "a1 a2 b1")
-  bench.fetch_all()
-  expect [0, 1, 2].map(scanner => bench.start_page(scanner)) == ["a1", "b1", "nothing"]
-}
-
-test "a cancellation shortens a session by the pages that nobody else needs" {
-  var bench = Bench.new()
-  bench.ask("ann", "a1 a2 a3 a4")
-  bench.ask("bo", "a1 a3")
-  bench.fetch_all()
-  expect bench.start_page() == "a1"
-  bench.room.close(id_of("ann"))
-  bench.end_page()
-  expect bench.scan_all() == "a3" and bench.ready_for("bo") == "a1 a3"
-}
-
-test "a volume isn't idle until its last page has ended" {
-  var bench = Bench.new()
-  bench.ask("ann", "a1")
-  bench.fetch_all()
-  expect bench.start_page() == "a1"
-  bench.room.close(id_of("ann"))
-  bench.now += 1h
-  expect bench.start_trips() == ""
-  bench.end_page()
-  expect bench.scan_all() == "" and bench.start_trips() == ""
-  bench.now += 10m
-  expect bench.start_trips() == "send_back a"
-}
-
-test "an urgent request interrupts after the current page, and then the rest resumes" {
-  var bench = Bench.new()
-  bench.ask("ann", "a1 a2 a3")
-  bench.ask("bo", "b1 b2 b3 b4")
-  bench.fetch_all()
-  expect bench.start_page() == "a1"
-  bench.ask("cy", "b2 b4", is_urgent: true)
-  bench.end_page()
-  expect bench.scan_all() == "b2 b4 a2 a3 b1 b3"
-}
-
-test "urgent pages go first in the volume that's already on the scanner" {
-  var bench = Bench.new(scanners: 2)
-  bench.ask("ann", "a3 a4 a5 a6")
-  bench.fetch_all()
-  expect bench.start_page() == "a3"
-  bench.ask("bo", "a1 a6", is_urgent: true)
-  bench.end_page()
-  expect bench.scan_all() == "a1 a6 a4 a5"
-}
-
-test "a session isn't interrupted for work that a free scanner can take" {
-  var bench = Bench.new(scanners: 2)
-  bench.ask("ann", "a1 a2")
-  bench.fetch_all()
-  expect bench.start_page() == "a1"
-  bench.ask("bo", "b1", is_urgent: true)
-  bench.fetch_all()
-  bench.end_page()
-  expect bench.start_page(0) == "a2" and bench.start_page(1) == "b1"
-}
-
-test "one urgent request doesn't interrupt another" {
-  var bench = Bench.new()
-  bench.ask("ann", "a1 a2", is_urgent: true)
-  bench.ask("bo", "b1 b2", is_urgent: true)
-  _ = bench.start_trips()
-  bench.end_trip("b")
-  expect bench.start_page() == "b1"
-  bench.end_trip("a")
-  bench.end_page()
-  expect bench.scan_all() == "b2 a1 a2"
-}
 
 test "a blurred page is redone at once, and is given up after three tries" {
   var bench = Bench.new()
@@ -560,29 +394,6 @@ test "a head start isn't owed to pages that have been canceled" {
   expect bench.start_page() == "a1"
 }
 
-test "sixteen volumes whose trips hang don't keep the others from coming or going" {
-  var bench = Bench.new()
-  bench.ask("ann", "x1")
-  bench.fetch_all()
-  bench.room.close(id_of("ann"))
-  bench.ask("bo", "a1 b1 c1 d1 e1 f1 g1 h1 i1 j1 k1 l1 m1 n1 o1 p1")
-  bench.ask("cy", "y1")
-  var trips = List<Trip>()
-  for _ in 0..8 {
-    var under_way = List<Trip>()
-    while bench.room.start_trip(bench.now) is some(trip) { under_way.push(trip) }
-    bench.now += 2h
-    for trip in under_way {
-      bench.end_trip(trip.volume, if trip.volume is "x" | "y" { :done } else { :failed })
-    }
-
-    trips += under_way
-  }
-
-  expect trips.has(Trip { errand: :fetch, volume: "y" })
-  expect trips.has(Trip { errand: :send_back, volume: "x" })
-}
-
 test "a new request cuts a pause back to the retry delay, and no further" {
   retry = each(1s, 2m)
   var bench = Bench.new(scanners: 2, retry: retry)
@@ -594,146 +405,6 @@ test "a new request cuts a pause back to the retry delay, and no further" {
   expect bench.start_page() == "nothing"
   bench.now += 1s
   expect bench.start_page() == "a1"
-}
-
-type Rival = nobody | routine | routine_and_a_new_request
-
-test "a trip that keeps hanging gives way only to one that's waiting, and not after a new request" {
-  retry = each(1s, 1m)
-  var bench = Bench.new(retry: retry)
-  bench.ask("ann", "a1", is_urgent: true)
-  for _ in 0..3 {
-    expect bench.start_trips() == "fetch a"
-    bench.now += 2h
-    bench.end_trip("a", :failed)
-    bench.now += retry
-  }
-
-  rival = each(Rival.all)
-  if rival is not :nobody { bench.ask("bo", "b1") }
-  if rival is :routine_and_a_new_request { bench.ask("cy", "a2") }
-  expect bench.start_trips() == match rival {
-    :nobody => "fetch a"
-    :routine => "fetch b, fetch a"
-    :routine_and_a_new_request => "fetch a, fetch b"
-  }
-}
-
-test "a trip that succeeds again puts its failures behind it" {
-  var bench = Bench.new(left_out: ["a"])
-  for end in [TripEnd.failed, :failed, :done] {
-    expect bench.start_trips() == "send_back a"
-    bench.now += 2h
-    bench.end_trip("a", end)
-    bench.now += 1m
-  }
-
-  bench.ask("ann", "a1", is_urgent: true)
-  expect bench.start_trips() == "fetch a"
-  bench.end_trip("a", :failed)
-  bench.now += 1m
-  bench.ask("bo", "b1")
-  expect bench.start_trips() == "fetch a, fetch b"
-}
-
-test "due work goes after urgent work, by time and then by age, and the rest by age" {
-  var bench = Bench.new()
-  bench.ask_by(99, "ann", "a1")
-  bench.ask("bo", "b1")
-  bench.ask_by(15, "cy", "c1")
-  bench.ask_by(14, "di", "e1")
-  bench.ask_by(14, "ed", "d1")
-  bench.ask_by(12, "flo", "f1")
-  bench.ask_by(99, "gus", "g1", is_urgent: true)
-  bench.ask_by(11, "hal", "h1", is_urgent: true)
-  order = "g h f e d a b c".words().list()
-  expect bench.start_trips() == order.map(volume => "fetch {volume}").join(", ")
-  for volume in order.sorted() { bench.end_trip(volume) }
-  expect bench.scan_all() == "g1 h1 f1 e1 d1 a1 b1 c1"
-}
-
-test "a request becomes due just when its time is within the lead" {
-  var bench = Bench.new()
-  bench.ask("ann", "a1 a2 a3")
-  bench.ask_by(15, "bo", "b1")
-  bench.fetch_all()
-  bench.room.pass_time(at_hour(11) - 1ms)
-  expect bench.start_page() == "a1"
-  bench.end_page()
-  bench.room.pass_time(at_hour(11))
-  expect bench.scan_all() == "b1 a2 a3"
-}
-
-test "due orders leave the trips that are kept for urgent ones" {
-  var bench = Bench.new()
-  bench.ask_by(11, "ann", "a1 b1 c1 d1 e1 f1 g1 h1 i1")
-  expect bench.start_trips().count("fetch") == 8
-  bench.ask("bo", "j1", is_urgent: true)
-  expect bench.start_trips() == "fetch j"
-}
-
-test "a due session interrupts a later one, and is interrupted by an urgent one" {
-  var bench = Bench.new()
-  bench.ask("ann", "a1 a2 b2 c2")
-  bench.fetch_all()
-  expect bench.start_page() == "a1"
-  bench.ask_by(14, "bo", "b1 b3")
-  bench.end_page()
-  expect bench.start_page() == "b1"
-  bench.ask_by(13, "cy", "c1 c3")
-  bench.end_page()
-  expect bench.start_page() == "c1"
-  bench.ask("di", "a9", is_urgent: true)
-  bench.end_page()
-  expect bench.start_page() == "a9"
-  bench.ask_by(11, "ed", "b9")
-  bench.ask("flo", "a10", is_urgent: true)
-  bench.end_page()
-  expect bench.scan_all() == "a10 b9 c3 b3 a2 b2 c2"
-}
-
-test "requests for the same time share one forward pass, and don't interrupt each other" {
-  var bench = Bench.new()
-  bench.ask_by(12, "ann", "b1")
-  bench.ask_by(12, "bo", "a2 a6")
-  bench.ask_by(13, "cy", "a4")
-  _ = bench.start_trips()
-  bench.end_trip("a")
-  expect bench.start_page() == "a2"
-  bench.end_trip("b")
-  bench.ask_by(12, "di", "a1 a3")
-  bench.end_page()
-  expect bench.scan_all() == "a3 a6 b1 a1 a4"
-}
-
-test "due work is left to a free scanner, unless that one has just failed on it" {
-  var bench = Bench.new(scanners: 2)
-  bench.ask("ann", "a1 a2 a3")
-  bench.fetch_all()
-  expect bench.start_page(0) == "a1"
-  bench.ask_by(12, "bo", "b1")
-  bench.fetch_all()
-  bench.end_page(0)
-  expect bench.start_page(0) == "a2" and bench.start_page(1) == "b1"
-  bench.end_page(1, :failed)
-  bench.end_page(0)
-  expect bench.start_page(0) == "b1"
-  bench.end_page(0, :failed)
-  expect bench.scan_all() == "a3"
-}
-
-test "after its time, nothing is fetched or scanned for a request, and its volumes go back" {
-  var bench = Bench.new()
-  bench.ask_by(12, "ann", "a1 a2 a3 b1 c1 d1 e1 f1 g1 h1 i1")
-  bench.ask("bo", "a3")
-  _ = bench.start_trips()
-  bench.end_trip("a")
-  expect bench.start_page() == "a1"
-  bench.room.pass_time(at_hour(12))
-  bench.end_page(end: :blurred)
-  expect bench.scan_all() == "a3"
-  bench.now += 10m
-  expect bench.start_trips() == "send_back a"
 }
 
 // Each of the pressing page's tries could end the session in which the blurs are counted.

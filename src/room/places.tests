@@ -1,5 +1,32 @@
-import ./helpers { at_hour, id_of }
-import ./room/bench { Bench }
+// How volumes share a shelf that has a limit.
+import ../helpers { at_hour, id_of }
+import ./bench { Bench }
+
+// Returns a full shelf of three that nobody needs. b has been unused longest, then c and then a.
+fn idle_shelf() -> Bench {
+  var bench = Bench.new(shelf_size: 3)
+  bench.ask("ann", "a1 b1 c1")
+  bench.fetch_all()
+  bench.room.close(id_of("ann"))
+  for name in ["b1", "c1", "a1"] {
+    bench.now += 1s
+    bench.ask("ann", name)
+    expect bench.scan_all() == name
+  }
+
+  bench
+}
+
+// Returns a shelf for one, where the first scanner has failed twice on a1 and b is waiting.
+fn jammed_shelf(scanners: Size = 1) -> Bench {
+  var bench = Bench.new(scanners, shelf_size: 1)
+  bench.ask("ann", "a1")
+  bench.ask("bo", "b1")
+  bench.fetch_all()
+  for _ in 0..2 { bench.fail_on("a1") }
+  expect bench.start_trips() == ""
+  bench
+}
 
 test "volumes wait for places, and are fetched in their order as those come free" {
   var bench = Bench.new(shelf_size: 2)
@@ -42,21 +69,6 @@ test "volumes that an earlier run left out keep their places, even on a smaller 
   expect bench.start_trips() == ""
   bench.end_trip("c")
   expect bench.start_trips() == "fetch d"
-}
-
-// Returns a full shelf of three that nobody needs. b has been unused longest, then c and then a.
-fn idle_shelf() -> Bench {
-  var bench = Bench.new(shelf_size: 3)
-  bench.ask("ann", "a1 b1 c1")
-  bench.fetch_all()
-  bench.room.close(id_of("ann"))
-  for name in ["b1", "c1", "a1"] {
-    bench.now += 1s
-    bench.ask("ann", name)
-    expect bench.scan_all() == name
-  }
-
-  bench
 }
 
 test "one unneeded volume goes back early for each that's waiting, longest unused first" {
@@ -117,92 +129,6 @@ test "a shelf that's over its size sends nothing back early until a volume waits
   expect bench.start_trips().count("send_back") == 2
 }
 
-test "a volume whose trips keep failing lets others past the limit, one at a time" {
-  var bench = Bench.new(left_out: ["a"], shelf_size: 1)
-  is_wanted = each(true, false)
-  bench.ask("ann", if is_wanted { "a1 b1 c1" } else { "b1 c1" })
-  for _ in 0..3 {
-    bench.now += 1m
-    expect bench.start_trips() == if is_wanted { "fetch a" } else { "send_back a" }
-    bench.end_trip("a", :failed)
-  }
-
-  expect bench.start_trips() == "fetch b"
-  bench.end_trip("b")
-  expect bench.scan_all() == "b1" and bench.start_trips() == "send_back b"
-  bench.end_trip("b")
-  expect bench.start_trips() == "fetch c"
-}
-
-test "a return that keeps failing isn't counted on, even while it's under way" {
-  var bench = Bench.new(left_out: ["a"], shelf_size: 2)
-  bench.ask("ann", "b1")
-  expect bench.start_trips() == "fetch b, send_back a"
-  bench.end_trip("b")
-  for _ in 0..3 {
-    bench.end_trip("a", :failed)
-    bench.now += 1m
-    expect bench.start_trips() == "send_back a"
-  }
-
-  expect bench.scan_all() == "b1"
-  bench.ask("bo", "c1")
-  expect bench.start_trips() == "send_back b"
-}
-
-// Returns a shelf for one, where the first scanner has failed twice on a1 and b is waiting.
-fn jammed_shelf(scanners: Size = 1) -> Bench {
-  var bench = Bench.new(scanners, shelf_size: 1)
-  bench.ask("ann", "a1")
-  bench.ask("bo", "b1")
-  bench.fetch_all()
-  for _ in 0..2 { bench.fail_on("a1") }
-  expect bench.start_trips() == ""
-  bench
-}
-
-test "a volume is stuck only once every scanner has failed on it" {
-  var bench = jammed_shelf(scanners: 2)
-  for _ in 0..5 { bench.fail_on("a1") }
-  expect bench.start_trips() == ""
-  bench.fail_on("a1", scanner: 1)
-  expect bench.start_trips() == "fetch b"
-}
-
-test "a page that's settled starts a volume's count of failures again, and a blur doesn't" {
-  var bench = Bench.new(shelf_size: 1)
-  bench.ask("ann", "a1 a2 a3 a4 b1")
-  bench.fetch_all()
-  for name in ["a1", "a2"] { bench.fail_on(name) }
-  bench.now += 1m
-  expect bench.start_page() == "a3"
-  end = each(PageEnd.sharp, :unscannable, :blurred)
-  bench.end_page(end: end)
-  bench.fail_on(if end is :blurred { "a3" } else { "a4" })
-  expect bench.start_trips() == if end is :blurred { "fetch b" } else { "" }
-}
-
-test "a volume that nobody needs any more isn't stuck for its scans, then or when it comes again" {
-  var bench = jammed_shelf()
-  bench.fail_on("a1")
-  bench.room.close(id_of("ann"))
-  expect bench.start_trips() == "send_back a"
-  bench.ask("cy", "a1", is_urgent: true)
-  bench.end_trip("a")
-  expect bench.start_trips() == "fetch a"
-  bench.end_trip("a")
-  expect bench.start_trips() == ""
-}
-
-test "a stuck volume doesn't lift the limit while another place is doing work" {
-  var bench = Bench.new(shelf_size: 2)
-  bench.ask("ann", "a1 b1 c1")
-  expect bench.start_trips() == "fetch a, fetch b"
-  bench.end_trip("a")
-  for _ in 0..5 { bench.fail_on("a1") }
-  expect bench.start_trips() == ""
-}
-
 test "an urgent volume doesn't wait for a place that routine or due work holds" {
   var bench = Bench.new(shelf_size: 1)
   bench.ask_by(each(12, 99), "ann", "a1 a2 a3 d1")
@@ -259,15 +185,6 @@ test "a return that makes room for an urgent volume doesn't wait behind routine 
   expect bench.start_trips() == "fetch j"
 }
 
-test "an urgent volume doesn't wait for routine work that went past a stuck urgent one" {
-  var bench = jammed_shelf()
-  bench.ask("cy", "a1", is_urgent: true)
-  bench.fail_on("a1")
-  expect bench.start_trips() == "fetch b"
-  bench.ask("di", "c1 d1", is_urgent: true)
-  expect bench.start_trips() == "fetch c"
-}
-
 test "a due volume waits for a place that urgent or due work holds, whatever its time" {
   var bench = Bench.new(shelf_size: 1)
   bench.ask("ann", "a1 a2")
@@ -304,6 +221,90 @@ test "due volumes wait for returns only if those can make room for every urgent 
   bench.ask_by(12, "cy", due)
   bench.ask("di", urgent, is_urgent: true)
   expect bench.start_trips() == trips
+}
+
+test "a volume whose trips keep failing lets others past the limit, one at a time" {
+  var bench = Bench.new(left_out: ["a"], shelf_size: 1)
+  is_wanted = each(true, false)
+  bench.ask("ann", if is_wanted { "a1 b1 c1" } else { "b1 c1" })
+  for _ in 0..3 {
+    bench.now += 1m
+    expect bench.start_trips() == if is_wanted { "fetch a" } else { "send_back a" }
+    bench.end_trip("a", :failed)
+  }
+
+  expect bench.start_trips() == "fetch b"
+  bench.end_trip("b")
+  expect bench.scan_all() == "b1" and bench.start_trips() == "send_back b"
+  bench.end_trip("b")
+  expect bench.start_trips() == "fetch c"
+}
+
+test "a return that keeps failing isn't counted on, even while it's under way" {
+  var bench = Bench.new(left_out: ["a"], shelf_size: 2)
+  bench.ask("ann", "b1")
+  expect bench.start_trips() == "fetch b, send_back a"
+  bench.end_trip("b")
+  for _ in 0..3 {
+    bench.end_trip("a", :failed)
+    bench.now += 1m
+    expect bench.start_trips() == "send_back a"
+  }
+
+  expect bench.scan_all() == "b1"
+  bench.ask("bo", "c1")
+  expect bench.start_trips() == "send_back b"
+}
+
+test "a volume is stuck only once every scanner has failed on it" {
+  var bench = jammed_shelf(scanners: 2)
+  for _ in 0..5 { bench.fail_on("a1") }
+  expect bench.start_trips() == ""
+  bench.fail_on("a1", scanner: 1)
+  expect bench.start_trips() == "fetch b"
+}
+
+test "a page that's settled starts a volume's count of failures again, and a blur doesn't" {
+  var bench = Bench.new(shelf_size: 1)
+  bench.ask("ann", "a1 a2 a3 a4 b1")
+  bench.fetch_all()
+  for name in ["a1", "a2"] { bench.fail_on(name) }
+  bench.now += 1m
+  expect bench.start_page() == "a3"
+  end = each(PageEnd.sharp, :unscannable, :blurred)
+  bench.end_page(end: end)
+  bench.fail_on(if end is :blurred { "a3" } else { "a4" })
+  expect bench.start_trips() == if end is :blurred { "fetch b" } else { "" }
+}
+
+test "a volume that nobody needs any more isn't stuck for its scans, then or when it comes again" {
+  var bench = jammed_shelf()
+  bench.fail_on("a1")
+  bench.room.close(id_of("ann"))
+  expect bench.start_trips() == "send_back a"
+  bench.ask("cy", "a1", is_urgent: true)
+  bench.end_trip("a")
+  expect bench.start_trips() == "fetch a"
+  bench.end_trip("a")
+  expect bench.start_trips() == ""
+}
+
+test "a stuck volume doesn't lift the limit while another place is doing work" {
+  var bench = Bench.new(shelf_size: 2)
+  bench.ask("ann", "a1 b1 c1")
+  expect bench.start_trips() == "fetch a, fetch b"
+  bench.end_trip("a")
+  for _ in 0..5 { bench.fail_on("a1") }
+  expect bench.start_trips() == ""
+}
+
+test "an urgent volume doesn't wait for routine work that went past a stuck urgent one" {
+  var bench = jammed_shelf()
+  bench.ask("cy", "a1", is_urgent: true)
+  bench.fail_on("a1")
+  expect bench.start_trips() == "fetch b"
+  bench.ask("di", "c1 d1", is_urgent: true)
+  expect bench.start_trips() == "fetch c"
 }
 
 test "a due volume doesn't wait for routine work that went past a stuck due one" {

@@ -2,21 +2,22 @@
 import io
 import json
 import server/scenarios {
-  CommandResult, HostProcess, main_host, move_clock, power_loss, read_file, remove_file,
-  run_command, set_disk_fault, start_command, wait, wait_for, write_file,
+  CommandResult, HostProcess, main_host, move_clock, read_file, run_command, set_disk_fault,
+  start_command, wait, wait_for, write_file,
 }
-import ./days { Actions, Damage, Diary, Halt, Slot, Small, late }
-import ./fake_library { Equipment, Library }
 import ./helpers { needed_in }
-import ./offices { Extract }
+import ./scenes/days { Actions, Damage, Diary, Slot, Small }
+import ./scenes/fake_library { Equipment, Library }
+import ./scenes/steps {
+  Halt, always_fail, always_hang, ask, cancel, command, delivered, extract_of, finish, gaps_of,
+  halt, kept_failing, late, pages_in_folder, received, scans, start_worker, stop, wait_for_scans,
+}
 
 with Library = Equipment {}
 
-const command = "lib --scanner scanner --stacks stacks"
+pub fn with_library(scene: fn()) { in_zone("UTC", scene) }
 
-fn with_library(scene: fn()) { in_zone("UTC", scene) }
-
-fn in_zone(time_zone: Str, scene: fn()) {
+pub fn in_zone(time_zone: Str, scene: fn()) {
   files: [(Str, [u8])] = [
     ("lib/catalog.json", fake_library.catalog_text),
     ("lib/offices/README", ""),
@@ -29,50 +30,6 @@ fn in_zone(time_zone: Str, scene: fn()) {
     other_programs: program => fake_library.play(program),
     scene,
   )
-}
-
-fn ask(office: Str, request: Str, name: Str = "debate") {
-  write_file("lib/offices/{office}/requests/{name}.txt", request)
-}
-
-fn cancel(office: Str, name: Str = "debate") {
-  remove_file("lib/offices/{office}/requests/{name}.txt")
-}
-
-fn start_worker(scanners: Int = 1) -> HostProcess {
-  start_command("{command} --scanners {scanners} --keep 1m --until-idle")
-}
-
-fn finish(process: HostProcess) {
-  expect process.wait_for_exit(1h) == 0
-  expect Library.out().is_empty()
-}
-
-fn scans() -> Text { Library.scans().join(" ") }
-
-// Returns in the middle of the scan that follows the first `count`.
-fn wait_for_scans(count: Int) {
-  wait_for(10m, () => Library.scans().size >= count)
-  wait(2s)
-}
-
-fn delivered(office: Str, file: Str, name: Str = "debate") -> Text? {
-  read_file("lib/offices/{office}/extracts/{name}/{file}")
-}
-
-fn extract_of(office: Str, name: Str = "debate") -> Extract {
-  json.decode<Extract>(delivered(office, "extract.json", name) else panic("there's no extract"))
-}
-
-// Lists an extract's status, and the contents of its files.
-fn received(office: Str) -> Text {
-  extract = extract_of(office)
-  parts = extract.pages.map(entry => match entry.file {
-    some(file) => copy (delivered(office, file) else panic("a listed file is missing")).trim()
-    none => "gap"
-  })
-
-  ([extract.status.name] + parts).join(" ")
 }
 
 test "overlapping requests share their scans, and each gets its own pages" with scenarios {
@@ -157,11 +114,6 @@ test "a line with several citations is refused, and a bare carriage return ends 
   })
 }
 
-const kept_failing = "the scanners kept failing on this page"
-
-fn always_fail(call: Str) { Library.answer(call, List.filled(999, 1)) }
-fn gaps_of(office: Str) -> List<Text> { extract_of(office).pages.filter_map(entry => entry.gap) }
-
 test "a page that jams both scanners becomes a gap, and the rest arrive" with scenarios {
   with_library(() => {
     always_fail("a2")
@@ -243,8 +195,6 @@ test "a jammed page and a slow blur don't take turns ahead of a due page" with s
     expect received("cy") == "complete gap b2"
   })
 }
-
-fn always_hang(call: Str) { Library.answer(call, List.filled(999, fake_library.hang)) }
 
 test "an urgent page that jams doesn't starve its volume, beside pages that hang" with scenarios {
   with_library(() => {
@@ -393,11 +343,6 @@ test "a page from an earlier run needs neither a scan nor its volume" with scena
     finish(start_worker())
     expect received("bo") == "complete a1" and scans() == "a1" and Library.trips().size == 2
   })
-}
-
-fn stop(process: HostProcess) {
-  process.signal(:term)
-  expect process.wait_for_exit(1m) == 143
 }
 
 test "a stop waits for the page, and the next run carries on in the same order" with scenarios {
@@ -1185,11 +1130,6 @@ test "whatever fails, an edit leaves nothing of the old request, and a cancellat
   })
 }
 
-fn pages_in_folder(office: Str) -> List<Text> {
-  names = main_host().run_function(() => io.list_names("lib/offices/{office}/extracts/debate"))
-  names.filter(name => name != "extract.json")
-}
-
 // Returns each entry of an extract, as its citation and then its image or its gap.
 fn entries_of(slot: Slot) -> List<(Text, Text)> {
   extract_of(slot.member.name, slot.topic.name).pages.map(entry => {
@@ -1201,18 +1141,6 @@ fn entries_of(slot: Slot) -> List<(Text, Text)> {
 
     (entry.citation, image else entry.gap else "")
   })
-}
-
-fn halt(process: HostProcess, how: Halt) {
-  // Scans end on whole seconds, so none ends just as the worker does. The tests above try that.
-  wait(500ms)
-  match how {
-    :stop => stop(process)
-    :kill => process.signal(:kill)
-    :power_cut => power_loss()
-  }
-
-  expect process.wait_for_exit(1s) is not none
 }
 
 // Plays the actions, and then lets a last run finish the work.

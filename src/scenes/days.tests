@@ -1,7 +1,8 @@
 // Generated days at the library, and what should come of them. Nothing here calls the worker's
 // own code.
+import ../helpers
 import ./fake_library { Event }
-import ./helpers
+import ./steps { Halt, late }
 
 pub type Member = ann | bo | cy
 pub type Topic = debate | speech
@@ -19,16 +20,12 @@ pub data Wish { is_urgent: Bool, needed_in: Small?, first: Cited, second: Cited 
 const needed_in_step = 25s
 pub const lead = 1m
 
-pub const late = "the page wasn't scanned by the time that it was needed"
-
 // Trouble that passes, and so never makes a gap.
 pub type Hiccup =
   | two_blurs(Title, Small)
   | jam(Title, Small)
   | failed_fetch(Title, has_moved: Bool)
   | failed_return(Title, has_moved: Bool)
-
-pub type Halt = stop | kill | power_cut
 
 pub type Action =
   | ask(Slot, Wish)

@@ -6,7 +6,6 @@ import server/scenarios {
   start_command, wait, wait_for, write_file,
 }
 import ./helpers { needed_in }
-import ./scenes/days { Actions, Damage, Diary, Slot, Small }
 import ./scenes/fake_library { Equipment, Library }
 import ./scenes/steps {
   Halt, always_fail, always_hang, ask, cancel, command, delivered, extract_of, finish, gaps_of,
@@ -1127,131 +1126,5 @@ test "whatever fails, an edit leaves nothing of the old request, and a cancellat
     recover_from(process, ["a1", "a2", "a3"])
     expect received("ann") == "complete a3" and received("bo") == "canceled a1"
     expect pages_in_folder("ann") == ["00001.png"]
-  })
-}
-
-// Returns each entry of an extract, as its citation and then its image or its gap.
-fn entries_of(slot: Slot) -> List<(Text, Text)> {
-  extract_of(slot.member.name, slot.topic.name).pages.map(entry => {
-    expect (entry.file is none) != (entry.gap is none)
-    image = entry.file.map(file => {
-      copy (delivered(slot.member.name, file, slot.topic.name)
-        else panic("a listed file is missing")).trim()
-    })
-
-    (entry.citation, image else entry.gap else "")
-  })
-}
-
-// Plays the actions, and then lets a last run finish the work.
-fn play_day(
-  actions: Actions,
-  scanners: Small,
-  damage: Damage,
-  ends_early: Bool,
-  shelf: Small? = none,
-) -> Diary {
-  var diary = Diary { damage }, troubled = Set<Text>()
-  for (call, code) in damage.answers() {
-    _ = troubled.add(call)
-    Library.answer(call, List.filled(999, code))
-  }
-
-  limit = shelf.map(size => "--shelf {size}") else ""
-  each_run = "{command} --scanners {scanners} --lead {days.lead} {limit}"
-  always_on = "{each_run} --keep 20s"
-  diary.starts.push(Clock.now())
-  var process = start_command(always_on)
-  wait(1s)
-  for action in actions {
-    match action {
-      :ask(slot, wish) => ask(slot.member.name, diary.begin_spell(slot, wish), slot.topic.name)
-      :cancel(which) => {
-        current = diary.current()
-        if current.is_empty() { continue }
-        slot = current[which % current.size].slot
-        cancel(slot.member.name, slot.topic.name)
-        diary.end_spell(slot)
-      }
-      :wait(turns) => wait(13s * turns)
-      :hiccup(hiccup) => {
-        (call, codes) = hiccup.answer()
-        if troubled.add(call) { Library.answer(call, codes) }
-      }
-      :restart(how) => {
-        halt(process, how)
-        diary.starts.push(Clock.now())
-        process = start_command(always_on)
-        wait(1s)
-      }
-    }
-  }
-
-  // A restart takes in every request again, which would hide one that this run had dropped.
-  if not ends_early {
-    wait(2s)
-    wait_for(1h, () => diary.current().all(spell => {
-      extract_of(spell.slot.member.name, spell.slot.topic.name).status is :complete
-    }))
-  }
-
-  stop(process)
-  diary.starts.push(Clock.now())
-  finish(start_command("{each_run} --keep 1m --until-idle"))
-  diary
-}
-
-// A request that's still there is complete. A canceled one keeps the start of what it asked for, if
-// the worker ever saw it.
-fn check_extract(slot: Slot, diary: Diary) {
-  (office, name) = (slot.member.name, slot.topic.name)
-  spells = diary.spells.filter(spell => spell.slot == slot)
-  if spells.last() is some(last) and last.until is none {
-    expect extract_of(office, name).status is :complete
-    expect entries_of(slot).size == last.wish.pages().size
-    expect diary.allows(last, entries_of(slot), Library.events())
-  } else if delivered(office, "extract.json", name) is not none {
-    extract = extract_of(office, name)
-    expect extract.status == if extract.pages.size == extract.cited { :complete } else { :canceled }
-    expect spells.any(spell => {
-      spell.text() == extract.request and diary.allows(spell, entries_of(slot), Library.events())
-    })
-  }
-}
-
-fn check_day(diary: Diary) {
-  for spell in diary.spells { check_extract(spell.slot, diary) }
-  expect diary.complaints(Library.events()) == []
-
-  cited = Set.of(diary.spells.flat_map(spell => spell.wish.pages()))
-  good = Library.good_scans()
-  expect cited.has_all(Set.of(Library.scans())) and Set.of(good).size == good.size
-}
-
-test "however requests come and go, each gets its pages in its turn, and none is scanned twice" (
-  actions: Actions,
-  scanners: Small,
-  damage: Damage,
-  ends_early: Bool,
-) with scenarios {
-  with_library(() => check_day(play_day(actions, scanners, damage, ends_early)))
-}
-
-type Places = Int where 1 <= it <= 2
-
-test "a day with a small shelf gives the same extracts, and only haste or jams go over it" (
-  actions: Actions,
-  scanners: Small,
-  damage: Damage,
-  ends_early: Bool,
-  places: Places,
-) with scenarios {
-  with_library(() => {
-    diary = play_day(actions, scanners, damage, ends_early, places)
-    check_day(diary)
-    jams = Library.events().count(event => event.scanner is not none and event.code == 1)
-    for (fetch, taken) in fake_library.places_taken(Library.events()) {
-      expect taken <= places or jams >= 3 or diary.is_pressing(fetch)
-    }
   })
 }

@@ -1,50 +1,49 @@
-// Generated days at the library, and what should come of them. Nothing here calls the worker's
-// own code.
-import ../helpers
-import ./fake_library { Event }
-import ./steps { Halt, late }
+// Generated days at the library. The Diary says what should come of one, without calling any of the
+// worker's own code. Then `play_day` puts the real worker through it, and `check_day` compares.
+import server/scenarios { start_command, wait, wait_for }
+import ../helpers { needed_at }
+import ../main { with_library }
+import ./fake_library { Equipment, Event, Library }
+import ./steps { Halt, ask, cancel, command, delivered, extract_of, finish, halt, late, stop }
 
-pub type Member = ann | bo | cy
-pub type Topic = debate | speech
+with Library = Equipment {}
+
+type Member = ann | bo | cy
+type Topic = debate | speech
 
 // The catalog has gaps in Digests, and has no Essays.
-pub type Title = acts | bills | codes | digests | essays
-pub type Small = Int where 1 <= it <= 4
-pub data Cited { title: Title, first: Small, count: Small }
+type Title = acts | bills | codes | digests | essays
+type Small = Int where 1 <= it <= 4
+data Cited { title: Title, first: Small, count: Small }
 
 // Which request, and what its file says.
-pub data Slot { member: Member, topic: Topic }
-pub data Wish { is_urgent: Bool, needed_in: Small?, first: Cited, second: Cited }
+data Slot { member: Member, topic: Topic }
+data Wish { is_urgent: Bool, needed_in: Small?, first: Cited, second: Cited }
 
 // `needed_in` counts in these. So some requests are due at once, and others become due later.
 const needed_in_step = 25s
-pub const lead = 1m
+const lead = 1m
 
 // Trouble that passes, and so never makes a gap.
-pub type Hiccup =
+type Hiccup =
   | two_blurs(Title, Small)
   | jam(Title, Small)
   | failed_fetch(Title, has_moved: Bool)
   | failed_return(Title, has_moved: Bool)
 
-pub type Action =
-  | ask(Slot, Wish)
-  | cancel(which: Small)
-  | wait(Small)
-  | hiccup(Hiccup)
-  | restart(Halt)
+type Action = ask(Slot, Wish) | cancel(which: Small) | wait(Small) | hiccup(Hiccup) | restart(Halt)
 
-pub type Actions = List<Action> where it.size <= 20
+type Actions = List<Action> where it.size <= 20
 
 // Trouble that lasts all day, so that the gaps are the same in any order of events.
-pub data Damage { lost: Title?, blurry: Small?, fragile: Small? }
+data Damage { lost: Title?, blurry: Small?, fragile: Small? }
 
 // A page as the fakes name it.
 fn Title.volume(self) -> Text { @name[..1] }
 fn Title.page(self, number: Int) -> Text { "{@volume()}{number}" }
 
 // Returns the call that goes wrong, and the exit codes that it gives.
-pub fn Hiccup.answer(self) -> (Text, List<u8>) {
+fn Hiccup.answer(self) -> (Text, List<u8>) {
   match self {
     :two_blurs(title, number) => (title.page(number), [3, 3])
     :jam(title, number) => (title.page(number), [1])
@@ -58,7 +57,7 @@ fn trip_failure(has_moved: Bool) -> u8 {
 }
 
 // Returns the calls that always go wrong, each with its exit code.
-pub fn Damage.answers(self) -> List<(Text, u8)> {
+fn Damage.answers(self) -> List<(Text, u8)> {
   var answers = List<(Text, u8)>()
   if @lost is some(title) { answers.push(("fetch {title.volume()}", 3)) }
   if @blurry is some(number) { answers.push((Title.acts.page(number), 3)) }
@@ -78,12 +77,12 @@ fn Damage.gap(self, title: Title, number: Int) -> Text? {
   }
 }
 
-pub fn Spell.text(self) -> Text {
+fn Spell.text(self) -> Text {
   lines = [@wish.first, @wish.second].map(cited => {
     "{cited.title}, pp. {cited.first}-{cited.first + cited.count - 1}"
   })
 
-  time = @needed_by.map(moment => helpers.needed_at(moment)) else ""
+  time = @needed_by.map(moment => needed_at(moment)) else ""
   "{if @wish.is_urgent { "urgent" } else { "" }}\n{lines.join("\n")}\n{time}"
 }
 
@@ -93,18 +92,18 @@ fn Wish.numbers(self) -> List<(Title, Int)> {
   )
 }
 
-pub fn Wish.pages(self) -> List<Text> { @numbers().map(((title, number)) => title.page(number)) }
+fn Wish.pages(self) -> List<Text> { @numbers().map(((title, number)) => title.page(number)) }
 
 // A request's file said this from one time until another.
-pub data Spell { slot: Slot, wish: Wish, needed_by: Moment?, from: Moment, until: Moment? = none }
+data Spell { slot: Slot, wish: Wish, needed_by: Moment?, from: Moment, until: Moment? = none }
 
 // What the offices did, and when the worker was started.
-pub data Diary { damage: Damage, spells: List<Spell> = [], starts: List<Moment> = [] }
+data Diary { damage: Damage, spells: List<Spell> = [], starts: List<Moment> = [] }
 
-pub fn Diary.current(self) -> List<Spell> { @spells.filter(spell => spell.until is none) }
+fn Diary.current(self) -> List<Spell> { @spells.filter(spell => spell.until is none) }
 
 // Returns the request's text.
-pub fn Diary.begin_spell(edit self, slot: Slot, wish: Wish) -> Text {
+fn Diary.begin_spell(edit self, slot: Slot, wish: Wish) -> Text {
   @end_spell(slot)
   from = Clock.now()
   needed_by =
@@ -114,7 +113,7 @@ pub fn Diary.begin_spell(edit self, slot: Slot, wish: Wish) -> Text {
   spell.text()
 }
 
-pub fn Diary.end_spell(edit self, slot: Slot) {
+fn Diary.end_spell(edit self, slot: Slot) {
   for edit spell in @spells {
     if spell.slot == slot and spell.until is none { spell.until = Clock.now() }
   }
@@ -143,7 +142,7 @@ fn Spell.rank(self, now: Moment) -> Int {
 }
 
 // Whether an urgent or a due request cited the volume when its trip began.
-pub fn Diary.is_pressing(self, trip: Event) -> Bool {
+fn Diary.is_pressing(self, trip: Event) -> Bool {
   @spells.any(spell => {
     spell.is_recent(trip.at)
       and spell.rank(trip.at) < Int.max_value()
@@ -152,7 +151,7 @@ pub fn Diary.is_pressing(self, trip: Event) -> Bool {
 }
 
 // Whether an extract may begin with these entries, each a citation and then its image or its gap.
-pub fn Diary.allows(self, spell: Spell, entries: [(Text, Text)], events: [Event]) -> Bool {
+fn Diary.allows(self, spell: Spell, entries: [(Text, Text)], events: [Event]) -> Bool {
   numbers = spell.wish.numbers()
   for index, (citation, answer) in entries {
     (title, number) = numbers.get(index) else return false
@@ -237,7 +236,7 @@ fn is_put_off(page: Str, scan: Event, past: [Event]) -> Bool {
 
 // Lists each page that was begun while a more pressing one could have been, each scan or fetch that
 // nobody was waiting for, and each volume that was sent back while a request needed it.
-pub fn Diary.complaints(self, events: [Event]) -> List<Text> {
+fn Diary.complaints(self, events: [Event]) -> List<Text> {
   var complaints = List<Text>()
   for index, event in events {
     if event.code is not none { continue }
@@ -271,4 +270,130 @@ pub fn Diary.complaints(self, events: [Event]) -> List<Text> {
   }
 
   complaints
+}
+
+// Returns each entry of an extract, as its citation and then its image or its gap.
+fn entries_of(slot: Slot) -> List<(Text, Text)> {
+  extract_of(slot.member.name, slot.topic.name).pages.map(entry => {
+    expect (entry.file is none) != (entry.gap is none)
+    image = entry.file.map(file => {
+      copy (delivered(slot.member.name, file, slot.topic.name)
+        else panic("a listed file is missing")).trim()
+    })
+
+    (entry.citation, image else entry.gap else "")
+  })
+}
+
+// Plays the actions, and then lets a last run finish the work.
+fn play_day(
+  actions: Actions,
+  scanners: Small,
+  damage: Damage,
+  ends_early: Bool,
+  shelf: Small? = none,
+) -> Diary {
+  var diary = Diary { damage }, troubled = Set<Text>()
+  for (call, code) in damage.answers() {
+    _ = troubled.add(call)
+    Library.answer(call, List.filled(999, code))
+  }
+
+  limit = shelf.map(size => "--shelf {size}") else ""
+  each_run = "{command} --scanners {scanners} --lead {lead} {limit}"
+  always_on = "{each_run} --keep 20s"
+  diary.starts.push(Clock.now())
+  var process = start_command(always_on)
+  wait(1s)
+  for action in actions {
+    match action {
+      :ask(slot, wish) => ask(slot.member.name, diary.begin_spell(slot, wish), slot.topic.name)
+      :cancel(which) => {
+        current = diary.current()
+        if current.is_empty() { continue }
+        slot = current[which % current.size].slot
+        cancel(slot.member.name, slot.topic.name)
+        diary.end_spell(slot)
+      }
+      :wait(turns) => wait(13s * turns)
+      :hiccup(hiccup) => {
+        (call, codes) = hiccup.answer()
+        if troubled.add(call) { Library.answer(call, codes) }
+      }
+      :restart(how) => {
+        halt(process, how)
+        diary.starts.push(Clock.now())
+        process = start_command(always_on)
+        wait(1s)
+      }
+    }
+  }
+
+  // A restart takes in every request again, which would hide one that this run had dropped.
+  if not ends_early {
+    wait(2s)
+    wait_for(1h, () => diary.current().all(spell => {
+      extract_of(spell.slot.member.name, spell.slot.topic.name).status is :complete
+    }))
+  }
+
+  stop(process)
+  diary.starts.push(Clock.now())
+  finish(start_command("{each_run} --keep 1m --until-idle"))
+  diary
+}
+
+// A request that's still there is complete. A canceled one keeps the start of what it asked for, if
+// the worker ever saw it.
+fn check_extract(slot: Slot, diary: Diary) {
+  (office, name) = (slot.member.name, slot.topic.name)
+  spells = diary.spells.filter(spell => spell.slot == slot)
+  if spells.last() is some(last) and last.until is none {
+    expect extract_of(office, name).status is :complete
+    expect entries_of(slot).size == last.wish.pages().size
+    expect diary.allows(last, entries_of(slot), Library.events())
+  } else if delivered(office, "extract.json", name) is not none {
+    extract = extract_of(office, name)
+    expect extract.status == if extract.pages.size == extract.cited { :complete } else { :canceled }
+    expect spells.any(spell => {
+      spell.text() == extract.request and diary.allows(spell, entries_of(slot), Library.events())
+    })
+  }
+}
+
+fn check_day(diary: Diary) {
+  for spell in diary.spells { check_extract(spell.slot, diary) }
+  expect diary.complaints(Library.events()) == []
+
+  cited = Set.of(diary.spells.flat_map(spell => spell.wish.pages()))
+  good = Library.good_scans()
+  expect cited.has_all(Set.of(Library.scans())) and Set.of(good).size == good.size
+}
+
+test "however requests come and go, each gets its pages in its turn, and none is scanned twice" (
+  actions: Actions,
+  scanners: Small,
+  damage: Damage,
+  ends_early: Bool,
+) with scenarios {
+  with_library(() => check_day(play_day(actions, scanners, damage, ends_early)))
+}
+
+type Places = Int where 1 <= it <= 2
+
+test "a day with a small shelf gives the same extracts, and only haste or jams go over it" (
+  actions: Actions,
+  scanners: Small,
+  damage: Damage,
+  ends_early: Bool,
+  places: Places,
+) with scenarios {
+  with_library(() => {
+    diary = play_day(actions, scanners, damage, ends_early, places)
+    check_day(diary)
+    jams = Library.events().count(event => event.scanner is not none and event.code == 1)
+    for (fetch, taken) in fake_library.places_taken(Library.events()) {
+      expect taken <= places or jams >= 3 or diary.is_pressing(fetch)
+    }
+  })
 }

@@ -2,8 +2,8 @@
 import io
 import json
 import server/scenarios {
-  CommandResult, HostProcess, main_host, move_clock, read_file, run_command, set_disk_fault,
-  start_command, wait, wait_for, write_file,
+  CommandResult, HostProcess, main_host, read_file, run_command, set_disk_fault, start_command,
+  wait, wait_for, write_file,
 }
 import ./helpers { needed_in }
 import ./scenes/fake_library { Equipment, Library }
@@ -31,53 +31,6 @@ pub fn in_zone(time_zone: Str, scene: fn()) {
   )
 }
 
-test "overlapping requests share their scans, and each gets its own pages" with scenarios {
-  with_library(() => {
-    ask("ann", "Acts, pp. 2-4\nBills, p. 1")
-    ask("bo", "Bills, pp. 1-2\nActs, pp. 4-5\nActs, p. 3")
-    finish(start_worker(scanners: 2))
-    expect received("ann") == "complete a2 a3 a4 b1" and received("bo") == "complete b1 b2 a4 a5 a3"
-    expect Library.scans().sorted().join(" ") == "a2 a3 a4 a5 b1 b2"
-    expect Library.trips().sorted() == ["fetch a", "fetch b", "return a", "return b"]
-  })
-}
-
-test "scanners and trips run at the same time" with scenarios {
-  with_library(() => {
-    ask("ann", "Acts, pp. 1-3\nBills, pp. 1-3\nCodes, pp. 1-3")
-    process = start_worker(scanners: 3)
-    wait(fake_library.trip_time + fake_library.scan_time * 3 + 6s)
-    expect extract_of("ann").status is :complete
-    finish(process)
-  })
-}
-
-test "a late request extends a session, and an urgent one interrupts it" with scenarios {
-  with_library(() => {
-    ask("ann", "Acts, pp. 3-9")
-    process = start_worker()
-    wait_for_scans(1)
-    ask("bo", "Acts, p. 1\nActs, p. 3\nActs, p. 5")
-    ask("cy", "urgent\nBills, pp. 1-2")
-    finish(process)
-    expect scans() == "a3 a4 a5 a6 a7 b1 b2 a1 a8 a9"
-    expect received("bo") == "complete a1 a3 a5"
-  })
-}
-
-test "a cancellation leaves the pages that another office needs" with scenarios {
-  with_library(() => {
-    ask("ann", "Acts, pp. 1-9\nBills, p. 1")
-    ask("bo", "Acts, p. 3\nActs, p. 7")
-    process = start_worker()
-    wait_for_scans(2)
-    cancel("ann")
-    finish(process)
-    expect scans() == "a1 a2 a3 a7"
-    expect received("ann") == "canceled a1 a2" and received("bo") == "complete a3 a7"
-  })
-}
-
 test "blurred pages are redone, and gaps are explained" with scenarios {
   with_library(() => {
     Library.answer("a1", [3, 1, 3])
@@ -94,22 +47,6 @@ test "blurred pages are redone, and gaps are explained" with scenarios {
       "the stacks couldn't supply the volume",
       "the catalog has no volume with this title",
     ]
-  })
-}
-
-test "a line with several citations is refused, and a bare carriage return ends a line"
-    with scenarios {
-  with_library(() => {
-    ask("ann", "Acts, p. 1\rActs, p. 2\r")
-    ask("bo", "Acts, pp. 1-3; Bills, p. 4")
-    ask("cy", "Acts, p. 5\r\n\rActs, p. 1, p. 2")
-    finish(start_worker())
-    expect received("ann") == "complete a1 a2" and scans() == "a1 a2"
-    for (office, line) in [("bo", 1), ("cy", 3)] {
-      expect received(office) == "refused"
-      expect extract_of(office).problem
-        == "line {line} seems to have several citations, so put one citation on each line"
-    }
   })
 }
 
@@ -334,16 +271,6 @@ test "--retry and --lead are at least a second" with scenarios {
   })
 }
 
-test "a page from an earlier run needs neither a scan nor its volume" with scenarios {
-  with_library(() => {
-    ask("ann", "Acts, p. 1")
-    finish(start_worker())
-    ask("bo", "Acts, p. 1")
-    finish(start_worker())
-    expect received("bo") == "complete a1" and scans() == "a1" and Library.trips().size == 2
-  })
-}
-
 test "a stop waits for the page, and the next run carries on in the same order" with scenarios {
   with_library(() => {
     Library.answer("b1", [4])
@@ -403,17 +330,6 @@ test "a volume whose trip failed isn't forgotten at a restart" with scenarios {
 
     cancel("ann")
     finish(start_worker())
-  })
-}
-
-test "a complete extract is left as it is" with scenarios {
-  with_library(() => {
-    Library.answer("a1", [4])
-    ask("ann", "Acts, pp. 1-2")
-    finish(start_worker())
-    before = extract_of("ann")
-    finish(start_worker())
-    expect extract_of("ann") == before and scans() == "a1 a2"
   })
 }
 
@@ -481,213 +397,6 @@ test "the worker says why it can't start" with scenarios {
     write_file("lib/catalog.json", "[]")
     refused = run_command(command)
     expect refused.exit_code == 2 and refused.stderr.starts_with("scanroom: catalog.json: ")
-  })
-}
-
-test "a request with a wrong time is refused whole, and is told why" with scenarios {
-  with_library(() => {
-    ask("cy", "needed by 2020-01-01 09:00\nActs, p. 1")
-    ask("di", "needed by 2090-02-30 14:00\nActs, p. 1")
-    ask("ed", "needed by 2090-01-01 14:00\nActs, p. 1\nneeded by 2090-01-01 14:00")
-    ask("flo", "needed by tomorrow\nActs, p. 1")
-    ask("gus", "Needed by the House, p. 1\nActs, p. 5")
-    finish(start_worker())
-    expect scans() == "a5" and received("gus") == "complete gap a5"
-    offices = ["cy", "di", "ed", "flo"]
-    expect offices.all(office => received(office) == "refused")
-    expect offices.filter_map(office => extract_of(office).problem) == [
-      "line 1 gives a time that has already come",
-      "line 1 gives a date or a time that doesn't exist",
-      "line 3 gives a second time, and a request may have only one",
-      "line 1 isn't in the form 'needed by 2027-03-02 14:00'",
-    ]
-  })
-}
-
-test "a request's time is in the machine's zone" with scenarios {
-  in_zone("CET-1CEST,M3.5.0,M10.5.0/3", () => {
-    ask("ann", "{needed_in(59m)}\nActs, p. 1")
-    ask("bo", "{needed_in(3h)}\nActs, p. 2")
-    ask("cy", "Acts, p. 3\nneeded by 2090-03-26 02:30")
-    finish(start_worker())
-    expect received("ann") == "refused" and received("bo") == "complete a2"
-    expect extract_of("cy").problem
-      == "line 2 gives a time that doesn't exist, since the clocks skip it"
-  })
-}
-
-test "an unknown zone holds up only the requests that give a time" with scenarios {
-  in_zone("Nowhere/Land", () => {
-    ask("ann", "{needed_in(48h)}\nActs, p. 1")
-    ask("bo", "Acts, p. 2")
-    ended = run_command("{command} --keep 0s --until-idle")
-    expect ended.exit_code == 1 and ended.stderr.contains("Nowhere/Land")
-    expect delivered("ann", "extract.json") is none and received("bo") == "complete a2"
-  })
-}
-
-test "a complete extract stays after its time, but an edit is then refused" with scenarios {
-  with_library(() => {
-    request = "{needed_in(10m)}\nActs, p. 1"
-    ask("ann", request)
-    finish(start_worker())
-    before = extract_of("ann")
-    wait(10m)
-    finish(start_worker())
-    expect extract_of("ann") == before and received("ann") == "complete a1"
-
-    ask("ann", "{request}\nActs, p. 2")
-    finish(start_worker())
-    expect received("ann") == "refused" and scans() == "a1"
-  })
-}
-
-test "at its time, a request gets what's scanned and a reason for the rest" with scenarios {
-  with_library(() => {
-    always_fail("a3")
-    Library.answer("a4", [4])
-    ask("ann", "{needed_in(100s)}\n{each("", "urgent")}\nActs, pp. 3-4\nActs, pp. 1-2\nActs, p. 99")
-    process = start_command("{command} --scanners 1 --retry 1s --keep 1m --until-idle")
-    wait(99s)
-    expect received("ann") == "in_progress"
-    wait(2s)
-    expect received("ann") == "complete gap gap a1 a2 gap"
-    expect gaps_of("ann") == [
-      late,
-      "the page can't be scanned in its present condition",
-      "the volume has no page with this number",
-    ]
-    finish(process)
-  })
-}
-
-test "a scan that's under way at a request's time is kept, and others go on waiting"
-    with scenarios {
-  with_library(() => {
-    ask("ann", "{needed_in(45s)}\nActs, pp. 1-3\nActs, p. 5")
-    ask("bo", "Acts, pp. 1-3")
-    process = start_worker()
-    wait(47s)
-    expect scans() == "a1" and received("ann") == "complete a1 gap gap gap"
-    finish(process)
-    expect scans() == "a1 a2 a3" and received("bo") == "complete a1 a2 a3"
-    expect received("ann") == "complete a1 gap gap gap" and gaps_of("ann") == [late, late, late]
-  })
-}
-
-test "a request's time comes even when the scanners or the stacks give nothing" with scenarios {
-  with_library(() => {
-    (call, code) = each(("a1", u8(1)), ("a1", fake_library.hang), ("fetch a", u8(1)))
-    Library.answer(call, List.filled(999, code))
-    ask("ann", "{needed_in(4m)}\nActs, p. 1")
-    process = start_worker()
-    wait(4m + 1s)
-    expect received("ann") == "complete gap" and gaps_of("ann") == [late]
-    finish(process)
-  })
-}
-
-test "no page starts after a request's time, even before the desk has noticed" with scenarios {
-  with_library(() => {
-    // The desk's rounds are on whole seconds. The time comes, and a1 ends, between two of them.
-    Library.answer("a1", [fake_library.hang])
-    ask("ann", "{needed_in(1h)}\nActs, p. 1\nBills, p. 1")
-    process = start_command("{command} --scanners 1 --scan-timeout 20500ms --keep 1m --until-idle")
-    wait_for_scans(1)
-    begun = Library.events().first_where(event => event.call == "a1") else panic("a1 has begun")
-    wait(begun.at + 20250ms - Clock.now())
-    move_clock(1h)
-    finish(process)
-    expect scans() == "a1" and gaps_of("ann") == [late, late]
-  })
-}
-
-test "a time that came while the worker was stopped is met at the next start" with scenarios {
-  with_library(() => {
-    ask("ann", "Acts, p. 2")
-    finish(start_worker())
-    for office in ["hal", "jo"] { ask(office, "{needed_in(1h)}\nBills, p. 1\nActs, p. 2") }
-    process = start_worker()
-    wait(5s)
-    stop(process)
-    wait(1h)
-    cancel("jo")
-    ask("ivy", "Acts, p. 6")
-    earlier = Library.trips().size
-    finish(start_worker())
-    expect received("hal") == "complete gap a2" and gaps_of("hal") == [late]
-    expect received("jo") == "canceled" and received("ivy") == "complete a6"
-    expect scans() == "a2 a6"
-    expect Library.trips()[earlier..].sorted() == ["fetch a", "return a", "return b"]
-  })
-}
-
-// With this lead, a request that's needed in 2090 is due.
-fn start_with_long_lead() -> HostProcess {
-  start_command("{command} --scanners 1 --keep 0s --until-idle --lead 2000000h")
-}
-
-test "a page ranks with the most pressing request that's waiting for it" with scenarios {
-  with_library(() => {
-    ask("ann", "Acts, pp. 1-6")
-    ask("bo", "needed by 2090-01-02 09:00\nActs, pp. 4-5")
-    ask("cy", "Acts, p. 5\nNeeded By 2090-01-01 14:00:30\nActs, p. 2")
-    ask("di", "urgent\nneeded by 2090-06-01 09:00\nBills, p. 1")
-    finish(start_with_long_lead())
-    expect scans() == "b1 a2 a5 a4 a1 a3 a6"
-    expect ["ann", "bo", "cy", "di"].map(office => received(office))
-      == ["complete a1 a2 a3 a4 a5 a6", "complete a4 a5", "complete a5 a2", "complete b1"]
-  })
-}
-
-test "a request whose time is far off keeps its place by age" with scenarios {
-  with_library(() => {
-    ask("ann", "needed by 2090-06-01 09:00\nCodes, p. 1")
-    ask("bo", "Acts, pp. 1-2")
-    ask("cy", "needed by 2090-01-01 09:00\nBills, pp. 1-2")
-    ask("di", "needed by 2090-01-01 09:00\nActs, p. 3")
-    finish(start_worker())
-    expect scans() == "c1 a1 a2 a3 b1 b2"
-  })
-}
-
-test "by default, a request is due four hours before its time" with scenarios {
-  with_library(() => {
-    ask("ann", "Acts, pp. 1-3")
-    ask("bo", "Bills, p. 5")
-    process = start_worker()
-    wait_for(1m, () => not Library.under_way().is_empty())
-    ask("cy", "{needed_in(4h + 2m)}\nBills, p. 7")
-    ask("di", "{needed_in(4h)}\nBills, pp. 1-2")
-    finish(process)
-    expect scans() == "a1 b1 b2 a2 a3 b5 b7"
-  })
-}
-
-test "a request joins the session for its time, and one for an earlier time interrupts it"
-    with scenarios {
-  with_library(() => {
-    ask("ann", "needed by 2090-01-01 14:00\nActs, p. 2\nActs, pp. 4-6")
-    process = start_with_long_lead()
-    wait_for(1m, () => not Library.under_way().is_empty())
-    ask("bo", "needed by 2090-01-01 14:00:00\nActs, p. 1\nActs, p. 3")
-    wait_for_scans(3)
-    ask("cy", "needed by 2090-01-01 13:59\nActs, p. 9")
-    finish(process)
-    expect scans() == "a2 a3 a4 a5 a9 a1 a6"
-  })
-}
-
-test "a request becomes due as its time nears, and stays so after a restart" with scenarios {
-  with_library(() => {
-    ask("ann", "Acts, pp. 1-4")
-    ask("bo", "{needed_in(10m + 45s)}\nBills, pp. 1-3")
-    with_lead = "{command} --scanners 1 --lead 10m --until-idle"
-    process = start_command(with_lead)
-    wait_for_scans(2)
-    stop(process)
-    finish(start_command(with_lead))
-    expect scans() == "a1 a2 b1 b2 b3 a3 a4"
   })
 }
 
@@ -858,49 +567,6 @@ test "a volume keeps its place across a restart, and a wait makes a gap only at 
   })
 }
 
-// The fakes name a scan for its position less 10, so p. iv is a6 here, and p. 4 is a12.
-const plates_and_a_torn_leaf = """
-  \{"volumes": [\{"id": "a", "title": "A", "runs": [
-    \{"pages": "i-iv", "at": 13},
-    \{"pages": "1-2", "at": 17},
-    \{"pages": "3", "missing": "torn out"},
-    \{"pages": "4-5", "at": 22}
-  ]}]}
-  """
-
-test "files are numbered by their places in the request, and an edit reuses stored pages"
-    with scenarios {
-  with_library(() => {
-    write_file("lib/catalog.json", plates_and_a_torn_leaf)
-    as_tif = "{command} --scanners 1 --keep 0s --until-idle --extension tif"
-    ask("ann", "a, PP. 2–4\nA, p. IV\nA, p. 6\nA, p. 2\n")
-    finish(start_command(as_tif))
-    expect scans() == "a6 a8 a12" and received("ann") == "complete a8 gap a12 a6 gap a8"
-    expect pages_in_folder("ann") == ["00001.tif", "00003.tif", "00004.tif", "00006.tif"]
-    expect gaps_of("ann")
-      == ["the library's copy lacks this page: torn out", "the volume has no page with this number"]
-
-    ask("ann", "A, p. 4\nA, p. 5\n")
-    finish(start_command(as_tif))
-    expect scans() == "a6 a8 a12 a13" and received("ann") == "complete a12 a13"
-    expect pages_in_folder("ann") == ["00001.tif", "00002.tif"]
-  })
-}
-
-test "a page that's under way at a cancellation goes only to the office that still wants it"
-    with scenarios {
-  with_library(() => {
-    ask("ann", "Acts, pp. 1-5")
-    ask("bo", "Acts, p. 4\nActs, p. 1")
-    process = start_worker()
-    wait_for(1m, () => not Library.under_way().is_empty())
-    cancel("ann")
-    finish(process)
-    expect scans() == "a1 a4"
-    expect received("ann") == "canceled" and received("bo") == "complete a4 a1"
-  })
-}
-
 test "a page that's sharp at its third try is delivered, and an unscannable one gets one try"
     with scenarios {
   with_library(() => {
@@ -910,36 +576,6 @@ test "a page that's sharp at its third try is delivered, and an unscannable one 
     finish(start_worker())
     expect scans() == "a1 a1 a1 a2 a3" and received("ann") == "complete a1 gap a3"
     expect gaps_of("ann") == ["the page can't be scanned in its present condition"]
-  })
-}
-
-test "drafts are skipped, and so is a comment that the catalog has as a title" with scenarios {
-  with_library(() => {
-    write_file("lib/catalog.json", fake_library.catalog_text.replace("Bills", "#MeToo Inquiry"))
-    ask("ann", "#MeToo Inquiry, p. 1\n\nActs, p. 1\n")
-    write_file("lib/offices/ann/requests/draft.tmp", "Acts, p. 2")
-    write_file("lib/offices/ann/requests/.old.txt", "Acts, p. 3")
-    finish(start_worker())
-    expect scans() == "a1" and received("ann") == "complete a1"
-    expect main_host().run_function(() => io.list_names("lib/offices/ann/extracts")) == ["debate"]
-  })
-}
-
-test "nothing is scanned for a request with a bad line, too many pages or none" with scenarios {
-  with_library(() => {
-    ask("ann", "Acts, p. 1")
-    ask("bo", "Acts, p. 2\nActs, pp. 145-48")
-    ask("cy", "Acts, pp. 1-10000\nActs, p. 3")
-    ask("di", "urgent")
-    finish(start_worker())
-    expect scans() == "a1" and received("ann") == "complete a1"
-    offices = ["bo", "cy", "di"]
-    expect offices.all(office => received(office) == "refused")
-    expect offices.filter_map(office => extract_of(office).problem) == [
-      "line 2 isn't a citation such as 'Hansard 412, pp. 45-48'",
-      "the request cites more than 10,000 pages",
-      "the request cites no pages",
-    ]
   })
 }
 

@@ -1,2 +1,2 @@
-Hansard 412, pp. 44-50
+Hansard 412, pp. 46-49
 Acts of 1998, p. 12

@@ -96,7 +96,7 @@ pub fn Setbacks.record_failure(
 pub fn Setbacks.record_settled(edit self, page: Page, began: MonotonicTime, now: MonotonicTime) {
   if edit @by_volume.get(page.volume) is some(setback) { setback.pause.end_by(began) }
 
-  // Each head start that it could have used has now either got a page, or has one less to wait for.
+  // The work has moved on, so no head start that the scanner could have used instead is still owed.
   for _, edit setback in @by_volume {
     if not setback.pause.is_on(began) { setback.let_head_start_run_out() }
   }

@@ -88,7 +88,8 @@ pub fn Room.start_trip(edit self, now: MonotonicTime) -> Trip? {
   trip
 }
 
-// Returns the most pressing trip that can be made.
+// Returns the most pressing trip that can be made. With `waits_out_pauses`, that leaves out the
+// volumes whose trips have failed and are still giving way to others.
 fn Room.next_trip(self, wants: [Want], now: MonotonicTime, waits_out_pauses: Bool) -> Choice? {
   proved require @demand.is_listed_in(wants)
   claim if result?.trip is some(trip) {
@@ -187,6 +188,16 @@ fn Room.first_to_go(self, spares: [Text], now: MonotonicTime, waits_out_pauses: 
 
 // Sends back a volume that nobody needs, if it has reached the idle limit or may be anywhere.
 fn Room.idle_return(self, wants: [Want], now: MonotonicTime, waits_out_pauses: Bool) -> Choice? {
+  proved require @demand.is_listed_in(wants)
+  claim if result is some(Choice { trip, is_urgent }) {
+    trip.errand is :send_back
+      and not is_urgent
+      and @places.has(trip.volume)
+      and not @demand.needs(trip.volume)
+      and not @is_on_scanner(trip.volume)
+      and not @is_early(trip.volume, now)
+  }
+
   needed = demand.volumes_of(wants)
   for volume, _ in @places {
     if needed.has(volume) { continue }
